@@ -1,0 +1,21 @@
+# Notes
+
+## Open questions about the spec
+- **What does an edit depend on?** The spec doesn't say. Here it's the earlier edits of the same
+  replica, and the element that it's attached to or deletes. It doesn't wait for everything else
+  that its author had seen.
+- **How is a past version named?** By a `Version` that some replica reported, or by how many edits
+  this replica had applied at the time.
+
+## Rules that must always hold
+1. Replicas that hold the same edits show the same sequence, however those were ordered, split or
+   repeated on the way.
+2. My edit does just what it would do to a plain list, and a merge never loses, repeats or reorders
+   an element that nobody deleted.
+3. An edit that arrives early waits, and takes effect as soon as what it depends on has arrived.
+4. Runs typed at one spot at the same time, forwards or backwards, come out one whole run after
+   another.
+5. A cursor stays with its element, and keeps that element's place once it's deleted.
+6. A view of a past version is exactly what a replica at that version showed.
+7. Catching up sends only the edits that the other replica lacks, and an update that's refused
+   changes nothing.

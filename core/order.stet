@@ -2,12 +2,14 @@
 //
 // It's a B-tree whose leaves hold pieces. Each branch knows how many visible elements are under
 // each of its children, so a position leads to an element, and an element to its position, in
-// logarithmic time. Elements are only ever hidden, so nodes split and never merge.
+// logarithmic time. Elements are only ever hidden, so nodes split and never merge. A branch also
+// knows the least depths under each child, which is how the ends of a Fugue subtree are found.
 
-import ./ids { ElementId, ReplicaId }
+import ./ids { ElementId, ReplicaId, Side }
 import ./pieces { Depth, Element, Piece, max_piece_size }
 
-// An empty piece at each end means that every element has a spot before it and a spot after it.
+// An empty piece at each end means that every element has a spot before it and a spot after it. It
+// has the depth of the Fugue tree's root, so every search by depth stops there at the latest.
 const boundary = Piece {
   first: ElementId { replica: 0, number: 0 },
   depth: Depth { left: 0, right: 0 },
@@ -27,7 +29,7 @@ type NodeIndex = u32
 type Node { parent: Link? = none, pieces: List<Piece> = [], children: List<Child> = [] }
 
 data Link { branch: NodeIndex, slot: Size }
-data Child { node: NodeIndex, visible: Size }
+data Child { node: NodeIndex, visible: Size, least: Depth }
 
 pub type Order {
   nodes: List<Node>,
@@ -111,25 +113,70 @@ pub fn Order.position_of(self, spot: Spot) -> Size {
 }
 
 // Returns the next spot, whether or not it's visible. There's none after the last boundary.
-pub fn Order.after(self, spot: Spot) -> Spot {
-  if spot.offset + 1 < @piece(spot).size { return Spot { ..spot, offset: spot.offset + 1 } }
-  if spot.piece + 1 < @nodes[spot.leaf].pieces.size {
-    return Spot { leaf: spot.leaf, piece: spot.piece + 1, offset: 0 }
+pub fn Order.after(self, spot: Spot) -> Spot { @next_within(spot, :left, Int.max_value()) }
+
+// Returns the previous spot, whether or not it's visible. There's none before `start`.
+pub fn Order.before(self, spot: Spot) -> Spot { @previous_within(spot, :left, Int.max_value()) }
+
+// Finds the nearest later spot whose depth on one side is at most `limit`.
+pub fn Order.next_within(self, spot: Spot, side: Side, limit: Int) -> Spot {
+  // Depth never falls within a piece, so only the front of what's left of each piece matters.
+  if spot.offset + 1 < @piece(spot).size {
+    next = Spot { ..spot, offset: spot.offset + 1 }
+    if @element(next).depth.on(side) <= limit { return next }
   }
 
-  var node = spot.leaf
+  // Climb until something to the right is shallow enough, and then descend into it.
+  var node = spot.leaf, first = spot.piece + 1
   loop {
-    link = @nodes[node].parent else panic("nothing comes after the last boundary")
-    if @nodes[link.branch].children.get(link.slot + 1) is some(next) {
-      node = next.node
-      break
+    pieces = @nodes[node].pieces[..]
+    for index in first..pieces.size {
+      if pieces[index].depth.on(side) <= limit {
+        return Spot { leaf: node, piece: index, offset: 0 }
+      }
     }
 
-    node = link.branch
+    children = @nodes[node].children[..]
+    while first < children.size and children[first].least.on(side) > limit { first += 1 }
+    if first < children.size {
+      (node, first) = (children[first].node, 0)
+    } else {
+      link = @nodes[node].parent else panic("the last boundary ends every search")
+      (node, first) = (link.branch, link.slot + 1)
+    }
+  }
+}
+
+// Finds the nearest earlier spot whose depth on one side is at most `limit`.
+pub fn Order.previous_within(self, spot: Spot, side: Side, limit: Int) -> Spot {
+  if spot.offset > 0 and @piece(spot).depth.on(side) <= limit {
+    return Spot { ..spot, offset: last_within(@piece(spot).slice(0, spot.offset), side, limit) }
   }
 
-  while @nodes[node].children.first() is some(child) { node = child.node }
-  Spot { leaf: node, piece: 0, offset: 0 }
+  var node = spot.leaf, end = spot.piece
+  loop {
+    Node { parent, pieces, children } = @nodes[node]
+    if pieces.first_items(end).find_last_where(piece => piece.depth.on(side) <= limit)
+        is some(index) {
+      return Spot { leaf: node, piece: index, offset: last_within(pieces[index], side, limit) }
+    }
+
+    if children.first_items(end).last_where(child => child.least.on(side) <= limit) is some(child) {
+      (node, end) = (child.node, @fanout)
+    } else {
+      link = parent else panic("the first boundary ends every search")
+      (node, end) = (link.branch, link.slot)
+    }
+  }
+}
+
+// Returns the last offset that's within a depth limit, in a piece whose front is.
+fn last_within(piece: Piece, side: Side, limit: Int) -> Size {
+  last = if piece.size == 0 { 0 } else { Int(piece.size) - 1 }
+  match side {
+    :left => last
+    :right => min(last, limit - piece.depth.right)
+  }
 }
 
 // Adds a replica's next `count` elements just before a spot. The first is at `depth`, and each of
@@ -147,7 +194,7 @@ pub fn Order.insert_before(edit self, spot: Spot, replica: ReplicaId, depth: Dep
     index = cut(edit pieces, next.piece, next.offset)
     if index == 0 or not pieces[index - 1].absorb(piece) { pieces.insert(index, piece) }
 
-    @add_visible(next.leaf, size)
+    @tell_ancestors(next.leaf, size, piece.depth)
     @split_if_full(next.leaf)
     done += size
     if done < count { next = @after(@spot_of(first.plus(size - 1))) }
@@ -168,7 +215,7 @@ pub fn Order.hide(edit self, spot: Spot, limit: Size) -> Piece {
   join(edit pieces, index + 1)
   join(edit pieces, index)
 
-  @add_visible(spot.leaf, -Int(stretch.size))
+  @tell_ancestors(spot.leaf, -Int(stretch.size), stretch.depth)
   @split_if_full(spot.leaf)
   stretch
 }
@@ -190,10 +237,13 @@ fn join(edit pieces: List<Piece>, index: Size) {
   if 0 < index < pieces.size and pieces[index - 1].absorb(pieces[index]) { pieces.remove(index) }
 }
 
-fn Order.add_visible(edit self, leaf: NodeIndex, change: Int) {
+// Records that a leaf's visible elements have changed in number, and that it has one at `depth`.
+fn Order.tell_ancestors(edit self, leaf: NodeIndex, change: Int, depth: Depth) {
   var node = leaf
   while @nodes[node].parent is some(link) {
-    @nodes[link.branch].children[link.slot].visible += change
+    edit child = @nodes[link.branch].children[link.slot]
+    child.visible += change
+    child.least = child.least.min(depth)
     node = link.branch
   }
 
@@ -254,8 +304,15 @@ fn Order.link_children(edit self, branch: NodeIndex, first_slot: Size) {
 
 // Works out a parent's entry for a node.
 fn Order.describe(self, node: NodeIndex) -> Child {
-  var visible = 0
-  for piece in @nodes[node].pieces { visible += piece.visible_size() }
-  for child in @nodes[node].children { visible += child.visible }
-  Child { node, visible }
+  Node { pieces, children, .. } = @nodes[node]
+  var visible = 0, least = pieces.first()?.depth else children[0].least
+  for piece in pieces {
+    (visible, least) = (visible + piece.visible_size(), least.min(piece.depth))
+  }
+
+  for child in children {
+    (visible, least) = (visible + child.visible, least.min(child.least))
+  }
+
+  Child { node, visible, least }
 }

@@ -38,6 +38,7 @@ test "the index agrees with a plain list" (seed: u32, steps: u8) {
 
   var spot = start, position = 0
   for element in model {
+    expect order.before(order.after(spot)) == spot
     spot = order.after(spot)
     expect order.element(spot) == element and order.spot_of(element.id) == spot
     expect order.position_of(spot) == position
@@ -48,6 +49,29 @@ test "the index agrees with a plain list" (seed: u32, steps: u8) {
   }
 
   expect order.size == position and order.piece(order.after(spot)) == boundary
+}
+
+test "a search by depth finds the nearest element that's shallow enough" (seed: u32, steps: u8) {
+  var rng = random.new(seed)
+  (order, model) = scrambled(edit rng, Int(steps) + 1)
+  for _ in 0..30 {
+    at = rng.below(model.size)
+    side: Side = if rng.chance(0.5) { :left } else { :right }
+    limit = rng.below(rng.between(1, 40))
+    spot = order.spot_of(model[at].id)
+
+    next = order.next_within(spot, side, limit)
+    match model[at + 1..].first_where(element => element.depth.on(side) <= limit) {
+      some(element) => expect next == order.spot_of(element.id)
+      none => expect order.piece(next) == boundary and next != start
+    }
+
+    previous = order.previous_within(spot, side, limit)
+    match model[..at].last_where(element => element.depth.on(side) <= limit) {
+      some(element) => expect previous == order.spot_of(element.id)
+      none => expect previous == start
+    }
+  }
 }
 
 test "typing and then backspacing leaves one piece" {

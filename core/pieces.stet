@@ -24,6 +24,10 @@ pub fn Depth.below(self, side: Side, count: Size = 1) -> Depth {
   }
 }
 
+pub fn Depth.min(self, other: Depth) -> Depth {
+  Depth { left: min(@left, other.left), right: min(@right, other.right) }
+}
+
 // The elements have consecutive ids, and each is a right child of the one before it. `first` and
 // `depth` describe the first of them.
 pub data Piece { first: ElementId, depth: Depth, size: u8, is_visible: Bool }

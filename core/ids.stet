@@ -14,3 +14,6 @@ pub type Side = left | right
 pub fn ElementId.plus(self, count: Int) -> ElementId {
   ElementId { replica: @replica, number: @number + count }
 }
+
+// Where an element hangs in the Fugue tree: under the root, or on one side of an earlier element.
+pub type Anchor = root | left_of(ElementId) | right_of(ElementId)

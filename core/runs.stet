@@ -1,0 +1,125 @@
+// An edit inserts or deletes one element. A run is several edits in a row by one replica, stored as
+// one record. How edits are grouped into runs never changes what they mean.
+
+import ./ids { Anchor, ElementId, ReplicaId }
+
+// The most that a Size holds, and so the end of the numbers for edits and elements.
+pub const number_limit = 1 << 56
+
+// What the first edit of a run does. After an insertion, all the others append.
+pub type Action =
+  | insert(Anchor)
+  // Inserts a right child of the replica's latest element, or of the root if it has none.
+  | append
+  // Deletes this element. The others delete those with the numbers above it.
+  | delete_forward(ElementId)
+  // Deletes this element. The others delete those with the numbers below it.
+  | delete_backward(ElementId)
+
+// Each replica numbers its edits from 0, and `first` is the number of the run's first edit.
+pub data Run { replica: ReplicaId, first: Size, size: Size, action: Action }
+  where is_in_range(first, size, action)
+
+// Whether a run has an edit, and all of its edits and targets have valid numbers.
+pub fn is_in_range(first: Size, size: Size, action: Action) -> Bool {
+  size >= 1 and first + size <= number_limit and match action {
+    :insert(_) | :append => true
+    :delete_forward(target) => target.number + size <= number_limit
+    :delete_backward(target) => size <= target.number + 1 <= number_limit
+  }
+}
+
+pub fn Run.end(self) -> Size { @first + @size }
+
+pub fn Run.inserted_count(self) -> Size {
+  if @action is :insert(_) | :append { @size } else { 0 }
+}
+
+// Returns the lowest of the `size` consecutive ids that the run deletes, if it's a deletion.
+pub fn Run.lowest_target(self) -> ElementId? {
+  match @action {
+    :insert(_) | :append => none
+    :delete_forward(target) => target
+    :delete_backward(target) => target.plus(1 - @size)
+  }
+}
+
+// What one of a run's edits does, in a form that doesn't depend on the run.
+pub spec fn Run.does(self, offset: Int, action: Action) -> Bool {
+  match @action {
+    :insert(_) | :append => if offset == 0 { action == @action } else { action is :append }
+    :delete_forward(target) => deletes(action, target.replica, target.number + offset)
+    :delete_backward(target) => deletes(action, target.replica, target.number - offset)
+  }
+}
+
+spec fn deletes(action: Action, replica: ReplicaId, number: Int) -> Bool {
+  action is :delete_forward(target) and target.replica == replica and target.number == number
+}
+
+// Returns the edits at the offsets from `start` up to `end`.
+pub fn Run.slice(self, start: Size, end: Size) -> Run {
+  require start < end <= @size
+  claim never panics
+  claim result.replica == @replica and result.first == @first + start and result.size == end - start
+  claim every offset in 0..end - start {
+    every action: Action { result.does(offset, action) == @does(start + offset, action) }
+  }
+
+  action: Action = match @action {
+    :insert(_) | :append => if start == 0 { @action } else { :append }
+    :delete_forward(target) => :delete_forward(target.plus(start))
+    :delete_backward(target) => :delete_backward(target.plus(-start))
+  }
+
+  Run { replica: @replica, first: @first + start, size: end - start, action }
+}
+
+// Returns one run with the edits of both, if `next` carries on from this one.
+pub fn Run.joined(self, next: Run) -> Run? {
+  claim never panics
+  claim if result is some(both) {
+    both.replica == @replica == next.replica
+      and both.first == @first
+      and next.first == @end()
+      and both.size == @size + next.size
+  }
+
+  claim if result is some(both) {
+    every action: Action {
+      (every offset in 0..@size { both.does(offset, action) == @does(offset, action) })
+        and every offset in 0..next.size {
+          both.does(@size + offset, action) == next.does(offset, action)
+        }
+    }
+  }
+
+  if next.replica != @replica or next.first != @end() { return none }
+
+  action: Action = if @inserted_count() > 0 and next.action is :append {
+    @action
+  } else if @deletes_toward(1) is some(target)
+      and is_offset(target, next.deletes_toward(1), @size) {
+    :delete_forward(target)
+  } else if @deletes_toward(-1) is some(target)
+      and is_offset(target, next.deletes_toward(-1), -@size) {
+    :delete_backward(target)
+  } else {
+    return none
+  }
+
+  Run { ..self, size: @size + next.size, action }
+}
+
+// Returns the first target, if each of the others is `step` past the one before it.
+fn Run.deletes_toward(self, step: Int) -> ElementId? {
+  match @action {
+    :delete_forward(target) if step == 1 or @size == 1 => target
+    :delete_backward(target) if step == -1 or @size == 1 => target
+    else => none
+  }
+}
+
+fn is_offset(id: ElementId, other: ElementId?, distance: Int) -> Bool {
+  other is some(found) and found.replica == id.replica and found.number - id.number == distance
+}

@@ -1,3 +1,89 @@
 // A sequence that replicas edit while apart, and merge by the Fugue algorithm.
 
 pub module
+
+import ./core/history { History }
+import ./core/ids { ElementId }
+import ./core/runs { Action, Run }
+import ./core/tree { Tree }
+
+// Says who made an edit. No two replicas of a sequence may ever have the same one.
+pub type ReplicaId = ids.ReplicaId
+
+// One replica of a sequence. It can't be copied, since the copy would edit under the same identity.
+pub unique type Sequence<T: Owned + Copy> {
+  pub readonly replica: ReplicaId,
+  tree: Tree,
+  history: History<T>,
+}
+
+// Makes an empty replica, under an identity that has never been used for this sequence.
+pub fn Sequence.new(replica: ReplicaId) -> Sequence<T> {
+  Sequence { replica, tree: Tree.new(), history: History.new() }
+}
+
+// Counts the elements, apart from deleted ones.
+pub fn Sequence.size(self) -> Size { @tree.order.size }
+
+pub fn Sequence.get(self, position: Int) -> read T? {
+  if not 0 <= position < @size() { return none }
+
+  element = @tree.order.element(@tree.order.spot_at(position))
+  @history.values(element.id, 1)[0]
+}
+
+// Returns a copy of the elements from `start` up to `end`.
+pub fn Sequence.slice(self, start: Int, end: Int) -> List<T> {
+  require 0 <= start <= end <= @size()
+
+  var values = List<T>()
+  while start + values.size < end {
+    position = start + values.size
+    piece = @tree.order.stretch(@tree.order.spot_at(position), end - position)
+    values.extend(@history.values(piece.first, piece.size))
+  }
+
+  values
+}
+
+// Returns a copy of all the elements.
+pub fn Sequence.list(self) -> List<T> { @slice(0, @size()) }
+
+// Inserts a value, so that it's at `position`.
+pub fn Sequence.insert(edit self, position: Int, take value: T) {
+  require 0 <= position <= @size()
+
+  @insert_all(position, [value])
+}
+
+// Inserts several values, so that the first is at `position`.
+pub fn Sequence.insert_all(edit self, position: Int, values: [T]) {
+  require 0 <= position <= @size()
+
+  if values.is_empty() { return }
+
+  next_number = @tree.order.element_count(@replica)
+  anchor = @tree.insert_at(position, @replica, values.size)
+  is_after_latest =
+    anchor is :right_of(parent) and parent.replica == @replica and parent.number + 1 == next_number
+  @record_own(if is_after_latest { :append } else { :insert(anchor) }, values.size, values)
+}
+
+// Deletes `count` elements, from `position` on.
+pub fn Sequence.delete(edit self, position: Int, count: Int = 1) {
+  require 0 <= position <= @size() and 0 <= count <= @size() - position
+
+  var left = count
+  while left > 0 {
+    piece = @tree.hide_at(position, left)
+    @record_own(:delete_forward(piece.first), piece.size, [])
+    left -= piece.size
+  }
+}
+
+fn Sequence.record_own(edit self, action: Action, size: Size, values: [T]) {
+  @history.record(
+    Run { replica: @replica, first: @history.count_by(@replica), size, action },
+    values,
+  )
+}

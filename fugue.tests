@@ -1,0 +1,41 @@
+test "one replica is edited like a list" {
+  var tracks = Sequence<Text>.new(1)
+  expect tracks.list().is_empty() and tracks.get(0) is none
+
+  tracks.insert_all(0, ["Air", "Gigue"])
+  tracks.insert(1, "Bourrée")
+  tracks.insert(0, "Prelude")
+  tracks.delete(1)
+  expect tracks.list() == ["Prelude", "Bourrée", "Gigue"] and tracks.size() == 3
+  expect tracks.get(2) == "Gigue" and tracks.get(3) is none and tracks.get(-1) is none
+  expect tracks.slice(1, 2) == ["Bourrée"] and tracks.slice(3, 3).is_empty()
+}
+
+// The numbers are a position and a count, which the test brings into range.
+type Step = insert(u16, u8) | delete(u16, u8)
+
+test "any edits give what they'd give on a plain list" (steps: List<Step>) {
+  var sequence = Sequence<Int>.new(0), model = List<Int>(), next_value = 0
+  for step in steps {
+    match step {
+      :insert(pick, count) => {
+        position = Int(pick) % (model.size + 1)
+        values = List.filled_by(count, offset => next_value + offset)
+        next_value += count
+        sequence.insert_all(position, values)
+        model.replace_range(position, position, values)
+      }
+      :delete(pick, wanted) => {
+        position = Int(pick) % (model.size + 1)
+        count = min(wanted, model.size - position)
+        sequence.delete(position, count)
+        model.remove_range(position, position + count)
+      }
+    }
+
+    expect sequence.list() == model and sequence.size() == model.size
+  }
+
+  for position, value in model { expect sequence.get(position) == value }
+  expect sequence.slice(model.size / 3, model.size / 2) == model[model.size / 3..model.size / 2]
+}

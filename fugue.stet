@@ -2,13 +2,27 @@
 
 pub module
 
+import ./core/batch { Batch }
 import ./core/history { History }
 import ./core/ids { ElementId }
 import ./core/runs { Action, Run }
 import ./core/tree { Tree }
+import ./core/version as versions
 
 // Says who made an edit. No two replicas of a sequence may ever have the same one.
 pub type ReplicaId = ids.ReplicaId
+
+// A set of edits: for each replica, so many of its first ones. `Version {}` has none.
+pub type Version = versions.Version
+pub type EditCount = versions.EditCount
+
+// Edits to carry from one replica to others.
+pub type Update<T: Owned + Copy> { batch: Batch<T> }
+
+// Counts the edits. Each inserts or deletes one element.
+pub fn Update.edit_count(self) -> Int { @batch.edit_count() }
+
+pub fn Update.is_empty(self) -> Bool { @batch.runs.is_empty() }
 
 // One replica of a sequence. It can't be copied, since the copy would edit under the same identity.
 pub unique type Sequence<T: Owned + Copy> {
@@ -86,4 +100,12 @@ fn Sequence.record_own(edit self, action: Action, size: Size, values: [T]) {
     Run { replica: @replica, first: @history.count_by(@replica), size, action },
     values,
   )
+}
+
+// Names the edits that have taken effect here.
+pub fn Sequence.version(self) -> Version { @history.version() }
+
+// Returns the edits that have taken effect here and aren't in `version`, whoever made them.
+pub fn Sequence.update_since(self, version: Version) -> Update<T> {
+  Update { batch: @history.since(version) }
 }

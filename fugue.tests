@@ -39,3 +39,33 @@ test "any edits give what they'd give on a plain list" (steps: List<Step>) {
   for position, value in model { expect sequence.get(position) == value }
   expect sequence.slice(model.size / 3, model.size / 2) == model[model.size / 3..model.size / 2]
 }
+
+test "an update starts where the version ends, even in the middle of a run" {
+  var text = Sequence<Char>.new(1)
+  text.insert_all(0, "ab".char_list())
+  earlier = text.version()
+  text.insert_all(2, "cd".char_list())
+  text.delete(0)
+
+  update = text.update_since(earlier)
+  expect update.edit_count() == 3 and update.batch.values == ['c', 'd']
+  expect text.update_since(Version {}).edit_count() == 5
+  expect text.update_since(text.version()).is_empty()
+  expect text.version().count_by(1) == 5 and text.version().count_by(2) == 0
+  expect text.version().includes(earlier) and not earlier.includes(text.version())
+}
+
+test "typing, backspacing and deleting forwards are each stored as one run" {
+  var text = Sequence<Char>.new(1)
+  for position in 0..1000 { text.insert(position, 'x') }
+  for position in reverse 700..1000 { text.delete(position) }
+  for _ in 0..200 { text.delete(50) }
+  expect text.update_since(Version {}).batch.runs.map(run => run.size) == [1000, 300, 200]
+}
+
+test "an edit of no elements isn't an edit" {
+  var text = Sequence<Char>.new(1)
+  text.insert_all(0, [])
+  text.delete(0, 0)
+  expect text.version() == Version {}
+}

@@ -1,10 +1,15 @@
 // Every edit that a replica has applied, in the order that it applied them, and the inserted
 // values.
 
+import ./batch { Batch }
 import ./ids { ElementId, ReplicaId }
 import ./runs { Run }
+import ./version { Version }
 
-pub type History<T: Owned + Copy> { log: List<Run>, authors: Map<ReplicaId, Author<T>> }
+pub type History<T: Owned + Copy> { log: List<Entry>, authors: Map<ReplicaId, Author<T>> }
+
+// `elements_before` counts the elements that the run's author had inserted before it.
+data Entry { run: Run, elements_before: Size }
 
 // What the history holds of one replica's edits, which is always its first `edit_count`.
 type Author<T: Owned + Copy> {
@@ -12,6 +17,9 @@ type Author<T: Owned + Copy> {
 
   // Indexed by element number.
   values: List<T> = [],
+
+  // Where its runs are in the log.
+  entries: List<Size> = [],
 }
 
 pub fn History.new() -> History<T> { History { log: [], authors: Map() } }
@@ -33,11 +41,46 @@ pub fn History.record(edit self, run: Run, values: [T]) {
     panic("a replica's edits are recorded in order, each insertion with its value")
   }
 
+  if edit @log.last() is some(last) and last.run.joined(run) is some(both) {
+    last.run = both
+  } else {
+    author.entries.push(@log.size)
+    @log.push(Entry { run, elements_before: author.values.size })
+  }
+
   author.edit_count = run.end()
   author.values.extend(values)
-  if @log.last() is some(last) and last.joined(run) is some(both) {
-    @log[@log.size - 1] = both
-  } else {
-    @log.push(run)
+}
+
+pub fn History.version(self) -> Version {
+  var version = Version {}
+  for replica, author in @authors { version.counts[replica] = author.edit_count }
+  version
+}
+
+// Returns the edits that aren't in a version. They're in the log's order, so none of them has to
+// wait at a replica that has the version.
+pub fn History.since(self, version: Version) -> Batch<T> {
+  var indexes = List<Size>()
+  for replica, author in @authors {
+    known = version.count_by(replica)
+    if known >= author.edit_count { continue }
+    indexes.extend(
+      author.entries[author.entries.partition_point(index => @log[index].run.end() <= known)..]
+    )
   }
+
+  indexes.sort_by_int(index => index)
+
+  var batch = Batch<T>.new()
+  for index in indexes {
+    Entry { run, elements_before } = @log[index]
+    values =
+      @values(ElementId { replica: run.replica, number: elements_before }, run.inserted_count())
+    (unknown, unknown_values) =
+      run.portion(values, max(run.first, version.count_by(run.replica)), run.end())
+    batch.push(unknown, unknown_values)
+  }
+
+  batch
 }

@@ -75,6 +75,19 @@ pub fn Run.slice(self, start: Size, end: Size) -> Run {
   Run { replica: @replica, first: @first + start, size: end - start, action }
 }
 
+// Returns the edits numbered from `first` up to `end`, and their share of the run's values.
+pub fn Run.portion<T: Any>(self, values: [T], first: Size, end: Size) -> (Run, [T]) {
+  from values
+  require @first <= first < end <= @end() and values.size == @inserted_count()
+  claim never panics
+  claim result.0.first == first
+    and result.0.end() == end
+    and result.1.size == result.0.inserted_count()
+
+  run = @slice(first - @first, end - @first)
+  (run, if values.is_empty() { values } else { values[first - @first..end - @first] })
+}
+
 // Returns one run with the edits of both, if `next` carries on from this one.
 pub fn Run.joined(self, next: Run) -> Run? {
   claim never panics

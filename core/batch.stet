@@ -1,0 +1,27 @@
+// Edits on their way from one replica to another.
+
+import ./runs { Run }
+
+// The runs, and the values that they insert, one run's after another's.
+pub type Batch<T: Owned + Copy> { pub readonly runs: List<Run>, pub readonly values: List<T> }
+  claim @values.size == @runs.sum(run => run.inserted_count())
+
+pub fn Batch.new() -> Batch<T> { Batch { runs: [], values: [] } }
+
+pub fn Batch.push(edit self, run: Run, values: [T]) {
+  require values.size == run.inserted_count()
+
+  @runs.push(run)
+  @values.extend(values)
+}
+
+pub fn Batch.edit_count(self) -> Int { @runs.sum(run => run.size) }
+
+// Calls `visit` with each run and its values.
+pub fn Batch.each(self, visit: fn(Run, [T])) {
+  var rest = @values[..]
+  for run in @runs {
+    visit(run, rest[..run.inserted_count()])
+    rest = rest[run.inserted_count()..]
+  }
+}

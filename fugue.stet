@@ -2,12 +2,15 @@
 
 pub module
 
+part merging
+
 import ./core/batch { Batch }
 import ./core/history { History }
 import ./core/ids { ElementId }
 import ./core/runs { Action, Run }
 import ./core/tree { Tree }
 import ./core/version as versions
+import ./core/waiting { Waiting }
 
 // Says who made an edit. No two replicas of a sequence may ever have the same one.
 pub type ReplicaId = ids.ReplicaId
@@ -29,11 +32,12 @@ pub unique type Sequence<T: Owned + Copy> {
   pub readonly replica: ReplicaId,
   tree: Tree,
   history: History<T>,
+  waiting: Waiting<T>,
 }
 
 // Makes an empty replica, under an identity that has never been used for this sequence.
 pub fn Sequence.new(replica: ReplicaId) -> Sequence<T> {
-  Sequence { replica, tree: Tree.new(), history: History.new() }
+  Sequence { replica, tree: Tree.new(), history: History.new(), waiting: Waiting.new() }
 }
 
 // Counts the elements, apart from deleted ones.
@@ -76,11 +80,9 @@ pub fn Sequence.insert_all(edit self, position: Int, values: [T]) {
 
   if values.is_empty() { return }
 
-  next_number = @tree.order.element_count(@replica)
+  after_latest = @tree.anchor_after_latest(@replica)
   anchor = @tree.insert_at(position, @replica, values.size)
-  is_after_latest =
-    anchor is :right_of(parent) and parent.replica == @replica and parent.number + 1 == next_number
-  @record_own(if is_after_latest { :append } else { :insert(anchor) }, values.size, values)
+  @record_own(if anchor == after_latest { :append } else { :insert(anchor) }, values.size, values)
 }
 
 // Deletes `count` elements, from `position` on.
@@ -109,3 +111,12 @@ pub fn Sequence.version(self) -> Version { @history.version() }
 pub fn Sequence.update_since(self, version: Version) -> Update<T> {
   Update { batch: @history.since(version) }
 }
+
+// Merges an update. Edits that are here already are skipped, and those that depend on one that's
+// missing wait for it.
+pub fn Sequence.apply(edit self, update: Update<T>) {
+  update.batch.each((run, values) => @receive(run, values))
+}
+
+// Counts the edits that have arrived but can't take effect yet.
+pub fn Sequence.waiting_count(self) -> Int { @waiting.edit_count }

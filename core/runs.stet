@@ -44,6 +44,16 @@ pub fn Run.lowest_target(self) -> ElementId? {
   }
 }
 
+// Returns the element that the first edit is attached to or deletes. One that appends needs only
+// its replica's earlier edits.
+pub fn Run.first_need(self) -> ElementId? {
+  match @action {
+    :insert(:root) | :append => none
+    :insert(:left_of(id)) | :insert(:right_of(id)) | :delete_forward(id) | :delete_backward(id) =>
+      id
+  }
+}
+
 // What one of a run's edits does, in a form that doesn't depend on the run.
 pub spec fn Run.does(self, offset: Int, action: Action) -> Bool {
   match @action {

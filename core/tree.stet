@@ -65,6 +65,12 @@ pub fn Tree.insert_under(edit self, anchor: Anchor, replica: ReplicaId, count: S
   @order.insert_before(next, replica, @depth(parent).below(side), count)
 }
 
+// Returns the anchor to the right of a replica's latest element, or the root if it has none.
+pub fn Tree.anchor_after_latest(self, replica: ReplicaId) -> Anchor {
+  count = @order.element_count(replica)
+  if count == 0 { :root } else { :right_of(ElementId { replica, number: count - 1 }) }
+}
+
 // Returns the spot that a new left child goes before.
 fn Tree.place_on_left(edit self, parent: Spot, anchor: Anchor, id: ElementId) -> Spot {
   if not @is_deeper(@order.before(parent), parent, :left) { return parent }

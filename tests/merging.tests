@@ -1,0 +1,57 @@
+import fugue { Sequence, Version }
+import ./world { World }
+
+test "replicas agree with the model at every step, and with each other in the end" (seed: u32) {
+  var world = World.new(seed)
+  for _ in 0..80 { _ = world.step() }
+
+  for who in 0..world.peers.size { world.catch_up(0, who) }
+  for who in 0..world.peers.size {
+    world.catch_up(who, 0)
+    world.peers[who].check()
+    expect world.peers[who].sequence.list() == world.peers[0].sequence.list()
+    expect world.peers[who].sequence.waiting_count() == 0
+  }
+
+  // Whatever was shown in one order, anywhere and at any time, is still in that order.
+  merged = world.peers[0].sequence.list()
+  kept = Set.of(merged)
+  for snapshot in world.snapshots {
+    seen = Set.of(snapshot.shown)
+    expect snapshot.shown.filter(value => kept.has(value))
+      == merged.filter(value => seen.has(value))
+  }
+}
+
+test "the same updates show the same sequence, however they're ordered or repeated" (seed: u32) {
+  var world = World.new(seed)
+  for _ in 0..60 { _ = world.step() }
+
+  // Some are lost, so that the two are also compared while edits are waiting.
+  var messages = world.messages.filter(_ => world.rng.chance(0.85))
+  var first = Sequence<Int>.new(50), second = Sequence<Int>.new(51)
+  for message in messages { first.apply(message.update) }
+  messages.extend(world.rng.sample(messages, messages.size / 2))
+  world.rng.shuffle(edit messages)
+  for message in messages { second.apply(message.update) }
+
+  expect first.list() == second.list() and first.version() == second.version()
+  expect first.waiting_count() == second.waiting_count()
+}
+
+test "a deletion that overtakes its element waits, and is applied as far as it can be" {
+  var ann = Sequence<Char>.new(1), bo = Sequence<Char>.new(2), cy = Sequence<Char>.new(3)
+  ann.insert_all(0, "ab".char_list())
+  front = ann.update_since(Version {})
+  halfway = ann.version()
+  ann.insert_all(2, "cd".char_list())
+  bo.apply(ann.update_since(Version {}))
+  bo.delete(1, 2)
+
+  cy.apply(bo.update_since(ann.version()))
+  expect cy.size() == 0 and cy.waiting_count() == 2 and cy.version() == Version {}
+  cy.apply(front)
+  expect cy.list() == ['a'] and cy.waiting_count() == 1
+  cy.apply(ann.update_since(halfway))
+  expect cy.list() == ['a', 'd'] and cy.waiting_count() == 0
+}

@@ -1,0 +1,77 @@
+import fugue { Sequence, Version }
+import random
+import ./world { World }
+
+type Direction = forwards | backwards
+
+fn type_word(edit text: Sequence<Char>, position: Int, word: Str, direction: Direction) {
+  letters = word.char_list()
+  match direction {
+    :forwards => for offset, letter in letters { text.insert(position + offset, letter) }
+    :backwards => for letter in reverse letters { text.insert(position, letter) }
+  }
+}
+
+test "three words typed at one spot come out whole, in the order of the identities" {
+  position = each(0..=2)
+  var merged = Sequence<Char>.new(9)
+  type_word(edit merged, 0, "<>", each(Direction.all))
+  base = merged.update_since(Version {})
+
+  for (replica, word) in [(u64(2), "two"), (3, "three"), (1, "one")] {
+    var text = Sequence<Char>.new(replica)
+    text.apply(base)
+    type_word(edit text, position, word, each(Direction.all))
+    merged.apply(text.update_since(merged.version()))
+  }
+
+  expect merged.list() == ("<>"[..position] + "onetwothree" + "<>"[position..]).char_list()
+}
+
+// Each replica types values from its own thousand, at either end of its run or inside it, and takes
+// some back. One that only went forwards or backwards is the common case.
+fn type_run(
+  edit rng: random.Rng,
+  edit sequence: Sequence<Int>,
+  position: Int,
+  base: Int,
+) -> List<Int> {
+  var run = List<Int>()
+  style = rng.below(3)
+  for value in base..base + rng.between(2, 8) {
+    offset = if style == 0 { run.size } else if style == 1 { 0 } else { rng.below(run.size + 1) }
+    sequence.insert(position + offset, value)
+    run.insert(offset, value)
+    if run.size > 1 and rng.chance(0.2) {
+      sequence.delete(position + offset)
+      run.remove(offset)
+    }
+  }
+
+  run
+}
+
+test "runs typed at one spot stay whole, whatever the history around it" (seed: u32) {
+  var world = World.new(seed)
+  for _ in 0..40 { _ = world.step() }
+
+  // The replicas may know different things, so the spot is just after an element that all show, or
+  // else the start.
+  common = world.peers[0].sequence.list()
+    .filter(value => world.peers.all(peer => peer.sequence.list().has(value)))
+  neighbor = if world.rng.chance(0.8) { world.rng.choice(common) } else { none }
+
+  var runs = List<List<Int>>(), merged = Sequence<Int>.new(50)
+  for who in 0..world.peers.size {
+    edit sequence = world.peers[who].sequence
+    position = sequence.list().find_where(value => value == neighbor).map(index => index + 1) else 0
+    runs.push(type_run(edit world.rng, edit sequence, position, 1000 * (who + 1)))
+    merged.apply(sequence.update_since(merged.version()))
+  }
+
+  shown = merged.list()
+  for run in runs {
+    start = shown.find(run[0]) else panic("a run was lost")
+    expect shown[start..].starts_with(run)
+  }
+}

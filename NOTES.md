@@ -19,3 +19,8 @@
 6. A view of a past version is exactly what a replica at that version showed.
 7. Catching up sends only the edits that the other replica lacks, and an update that's refused
    changes nothing.
+
+## Other rules
+- Catching up passes on only the edits that have taken effect. A save has the waiting ones too.
+- An edit whose dependency never comes waits for ever, and so do its author's later edits.
+- An edit of no elements doesn't change the version.

@@ -27,6 +27,16 @@ pub fn Update.edit_count(self) -> Int { @batch.edit_count() }
 
 pub fn Update.is_empty(self) -> Bool { @batch.runs.is_empty() }
 
+// There are edits under a replica's identity that it doesn't have, so either two replicas were
+// given that identity, or this one was restored from an old save.
+pub data UnknownOwnEdits { replica: ReplicaId }
+
+UnknownOwnEdits is Shown {
+  fn text(self) -> Text {
+    "replica {@replica} lacks edits that were made under its own identity"
+  }
+}
+
 // One replica of a sequence. It can't be copied, since the copy would edit under the same identity.
 pub unique type Sequence<T: Owned + Copy> {
   pub readonly replica: ReplicaId,
@@ -38,6 +48,17 @@ pub unique type Sequence<T: Owned + Copy> {
 // Makes an empty replica, under an identity that has never been used for this sequence.
 pub fn Sequence.new(replica: ReplicaId) -> Sequence<T> {
   Sequence { replica, tree: Tree.new(), history: History.new(), waiting: Waiting.new() }
+}
+
+// Brings a replica back from updates that were saved, in any order, such as its latest
+// `full_update`. They have to hold every edit that was ever made under this identity. If they might
+// not, pass a new identity.
+pub fn Sequence.restore(replica: ReplicaId, saved: [Update<T>]) -> Sequence<T>
+    fails UnknownOwnEdits {
+  var sequence = Sequence<T>.new(replica)
+  for update in saved { sequence.receive_all(update) }
+  if sequence.waiting.any(run => sequence.is_ahead_of_own(run)) { fail UnknownOwnEdits { replica } }
+  sequence
 }
 
 // Counts the elements, apart from deleted ones.
@@ -112,10 +133,30 @@ pub fn Sequence.update_since(self, version: Version) -> Update<T> {
   Update { batch: @history.since(version) }
 }
 
+// Returns every edit that's here, including those that are waiting. This is what to save.
+pub fn Sequence.full_update(self) -> Update<T> {
+  var batch = @history.since(Version {})
+  @waiting.copy_to(edit batch)
+  Update { batch }
+}
+
 // Merges an update. Edits that are here already are skipped, and those that depend on one that's
 // missing wait for it.
-pub fn Sequence.apply(edit self, update: Update<T>) {
-  update.batch.each((run, values) => @receive(run, values))
+pub fn Sequence.apply(edit self, update: Update<T>) fails UnknownOwnEdits {
+  claim if fails { identical(self, old self) }
+
+  // An update that doesn't mention this replica is never refused.
+  claim if fails {
+    any run in update.batch.runs {
+      run.replica == old @replica or run.first_need()?.replica == old @replica
+    }
+  }
+
+  if update.batch.runs.any(run => @is_ahead_of_own(run)) {
+    fail UnknownOwnEdits { replica: @replica }
+  }
+
+  @receive_all(update)
 }
 
 // Counts the edits that have arrived but can't take effect yet.

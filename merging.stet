@@ -6,6 +6,19 @@
 
 part of fugue
 
+// Whether a run has or needs an edit under this replica's identity that the replica doesn't have.
+// Such a run mustn't be kept, since the next local edit would take the same number.
+fn Sequence.is_ahead_of_own(self, run: Run) -> Bool {
+  (run.replica == @replica and run.end() > @history.count_by(@replica))
+    or (run.newest_need() is some(needed)
+      and needed.replica == @replica
+      and not @tree.order.has(needed))
+}
+
+fn Sequence.receive_all(edit self, update: Update<T>) {
+  update.batch.each((run, values) => @receive(run, values))
+}
+
 fn Sequence.receive(edit self, run: Run, values: [T]) {
   @apply_or_hold(run, values)
   if @waiting.edit_count == 0 { return }

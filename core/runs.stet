@@ -54,6 +54,11 @@ pub fn Run.first_need(self) -> ElementId? {
   }
 }
 
+// Returns the newest element that any of the edits is attached to or deletes, as `first_need` does.
+pub fn Run.newest_need(self) -> ElementId? {
+  if @action is :delete_forward(target) { target.plus(@size - 1) } else { @first_need() }
+}
+
 // What one of a run's edits does, in a form that doesn't depend on the run.
 pub spec fn Run.does(self, offset: Int, action: Action) -> Bool {
   match @action {

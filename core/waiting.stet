@@ -1,10 +1,11 @@
 // Edits that arrived before something that they depend on.
 
 import sorted { SortedMap, SortedSet }
+import ./batch { Batch }
 import ./ids { ElementId, ReplicaId }
 import ./runs { Run }
 
-pub data HeldRun<T: Owned + Copy> { run: Run, values: List<T> }
+data HeldRun<T: Owned + Copy> { run: Run, values: List<T> }
 
 pub type Waiting<T: Owned + Copy> {
   // Each is under its replica and its end. No two overlap, so a repeat takes no more memory.
@@ -52,6 +53,14 @@ pub fn Waiting.release(edit self, run: Run) -> List<T> {
   held = @runs.remove((run.replica, run.end())) else panic("only a run that's held is released")
   @edit_count -= run.size
   held.values
+}
+
+pub fn Waiting.copy_to(self, edit batch: Batch<T>) {
+  for entry in @runs.iter() { batch.push(entry.value.run, entry.value.values) }
+}
+
+pub fn Waiting.any(self, matches: fn(Run) -> Bool) -> Bool {
+  @runs.iter().any((_, held) => matches(held.run))
 }
 
 // Records that a replica's next edit can't be applied until an element arrives.

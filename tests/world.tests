@@ -33,7 +33,7 @@ pub fn World.new(seed: u32) -> World {
 // Takes one random step, and returns the index of the peer that took it.
 pub fn World.step(edit self) -> Int {
   who = @rng.below(@peers.size)
-  match @rng.below(10) {
+  match @rng.below(11) {
     0..=3 => @insert(who)
     4..=5 => @delete(who)
     6..=7 if not @messages.is_empty() => {
@@ -42,6 +42,7 @@ pub fn World.step(edit self) -> Int {
       @deliver(who, recent[@rng.below(recent.size)])
     }
     8 => @messages.push(@message(who, @snapshots[@rng.below(@snapshots.size)].version))
+    9 => @restart(who)
     else => @catch_up(who, @rng.below(@peers.size))
   }
 
@@ -88,6 +89,11 @@ fn World.delete(edit self, who: Int) {
   for _ in 0..count { peer.model.delete(end - count) }
   peer.caret = end - count
   @messages.push(@message(who, before))
+}
+
+fn World.restart(edit self, who: Int) {
+  edit peer = @peers[who]
+  peer.sequence = Sequence.restore(peer.model.replica, [peer.sequence.full_update()])
 }
 
 fn World.message(self, who: Int, since: Version) -> Message {

@@ -1,0 +1,46 @@
+import fugue { Sequence, UnknownOwnEdits, Version }
+
+test "edits from a second replica with the same identity are refused, along with their update" {
+  var ann = Sequence<Char>.new(1), twin = Sequence<Char>.new(1), bo = Sequence<Char>.new(2)
+  bo.insert(0, 'b')
+  twin.insert(0, 't')
+  bo.apply(twin.full_update())
+
+  expect ann.apply(bo.full_update()) fails UnknownOwnEdits { replica: 1 }
+  expect ann.version() == Version {} and ann.waiting_count() == 0
+  expect "{UnknownOwnEdits { replica: 1 }}".contains("replica 1 lacks edits")
+}
+
+test "a replica that was restored from an old save is told so, and recovers under a new identity" {
+  var ann = Sequence<Char>.new(1), bo = Sequence<Char>.new(2)
+  ann.insert(0, 'a')
+  old_save = ann.full_update()
+  ann.insert(1, 'b')
+  bo.apply(ann.full_update())
+
+  // Bo's edits need the 'b' that the save lacks.
+  if each(true, false) { bo.insert(2, 'c') } else { bo.delete(0, 2) }
+  bos_edits = bo.update_since(ann.version())
+
+  var stale = Sequence.restore(1, [old_save])
+  expect stale.apply(bos_edits) fails UnknownOwnEdits { replica: 1 }
+  expect Sequence.restore(1, [old_save, bos_edits]) fails UnknownOwnEdits { replica: 1 }
+
+  var renamed = Sequence.restore(3, [stale.full_update()])
+  renamed.apply(bo.update_since(renamed.version()))
+  expect renamed.list() == bo.list()
+}
+
+test "a replica is restored from a journal of updates in any order, unless one of its own is lost" {
+  var ann = Sequence<Char>.new(1)
+  ann.insert(0, 'a')
+  first = ann.full_update()
+  halfway = ann.version()
+  ann.insert(0, 'b')
+  second = ann.update_since(halfway)
+  expect Sequence.restore(1, [second]) fails UnknownOwnEdits { replica: 1 }
+
+  var restored = Sequence.restore(1, [second, first])
+  restored.insert(2, 'c')
+  expect restored.list() == ['b', 'a', 'c'] and restored.version().count_by(1) == 3
+}

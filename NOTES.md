@@ -24,3 +24,4 @@
 - Catching up passes on only the edits that have taken effect. A save has the waiting ones too.
 - An edit whose dependency never comes waits for ever, and so do its author's later edits.
 - An edit of no elements doesn't change the version.
+- What's inserted where elements were deleted goes before them, and so before their cursors.

@@ -2,11 +2,12 @@
 
 pub module
 
-part merging
+part cursors, merging
 
 import ./core/batch { Batch }
 import ./core/history { History }
 import ./core/ids { ElementId }
+import ./core/order { Spot }
 import ./core/runs { Action, Run }
 import ./core/tree { Tree }
 import ./core/version as versions
@@ -65,10 +66,11 @@ pub fn Sequence.restore(replica: ReplicaId, saved: [Update<T>]) -> Sequence<T>
 pub fn Sequence.size(self) -> Size { @tree.order.size }
 
 pub fn Sequence.get(self, position: Int) -> read T? {
-  if not 0 <= position < @size() { return none }
+  if 0 <= position < @size() { @history.values(@id_at(position), 1)[0] } else { none }
+}
 
-  element = @tree.order.element(@tree.order.spot_at(position))
-  @history.values(element.id, 1)[0]
+fn Sequence.id_at(self, position: Int) -> ElementId {
+  @tree.order.element(@tree.order.spot_at(position)).id
 }
 
 // Returns a copy of the elements from `start` up to `end`.

@@ -2,7 +2,7 @@
 
 pub module
 
-part cursors, merging
+part cursors, merging, views
 
 import ./core/batch { Batch }
 import ./core/history { History }

@@ -6,10 +6,21 @@ import ./ids { ElementId, ReplicaId }
 import ./runs { Run }
 import ./version { Version }
 
-pub type History<T: Owned + Copy> { log: List<Entry>, authors: Map<ReplicaId, Author<T>> }
+pub type History<T: Owned + Copy> {
+  log: List<Entry>,
+  authors: Map<ReplicaId, Author<T>>,
+  pub readonly edit_count: Size,
+}
 
-// `elements_before` counts the elements that the run's author had inserted before it.
-data Entry { run: Run, elements_before: Size }
+data Entry {
+  run: Run,
+
+  // The edits that are earlier in the log, whoever made them.
+  edits_before: Size,
+
+  // The elements that the run's author had inserted before it.
+  elements_before: Size,
+}
 
 // What the history holds of one replica's edits, which is always its first `edit_count`.
 type Author<T: Owned + Copy> {
@@ -22,7 +33,7 @@ type Author<T: Owned + Copy> {
   entries: List<Size> = [],
 }
 
-pub fn History.new() -> History<T> { History { log: [], authors: Map() } }
+pub fn History.new() -> History<T> { History { log: [], authors: Map(), edit_count: 0 } }
 
 pub fn History.count_by(self, replica: ReplicaId) -> Size {
   @authors.get(replica)?.edit_count else 0
@@ -45,17 +56,55 @@ pub fn History.record(edit self, run: Run, values: [T]) {
     last.run = both
   } else {
     author.entries.push(@log.size)
-    @log.push(Entry { run, elements_before: author.values.size })
+    @log.push(Entry { run, edits_before: @edit_count, elements_before: author.values.size })
   }
 
   author.edit_count = run.end()
   author.values.extend(values)
+  @edit_count += run.size
 }
 
 pub fn History.version(self) -> Version {
   var version = Version {}
   for replica, author in @authors { version.counts[replica] = author.edit_count }
   version
+}
+
+// Returns the version that the log's first `count` edits make up.
+pub fn History.version_after(self, count: Size) -> Version {
+  var version = Version {}
+  for replica, author in @authors {
+    begun = author.entries.partition_point(index => @log[index].edits_before < count)
+    if begun == 0 { continue }
+
+    last = @log[author.entries[begun - 1]]
+    version.counts[replica] = last.run.first + min(last.run.size, count - last.edits_before)
+  }
+
+  version
+}
+
+// For each replica, says which of the elements that it had inserted by a version were visible then.
+// Returns none if the version has an edit without the element that it needs. Edits that aren't in
+// this history are ignored.
+pub fn History.visibility_at(self, version: Version) -> Map<ReplicaId, List<Bool>>? {
+  var visibility = Map<ReplicaId, List<Bool>>()
+  for entry in @log {
+    count = version.count_by(entry.run.replica)
+    if count <= entry.run.first { continue }
+
+    // The log has each element before any edit that needs it.
+    run = entry.run.slice(0, min(entry.run.size, count - entry.run.first))
+    if run.newest_need() is some(needed) {
+      edit flags = try visibility.get(needed.replica)
+      if needed.number >= flags.size { return none }
+      if run.lowest_target() is some(lowest) { flags[lowest.number..=needed.number].fill(false) }
+    }
+
+    visibility.get_or_insert(run.replica, []).grow_by(run.inserted_count(), true)
+  }
+
+  visibility
 }
 
 // Returns the edits that aren't in a version. They're in the log's order, so none of them has to
@@ -74,7 +123,7 @@ pub fn History.since(self, version: Version) -> Batch<T> {
 
   var batch = Batch<T>.new()
   for index in indexes {
-    Entry { run, elements_before } = @log[index]
+    Entry { run, elements_before, .. } = @log[index]
     values =
       @values(ElementId { replica: run.replica, number: elements_before }, run.inserted_count())
     (unknown, unknown_values) =

@@ -179,6 +179,15 @@ fn last_within(piece: Piece, side: Side, limit: Int) -> Size {
   }
 }
 
+// Calls `visit` with each piece in order, including the hidden ones.
+pub fn Order.each_piece(self, visit: fn(Piece)) {
+  var spot = @after(start)
+  while @piece(spot) != boundary {
+    visit(@piece(spot))
+    spot = @after(Spot { ..spot, offset: @piece(spot).size - 1 })
+  }
+}
+
 // Adds a replica's next `count` elements just before a spot. The first is at `depth`, and each of
 // the others is a right child of the one before it.
 pub fn Order.insert_before(edit self, spot: Spot, replica: ReplicaId, depth: Depth, count: Size) {

@@ -2,12 +2,17 @@
 
 pub module
 
-part cursors, merging, views
+part cursors, encoding, merging, views
 
+import bytes { Anywhere, Bytes }
+import cursor
+import leb128
 import ./core/batch { Batch }
+import ./core/envelope
 import ./core/history { History }
 import ./core/ids { ElementId }
 import ./core/order { Spot }
+import ./core/run_format { read_runs, write_runs }
 import ./core/runs { Action, Run }
 import ./core/tree { Tree }
 import ./core/version as versions

@@ -8,6 +8,20 @@ pub type Batch<T: Owned + Copy> { pub readonly runs: List<Run>, pub readonly val
 
 pub fn Batch.new() -> Batch<T> { Batch { runs: [], values: [] } }
 
+// Returns none unless there's exactly one value for each insertion.
+pub fn Batch.of(take runs: List<Run>, take values: List<T>) -> Batch<T>? {
+  claim never panics
+  claim (result is not none) == ((old values).size == (old runs).sum(run => run.inserted_count()))
+
+  var left = values.size
+  for run in runs {
+    if run.inserted_count() > left { return none }
+    left -= run.inserted_count()
+  }
+
+  if left == 0 { Batch { runs, values } } else { none }
+}
+
 pub fn Batch.push(edit self, run: Run, values: [T]) {
   require values.size == run.inserted_count()
 

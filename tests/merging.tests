@@ -28,12 +28,13 @@ test "the same updates show the same sequence, however they're ordered or repeat
   for _ in 0..60 { _ = world.step() }
 
   // Some are lost, so that the two are also compared while edits are waiting.
-  var messages = world.messages.filter(_ => world.rng.chance(0.85))
+  delivered = world.messages.filter(_ => world.rng.chance(0.85))
+  var updates = delivered.map(message => fugue.decode_update<Int>(message.update))
   var first = Sequence<Int>.new(50), second = Sequence<Int>.new(51)
-  for message in messages { first.apply(message.update) }
-  messages.extend(world.rng.sample(messages, messages.size / 2))
-  world.rng.shuffle(edit messages)
-  for message in messages { second.apply(message.update) }
+  for update in updates { first.apply(update) }
+  updates.extend(world.rng.sample(updates, updates.size / 2))
+  world.rng.shuffle(edit updates)
+  for update in updates { second.apply(update) }
 
   expect first.list() == second.list() and first.version() == second.version()
   expect first.waiting_count() == second.waiting_count()

@@ -1,14 +1,14 @@
 // Several replicas that edit at random and exchange updates over a bad network. Each has a model
 // beside it, and the two are compared after every step.
 
-import fugue { Sequence, Update, Version }
+import fugue { Sequence, Version }
 import random
 import ./model { Edit, Model }
 
 pub data Peer { sequence: Sequence<Int>, model: Model, caret: Int = 0 }
 
 // Once it's posted, a message can reach any replica, at any time and any number of times.
-pub data Message { update: Update<Int>, edits: List<Edit> }
+pub data Message { update: List<u8>, edits: List<Edit> }
 
 // What a replica showed at some moment.
 pub data Snapshot { version: Version, shown: List<Int> }
@@ -93,18 +93,19 @@ fn World.delete(edit self, who: Int) {
 
 fn World.restart(edit self, who: Int) {
   edit peer = @peers[who]
-  peer.sequence = Sequence.restore(peer.model.replica, [peer.sequence.full_update()])
+  saved = fugue.encode_update(peer.sequence.full_update())
+  peer.sequence = Sequence.restore(peer.model.replica, [fugue.decode_update<Int>(saved)])
 }
 
 fn World.message(self, who: Int, since: Version) -> Message {
   update = @peers[who].sequence.update_since(since)
   edits = @peers[who].model.applied.filter(each => each.number >= since.count_by(each.author))
   expect update.edit_count() == edits.size
-  Message { update, edits }
+  Message { update: fugue.encode_update(update), edits }
 }
 
 pub fn World.deliver(edit self, who: Int, message: Message) {
-  @peers[who].sequence.apply(message.update)
+  @peers[who].sequence.apply(fugue.decode_update<Int>(message.update))
   @peers[who].model.receive(message.edits)
 }
 

@@ -1,0 +1,80 @@
+// Updates that no honest replica would write.
+
+import random
+
+fn forged_run(edit rng: random.Rng, replica: ReplicaId, first: Size) -> Run {
+  id = ElementId { replica: u64(rng.below(3)), number: rng.below(rng.between(1, 12)) }
+  size = rng.between(1, 4)
+  action: Action = match rng.below(8) {
+    0 => :insert(:root)
+    1 => :insert(:left_of(id))
+    2 => :insert(:right_of(id))
+    3 => :delete_forward(id)
+    4 => :delete_backward(id.plus(size - 1))
+    else => :append
+  }
+
+  Run { replica, first, size, action }
+}
+
+// An inserted value says which edit inserted it.
+fn update_of(run: Run) -> Update<Int> {
+  var batch = Batch<Int>.new()
+  batch.push(
+    run,
+    List.filled_by(run.inserted_count(), offset => Int(run.replica) * 1000 + run.first + offset),
+  )
+  Update { batch }
+}
+
+test "replicas agree on any edits, even those that need themselves or nothing real" (seed: u32) {
+  var rng = random.new(seed), runs = List<Run>(), parts = List<Run>()
+  for replica in [ReplicaId(0), 1, 2] {
+    var first = 0
+    for _ in 0..12 {
+      run = forged_run(edit rng, replica, first)
+      runs.push(run)
+      for offset in 0..run.size {
+        parts.push(run.slice(offset, rng.between(offset + 1, run.size)))
+      }
+
+      first = run.end()
+    }
+  }
+
+  rng.shuffle(edit parts)
+  whole = Sequence.restore(8, runs.map(run => update_of(run)))
+  pieced = Sequence.restore(9, parts.map(run => update_of(run)))
+  expect whole.list() == pieced.list() and whole.version() == pieced.version()
+  expect whole.waiting_count() == pieced.waiting_count()
+  expect whole.edit_count() + whole.waiting_count() == runs.sum(run => run.size)
+}
+
+test "edits that contradict each other leave a replica that still works" (seed: u32) {
+  var rng = random.new(seed), sequence = Sequence<Int>.new(0)
+  for _ in 0..100 {
+    replica = u64(rng.below(3))
+    first = rng.below(sequence.version().count_by(replica) + 4)
+    before = encode_update(sequence.full_update())
+    sequence.apply(update_of(forged_run(edit rng, replica, first))) catch _ {
+      expect encode_update(sequence.full_update()) == before
+    }
+
+    var expected = sequence.list()
+    position = rng.below(expected.size + 1)
+    sequence.insert(position, -1)
+    expected.insert(position, -1)
+    expect sequence.list() == expected and sequence.view(sequence.version()) == expected
+  }
+
+  expect Sequence.restore(0, [sequence.full_update()]).list() == sequence.list()
+}
+
+test "edits with the highest numbers just wait" {
+  far = ElementId { replica: 2, number: (1 << 56) - 2 }
+  var sequence = Sequence<Int>.new(0)
+  sequence.apply(update_of(Run { replica: 1, first: 0, size: 2, action: :delete_forward(far) }))
+  sequence.apply(update_of(Run { replica: 2, first: far.number, size: 2, action: :append }))
+  expect sequence.waiting_count() == 4 and sequence.size() == 0
+  expect decode_update<Int>(encode_update(sequence.full_update())).edit_count() == 4
+}

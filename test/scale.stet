@@ -1,0 +1,129 @@
+// Runs long histories of the shapes that could make a step take linear time, checks the results,
+// and prints the times. A step that had become linear would take many minutes here.
+
+import fugue { Sequence, Update }
+import random
+
+const million = 1_000_000
+const time_limit = 60s
+
+data Failed { job: Text, why: Text }
+
+fn timed(
+  job: Str,
+  is_right: fn() -> Bool fails fugue.UnknownOwnEdits | fugue.ViewError | fugue.DecodeError,
+) {
+  started = Clock.monotonic()
+  if not is_right() { fail Failed { job, why: "the result is wrong" } }
+
+  elapsed = Clock.monotonic() - started
+  Console.print("{"{elapsed.ms()}".pad_start(6)} ms  {job}")
+  if elapsed > time_limit { fail Failed { job, why: "it took {elapsed}" } }
+}
+
+fn counts_up(values: [Int], size: Size) -> Bool { values == List.filled_by(size, index => index) }
+
+fn typing() {
+  var forwards = Sequence<Int>.new(1), backwards = Sequence<Int>.new(1)
+  timed("type 10,000,000 elements, one at a time", () => {
+    for value in 0..10 * million { forwards.insert(value, value) }
+    forwards.size() == 10 * million
+  })
+
+  timed("delete 1,000,000 of them, scattered", () => {
+    for position in 0..million { forwards.delete(position * 9) }
+    forwards.size() == 9 * million and forwards.get(9) == 11
+  })
+
+  timed("type 1,000,000 backwards", () => {
+    for value in reverse 0..million { backwards.insert(0, value) }
+    counts_up(backwards.list(), million)
+  })
+}
+
+fn random_edits() {
+  var rng = random.new(1), sequence = Sequence<Int>.new(1)
+  timed("make 1,000,000 edits at random positions", () => {
+    for value in 0..million {
+      if value % 4 == 3 {
+        sequence.delete(rng.below(sequence.size()))
+      } else {
+        sequence.insert(rng.below(sequence.size() + 1), value)
+      }
+    }
+
+    sequence.size() == million / 2
+  })
+
+  shown = sequence.list()
+  timed("encode, decode and merge them", () => {
+    sent = fugue.encode_update(sequence.full_update())
+    Sequence.restore(2, [fugue.decode_update<Int>(sent)]).list() == shown
+  })
+
+  timed("make and find 500,000 cursors", () => {
+    for position in 0..shown.size {
+      if sequence.position_of(sequence.cursor_at(position)) != position { return false }
+    }
+
+    true
+  })
+
+  timed(
+    "view the version halfway through",
+    () => sequence.view(sequence.version_after(million / 2)).size == million / 4,
+  )
+}
+
+// Returns an update for one insertion.
+fn insert_and_send(edit sequence: Sequence<Int>, position: Int, value: Int) -> Update<Int> {
+  before = sequence.version()
+  sequence.insert(position, value)
+  sequence.update_since(before)
+}
+
+fn late_delivery() {
+  var writer = Sequence<Int>.new(1), reader = Sequence<Int>.new(2)
+  updates = List.filled_by(million, value => insert_and_send(edit writer, value, value))
+  timed("merge 1,000,000 updates, last first", () => {
+    for update in reverse updates { reader.apply(update) }
+    counts_up(reader.list(), million)
+  })
+}
+
+fn wide_tree() {
+  var rng = random.new(2), merged = Sequence<Int>.new(million)
+  var updates = List.filled_by(100_000, value => {
+    var author = Sequence<Int>.new(u64(value))
+    insert_and_send(edit author, 0, value)
+  })
+
+  rng.shuffle(edit updates)
+  timed("merge 100,000 replicas that all inserted at one spot", () => {
+    for update in updates { merged.apply(update) }
+    counts_up(merged.list(), 100_000)
+  })
+}
+
+// The follower adds to each of the leader's elements before the next arrives, so each of its edits
+// has to be placed past the whole rest of the leader's run.
+fn deep_tree() {
+  var leader = Sequence<Int>.new(1), follower = Sequence<Int>.new(2)
+  for position in 0..million / 2 {
+    follower.apply(insert_and_send(edit leader, position, position))
+    follower.insert(position + 1, million - 1 - position)
+  }
+
+  timed("merge 500,000 siblings of the elements of one long run", () => {
+    leader.apply(follower.update_since(leader.version()))
+    counts_up(leader.list(), million)
+  })
+}
+
+fn main() {
+  typing()
+  random_edits()
+  late_delivery()
+  wide_tree()
+  deep_tree()
+}

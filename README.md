@@ -45,7 +45,8 @@ demo/main.stet does the same with text, and sends everything as bytes.
 | Make bytes | `encode_update`, `encode_version`, `encode_cursor`, and a `decode_` for each. If the elements aren't `Bytes`, or you want a format such as UTF-8, use `encode_update_with` and `decode_update_with` |
 
 As with a List, `get` returns none for a position that's out of range, and the other calls panic.
-An edit inserts or deletes one element. Runs at one spot come out with the lower identity first.
+An edit inserts or deletes one element. Runs typed at one spot of the same version come out with the
+lower identity first.
 
 **Never let two replicas edit under one identity.** Restore with the old identity only if the save
 has every edit that was made under it, and otherwise take a new one. `apply` and `restore` fail with

@@ -120,10 +120,36 @@ fn deep_tree() {
   })
 }
 
+// Each of these edits is longer than the longest run that the format has.
+fn paste_and_cut() {
+  var writer = Sequence<Int>.new(1), editor = Sequence<Int>.new(2), reader = Sequence<Int>.new(3)
+  values = List.filled_by(3 * million, value => value)
+  timed("paste 3,000,000 elements, cut 2,000,000, and merge the cut first", () => {
+    writer.insert_all(0, values)
+    paste = fugue.decode_update<Int>(fugue.encode_update(writer.full_update()))
+    editor.apply(paste)
+    in_cut = editor.cursor_at(2 * million)
+    editor.delete(7, 2 * million)
+    cut = fugue.decode_update<Int>(fugue.encode_update(editor.update_since(writer.version())))
+
+    reader.apply(cut)
+    if reader.waiting_count() != 2 * million or reader.size() != 0 { return false }
+    reader.apply(paste)
+    kept = values[..7] + values[2 * million + 7..]
+    reader.list() == kept
+      and editor.list() == kept
+      and reader.waiting_count() == 0
+      and reader.position_of(in_cut) == 7
+      and reader.view(writer.version()) == values
+      and reader.view(editor.version()) == kept
+  })
+}
+
 fn main() {
   typing()
   random_edits()
   late_delivery()
   wide_tree()
   deep_tree()
+  paste_and_cut()
 }

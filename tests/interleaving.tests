@@ -28,7 +28,7 @@ test "three words typed at one spot come out whole, in the order of the identiti
   expect merged.list() == ("<>"[..position] + "onetwothree" + "<>"[position..]).char_list()
 }
 
-// Each replica types values from its own thousand, at either end of its run or inside it, and takes
+// Each replica types values from its own million, at either end of its run or inside it, and takes
 // some back. One that only went forwards or backwards is the common case.
 fn type_run(
   edit rng: random.Rng,
@@ -65,7 +65,7 @@ test "runs typed at one spot stay whole, whatever the history around it" (seed: 
   for who in 0..world.peers.size {
     edit sequence = world.peers[who].sequence
     position = sequence.list().find_where(value => value == neighbor).map(index => index + 1) else 0
-    runs.push(type_run(edit world.rng, edit sequence, position, 1000 * (who + 1)))
+    runs.push(type_run(edit world.rng, edit sequence, position, 1_000_000 * (who + 1)))
     merged.apply(sequence.update_since(merged.version()))
   }
 

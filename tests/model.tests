@@ -7,18 +7,17 @@ pub data Node { value: Int, parent: Int, is_left: Bool }
 pub type Change = insert(Node) | delete(Int)
 pub data Edit { author: u64, number: Int, change: Change }
 
-pub data Model { replica: u64, applied: List<Edit> = [], early: List<Edit> = [] }
+pub type Children = Map<(Int, Bool), List<(u64, Int)>>
 
-type Children = Map<(Int, Bool), List<(u64, Int)>>
+pub data Model {
+  replica: u64,
+  applied: List<Edit> = [],
+  early: List<Edit> = [],
 
-fn Model.children(self) -> Children {
-  var children = Children()
-  for change in @applied {
-    :insert(node) = change.change else continue
-    children.get_or_insert((node.parent, node.is_left), []).push((change.author, node.value))
-  }
-
-  children
+  // These three are worked out from `applied`, and kept so that long edits are quick to model.
+  counts: Map<u64, Int> = Map(),
+  inserted: Set<Int> = Set.of([0]),
+  children: Children = Map(),
 }
 
 fn walk(children: Children, value: Int, edit out: List<Int>) {
@@ -35,7 +34,7 @@ fn walk(children: Children, value: Int, edit out: List<Int>) {
 // Lists the root and then all the elements, including the deleted ones.
 pub fn Model.everything(self) -> List<Int> {
   var out = List<Int>()
-  walk(@children(), 0, edit out)
+  walk(@children, 0, edit out)
   out
 }
 
@@ -48,9 +47,16 @@ pub fn Model.shown(self) -> List<Int> {
   @everything().filter(value => not hidden.has(value))
 }
 
-pub fn Model.insert(edit self, position: Int, value: Int) {
-  previous = if position == 0 { 0 } else { @shown()[position - 1] }
-  if not @children().has((previous, false)) {
+pub fn Model.insert_all(edit self, position: Int, values: [Int]) {
+  var previous = if position == 0 { 0 } else { @shown()[position - 1] }
+  for value in values {
+    @insert_after(previous, value)
+    previous = value
+  }
+}
+
+fn Model.insert_after(edit self, previous: Int, value: Int) {
+  if not @children.has((previous, false)) {
     return @make(:insert(Node { value, parent: previous, is_left: false }))
   }
 
@@ -59,19 +65,32 @@ pub fn Model.insert(edit self, position: Int, value: Int) {
   @make(:insert(Node { value, parent: everything[index + 1], is_left: true }))
 }
 
-pub fn Model.delete(edit self, position: Int) { @make(:delete(@shown()[position])) }
-
-fn Model.make(edit self, change: Change) {
-  @applied.push(Edit { author: @replica, number: @count_by(@replica), change })
+pub fn Model.delete(edit self, position: Int, count: Int) {
+  shown = @shown()
+  for value in shown[position..position + count] { @make(:delete(value)) }
 }
 
-pub fn Model.count_by(self, author: u64) -> Int { @applied.count(each => each.author == author) }
+fn Model.make(edit self, change: Change) {
+  @apply(Edit { author: @replica, number: @count_by(@replica), change })
+}
+
+fn Model.apply(edit self, each: Edit) {
+  @applied.push(each)
+  @counts.increment(each.author)
+  :insert(node) = each.change else return
+  @inserted.add(node.value)
+  @children.get_or_insert((node.parent, node.is_left), []).push((each.author, node.value))
+}
+
+pub fn Model.count_by(self, author: u64) -> Int { @counts.get(author) else 0 }
 
 pub fn Model.receive(edit self, edits: [Edit]) {
-  held = Set.of(@applied + @early)
-  @early.extend(edits.filter(each => not held.has(each)))
-  while @early.find_where(each => @is_ready(each)) is some(index) {
-    @applied.push(@early.remove(index))
+  held = Set.of(@early)
+  @early.extend(edits.filter(each => each.number >= @count_by(each.author) and not held.has(each)))
+  while @early.any(each => @is_ready(each)) {
+    for each in replace(edit @early, []).sorted_by(each => each.number) {
+      if @is_ready(each) { @apply(each) } else { @early.push(each) }
+    }
   }
 }
 
@@ -81,6 +100,5 @@ fn Model.is_ready(self, candidate: Edit) -> Bool {
     :delete(value) => value
   }
 
-  candidate.number == @count_by(candidate.author)
-    and (needed == 0 or @applied.any(each => each.change is :insert(node) and node.value == needed))
+  candidate.number == @count_by(candidate.author) and @inserted.has(needed)
 }

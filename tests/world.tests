@@ -19,6 +19,9 @@ pub data World {
   messages: List<Message> = [],
   snapshots: List<Snapshot> = [Snapshot { version: Version {}, shown: [] }],
   last_value: Int = 0,
+
+  // The chance that an edit is a paste or a cut, which may span several of the index's pieces.
+  long_chance: F64,
 }
 
 pub fn World.new(seed: u32) -> World {
@@ -27,6 +30,7 @@ pub fn World.new(seed: u32) -> World {
   World {
     rng,
     peers: ids.map(id => Peer { sequence: Sequence.new(id), model: Model { replica: id } }),
+    long_chance: if rng.chance(0.3) { 0.1 } else { 0.0 },
   }
 }
 
@@ -41,7 +45,7 @@ pub fn World.step(edit self) -> Int {
       recent = @messages.last_items(@rng.between(1, 12))
       @deliver(who, recent[@rng.below(recent.size)])
     }
-    8 => @messages.push(@message(who, @snapshots[@rng.below(@snapshots.size)].version))
+    8 => @messages.push(@message(who, @pick_version(who)))
     9 => @restart(who)
     else => @catch_up(who, @rng.below(@peers.size))
   }
@@ -66,27 +70,35 @@ fn World.pick_position(edit self, who: Int) -> Int {
   }
 }
 
+// Returns a version that some replica reported, or one that may be partway through an edit.
+fn World.pick_version(edit self, who: Int) -> Version {
+  if @rng.chance(0.5) { return @snapshots[@rng.below(@snapshots.size)].version }
+  @peers[who].sequence.version_after(@rng.below(@peers[who].sequence.edit_count() + 1))
+}
+
 fn World.insert(edit self, who: Int) {
   position = @pick_position(who)
-  values = List.filled_by(@rng.between(1, 3), offset => @last_value + 1 + offset)
+  count = if @rng.chance(@long_chance) { @rng.between(4, 300) } else { @rng.between(1, 3) }
+  values = List.filled_by(count, offset => @last_value + 1 + offset)
   @last_value += values.size
 
   edit peer = @peers[who]
   before = peer.sequence.version()
   peer.sequence.insert_all(position, values)
-  for offset, value in values { peer.model.insert(position + offset, value) }
+  peer.model.insert_all(position, values)
   peer.caret = position + if @rng.chance(0.7) { values.size } else { 0 }
   @messages.push(@message(who, before))
 }
 
 fn World.delete(edit self, who: Int) {
   end = @pick_position(who)
-  count = min(end, if @rng.chance(0.7) { 1 } else { @rng.between(2, 6) })
+  longest = if @rng.chance(2.0 * @long_chance) { 400 } else { 6 }
+  count = min(end, if longest == 6 and @rng.chance(0.7) { 1 } else { @rng.between(2, longest) })
 
   edit peer = @peers[who]
   before = peer.sequence.version()
   peer.sequence.delete(end - count, count)
-  for _ in 0..count { peer.model.delete(end - count) }
+  peer.model.delete(end - count, count)
   peer.caret = end - count
   @messages.push(@message(who, before))
 }

@@ -6,6 +6,9 @@
   that its author had seen.
 - **How is a past version named?** By a `Version` that some replica reported, or by how many edits
   this replica had applied at the time.
+- **Should a reused identity always be noticed?** The spec leaves unique identities to the user, so
+  it isn't (README.md says when). Noticing it would take a hash of each replica's edits in every
+  version and update, and so a new format.
 
 ## Rules that must always hold
 1. Replicas that hold the same edits show the same sequence, however those were ordered, split or

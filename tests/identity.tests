@@ -44,3 +44,24 @@ test "a replica is restored from a journal of updates in any order, unless one o
   restored.insert(2, 'c')
   expect restored.list() == ['b', 'a', 'c'] and restored.version().count_by(1) == 3
 }
+
+// This pins the limit that README.md warns of. Edits are told apart only by identity and number.
+test "an old save that has made as many edits as it lost, or more, goes unnoticed" {
+  var ann = Sequence<Char>.new(1), bo = Sequence<Char>.new(2)
+  ann.insert_all(0, "abc".char_list())
+  old_save = ann.full_update()
+  ann.insert_all(3, "de".char_list())
+  bo.apply(ann.full_update())
+
+  typed = each(0..=4)
+  var stale = Sequence.restore(1, [old_save])
+  stale.insert_all(0, "WXYZ"[..typed].char_list())
+  if typed < 2 {
+    expect stale.apply(bo.update_since(stale.version())) fails UnknownOwnEdits { replica: 1 }
+    return
+  }
+
+  stale.apply(bo.update_since(stale.version()))
+  bo.apply(stale.update_since(bo.version()))
+  expect stale.version() == bo.version() and stale.list() != bo.list()
+}

@@ -12,6 +12,7 @@ pub fn Batch.new() -> Batch<T> { Batch { runs: [], values: [] } }
 pub fn Batch.of(take runs: List<Run>, take values: List<T>) -> Batch<T>? {
   claim never panics
   claim (result is not none) == ((old values).size == (old runs).sum(run => run.inserted_count()))
+  claim if result is some(batch) { batch.runs == old runs and identical(batch.values, old values) }
 
   var left = values.size
   for run in runs {
@@ -24,6 +25,7 @@ pub fn Batch.of(take runs: List<Run>, take values: List<T>) -> Batch<T>? {
 
 pub fn Batch.push(edit self, run: Run, values: [T]) {
   require values.size == run.inserted_count()
+  claim @runs == old @runs + [run] and identical(@values, old @values + values)
 
   @runs.push(run)
   @values.extend(values)

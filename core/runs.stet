@@ -95,9 +95,18 @@ pub fn Run.portion<T: Any>(self, values: [T], first: Size, end: Size) -> (Run, [
   from values
   require @first <= first < end <= @end() and values.size == @inserted_count()
   claim never panics
-  claim result.0.first == first
+  claim result.0.replica == @replica
+    and result.0.first == first
     and result.0.end() == end
     and result.1.size == result.0.inserted_count()
+
+  // Each edit does what it did in the whole run, and each insertion keeps its own value.
+  claim every number in first..end {
+    every action: Action { result.0.does(number - first, action) == @does(number - @first, action) }
+  }
+
+  claim result.1.size == if values.is_empty() { 0 } else { end - first }
+  claim every offset, value in result.1 { identical(value, values[first - @first + offset]) }
 
   run = @slice(first - @first, end - @first)
   (run, if values.is_empty() { values } else { values[first - @first..end - @first] })

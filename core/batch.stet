@@ -12,7 +12,9 @@ pub fn Batch.new() -> Batch<T> { Batch { runs: [], values: [] } }
 pub fn Batch.of(take runs: List<Run>, take values: List<T>) -> Batch<T>? {
   claim never panics
   claim (result is not none) == ((old values).size == (old runs).sum(run => run.inserted_count()))
-  claim if result is some(batch) { batch.runs == old runs and identical(batch.values, old values) }
+  claim if result is some(batch) {
+    batch.runs == old runs and identical(batch.values, old values)
+  }
 
   var left = values.size
   for run in runs {

@@ -5,7 +5,10 @@
 // logarithmic time. Elements are only ever hidden, so nodes split and never merge. A branch also
 // knows the least depths under each child, which is how the ends of a Fugue subtree are found.
 
+part proofs/order, proofs/order_edits
+
 import ./ids { ElementId, ReplicaId, Side }
+import ./items { Item, are_deeper, chain, edge, spliced, visible_count }
 import ./pieces { Depth, Element, Piece, max_piece_size }
 
 // An empty piece at each end means that every element has a spot before it and a spot after it. It
@@ -26,10 +29,17 @@ pub const start = Spot { leaf: 0, piece: 0, offset: 0 }
 type NodeIndex = u32
 
 // A leaf has only pieces, and a branch has only children.
-type Node { parent: Link? = none, pieces: List<Piece> = [], children: List<Child> = [] }
+type Node {
+  parent: Link? = none,
+  pieces: List<Piece> = [],
+  children: List<Child> = [],
+  height: ProofOnly<Int> = proof_only(0),
+}
+
+fn Node.width(self) -> Size { @pieces.size + @children.size }
 
 data Link { branch: NodeIndex, slot: Size }
-data Child { node: NodeIndex, visible: Size, least: Depth }
+data Child { node: NodeIndex, visible: Size, least: Depth, items: ProofOnly<List<Item>> }
 
 pub type Order {
   nodes: List<Node>,
@@ -43,25 +53,55 @@ pub type Order {
 
   // The number of visible elements.
   pub readonly size: Size,
+
+  // The plain list that the tree stands for, with an edge at each end. The methods' claims say what
+  // they do in terms of it.
+  pub readonly items: ProofOnly<List<Item>>,
 }
 
 pub fn Order.new(fanout: Size = 32) -> Order {
   require fanout >= 4
+  claim result.is_valid() and result.items == [edge(), edge()]
+  claim every replica: ReplicaId { result.element_count(replica) == 0 }
 
-  Order { nodes: [Node { pieces: [boundary, boundary] }], root: 0, leaves: Map(), fanout, size: 0 }
+  Order {
+    nodes: [Node { pieces: [boundary, boundary] }],
+    root: 0,
+    leaves: Map(),
+    fanout,
+    size: 0,
+    items: proof_only([edge(), edge()]),
+  }
 }
 
 // Counts a replica's elements, including the hidden ones.
 pub fn Order.element_count(self, replica: ReplicaId) -> Size { @leaves.get(replica)?.size else 0 }
 
+pub spec fn Order.has_counts_of(self, other: Order) -> Bool {
+  every replica: ReplicaId { @element_count(replica) == other.element_count(replica) }
+}
+
 pub fn Order.has(self, id: ElementId) -> Bool { id.number < @element_count(id.replica) }
 
-pub fn Order.element(self, spot: Spot) -> Element { @piece(spot).element(spot.offset) }
+pub fn Order.element(self, spot: Spot) -> Element {
+  proved require @is_valid() and @holds(spot)
+  claim 0 <= @index(spot) < @items.size
+  claim result.item() == @items[@index(spot)]
+    or (@items[@index(spot)] == edge() and result.item() == Item { ..edge(), number: 0 })
+
+  proof @spot_is_placed(spot)
+  @piece(spot).element(spot.offset)
+}
 
 fn Order.piece(self, spot: Spot) -> read Piece { @nodes[spot.leaf].pieces[spot.piece] }
 
 // Returns the elements from this spot to the end of its piece, but no more than `limit`.
 pub fn Order.stretch(self, spot: Spot, limit: Size) -> Piece {
+  proved require @is_valid() and @holds(spot) and @items[@index(spot)] != edge() and limit > 0
+  claim 0 < result.size <= limit and @index(spot) + result.size <= @items.size
+  claim result.items() == @items[@index(spot)..@index(spot) + result.size]
+
+  proof @spot_is_placed(spot)
   piece = @piece(spot)
   piece.slice(spot.offset, min(piece.size, spot.offset + limit))
 }
@@ -69,20 +109,38 @@ pub fn Order.stretch(self, spot: Spot, limit: Size) -> Piece {
 // Finds the visible element at a position.
 pub fn Order.spot_at(self, position: Int) -> Spot {
   require 0 <= position < @size
+  proved require @is_valid()
+  claim @holds(result)
+  claim @items[@index(result)].is_visible and visible_count(@items[..@index(result)]) == position
 
+  proof @root_is_placed()
   var node = @root, rest = position
   while not @nodes[node].children.is_empty() {
+    invariant node < @nodes.size and rest >= 0 and @visible_before(node, 0) + rest == position
+
     children = @nodes[node].children[..]
     var slot = 0
     while rest >= children[slot].visible {
+      invariant slot <= children.size and rest >= 0
+      invariant @visible_before(node, slot) + rest == position
+
+      proof @child_is_placed(node, slot)
       rest -= children[slot].visible
       slot += 1
     }
 
+    proof @child_is_placed(node, slot)
     node = children[slot].node
   }
 
   for index, piece in @nodes[node].pieces {
+    invariant rest >= 0 and @visible_before(node, index) + rest == position
+
+    proof @piece_is_placed(node, index)
+    proof if rest < piece.visible_size() {
+      @spot_is_placed(Spot { leaf: node, piece: index, offset: rest })
+    }
+
     if rest < piece.visible_size() { return Spot { leaf: node, piece: index, offset: rest } }
     rest -= piece.visible_size()
   }
@@ -91,56 +149,122 @@ pub fn Order.spot_at(self, position: Int) -> Spot {
 }
 
 pub fn Order.spot_of(self, id: ElementId) -> Spot {
+  proved require @is_valid()
+  claim @holds(result) and @items[@index(result)].has_id(id)
+
   leaves = @leaves.get(id.replica) else panic("only elements that were inserted are looked up")
   leaf = leaves[id.number]
   pieces = @nodes[leaf].pieces[..]
   index = pieces.find_where(piece => piece.has(id)) else panic("an element is in its own leaf")
-  Spot { leaf, piece: index, offset: id.number - pieces[index].first.number }
+  spot = Spot { leaf, piece: index, offset: id.number - pieces[index].first.number }
+  proof @spot_is_placed(spot)
+  spot
 }
 
 // Counts the visible elements before a spot.
 pub fn Order.position_of(self, spot: Spot) -> Size {
+  proved require @is_valid() and @holds(spot)
+  claim result == visible_count(@items[..@index(spot)])
+
+  proof @spot_is_placed(spot)
+  spec wanted = visible_count(@items[..@index(spot)])
   var position = if @piece(spot).is_visible { spot.offset } else { 0 }
-  for piece in @nodes[spot.leaf].pieces[..spot.piece] { position += piece.visible_size() }
+  for index, piece in @nodes[spot.leaf].pieces[..spot.piece] {
+    invariant position + @visible_before(spot.leaf, 0) + @visible_before(spot.leaf, spot.piece)
+      == wanted + @visible_before(spot.leaf, index)
+
+    proof @piece_is_placed(spot.leaf, index)
+    position += piece.visible_size()
+  }
 
   var node = spot.leaf
   while @nodes[node].parent is some(link) {
-    for child in @nodes[link.branch].children[..link.slot] { position += child.visible }
+    invariant node < @nodes.size and position + @visible_before(node, 0) == wanted
+
+    proof @parent_is_placed(node)
+    for slot, child in @nodes[link.branch].children[..link.slot] {
+      invariant position + @visible_before(link.branch, 0) + @visible_before(node, 0)
+        == wanted + @visible_before(link.branch, slot)
+
+      proof @child_is_placed(link.branch, slot)
+      position += child.visible
+    }
+
     node = link.branch
   }
 
+  proof @root_is_placed()
   position
 }
 
 // Returns the next spot, whether or not it's visible. There's none after the last boundary.
-pub fn Order.after(self, spot: Spot) -> Spot { @next_within(spot, :left, Int.max_value()) }
+pub fn Order.after(self, spot: Spot) -> Spot {
+  proved require @is_valid() and @holds(spot)
+  claim @holds(result) and @index(result) == @index(spot) + 1
+
+  next = @next_within(spot, :left, Int.max_value())
+  prove @items[@index(spot) + 1].depth(:left) <= Int.max_value()
+  next
+}
 
 // Returns the previous spot, whether or not it's visible. There's none before `start`.
-pub fn Order.before(self, spot: Spot) -> Spot { @previous_within(spot, :left, Int.max_value()) }
+pub fn Order.before(self, spot: Spot) -> Spot {
+  proved require @is_valid() and @holds(spot)
+  claim @holds(result) and @index(result) == @index(spot) - 1
+
+  previous = @previous_within(spot, :left, Int.max_value())
+  prove @items[@index(spot) - 1].depth(:left) <= Int.max_value()
+  previous
+}
 
 // Finds the nearest later spot whose depth on one side is at most `limit`.
 pub fn Order.next_within(self, spot: Spot, side: Side, limit: Int) -> Spot {
+  proved require @is_valid() and @holds(spot)
+  claim @holds(result) and @index(result) > @index(spot)
+  claim @items[@index(result)].depth(side) <= limit
+  claim are_deeper(@items, @index(spot) + 1, @index(result), side, limit)
+
   // Depth never falls within a piece, so only the front of what's left of each piece matters.
+  proof @piece_is_placed(spot.leaf, spot.piece)
   if spot.offset + 1 < @piece(spot).size {
     next = Spot { ..spot, offset: spot.offset + 1 }
     if @element(next).depth.on(side) <= limit { return next }
   }
 
   // Climb until something to the right is shallow enough, and then descend into it.
+  spec origin = @index(spot)
   var node = spot.leaf, first = spot.piece + 1
   loop {
+    invariant node < @nodes.size and first <= @nodes[node].width() and origin < @gap(node, first)
+    invariant are_deeper(@items, origin + 1, @gap(node, first), side, limit)
+
+    proof @node_is_placed(node)
     pieces = @nodes[node].pieces[..]
     for index in first..pieces.size {
+      invariant origin < @gap(node, index)
+      invariant are_deeper(@items, origin + 1, @gap(node, index), side, limit)
+
+      proof @piece_is_placed(node, index)
       if pieces[index].depth.on(side) <= limit {
         return Spot { leaf: node, piece: index, offset: 0 }
       }
     }
 
     children = @nodes[node].children[..]
-    while first < children.size and children[first].least.on(side) > limit { first += 1 }
+    spec skipped = if children.is_empty() { pieces.size - first } else { 0 }
+    while first < children.size and children[first].least.on(side) > limit {
+      invariant first + skipped <= @nodes[node].width() and origin < @gap(node, first + skipped)
+      invariant are_deeper(@items, origin + 1, @gap(node, first + skipped), side, limit)
+
+      proof @child_is_placed(node, first)
+      first += 1
+    }
+
     if first < children.size {
+      proof @child_is_placed(node, first)
       (node, first) = (children[first].node, 0)
     } else {
+      proof @parent_is_placed(node)
       link = @nodes[node].parent else panic("the last boundary ends every search")
       (node, first) = (link.branch, link.slot + 1)
     }
@@ -149,21 +273,40 @@ pub fn Order.next_within(self, spot: Spot, side: Side, limit: Int) -> Spot {
 
 // Finds the nearest earlier spot whose depth on one side is at most `limit`.
 pub fn Order.previous_within(self, spot: Spot, side: Side, limit: Int) -> Spot {
+  proved require @is_valid() and @holds(spot)
+  claim @holds(result) and @index(result) < @index(spot)
+  claim @items[@index(result)].depth(side) <= limit
+  claim are_deeper(@items, @index(result) + 1, @index(spot), side, limit)
+
+  proof @piece_is_placed(spot.leaf, spot.piece)
   if spot.offset > 0 and @piece(spot).depth.on(side) <= limit {
     return Spot { ..spot, offset: last_within(@piece(spot).slice(0, spot.offset), side, limit) }
   }
 
+  spec origin = @index(spot)
   var node = spot.leaf, end = spot.piece
   loop {
-    Node { parent, pieces, children } = @nodes[node]
+    invariant node < @nodes.size and end <= @nodes[node].width() and @gap(node, end) <= origin
+    invariant are_deeper(@items, @gap(node, end), origin, side, limit)
+
+    Node { parent, pieces, children, .. } = @nodes[node]
     if pieces.first_items(end).find_last_where(piece => piece.depth.on(side) <= limit)
         is some(index) {
+      proof @piece_is_placed(node, index)
+      proof @slots_are_deeper(node, index + 1, end, side, limit)
       return Spot { leaf: node, piece: index, offset: last_within(pieces[index], side, limit) }
     }
 
-    if children.first_items(end).last_where(child => child.least.on(side) <= limit) is some(child) {
-      (node, end) = (child.node, @fanout)
+    if children.first_items(end).find_last_where(child => child.least.on(side) <= limit)
+        is some(slot) {
+      proof @child_is_placed(node, slot)
+      proof @slots_are_deeper(node, slot + 1, end, side, limit)
+      node = children[slot].node
+      end = @nodes[node].width()
     } else {
+      proof @node_is_placed(node)
+      proof @slots_are_deeper(node, 0, end, side, limit)
+      proof @parent_is_placed(node)
       link = parent else panic("the first boundary ends every search")
       (node, end) = (link.branch, link.slot)
     }
@@ -191,51 +334,157 @@ pub fn Order.each_piece(self, visit: fn(Piece)) {
 // Adds a replica's next `count` elements just before a spot. The first is at `depth`, and each of
 // the others is a right child of the one before it.
 pub fn Order.insert_before(edit self, spot: Spot, replica: ReplicaId, depth: Depth, count: Size) {
+  spec at = (old self).index(spot)
+  spec number = (old self).element_count(replica)
+  spec head = Item { replica, number, left: depth.left, right: depth.right, is_visible: true }
+
+  proved require @is_valid() and @holds(spot) and depth.right >= 1
+  proved require every item in @items { item.replica != replica or item.number < number }
+  claim @is_valid() and @items == spliced(old @items, at, at, chain(head, count))
+  claim every other: ReplicaId {
+    @element_count(other)
+      == (old self).element_count(other) + if other == replica { count } else { 0 }
+  }
+
   var next = spot, done = 0
   while done < count {
+    invariant done <= count and @is_valid()
+    invariant @items == spliced(old @items, at, at, chain(head, done))
+    invariant done == count or (@holds(next) and @index(next) == at + done)
+    invariant every other: ReplicaId {
+      @element_count(other)
+        == (old self).element_count(other) + if other == replica { done } else { 0 }
+    }
+
     size = min(count - done, max_piece_size)
-    edit leaves = @leaves.get_or_insert(replica, [])
-    first = ElementId { replica, number: leaves.size }
-    leaves.grow_by(size, next.leaf)
-
-    edit pieces = @nodes[next.leaf].pieces
-    piece = Piece { first, depth: depth.below(:right, done), size: u8(size), is_visible: true }
-    index = cut(edit pieces, next.piece, next.offset)
-    if index == 0 or not pieces[index - 1].absorb(piece) { pieces.insert(index, piece) }
-
-    @tell_ancestors(next.leaf, size, piece.depth)
-    @split_if_full(next.leaf)
+    last = @insert_piece(next, replica, depth.below(:right, done), size)
+    proof chain_grows(old @items, at, head, done, size)
     done += size
-    if done < count { next = @after(@spot_of(first.plus(size - 1))) }
+    if done < count { next = @after(@spot_of(last)) }
   }
+}
+
+// Does the same for elements that fit in one piece, and returns the id of the last.
+fn Order.insert_piece(
+  edit self,
+  spot: Spot,
+  replica: ReplicaId,
+  depth: Depth,
+  size: Size,
+) -> ElementId {
+  spec at = (old self).index(spot)
+  spec number = (old self).element_count(replica)
+  spec head = Item { replica, number, left: depth.left, right: depth.right, is_visible: true }
+
+  proved require @is_valid() and @holds(spot) and depth.right >= 1 and size >= 1
+  claim @is_valid() and @items == spliced(old @items, at, at, chain(head, size))
+  claim result.replica == replica and result.number == number + size - 1
+  claim every other: ReplicaId {
+    @element_count(other)
+      == (old self).element_count(other) + if other == replica { size } else { 0 }
+  }
+
+  spec was = self
+  edit leaves = @leaves.get_or_insert(replica, [])
+  first = ElementId { replica, number: leaves.size }
+  leaves.grow_by(size, spot.leaf)
+
+  piece = Piece { first, depth, size: u8(size), is_visible: true }
+  add_piece(edit @nodes[spot.leaf].pieces, spot.piece, spot.offset, piece)
+  proof leaf_is_spliced(was, self, spot, 0, piece.items(), depth)
+  @tell_ancestors(spot.leaf, size, depth)
+  @split_if_full(spot.leaf)
+  first.plus(size - 1)
 }
 
 // Hides the elements of `stretch(spot, limit)`, and returns what they were before.
 pub fn Order.hide(edit self, spot: Spot, limit: Size) -> Piece {
+  spec at = (old self).index(spot)
+
+  proved require @is_valid() and @holds(spot) and @items[at] != edge() and limit > 0
+  claim 0 < result.size <= limit and at + result.size <= old @items.size
+  claim result.items() == (old @items)[at..at + result.size]
+  claim @is_valid()
+  claim @items
+    == spliced(old @items, at, at + result.size, Piece { ..result, is_visible: false }.items())
+  claim @has_counts_of(old self)
+
   stretch = @stretch(spot, limit)
   if stretch.visible_size() == 0 { return stretch }
 
-  edit pieces = @nodes[spot.leaf].pieces
-  index = cut(edit pieces, spot.piece, spot.offset)
-  _ = cut(edit pieces, index, stretch.size)
-  pieces[index].is_visible = false
-
-  // Without this, each press of a delete key would leave a piece behind.
-  join(edit pieces, index + 1)
-  join(edit pieces, index)
-
+  spec was = self
+  proof @spot_is_placed(spot)
+  hide_part(edit @nodes[spot.leaf].pieces, spot.piece, spot.offset, stretch.size)
+  proof leaf_is_spliced(
+    was,
+    self,
+    spot,
+    stretch.size,
+    Piece { ..stretch, is_visible: false }.items(),
+    stretch.depth,
+  )
   @tell_ancestors(spot.leaf, -Int(stretch.size), stretch.depth)
   @split_if_full(spot.leaf)
   stretch
 }
 
+// Puts a new piece at this offset in the piece at `index`.
+fn add_piece(edit pieces: List<Piece>, index: Size, offset: Size, piece: Piece) {
+  spec at = spread((old pieces)[..index]).size + offset
+
+  proved require index < pieces.size and offset < max(pieces[index].size, 1)
+  proved require are_proper(pieces) and piece.size > 0 and is_proper(piece)
+  claim are_proper(pieces) and at <= spread(old pieces).size
+  claim spread(pieces) == spliced(spread(old pieces), at, at, piece.items())
+
+  place = cut(edit pieces, index, offset)
+  spec parted = pieces
+  if place == 0 or not pieces[place - 1].absorb(piece) {
+    pieces.insert(place, piece)
+    proof spread_replaces(parted, place, place, [piece], pieces)
+  } else {
+    proof spread_replaces(parted, place - 1, place, [pieces[place - 1]], pieces)
+    proof spread_splits(parted, place - 1)
+  }
+}
+
+// Hides `count` elements of the piece at `index`, from an offset on.
+fn hide_part(edit pieces: List<Piece>, index: Size, offset: Size, count: Size) {
+  spec at = spread((old pieces)[..index]).size + offset
+  spec hidden = Piece { ..(old pieces)[index], is_visible: false }.items()[offset..offset + count]
+
+  proved require index < pieces.size and count > 0 and offset + count <= pieces[index].size
+  proved require are_proper(pieces)
+  claim are_proper(pieces) and at + count <= spread(old pieces).size
+  claim spread(pieces) == spliced(spread(old pieces), at, at + count, hidden)
+
+  place = cut(edit pieces, index, offset)
+  _ = cut(edit pieces, place, count)
+  spec parted = pieces
+  pieces[place].is_visible = false
+  prove pieces[place].items() == hidden
+  proof spread_replaces(parted, place, place + 1, [pieces[place]], pieces)
+
+  // Without this, each press of a delete key would leave a piece behind.
+  join(edit pieces, place + 1)
+  join(edit pieces, place)
+}
+
 // Makes a piece begin at this offset in the piece at `index`, and returns its index.
 fn cut(edit pieces: List<Piece>, index: Size, offset: Size) -> Size {
+  proved require are_proper(pieces) and index < pieces.size and offset <= pieces[index].size
+  claim are_proper(pieces) and spread(pieces) == spread(old pieces)
+  claim result <= pieces.size
+  claim spread(pieces[..result]).size == spread((old pieces)[..index]).size + offset
+
   piece = pieces[index]
   if offset == 0 { return index }
+  proof spread_splits(pieces, index)
   if offset < piece.size {
     pieces[index] = piece.slice(0, offset)
     pieces.insert(index + 1, piece.slice(offset, piece.size))
+    proof spread_replaces(old pieces, index, index + 1, [pieces[index], pieces[index + 1]], pieces)
+    proof spread_splits(pieces, index)
   }
 
   index + 1
@@ -243,52 +492,127 @@ fn cut(edit pieces: List<Piece>, index: Size, offset: Size) -> Size {
 
 // Merges the piece at `index` into the one before it, if it can.
 fn join(edit pieces: List<Piece>, index: Size) {
-  if 0 < index < pieces.size and pieces[index - 1].absorb(pieces[index]) { pieces.remove(index) }
+  proved require are_proper(pieces)
+  proved require if 0 < index < pieces.size { pieces[index - 1].size + pieces[index].size > 0 }
+  claim are_proper(pieces) and spread(pieces) == spread(old pieces)
+
+  if 0 < index < pieces.size and pieces[index - 1].absorb(pieces[index]) {
+    pieces.remove(index)
+    proof spread_replaces(old pieces, index - 1, index + 1, [pieces[index - 1]], pieces)
+  }
 }
 
 // Records that a leaf's visible elements have changed in number, and that it has one at `depth`.
 fn Order.tell_ancestors(edit self, leaf: NodeIndex, change: Int, depth: Depth) {
+  spec was = (old self).recorded(leaf)
+  spec now = (old @nodes)[leaf].items()
+  spec at = offset(old @nodes, leaf)
+
+  proved require leaf < @nodes.size and @is_sound_except(leaf)
+  proved require is_change(was, now, change, depth)
+  claim @is_valid() and @nodes.size == old @nodes.size and at + was.size <= old @items.size
+  claim @items == spliced(old @items, at, at + was.size, now)
+
   var node = leaf
   while @nodes[node].parent is some(link) {
+    spec inner = at - offset(old @nodes, node)
+
+    invariant node < @nodes.size == old @nodes.size and @is_sound_except(node)
+    invariant @items == old @items and have_same_links(@nodes, old @nodes)
+    invariant every index, above in @nodes {
+      above.height <= @nodes[node].height or identical(above, (old @nodes)[index])
+    }
+
+    invariant is_change(@recorded(node), @nodes[node].items(), change, depth)
+    invariant lies_at(was, @recorded(node), inner)
+    invariant @nodes[node].items() == spliced(@recorded(node), inner, inner + was.size, now)
+
+    spec before = self
     edit child = @nodes[link.branch].children[link.slot]
     child.visible += change
     child.least = child.least.min(depth)
+    child.items = proof_only(before.nodes[node].items())
+    proof change_climbs(before, self, node, link, change, depth)
+    proof splices_nest(
+      before.recorded(link.branch),
+      gathered(before.nodes[link.branch].children[..link.slot]).size,
+      before.recorded(node),
+      inner,
+      was,
+      now,
+    )
+    proof unfold offset(old @nodes, node)
     node = link.branch
   }
 
+  proof unfold offset(old @nodes, node)
   @size += change
+  @items = proof_only(@nodes[node].items())
 }
 
 // Splits a leaf that has outgrown the fanout, and then each branch above it that has.
 fn Order.split_if_full(edit self, leaf: NodeIndex) {
+  proved require @is_valid()
+  claim @is_valid() and @items == old @items and @has_counts_of(old self)
+
   var node = leaf
-  while @nodes[node].pieces.size + @nodes[node].children.size > @fanout {
+  while @nodes[node].width() > @fanout {
+    invariant @is_valid() and @items == old @items and @has_counts_of(old self)
+
     parent = @nodes[node].parent else @add_root()
-    Link { branch, slot } = parent
-    sibling = @split_off_back(node)
-    @nodes[branch].children[slot] = @describe(node)
-    @nodes[branch].children.insert(slot + 1, @describe(sibling))
-    @link_children(branch, slot + 1)
-    node = branch
+    @split(node, parent)
+    node = parent.branch
   }
+}
+
+// Moves the back half of a node to a new sibling.
+fn Order.split(edit self, node: NodeIndex, parent: Link) {
+  proved require @is_valid() and node < @nodes.size and @nodes[node].parent == parent
+  claim @is_valid() and @has_counts_of(old self)
+
+  Link { branch, slot } = parent
+  sibling = @split_off_back(node)
+  @nodes[branch].children[slot] = @describe(node)
+  @nodes[branch].children.insert(slot + 1, @describe(sibling))
+  @link_children(branch, slot + 1)
+  proof split_is_sound(old self, self, node, parent)
 }
 
 // Puts a new root above the old one, and returns the old one's link to it.
 fn Order.add_root(edit self) -> Link {
-  @root = @add_node(Node { children: [@describe(@root)] })
+  proved require @is_valid()
+  claim @is_valid() and @nodes.size > old @nodes.size and @nodes[old @root].parent == result
+
+  @root =
+    @add_node(Node { children: [@describe(@root)], height: proof_only(@nodes[@root].height + 1) })
   @link_children(@root, 0)
   Link { branch: @root, slot: 0 }
 }
 
 // Moves the back half of a node to a new node, which has no parent yet.
 fn Order.split_off_back(edit self, node: NodeIndex) -> NodeIndex {
+  spec was = (old @nodes)[node]
+  spec half = was.children.size / 2
+
+  proved require are_linked(@nodes, @root) and node < @nodes.size
+  claim result == old @nodes.size and @nodes.size == result + 1
+  claim are_halves(@nodes[node], @nodes[result], was) and @nodes[result].parent is none
+  claim every index, other in old @nodes {
+    (index == node or has_same_contents(@nodes[index], other))
+      and has_moved(@nodes[index].parent, other.parent, node, half, result, -half)
+  }
+
+  claim @has_counts_of(old self)
+
   edit front = @nodes[node]
   pieces = front.pieces.split_off(front.pieces.size / 2)
   children = front.children.split_off(front.children.size / 2)
-  back = @add_node(Node { pieces, children })
+  back = @add_node(Node { pieces, children, height: proof_only(was.height) })
 
   @link_children(back, 0)
   for piece in @nodes[back].pieces {
+    invariant @has_counts_of(old self)
+
     if edit @leaves.get(piece.first.replica) is some(leaves) {
       leaves[piece.first.number..piece.first.number + piece.size].fill(back)
     }
@@ -305,7 +629,18 @@ fn Order.add_node(edit self, take node: Node) -> NodeIndex {
 
 // Tells the children from `first_slot` on where they are.
 fn Order.link_children(edit self, branch: NodeIndex, first_slot: Size) {
+  spec children = (old @nodes)[branch].children
+
+  proved require branch < @nodes.size and first_slot <= children.size
+  proved require every later in 0..children.size {
+    every slot in 0..later { children[slot].node != children[later].node }
+  }
+
+  claim are_relinked(@nodes, old @nodes, branch, first_slot, children.size)
+
   for slot in first_slot..@nodes[branch].children.size {
+    invariant are_relinked(@nodes, old @nodes, branch, first_slot, slot)
+
     child = @nodes[branch].children[slot].node
     @nodes[child].parent = Link { branch, slot }
   }
@@ -313,15 +648,28 @@ fn Order.link_children(edit self, branch: NodeIndex, first_slot: Size) {
 
 // Works out a parent's entry for a node.
 fn Order.describe(self, node: NodeIndex) -> Child {
+  proved require node < @nodes.size and every child in @nodes[node].children { child.is_accurate() }
+  proved require are_proper(@nodes[node].pieces)
+  claim result.node == node and result.items == @nodes[node].items() and result.is_accurate()
+
   Node { pieces, children, .. } = @nodes[node]
   var visible = 0, least = pieces.first()?.depth else children[0].least
-  for piece in pieces {
+  for index, piece in pieces {
+    invariant visible == visible_count(spread(pieces[..index]))
+    invariant are_below(spread(pieces[..index]), least)
+
+    proof spread_splits(pieces, index)
     (visible, least) = (visible + piece.visible_size(), least.min(piece.depth))
   }
 
-  for child in children {
+  for slot, child in children {
+    invariant visible == visible_count(spread(pieces)) + visible_count(gathered(children[..slot]))
+    invariant are_below(spread(pieces), least) and are_below(gathered(children[..slot]), least)
+
+    proof gathered_splits(children, slot)
+    prove child.is_accurate()
     (visible, least) = (visible + child.visible, least.min(child.least))
   }
 
-  Child { node, visible, least }
+  Child { node, visible, least, items: proof_only(@nodes[node].items()) }
 }

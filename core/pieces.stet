@@ -1,6 +1,7 @@
 // A piece is a stretch of neighboring elements that the index stores as one record.
 
 import ./ids { ElementId, Side }
+import ./items { Item, chain, edge, visible_count }
 
 // Moving a piece to another leaf of the index takes a step for each of its elements, so a long run
 // is stored as several pieces.
@@ -39,7 +40,25 @@ pub fn Piece.element(self, offset: Size) -> Element {
   Element { id: @first.plus(offset), depth: @depth.below(:right, offset), is_visible: @is_visible }
 }
 
+pub spec fn Element.item(self) -> Item {
+  Item {
+    replica: @id.replica,
+    number: @id.number,
+    left: @depth.left,
+    right: @depth.right,
+    is_visible: @is_visible,
+  }
+}
+
+// Lists the elements. An empty piece stands for one end of the sequence.
+pub spec fn Piece.items(self) -> List<Item> {
+  if @size == 0 { return [edge()] }
+  chain(Element { id: @first, depth: @depth, is_visible: @is_visible }.item(), @size)
+}
+
 pub fn Piece.visible_size(self) -> Size {
+  claim result == visible_count(@items())
+
   if @is_visible { @size } else { 0 }
 }
 
@@ -52,6 +71,7 @@ pub fn Piece.slice(self, start: Size, end: Size) -> Piece {
   require start <= end <= @size
   claim result.size == end - start
   claim every offset in 0..end - start { result.element(offset) == @element(start + offset) }
+  claim if start < end { result.items() == @items()[start..end] }
 
   Element { id, depth, is_visible } = @element(start)
   Piece { first: id, depth, size: u8(end - start), is_visible }
@@ -64,6 +84,12 @@ pub fn Piece.absorb(edit self, next: Piece) -> Bool {
   claim if result {
     every offset in 0..next.size { @element(old @size + offset) == next.element(offset) }
   }
+
+  claim if result and old @size > 0 and next.size > 0 {
+    @items() == (old self).items() + next.items()
+  }
+
+  claim result or self == old self
 
   size = Int(@size) + next.size
   if size > max_piece_size or @element(@size) != next.element(0) { return false }

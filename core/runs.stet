@@ -102,7 +102,9 @@ pub fn Run.portion<T: Any>(self, values: [T], first: Size, end: Size) -> (Run, [
 
   // Each edit does what it did in the whole run, and each insertion keeps its own value.
   claim every number in first..end {
-    every action: Action { result.0.does(number - first, action) == @does(number - @first, action) }
+    every action: Action {
+      result.0.does(number - first, action) == @does(number - @first, action)
+    }
   }
 
   claim result.1.size == if values.is_empty() { 0 } else { end - first }

@@ -44,3 +44,60 @@ pub spec fn spliced<T: Exact>(all: [T], start: Int, end: Int, added: [T]) -> Lis
 pub spec fn are_deeper(items: [Item], start: Int, end: Int, side: Side, limit: Int) -> Bool {
   0 <= start and end <= items.size and every at in start..end { items[at].depth(side) > limit }
 }
+
+// Builds an id from a number that a claim has worked out. No element's number is out of range.
+pub spec fn id_of(replica: ReplicaId, number: Int) -> ElementId {
+  ElementId { replica, number: if 0 <= number <= 1 << 56 { number } else { 0 } }
+}
+
+// Lists the ids of the visible items.
+pub spec fn shown_ids(items: [Item]) -> List<ElementId> {
+  opaque
+
+  claim result.size == visible_count(items)
+
+  items.filter(item => item.is_visible).map(item => id_of(item.replica, item.number))
+}
+
+// Whether an id is one of `count` consecutive ones.
+pub spec fn is_among(id: ElementId, first: ElementId, count: Int) -> Bool {
+  id.replica == first.replica and first.number <= id.number < first.number + count
+}
+
+pub spec fn id_range(first: ElementId, count: Int) -> List<ElementId> {
+  opaque
+
+  claim result.size == max(count, 0)
+  claim every offset, id in result { id == id_of(first.replica, first.number + offset) }
+
+  range_list(0, count).map(offset => id_of(first.replica, first.number + offset))
+}
+
+pub proof fn shown_ids_add_up(front: [Item], middle: [Item], back: [Item]) {
+  claim shown_ids(front + middle + back) == shown_ids(front) + shown_ids(middle) + shown_ids(back)
+}
+
+pub proof fn chain_is_shown(head: Item, count: Int) {
+  require 0 <= head.number <= 1 << 56
+  claim shown_ids(chain(head, count))
+    == if head.is_visible { id_range(id_of(head.replica, head.number), count) } else { [] }
+
+  prove chain(head, count).filter(item => item.is_visible)
+    == if head.is_visible { chain(head, count) } else { [] }
+}
+
+// Replacing some items replaces their ids, at the position of the first.
+pub proof fn shown_ids_follow(items: [Item], start: Int, end: Int, added: [Item]) {
+  require 0 <= start <= end <= items.size
+
+  spec position = visible_count(items[..start])
+  spec removed = shown_ids(items[start..end])
+  claim position + removed.size <= shown_ids(items).size
+  claim shown_ids(items)[position..position + removed.size] == removed
+  claim shown_ids(spliced(items, start, end, added))
+    == spliced(shown_ids(items), position, position + removed.size, shown_ids(added))
+
+  prove items == items[..start] + items[start..end] + items[end..]
+  shown_ids_add_up(items[..start], items[start..end], items[end..])
+  shown_ids_add_up(items[..start], added, items[end..])
+}

@@ -27,13 +27,19 @@ pub type Spot { leaf: NodeIndex, piece: Size, offset: Size }
 pub const start = Spot { leaf: 0, piece: 0, offset: 0 }
 
 type NodeIndex = u32
+pub type Fanout = Size where it >= 4
+
+pub const default_fanout = 32
 
 // A leaf has only pieces, and a branch has only children.
 type Node {
   parent: Link? = none,
   pieces: List<Piece> = [],
   children: List<Child> = [],
+
+  // These say that the links lead up, and that `start` is reached by first children alone.
   height: ProofOnly<Int> = proof_only(0),
+  is_first: ProofOnly<Bool> = proof_only(true),
 }
 
 fn Node.width(self) -> Size { @pieces.size + @children.size }
@@ -49,7 +55,7 @@ pub type Order {
   leaves: Map<ReplicaId, List<NodeIndex>>,
 
   // The most pieces or children that a node keeps. Tests use a small one to get a tall tree.
-  fanout: Size,
+  fanout: Fanout,
 
   // The number of visible elements.
   pub readonly size: Size,
@@ -59,8 +65,7 @@ pub type Order {
   pub readonly items: ProofOnly<List<Item>>,
 }
 
-pub fn Order.new(fanout: Size = 32) -> Order {
-  require fanout >= 4
+pub fn Order.new(fanout: Fanout = default_fanout) -> Order {
   claim result.is_valid() and result.items == [edge(), edge()]
   claim every replica: ReplicaId { result.element_count(replica) == 0 }
 
@@ -79,6 +84,13 @@ pub fn Order.element_count(self, replica: ReplicaId) -> Size { @leaves.get(repli
 
 pub spec fn Order.has_counts_of(self, other: Order) -> Bool {
   every replica: ReplicaId { @element_count(replica) == other.element_count(replica) }
+}
+
+// Whether one replica has `count` more elements than it had, and the others have as many.
+pub spec fn Order.has_grown(self, was: Order, replica: ReplicaId, count: Int) -> Bool {
+  every other: ReplicaId {
+    @element_count(other) == was.element_count(other) + if other == replica { count } else { 0 }
+  }
 }
 
 pub fn Order.has(self, id: ElementId) -> Bool { id.number < @element_count(id.replica) }
@@ -341,20 +353,14 @@ pub fn Order.insert_before(edit self, spot: Spot, replica: ReplicaId, depth: Dep
   proved require @is_valid() and @holds(spot) and depth.right >= 1
   proved require every item in @items { item.replica != replica or item.number < number }
   claim @is_valid() and @items == spliced(old @items, at, at, chain(head, count))
-  claim every other: ReplicaId {
-    @element_count(other)
-      == (old self).element_count(other) + if other == replica { count } else { 0 }
-  }
+  claim @has_grown(old self, replica, count)
 
   var next = spot, done = 0
   while done < count {
     invariant done <= count and @is_valid()
     invariant @items == spliced(old @items, at, at, chain(head, done))
     invariant done == count or (@holds(next) and @index(next) == at + done)
-    invariant every other: ReplicaId {
-      @element_count(other)
-        == (old self).element_count(other) + if other == replica { done } else { 0 }
-    }
+    invariant @has_grown(old self, replica, done)
 
     size = min(count - done, max_piece_size)
     last = @insert_piece(next, replica, depth.below(:right, done), size)
@@ -379,10 +385,7 @@ fn Order.insert_piece(
   proved require @is_valid() and @holds(spot) and depth.right >= 1 and size >= 1
   claim @is_valid() and @items == spliced(old @items, at, at, chain(head, size))
   claim result.replica == replica and result.number == number + size - 1
-  claim every other: ReplicaId {
-    @element_count(other)
-      == (old self).element_count(other) + if other == replica { size } else { 0 }
-  }
+  claim @has_grown(old self, replica, size)
 
   spec was = self
   edit leaves = @leaves.get_or_insert(replica, [])
@@ -568,6 +571,7 @@ fn Order.split_if_full(edit self, leaf: NodeIndex) {
 // Moves the back half of a node to a new sibling.
 fn Order.split(edit self, node: NodeIndex, parent: Link) {
   proved require @is_valid() and node < @nodes.size and @nodes[node].parent == parent
+  proved require @nodes[node].width() >= 2
   claim @is_valid() and @has_counts_of(old self)
 
   Link { branch, slot } = parent
@@ -607,7 +611,12 @@ fn Order.split_off_back(edit self, node: NodeIndex) -> NodeIndex {
   edit front = @nodes[node]
   pieces = front.pieces.split_off(front.pieces.size / 2)
   children = front.children.split_off(front.children.size / 2)
-  back = @add_node(Node { pieces, children, height: proof_only(was.height) })
+  back = @add_node(Node {
+    pieces,
+    children,
+    height: proof_only(was.height),
+    is_first: proof_only(false),
+  })
 
   @link_children(back, 0)
   for piece in @nodes[back].pieces {

@@ -30,7 +30,7 @@ fn Tree.visible_ids(self) -> List<ElementId> {
 }
 
 test "a tree of any shape is listed as a walk would list it" (seed: u32, steps: u8) {
-  var rng = random.new(seed), tree = Tree.new(Order.new(4)), edges = Edges()
+  var rng = random.new(seed), tree = Tree.new(4), edges = Edges()
   var ids = List<ElementId>()
   for _ in 0..steps {
     replica = u64(rng.below(5))
@@ -53,7 +53,7 @@ test "a tree of any shape is listed as a walk would list it" (seed: u32, steps: 
 }
 
 test "a local insertion takes a free anchor that puts it at its position" (seed: u32, steps: u8) {
-  var rng = random.new(seed), tree = Tree.new(Order.new(4)), edges = Edges()
+  var rng = random.new(seed), tree = Tree.new(4), edges = Edges()
   var shown = List<ElementId>(), hidden = Set<ElementId>()
   for _ in 0..steps {
     if shown.is_empty() or rng.chance(0.7) {

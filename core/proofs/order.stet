@@ -57,6 +57,15 @@ spec fn are_linked(nodes: [Node], root: Int) -> Bool {
     }
 }
 
+// Whether node 0 is a leaf, and is reached from the root by first children alone.
+spec fn has_first_leaf(nodes: [Node]) -> Bool {
+  nodes.size > 0 and nodes[0].is_first and not nodes[0].pieces.is_empty() and every node in nodes {
+    if node.is_first and node.parent is some(link) {
+      link.slot == 0 and link.branch < nodes.size and nodes[link.branch].is_first
+    }
+  }
+}
+
 // Returns the items that a node's parent, or else the Order, takes it to have.
 spec fn Order.recorded(self, node: Int) -> List<Item> {
   if @nodes.get(node)?.parent is some(link)
@@ -71,6 +80,7 @@ spec fn Order.recorded(self, node: Int) -> List<Item> {
 // Whether the tree is sound, except that the record of one node may be out of date.
 spec fn Order.is_sound_except(self, stale: Int) -> Bool {
   are_linked(@nodes, @root)
+    and has_first_leaf(@nodes)
     and @size == visible_count(@items)
     and (stale == @root or @items == @nodes[@root].items())
     and (every node in @nodes { are_proper(node.pieces) })
@@ -275,4 +285,27 @@ proof fn Order.slots_are_deeper(self, node: Int, first: Int, end: Int, side: Sid
       @piece_is_placed(node, first)
     }
   }
+}
+
+pub proof fn Order.size_is_count(self) {
+  require @is_valid()
+  claim @size == visible_count(@items)
+}
+
+pub proof fn Order.start_is_first(self) {
+  require @is_valid()
+  claim @holds(start) and @index(start) == 0
+
+  @first_has_no_offset(0)
+  @node_is_placed(0)
+  @spot_is_placed(start)
+}
+
+proof fn Order.first_has_no_offset(self, node: Int) {
+  require @is_valid() and 0 <= node < @nodes.size and @nodes[node].is_first
+  decreases @nodes.size - @nodes[node].height
+  claim offset(@nodes, node) == 0
+
+  unfold offset(@nodes, node)
+  if @nodes[node].parent is some(link) { @first_has_no_offset(link.branch) }
 }

@@ -48,7 +48,9 @@ proof fn change_spreads(
 
 spec fn have_same_links(a: [Node], b: [Node]) -> Bool {
   a.size == b.size and every index, node in a {
-    node.parent == b[index].parent and node.height == b[index].height
+    node.parent == b[index].parent
+      and node.height == b[index].height
+      and node.is_first == b[index].is_first
   }
 }
 
@@ -89,7 +91,7 @@ proof fn leaf_is_spliced(
   require identical(now.nodes, was.nodes.with_item_at(spot.leaf, Node { ..leaf, pieces }))
   require count >= 0 and inner + count <= spread(leaf.pieces).size
   require spread(pieces) == spliced(spread(leaf.pieces), inner, inner + count, added)
-  require are_proper(pieces) and are_below(added, depth)
+  require are_proper(pieces) and added.size > 0 and are_below(added, depth)
 
   claim now.is_sound_except(spot.leaf) and at + count <= was.items.size
   claim is_change(
@@ -174,7 +176,10 @@ proof fn change_climbs(was: Order, now: Order, node: Int, link: Link, change: In
 }
 
 spec fn has_same_contents(a: Node, b: Node) -> Bool {
-  identical(a.pieces, b.pieces) and identical(a.children, b.children) and a.height == b.height
+  identical(a.pieces, b.pieces)
+    and identical(a.children, b.children)
+    and a.height == b.height
+    and a.is_first == b.is_first
 }
 
 spec fn are_halves(front: Node, back: Node, whole: Node) -> Bool {
@@ -183,6 +188,8 @@ spec fn are_halves(front: Node, back: Node, whole: Node) -> Bool {
     and identical(front.children, whole.children[..whole.children.size / 2])
     and identical(back.children, whole.children[whole.children.size / 2..])
     and front.height == whole.height == back.height
+    and front.is_first == whole.is_first
+    and not back.is_first
 }
 
 // Whether a link is the old one, except that the children of `branch` from `first_slot` on have
@@ -232,7 +239,10 @@ proof fn split_is_sound(was: Order, now: Order, node: Int, parent: Link) {
   spec after = now.nodes[parent.branch].children
   spec slot = parent.slot
 
-  require was.is_sound_except(-1) and 0 <= node < back and whole.parent == parent
+  require was.is_sound_except(-1)
+    and 0 <= node < back
+    and whole.parent == parent
+    and whole.width() >= 2
   require now.root == was.root and now.size == was.size and now.items == was.items
   require now.nodes.size == back + 1 and are_halves(now.nodes[node], now.nodes[back], whole)
   require now.nodes[back].parent is some(link)
@@ -247,6 +257,7 @@ proof fn split_is_sound(was: Order, now: Order, node: Int, parent: Link) {
   require every index, other in was.nodes {
     (index == node or index == parent.branch or has_same_contents(now.nodes[index], other))
       and now.nodes[index].height == other.height
+      and now.nodes[index].is_first == other.is_first
       and if other.parent?.branch == parent.branch {
         has_moved(now.nodes[index].parent, other.parent, parent.branch, slot + 1, parent.branch, 1)
       } else {

@@ -2,16 +2,19 @@
 
 pub module
 
-part cursors, encoding, merging, views
+part cursors, encoding, merging, views, proofs/state
 
 import bytes { Anywhere, Bytes }
 import cursor
 import leb128
 import ./core/batch { Batch }
+import ./core/edits { anchor_of, need_of }
 import ./core/envelope
 import ./core/history { History }
-import ./core/ids { ElementId }
+import ./core/ids { Anchor, ElementId }
+import ./core/items { chain_is_shown, id_of, id_range, shown_ids_follow, spliced, visible_count }
 import ./core/order { Spot }
+import ./core/pieces { Piece }
 import ./core/run_format { read_runs, write_runs }
 import ./core/runs { Action, Run }
 import ./core/tree { Tree }
@@ -44,16 +47,26 @@ UnknownOwnEdits is Shown {
 }
 
 // One replica of a sequence. It can't be copied, since the copy would edit under the same identity.
-pub unique type Sequence<T: Owned + Copy> {
-  pub readonly replica: ReplicaId,
-  tree: Tree,
-  history: History<T>,
-  waiting: Waiting<T>,
+pub unique type Sequence<T: Owned + Copy> { pub readonly replica: ReplicaId, state: State<T> }
+  claim @state.is_valid()
+
+// This is a type of its own so that a helper can be given it partway through a change.
+type State<T: Owned + Copy> { tree: Tree, history: History<T>, waiting: Waiting<T> }
+
+fn State.new() -> State<T> {
+  claim result.is_valid() and result.contents().is_empty()
+
+  State { tree: Tree.new(), history: History.new(), waiting: Waiting.new() }
 }
+
+// The plain list that a replica stands for, which `list` returns.
+spec fn State.contents(self) -> List<T> { @history.values_of(@tree.shown()) }
 
 // Makes an empty replica, under an identity that has never been used for this sequence.
 pub fn Sequence.new(replica: ReplicaId) -> Sequence<T> {
-  Sequence { replica, tree: Tree.new(), history: History.new(), waiting: Waiting.new() }
+  claim result.state.contents().is_empty()
+
+  Sequence { replica, state: State.new() }
 }
 
 // Brings a replica back from updates that were saved, in any order, such as its latest
@@ -61,43 +74,79 @@ pub fn Sequence.new(replica: ReplicaId) -> Sequence<T> {
 // not, pass a new identity.
 pub fn Sequence.restore(replica: ReplicaId, saved: [Update<T>]) -> Sequence<T>
     fails UnknownOwnEdits {
-  var sequence = Sequence<T>.new(replica)
-  for update in saved { sequence.receive_all(update) }
-  if sequence.waiting.any(run => sequence.is_ahead_of_own(run)) { fail UnknownOwnEdits { replica } }
-  sequence
+  var state = State<T>.new()
+  for update in saved {
+    invariant state.is_valid()
+
+    state.receive_all(update.batch)
+  }
+
+  if state.waiting.any(run => state.is_ahead_of(replica, run)) { fail UnknownOwnEdits { replica } }
+  Sequence { replica, state }
 }
 
 // Counts the elements, apart from deleted ones.
-pub fn Sequence.size(self) -> Size { @tree.order.size }
+pub fn Sequence.size(self) -> Size {
+  claim result == @state.contents().size
+
+  proof @state.basics()
+  @state.tree.order.size
+}
 
 pub fn Sequence.get(self, position: Int) -> read T? {
-  if 0 <= position < @size() { @history.values(@id_at(position), 1)[0] } else { none }
+  claim identical(result, @state.contents().get(position))
+
+  proof @state.basics()
+  if 0 <= position < @size() { @state.history.values(@id_at(position), 1)[0] } else { none }
 }
 
 fn Sequence.id_at(self, position: Int) -> ElementId {
-  @tree.order.element(@tree.order.spot_at(position)).id
+  claim 0 <= position < @state.tree.shown().size and result == @state.tree.shown()[position]
+
+  proof @state.basics()
+  order = @state.tree.order
+  spot = order.spot_at(position)
+  id = order.element(spot).id
+  proof @state.tree.element_is_placed(order.index(spot), id)
+  id
 }
 
 // Returns a copy of the elements from `start` up to `end`.
 pub fn Sequence.slice(self, start: Int, end: Int) -> List<T> {
   require 0 <= start <= end <= @size()
+  claim identical(result, @state.contents()[start..end])
 
+  proof @state.basics()
+  State { tree, history, .. } = @state
   var values = List<T>()
   while start + values.size < end {
+    invariant start + values.size <= end
+    invariant identical(values, @state.contents()[start..start + values.size])
+
     position = start + values.size
-    piece = @tree.order.stretch(@tree.order.spot_at(position), end - position)
-    values.extend(@history.values(piece.first, piece.size))
+    spot = tree.order.spot_at(position)
+    piece = tree.order.stretch(spot, end - position)
+    values.extend(history.values(piece.first, piece.size))
+    proof @state.piece_is_shown(tree.order.index(spot), piece)
   }
 
   values
 }
 
 // Returns a copy of all the elements.
-pub fn Sequence.list(self) -> List<T> { @slice(0, @size()) }
+pub fn Sequence.list(self) -> List<T> {
+  claim identical(result, @state.contents())
+
+  @slice(0, @size())
+}
 
 // Inserts a value, so that it's at `position`.
 pub fn Sequence.insert(edit self, position: Int, take value: T) {
   require 0 <= position <= @size()
+  claim identical(
+    @state.contents(),
+    spliced((old @state).contents(), position, position, [old value]),
+  )
 
   @insert_all(position, [value])
 }
@@ -105,45 +154,74 @@ pub fn Sequence.insert(edit self, position: Int, take value: T) {
 // Inserts several values, so that the first is at `position`.
 pub fn Sequence.insert_all(edit self, position: Int, values: [T]) {
   require 0 <= position <= @size()
+  claim identical(@state.contents(), spliced((old @state).contents(), position, position, values))
+  claim @state.history.extends(old @state.history)
 
   if values.is_empty() { return }
 
-  after_latest = @tree.anchor_after_latest(@replica)
-  anchor = @tree.insert_at(position, @replica, values.size)
-  @record_own(if anchor == after_latest { :append } else { :insert(anchor) }, values.size, values)
+  spec was = @state
+  spec ids = id_range(id_of(@replica, was.tree.order.element_count(@replica)), values.size)
+  proof was.basics()
+  after_latest = @state.tree.anchor_after_latest(@replica)
+  anchor = @state.tree.insert_at(position, @replica, values.size)
+  run = @state.next_run(
+    @replica,
+    if anchor == after_latest { :append } else { :insert(anchor) },
+    values.size,
+  )
+  @state.history.record(run, values)
+
+  proof {
+    run_keeps_step(was, @state, run, values)
+    @state.history.values_are_found(ids)
+    contents_follow(was, @state, position, position, ids)
+    prove identical(@state.history.values_of(ids), values)
+  }
 }
 
 // Deletes `count` elements, from `position` on.
 pub fn Sequence.delete(edit self, position: Int, count: Int = 1) {
+  spec before = (old @state).contents()
+
   require 0 <= position <= @size() and 0 <= count <= @size() - position
+  claim identical(@state.contents(), spliced(before, position, position + count, []))
+  claim @state.history.extends(old @state.history)
 
   var left = count
   while left > 0 {
-    piece = @tree.hide_at(position, left)
-    @record_own(:delete_forward(piece.first), piece.size, [])
+    invariant 0 <= left <= count
+      and @state.is_valid()
+      and @state.history.extends(old @state.history)
+    invariant identical(@state.contents(), spliced(before, position, position + count - left, []))
+
+    spec was = @state
+    proof was.basics()
+    piece = @state.tree.hide_at(position, left)
+    run = @state.next_run(@replica, :delete_forward(piece.first), piece.size)
+    @state.history.record(run, [])
     left -= piece.size
+
+    proof run_keeps_step(was, @state, run, [])
+    proof contents_follow(was, @state, position, position + piece.size, [])
   }
 }
 
-fn Sequence.record_own(edit self, action: Action, size: Size, values: [T]) {
-  @history.record(
-    Run { replica: @replica, first: @history.count_by(@replica), size, action },
-    values,
-  )
+fn State.next_run(self, replica: ReplicaId, action: Action, size: Size) -> Run {
+  Run { replica, first: @history.count_by(replica), size, action }
 }
 
 // Names the edits that have taken effect here.
-pub fn Sequence.version(self) -> Version { @history.version() }
+pub fn Sequence.version(self) -> Version { @state.history.version() }
 
 // Returns the edits that have taken effect here and aren't in `version`, whoever made them.
 pub fn Sequence.update_since(self, version: Version) -> Update<T> {
-  Update { batch: @history.since(version) }
+  Update { batch: @state.history.since(version) }
 }
 
 // Returns every edit that's here, including those that are waiting. This is what to save.
 pub fn Sequence.full_update(self) -> Update<T> {
-  var batch = @history.since(Version {})
-  @waiting.copy_to(edit batch)
+  var batch = @state.history.since(Version {})
+  @state.waiting.copy_to(edit batch)
   Update { batch }
 }
 
@@ -159,12 +237,12 @@ pub fn Sequence.apply(edit self, update: Update<T>) fails UnknownOwnEdits {
     }
   }
 
-  if update.batch.runs.any(run => @is_ahead_of_own(run)) {
+  if update.batch.runs.any(run => @state.is_ahead_of(@replica, run)) {
     fail UnknownOwnEdits { replica: @replica }
   }
 
-  @receive_all(update)
+  @state.receive_all(update.batch)
 }
 
 // Counts the edits that have arrived but can't take effect yet.
-pub fn Sequence.waiting_count(self) -> Int { @waiting.edit_count }
+pub fn Sequence.waiting_count(self) -> Int { @state.waiting.edit_count }

@@ -6,26 +6,38 @@
 
 part of fugue
 
-// Whether a run has or needs an edit under this replica's identity that the replica doesn't have.
-// Such a run mustn't be kept, since the next local edit would take the same number.
-fn Sequence.is_ahead_of_own(self, run: Run) -> Bool {
-  (run.replica == @replica and run.end() > @history.count_by(@replica))
-    or (run.newest_need() is some(needed)
-      and needed.replica == @replica
-      and not @tree.order.has(needed))
+// Whether a run has or needs an edit under the replica's own identity that the replica doesn't
+// have. Such a run mustn't be kept, since the next local edit would take the same number.
+fn State.is_ahead_of(self, own: ReplicaId, run: Run) -> Bool {
+  (run.replica == own and run.end() > @history.count_by(own))
+    or (run.newest_need() is some(needed) and needed.replica == own and not @tree.order.has(needed))
 }
 
-fn Sequence.receive_all(edit self, update: Update<T>) {
-  update.batch.each((run, values) => @receive(run, values))
+fn State.receive_all(edit self, batch: Batch<T>) {
+  proved require @is_valid()
+  claim @is_valid() and @history.extends(old @history)
+
+  var done = 0
+  for run in batch.runs {
+    invariant @is_valid() and @history.extends(old @history)
+
+    @receive(run, batch.values[done..done + run.inserted_count()])
+    done += run.inserted_count()
+  }
 }
 
-fn Sequence.receive(edit self, run: Run, values: [T]) {
+fn State.receive(edit self, run: Run, values: [T]) {
+  proved require @is_valid()
+  claim @is_valid() and @history.extends(old @history)
+
   @apply_or_hold(run, values)
   if @waiting.edit_count == 0 { return }
 
   // A chain of replicas that wait for each other can be long, so this isn't recursive.
   var authors: List<ReplicaId> = [run.replica]
   while authors.pop() is some(author) {
+    invariant @is_valid() and @history.extends(old @history)
+
     @resume(author)
     while @waiting.unblock(author, @tree.order.element_count(author)) is some(blocked) {
       authors.push(blocked)
@@ -34,8 +46,13 @@ fn Sequence.receive(edit self, run: Run, values: [T]) {
 }
 
 // Applies an author's waiting edits, up to the first that isn't ready.
-fn Sequence.resume(edit self, author: ReplicaId) {
+fn State.resume(edit self, author: ReplicaId) {
+  proved require @is_valid()
+  claim @is_valid() and @history.extends(old @history)
+
   while @waiting.first_reaching(author, 0) is some(run) and run.first <= @history.count_by(author) {
+    invariant @is_valid() and @history.extends(old @history)
+
     if run.first_need() is some(needed)
         and not @tree.order.has(needed)
         and run.first == @history.count_by(author) {
@@ -50,7 +67,10 @@ fn Sequence.resume(edit self, author: ReplicaId) {
 
 // Skips the edits of a run that were applied before, applies those that are ready, and holds the
 // rest.
-fn Sequence.apply_or_hold(edit self, run: Run, values: [T]) {
+fn State.apply_or_hold(edit self, run: Run, values: [T]) {
+  proved require @is_valid()
+  claim @is_valid() and @history.extends(old @history)
+
   known = @history.count_by(run.replica)
   if known >= run.end() { return }
   if known < run.first { return @waiting.hold(run, values) }
@@ -68,7 +88,13 @@ fn Sequence.apply_or_hold(edit self, run: Run, values: [T]) {
 }
 
 // Counts the edits at the front of a run whose elements are here.
-fn Sequence.ready_count(self, run: Run) -> Size {
+fn State.ready_count(self, run: Run) -> Size {
+  proved require @is_valid()
+  claim result <= run.size
+  claim every offset in 0..result { @history.has_need_of(run.action_at(offset)) }
+  claim result == run.size or not @history.has_need_of(run.action_at(result))
+
+  proof @basics()
   if run.first_need() is some(needed) and not @tree.order.has(needed) { return 0 }
 
   // Only a forward deletion goes on to newer elements than its first edit needs.
@@ -76,7 +102,11 @@ fn Sequence.ready_count(self, run: Run) -> Size {
   min(run.size, @tree.order.element_count(target.replica) - target.number)
 }
 
-fn Sequence.apply_ready(edit self, run: Run, values: [T]) {
+fn State.apply_ready(edit self, run: Run, values: [T]) {
+  proved require @is_valid() and @history.is_ready(run)
+  claim @is_valid() and @history.has_recorded(old @history, run, values)
+
+  proof @basics()
   match run.action {
     :insert(anchor) => @tree.insert_under(anchor, run.replica, run.size)
     :append => @tree.insert_under(@tree.anchor_after_latest(run.replica), run.replica, run.size)
@@ -85,4 +115,5 @@ fn Sequence.apply_ready(edit self, run: Run, values: [T]) {
   }
 
   @history.record(run, values)
+  proof run_keeps_step(old self, self, run, values)
 }

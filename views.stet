@@ -21,27 +21,33 @@ ViewError is Shown {
 // Returns what any replica at `version` showed. The time that it takes grows with the history.
 pub fn Sequence.view(self, version: Version) -> List<T> fails ViewError {
   if not @version().includes(version) { fail :missing_edits }
-  visibility = @history.visibility_at(version) else fail :impossible_version
+  visibility = @state.history.visibility_at(version) else fail :impossible_version
 
-  var shown = List<T>()
-  @tree.order.each_piece(piece => {
-    flags = visibility.get(piece.first.replica) else return
-    values = @history.values(piece.first, piece.size)
+  proof @state.basics()
+  proof @state.tree.order.start_is_first()
+  State { tree, history, .. } = @state
+  var shown = List<T>(), spot = tree.order.after(order.start)
+  while tree.order.next_piece(spot) is some((piece, next)) {
+    invariant tree.order.holds(spot)
+
+    spot = next
+    flags = visibility.get(piece.first.replica) else continue
+    values = history.values(piece.first, piece.size)
     for number in piece.first.number..min(piece.first.number + piece.size, flags.size) {
       if flags[number] { shown.push(values[number - piece.first.number]) }
     }
-  })
+  }
 
   shown
 }
 
 // Counts the edits that have taken effect here, whoever made them.
-pub fn Sequence.edit_count(self) -> Size { @history.edit_count }
+pub fn Sequence.edit_count(self) -> Size { @state.history.edit_count }
 
 // Returns the version that this replica was at when its first `count` edits had taken effect. With
 // `view`, that gives a slider over the whole history.
 pub fn Sequence.version_after(self, count: Int) -> Version {
   require 0 <= count <= @edit_count()
 
-  @history.version_after(count)
+  @state.history.version_after(count)
 }

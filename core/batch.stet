@@ -34,12 +34,3 @@ pub fn Batch.push(edit self, run: Run, values: [T]) {
 }
 
 pub fn Batch.edit_count(self) -> Int { @runs.sum(run => run.size) }
-
-// Calls `visit` with each run and its values.
-pub fn Batch.each(self, visit: fn(Run, [T])) {
-  var rest = @values[..]
-  for run in @runs {
-    visit(run, rest[..run.inserted_count()])
-    rest = rest[run.inserted_count()..]
-  }
-}

@@ -1,9 +1,16 @@
 // Every edit that a replica has applied, in the order that it applied them, and the inserted
 // values.
 
+part proofs/history
+
 import ./batch { Batch }
-import ./ids { ElementId, ReplicaId }
-import ./runs { Run }
+import ./edits {
+  Edit, anchor_of, edit_of, inserted_by, insertions, insertions_add_up, is_insertion,
+  later_edits_are_ignored, need_of,
+}
+import ./ids { Anchor, ElementId, ReplicaId }
+import ./items { id_of, is_among }
+import ./runs { Action, Run }
 import ./version { Version }
 
 pub type History<T: Owned + Copy> {
@@ -33,7 +40,80 @@ type Author<T: Owned + Copy> {
   entries: List<Size> = [],
 }
 
-pub fn History.new() -> History<T> { History { log: [], authors: Map(), edit_count: 0 } }
+// Lists what each of a replica's edits does.
+pub spec fn History.actions(self, replica: ReplicaId) -> List<Action> { actions_in(@log, replica) }
+
+// Lists the values that a replica has inserted.
+pub spec fn History.inserted(self, replica: ReplicaId) -> List<T> {
+  if @authors.get(replica) is some(author) { author.values } else { [] }
+}
+
+// Returns one replica's edit with this number, if it has been applied.
+pub spec fn History.edit_at(self, replica: ReplicaId, number: Int) -> Edit<T>? {
+  opaque
+  action = try @actions(replica).get(number)
+  element = inserted_by(@actions(replica), number)
+  Edit { action, value: if is_insertion(action) { @inserted(replica).get(element) } else { none } }
+}
+
+pub spec fn History.has(self, id: ElementId) -> Bool { id.number < @inserted(id.replica).size }
+
+pub spec fn History.value(self, id: ElementId) -> T? { @inserted(id.replica).get(id.number) }
+
+pub spec fn History.values_of(self, ids: [ElementId]) -> List<T> {
+  opaque
+  ids.filter_map(id => @value(id))
+}
+
+// Says where an element was inserted.
+pub spec fn History.anchor(self, id: ElementId) -> Anchor? {
+  opaque
+  anchor_of(try insertions(@actions(id.replica)).get(id.number), id)
+}
+
+pub spec fn History.deletes(self, id: ElementId) -> Bool {
+  opaque
+  any replica: ReplicaId { @actions(replica).has(:delete_forward(id)) }
+}
+
+// Whether this has every edit that the other has, with the same values.
+pub spec fn History.extends(self, other: History<T>) -> Bool {
+  every replica: ReplicaId {
+    other.actions(replica).is_prefix_of(@actions(replica))
+      and other.inserted(replica).size <= @inserted(replica).size
+      and identical(other.inserted(replica), @inserted(replica)[..other.inserted(replica).size])
+  }
+}
+
+pub spec fn History.has_need_of(self, action: Action) -> Bool {
+  if need_of(action) is some(id) { @has(id) } else { true }
+}
+
+// Whether a run is its replica's next, and every element that it needs is here.
+pub spec fn History.is_ready(self, run: Run) -> Bool {
+  run.first == @count_by(run.replica) and every action in run.actions() { @has_need_of(action) }
+}
+
+pub spec fn History.has_recorded(self, was: History<T>, run: Run, values: [T]) -> Bool {
+  every replica: ReplicaId {
+    if replica == run.replica {
+      @actions(replica) == was.actions(replica) + run.actions()
+        and identical(@inserted(replica), was.inserted(replica) + values)
+    } else {
+      @actions(replica) == was.actions(replica)
+        and identical(@inserted(replica), was.inserted(replica))
+    }
+  }
+}
+
+pub fn History.new() -> History<T> {
+  claim result.is_valid()
+  claim every replica: ReplicaId {
+    result.actions(replica).is_empty() and result.inserted(replica).is_empty()
+  }
+
+  History { log: [], authors: Map(), edit_count: 0 }
+}
 
 pub fn History.count_by(self, replica: ReplicaId) -> Size {
   @authors.get(replica)?.edit_count else 0
@@ -41,12 +121,18 @@ pub fn History.count_by(self, replica: ReplicaId) -> Size {
 
 // Returns the values of `count` elements with consecutive ids.
 pub fn History.values(self, first: ElementId, count: Size) -> [T] {
+  claim first.number + count <= @inserted(first.replica).size
+  claim identical(result, @inserted(first.replica)[first.number..first.number + count])
+
   author = @authors.get(first.replica) else panic("only elements that were inserted are read")
   author.values[first.number..first.number + count]
 }
 
 // Adds a replica's next edits, and the values that they insert.
 pub fn History.record(edit self, run: Run, values: [T]) {
+  proved require @is_valid() and @is_ready(run)
+  claim @is_valid() and @has_recorded(old self, run, values) and values.size == run.inserted_count()
+
   edit author = @authors.get_or_insert(run.replica, Author {})
   if run.first != author.edit_count or run.inserted_count() != values.size {
     panic("a replica's edits are recorded in order, each insertion with its value")
@@ -62,9 +148,12 @@ pub fn History.record(edit self, run: Run, values: [T]) {
   author.edit_count = run.end()
   author.values.extend(values)
   @edit_count += run.size
+  proof recording_keeps_validity(old self, self, run, values)
 }
 
 pub fn History.version(self) -> Version {
+  claim every replica: ReplicaId { result.count_by(replica) == @count_by(replica) }
+
   var version = Version {}
   for replica, author in @authors { version.counts[replica] = author.edit_count }
   version

@@ -334,13 +334,24 @@ fn last_within(piece: Piece, side: Side, limit: Int) -> Size {
   }
 }
 
-// Calls `visit` with each piece in order, including the hidden ones.
-pub fn Order.each_piece(self, visit: fn(Piece)) {
-  var spot = @after(start)
-  while @piece(spot) != boundary {
-    visit(@piece(spot))
-    spot = @after(Spot { ..spot, offset: @piece(spot).size - 1 })
+// Returns the rest of the piece at a spot, hidden or not, and the spot after it. There's none at a
+// boundary.
+pub fn Order.next_piece(self, spot: Spot) -> (Piece, Spot)? {
+  proved require @is_valid() and @holds(spot)
+  claim (result is none) == (@items[@index(spot)] == edge())
+  claim if result is some((piece, next)) {
+    piece.size > 0
+      and @holds(next)
+      and @index(next) == @index(spot) + piece.size
+      and piece.items() == @items[@index(spot)..@index(next)]
   }
+
+  proof @spot_is_placed(spot)
+  whole = @piece(spot)
+  if whole == boundary { return none }
+  last = Spot { ..spot, offset: whole.size - 1 }
+  proof @spot_is_placed(last)
+  (whole.slice(spot.offset, whole.size), @after(last))
 }
 
 // Adds a replica's next `count` elements just before a spot. The first is at `depth`, and each of

@@ -1,7 +1,9 @@
 // An edit inserts or deletes one element. A run is several edits in a row by one replica, stored as
 // one record. How edits are grouped into runs never changes what they mean.
 
+import ./edits { Edit, insertions, is_insertion }
 import ./ids { Anchor, ElementId, ReplicaId }
+import ./items { id_of, is_among }
 
 // The most that a Size holds, and so the end of the numbers for edits and elements.
 pub const number_limit = 1 << 56
@@ -72,6 +74,64 @@ spec fn deletes(action: Action, replica: ReplicaId, number: Int) -> Bool {
   action is :delete_forward(target) and target.replica == replica and target.number == number
 }
 
+// Lists what each of the edits does.
+pub spec fn Run.actions(self) -> List<Action> {
+  opaque
+
+  claim result.size == @size
+  claim every offset, action in result { action == @action_at(offset) and @does(offset, action) }
+
+  range_list(0, @size).map(offset => @action_at(offset))
+}
+
+pub spec fn Run.action_at(self, offset: Int) -> Action {
+  match @action {
+    :insert(_) | :append => if offset == 0 { @action } else { :append }
+    :delete_forward(target) => :delete_forward(id_of(target.replica, target.number + offset))
+    :delete_backward(target) => :delete_forward(id_of(target.replica, target.number - offset))
+  }
+}
+
+pub spec fn Run.covers(self, replica: ReplicaId, number: Int) -> Bool {
+  replica == @replica and @first <= number < @first + @size
+}
+
+// Returns one replica's edit with this number, if the run has it.
+pub spec fn Run.edit_at<T: Any>(self, values: [T], replica: ReplicaId, number: Int) -> Edit<T>? {
+  if not @covers(replica, number) { return none }
+  Edit { action: @action_at(number - @first), value: values.get(number - @first) }
+}
+
+pub proof fn Run.counts_its_insertions(self) {
+  claim insertions(@actions()) == if is_insertion(@action) { @actions() } else { [] }
+}
+
+pub proof fn Run.names_its_targets(self) {
+  claim every id: ElementId {
+    @actions().has(:delete_forward(id))
+      == (@lowest_target() is some(lowest) and is_among(id, lowest, @size))
+  } by {
+    if @lowest_target() is some(lowest) and is_among(id, lowest, @size) {
+      spec offset = id.number - lowest.number
+      prove @actions()[if @action is :delete_forward(_) { offset } else { @size - 1 - offset }]
+        == :delete_forward(id)
+    }
+  }
+}
+
+// Whether a run has the edits of one and then of another, which are all insertions or all
+// deletions.
+pub spec fn Run.is_join_of(self, front: Run, back: Run) -> Bool {
+  @replica == front.replica == back.replica
+    and @first == front.first
+    and @actions() == front.actions() + back.actions()
+    and if is_insertion(front.action) {
+      back.action is :append
+    } else {
+      not is_insertion(back.action)
+    }
+}
+
 // Returns the edits at the offsets from `start` up to `end`.
 pub fn Run.slice(self, start: Size, end: Size) -> Run {
   require start < end <= @size
@@ -109,6 +169,9 @@ pub fn Run.portion<T: Any>(self, values: [T], first: Size, end: Size) -> (Run, [
 
   claim result.1.size == if values.is_empty() { 0 } else { end - first }
   claim every offset, value in result.1 { identical(value, values[first - @first + offset]) }
+  claim every number in first..end {
+    identical(result.0.edit_at(result.1, @replica, number), @edit_at(values, @replica, number))
+  }
 
   run = @slice(first - @first, end - @first)
   (run, if values.is_empty() { values } else { values[first - @first..end - @first] })
@@ -132,6 +195,8 @@ pub fn Run.joined(self, next: Run) -> Run? {
         }
     }
   }
+
+  claim if result is some(both) { both.is_join_of(self, next) }
 
   if next.replica != @replica or next.first != @end() { return none }
 

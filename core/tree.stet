@@ -12,13 +12,13 @@
 // The same goes for the elements before X, with left and right swapped. So placing an element takes
 // logarithmic time, however deep or wide the tree is.
 
-part proofs/tree, proofs/tree_edits
+part proofs/tree, proofs/tree_edits, proofs/tree_order
 
 import sorted { SortedMap }
 import ./ids { Anchor, ElementId, ReplicaId, Side }
 import ./items {
   Item, are_deeper, chain, chain_is_shown, edge, id_of, id_range, is_among, shown_ids,
-  shown_ids_follow, spliced, visible_count,
+  shown_ids_add_up, shown_ids_follow, spliced, visible_count,
 }
 import ./order { Fanout, Order, Spot, default_fanout, start }
 import ./paths {
@@ -59,7 +59,22 @@ pub spec fn Tree.shows(self, id: ElementId) -> Bool {
   any item in @order.items { item.is_visible and item.has_id(id) }
 }
 
+// Lists all the elements in order, including the hidden ones.
+pub spec fn Tree.ids(self) -> List<ElementId> {
+  opaque
+
+  claim result.size == max(@paths.size - 1, 0)
+  claim every at, id in result { id == end_of(@paths[at + 1]) }
+
+  @paths[min(1, @paths.size)..].map(path => end_of(path))
+}
+
 pub spec fn Tree.shown(self) -> List<ElementId> { shown_ids(@order.items) }
+
+// Counts the elements that are shown, among the first `count` of `ids`.
+pub spec fn Tree.shown_among_first(self, count: Int) -> Int {
+  @ids()[..count.clamp(0, @ids().size)].count(id => @shows(id))
+}
 
 // Whether the only change is that a replica's next `count` elements have been added, the first at
 // `anchor` and each of the others as a right child of the one before it.

@@ -1,0 +1,75 @@
+// Edits one at a time, which is what runs, batches and the history stand for. Only claims use it.
+
+import ./ids { Anchor, ElementId, ReplicaId }
+import ./items { id_of }
+import ./runs { Action }
+
+// One edit, with the value that it inserts, if it does. Its action is never `delete_backward`.
+pub spec data Edit<T: Any> { action: Action, value: T? }
+
+pub spec fn is_insertion(action: Action) -> Bool { action is :insert(_) | :append }
+
+// Lists a replica's insertions, so that an element's number is an index.
+pub spec fn insertions(actions: [Action]) -> List<Action> {
+  actions.filter(action => is_insertion(action))
+}
+
+// Counts the elements that a replica's first `count` edits insert.
+pub spec fn inserted_by(actions: [Action], count: Int) -> Int {
+  opaque
+
+  claim 0 <= result <= insertions(actions).size
+  claim count > 0 or result == 0
+  claim count < actions.size or result == insertions(actions).size
+
+  size = count.clamp(0, actions.size)
+  prove actions == actions[..size] + actions[size..]
+  insertions(actions[..size]).size
+}
+
+// Returns the element that an edit has to wait for, besides its replica's earlier edits.
+pub spec fn need_of(action: Action) -> ElementId? {
+  match action {
+    :insert(:root) | :append => none
+    :insert(:left_of(id)) | :insert(:right_of(id)) | :delete_forward(id) | :delete_backward(id) =>
+      id
+  }
+}
+
+// Says where the element with this id hangs, given the action that inserted it.
+pub spec fn anchor_of(action: Action, id: ElementId) -> Anchor {
+  if action is :insert(anchor) { return anchor }
+  if id.number == 0 { :root } else { :right_of(id_of(id.replica, id.number - 1)) }
+}
+
+pub proof fn later_edits_are_ignored(front: [Action], all: [Action]) {
+  require front.is_prefix_of(all)
+  claim insertions(front).is_prefix_of(insertions(all))
+  claim every count in 0..=front.size { inserted_by(all, count) == inserted_by(front, count) }
+
+  prove all == front + all[front.size..]
+  prove every count in 0..=front.size { all[..count] == front[..count] }
+}
+
+pub proof fn insertions_add_up(actions: [Action], first: Int, end: Int) {
+  require 0 <= first <= end <= actions.size
+  claim inserted_by(actions, end)
+    == inserted_by(actions, first) + insertions(actions[first..end]).size
+
+  prove actions[..end] == actions[..first] + actions[first..end]
+}
+
+// Returns the number of the edit that inserted an element.
+pub spec fn edit_of(actions: [Action], element: Int) -> Int {
+  opaque
+
+  require 0 <= element < insertions(actions).size
+  decreases actions.size
+  claim 0 <= result < actions.size and is_insertion(actions[result])
+  claim inserted_by(actions, result) == element
+
+  front = actions[..actions.size - 1]
+  prove actions == front + [actions[actions.size - 1]]
+  later_edits_are_ignored(front, actions)
+  if element < insertions(front).size { edit_of(front, element) } else { front.size }
+}

@@ -1,0 +1,252 @@
+// Why the log stands for each replica's list of edits.
+
+part of history
+
+// Lists what one replica's edits in a log do.
+spec fn actions_in(log: [Entry], replica: ReplicaId) -> List<Action> {
+  opaque
+  log.flat_map(entry => if entry.run.replica == replica { entry.run.actions() } else { [] })
+}
+
+spec fn has_element(log: [Entry], id: ElementId) -> Bool {
+  id.number < insertions(actions_in(log, id.replica)).size
+}
+
+// Whether an entry carries on from the entries before it, which have all that it needs.
+spec fn follows(entry: Entry, earlier: [Entry]) -> Bool {
+  opaque
+  entry.run.first == actions_in(earlier, entry.run.replica).size
+    and entry.elements_before == insertions(actions_in(earlier, entry.run.replica)).size
+    and every action in entry.run.actions() {
+      if need_of(action) is some(id) { has_element(earlier, id) }
+    }
+}
+
+spec fn is_in_order(log: [Entry]) -> Bool {
+  every at, entry in log { follows(entry, log[..at]) }
+}
+
+// Whether `entries` lists just the places of a replica's runs, in order.
+spec fn is_index_of(entries: [Size], log: [Entry], replica: ReplicaId) -> Bool {
+  opaque
+  (every at in entries { at < log.size and log[at].run.replica == replica })
+    and (every at, entry in log { entry.run.replica != replica or entries.has(at) })
+    and every later in 0..entries.size {
+      every index in 0..later { entries[index] < entries[later] }
+    }
+}
+
+spec fn History.entries_of(self, replica: ReplicaId) -> List<Size> {
+  if @authors.get(replica) is some(author) { author.entries } else { [] }
+}
+
+spec fn History.has_author_right(self, replica: ReplicaId) -> Bool {
+  @count_by(replica) == @actions(replica).size
+    and @inserted(replica).size == insertions(@actions(replica)).size
+    and is_index_of(@entries_of(replica), @log, replica)
+}
+
+pub spec fn History.is_valid(self) -> Bool {
+  opaque
+  is_in_order(@log) and every replica: ReplicaId { @has_author_right(replica) }
+}
+
+pub proof fn History.counts_agree(self) {
+  require @is_valid()
+  claim every replica: ReplicaId {
+    @count_by(replica) == @actions(replica).size
+      and @inserted(replica).size == insertions(@actions(replica)).size
+  }
+}
+
+proof fn log_grows(log: [Entry], entry: Entry) {
+  claim every replica: ReplicaId {
+    actions_in(log + [entry], replica)
+      == actions_in(log, replica)
+        + if entry.run.replica == replica { entry.run.actions() } else { [] }
+  }
+}
+
+proof fn log_steps(log: [Entry], at: Int) {
+  require 0 <= at < log.size
+  claim every replica: ReplicaId {
+    actions_in(log[..at + 1], replica)
+      == actions_in(log[..at], replica)
+        + if log[at].run.replica == replica { log[at].run.actions() } else { [] }
+  }
+
+  prove log[..at + 1] == log[..at] + [log[at]]
+
+  log_grows(log[..at], log[at])
+}
+
+// Whether `now` is `was` with a run at its end, in an entry of its own or joined to the last one.
+spec fn is_logged(now: [Entry], was: [Entry], run: Run, elements_before: Int) -> Bool {
+  if now.size == was.size + 1 {
+    now[..was.size] == was
+      and now[was.size].run == run
+      and now[was.size].elements_before == elements_before
+  } else {
+    now.size == was.size > 0
+      and now[..was.size - 1] == was[..was.size - 1]
+      and now[was.size - 1].elements_before == was[was.size - 1].elements_before
+      and now[was.size - 1].run.is_join_of(was[was.size - 1].run, run)
+  }
+}
+
+proof fn run_is_logged(now: [Entry], was: [Entry], run: Run) {
+  require is_in_order(was) and run.first == actions_in(was, run.replica).size
+  require is_logged(now, was, run, insertions(actions_in(was, run.replica)).size)
+  require every action in run.actions() {
+    if need_of(action) is some(id) { has_element(was, id) }
+  }
+
+  claim is_in_order(now)
+  claim every replica: ReplicaId {
+    actions_in(now, replica)
+      == actions_in(was, replica) + if replica == run.replica { run.actions() } else { [] }
+  }
+
+  spec last = now.size - 1
+  log_steps(now, last)
+  prove now[..last + 1] == now
+  prove every at in 0..last { now[..at] == was[..at] and now[at] == was[at] }
+  if now.size == was.size {
+    log_steps(was, last)
+    prove was[..last + 1] == was and follows(was[last], was[..last])
+    was[last].run.counts_its_insertions()
+    if run.inserted_count() == 0 {
+      prove every id: ElementId { has_element(was, id) == has_element(was[..last], id) }
+    }
+  }
+
+  prove follows(now[last], now[..last])
+}
+
+proof fn recording_keeps_validity<T: Owned + Copy>(
+  was: History<T>,
+  now: History<T>,
+  run: Run,
+  values: [T],
+) {
+  require was.is_valid() and was.is_ready(run) and values.size == run.inserted_count()
+  require is_logged(now.log, was.log, run, was.inserted(run.replica).size)
+  require every replica: ReplicaId {
+    if replica == run.replica {
+      now.count_by(replica) == run.end()
+        and identical(now.inserted(replica), was.inserted(replica) + values)
+        and now.entries_of(replica)
+          == was.entries_of(replica)
+            + if now.log.size > was.log.size { [now.log.size - 1] } else { [] }
+    } else {
+      now.count_by(replica) == was.count_by(replica)
+        and identical(now.inserted(replica), was.inserted(replica))
+        and now.entries_of(replica) == was.entries_of(replica)
+    }
+  }
+
+  claim now.is_valid() and now.has_recorded(was, run, values)
+
+  was.counts_agree()
+  run_is_logged(now.log, was.log, run)
+  run.counts_its_insertions()
+  prove every at in 0..was.log.size { now.log[at].run.replica == was.log[at].run.replica } by {
+    if at < now.log.size - 1 { prove now.log[at] == now.log[..now.log.size - 1][at] }
+  }
+
+  prove every replica: ReplicaId { now.has_author_right(replica) } by {
+    prove was.has_author_right(replica)
+    prove is_index_of(now.entries_of(replica), now.log, replica)
+  }
+}
+
+// Says which elements hang where, and which are deleted, once a run has been recorded.
+pub proof fn History.run_takes_effect(self, was: History<T>, run: Run, values: [T]) {
+  require was.is_valid() and @has_recorded(was, run, values) and @is_valid()
+
+  spec first = id_of(run.replica, was.inserted(run.replica).size)
+  claim every id: ElementId {
+    @deletes(id) == (was.deletes(id) or run.actions().has(:delete_forward(id)))
+  }
+
+  claim every id: ElementId {
+    @anchor(id)
+      == if is_among(id, first, run.inserted_count()) {
+        anchor_of(if id == first { run.action } else { :append }, id)
+      } else {
+        was.anchor(id)
+      }
+  }
+
+  was.counts_agree()
+  run.counts_its_insertions()
+  prove insertions(@actions(run.replica))
+    == insertions(was.actions(run.replica)) + insertions(run.actions())
+  prove every id: ElementId {
+    @deletes(id) == (was.deletes(id) or run.actions().has(:delete_forward(id)))
+  } by {
+    prove @actions(run.replica).has(:delete_forward(id))
+      == (was.actions(run.replica).has(:delete_forward(id))
+        or run.actions().has(:delete_forward(id)))
+  }
+}
+
+// Whether a history has a run's edits, given the values from its first element on.
+proof fn History.run_is_held(self, run: Run, values: [T]) {
+  spec all = @actions(run.replica)
+  spec before = inserted_by(all, run.first)
+
+  require run.end() <= all.size and all[run.first..run.end()] == run.actions()
+  require before + values.size <= @inserted(run.replica).size
+    and values.size == run.inserted_count()
+  require identical(values, @inserted(run.replica)[before..before + values.size])
+
+  claim every number in run.first..run.end() {
+    identical(@edit_at(run.replica, number), run.edit_at(values, run.replica, number))
+  } by {
+    insertions_add_up(all, run.first, number)
+    prove all[number] == run.actions()[number - run.first]
+    if values.size > 0 {
+      prove all[run.first..number] == run.actions()[..number - run.first]
+      prove insertions(all[run.first..number]).size == number - run.first
+    }
+  }
+}
+
+// Recording a run adds its edits, and changes no others.
+pub proof fn History.run_is_added(self, was: History<T>, run: Run, values: [T]) {
+  require was.is_valid() and @has_recorded(was, run, values) and @is_valid()
+  require values.size == run.inserted_count() and run.first == was.count_by(run.replica)
+  claim @extends(was)
+  claim every replica: ReplicaId {
+    every number: Size {
+      identical(
+        @edit_at(replica, number),
+        if run.covers(replica, number) {
+          run.edit_at(values, replica, number)
+        } else {
+          was.edit_at(replica, number)
+        },
+      )
+    }
+  } by {
+    was.counts_agree()
+    later_edits_are_ignored(was.actions(replica), @actions(replica))
+    if run.covers(replica, number) { @run_is_held(run, values) }
+    if number < was.count_by(replica) {
+      insertions_add_up(was.actions(replica), number, number + 1)
+    }
+  }
+}
+
+pub proof fn History.values_are_found(self, ids: [ElementId]) {
+  require every id in ids { @has(id) }
+  decreases ids.size
+  claim @values_of(ids).size == ids.size
+  claim every at, id in ids { identical(some(@values_of(ids)[at]), @value(id)) }
+
+  if ids.size > 0 {
+    @values_are_found(ids[..ids.size - 1])
+    prove ids == ids[..ids.size - 1] + [ids[ids.size - 1]]
+  }
+}

@@ -1,0 +1,178 @@
+// What follows for any valid tree, and for any two.
+
+part of tree
+
+// The elements that are shown are those of `ids` that haven't been hidden.
+pub proof fn Tree.shown_is_filtered(self) {
+  require @is_valid()
+  claim @shown() == @ids().filter(id => @shows(id)) and @shown().size == @order.size
+  claim every id: ElementId { @ids().has(id) == @order.has(id) }
+  claim every later in 0..@ids().size {
+    every at in 0..later { @ids()[at] != @ids()[later] }
+  }
+
+  claim every id in @shown() { @order.has(id) }
+
+  @order.size_is_count()
+  @front_is_filtered(@paths.size)
+  prove @order.items == @order.items[..@paths.size] + [edge()] + []
+  shown_ids_add_up(@order.items[..@paths.size], [edge()], [])
+  prove @ids()[..@paths.size - 1] == @ids()
+  prove every at in 1..@paths.size {
+    @order.has(end_of(@paths[at])) and @ids()[at - 1] == end_of(@paths[at])
+  }
+}
+
+proof fn Tree.front_is_filtered(self, end: Int) {
+  require @is_valid() and 1 <= end <= @paths.size
+  decreases end
+  claim shown_ids(@order.items[..end]) == @ids()[..end - 1].filter(id => @shows(id))
+
+  if end > 1 {
+    @front_is_filtered(end - 1)
+    @item_is_shown(end - 1)
+    prove @order.items[..end] == @order.items[..end - 1] + [@order.items[end - 1]] + []
+    shown_ids_add_up(@order.items[..end - 1], [@order.items[end - 1]], [])
+    prove @ids()[..end - 1] == @ids()[..end - 2] + [@ids()[end - 2]]
+  }
+}
+
+proof fn Tree.item_is_shown(self, at: Int) {
+  require @is_valid() and 0 < at < @paths.size
+  claim @order.items[at].has_id(@ids()[at - 1])
+    and @shows(@ids()[at - 1]) == @order.items[at].is_visible
+
+  @ids_are_distinct()
+}
+
+// Says where in `ids` and in `shown` the element at an index is.
+pub spec fn Tree.is_placed(self, id: ElementId, at: Int) -> Bool {
+  0 < at < @order.items.size
+    and @ids().find(id) == at - 1
+    and @order.items[at].has_id(id)
+    and @shows(id) == @order.items[at].is_visible
+    and visible_count(@order.items[..at]) == @shown_among_first(at - 1)
+    and @shown_among_first(at) == @shown_among_first(at - 1) + Int(@shows(id))
+    and (not @shows(id) or @shown().get(@shown_among_first(at - 1)) == id)
+}
+
+pub proof fn Tree.element_is_placed(self, at: Int, id: ElementId) {
+  require @is_valid() and 0 <= at < @order.items.size and @order.items[at].has_id(id)
+  claim @is_placed(id, at)
+
+  @shown_is_filtered()
+  @item_is_shown(at)
+  @front_is_filtered(at)
+  prove @ids()[..at] == @ids()[..at - 1] + [id]
+  prove @order.items[at..at + 1] == [@order.items[at]]
+  shown_ids_follow(@order.items, at, at + 1, [])
+}
+
+spec fn Tree.is_part_of(self, larger: Tree) -> Bool {
+  every id: ElementId {
+    every anchor: Anchor {
+      if @hangs(id, anchor) { larger.hangs(id, anchor) }
+    }
+  }
+}
+
+proof fn Tree.path_is_shared(self, larger: Tree, at: Int) {
+  require @is_valid() and larger.is_valid() and @is_part_of(larger) and 0 <= at < @paths.size
+  decreases @paths[at].size
+  claim larger.paths.has(@paths[at])
+
+  spec path = @paths[at]
+  if at == 0 {
+    prove larger.paths[0] == path
+  } else {
+    spec parent = path[..path.size - 1]
+    spec step = path[path.size - 1]
+    spec anchor = anchor_at(parent, step.side)
+    @path_is_shared(larger, ancestor_index(@paths, at, path.size - 1))
+    prove ends_at(path, step.id, anchor) and @hangs(step.id, anchor)
+    prove larger.hangs(step.id, anchor)
+    spec top = larger.paths.find_where(each => each == parent) else 0
+    children_are_steps(larger.paths, larger.order, top, step.side, anchor)
+    spec found = larger.paths.find_where(each => ends_at(each, step.id, anchor)) else 0
+    prove ends_at(larger.paths[found], step.id, anchor)
+    prove larger.paths[found] == parent + [step] and path == parent + [step]
+  }
+}
+
+spec fn anchor_at(parent: [Edge], side: Side) -> Anchor {
+  if parent.size == 0 {
+    :root
+  } else if side is :left {
+    :left_of(end_of(parent))
+  } else {
+    :right_of(end_of(parent))
+  }
+}
+
+// The order of any two elements depends only on where they and their ancestors hang. So it's the
+// same in every tree that has them, whatever else that has, and however it was built.
+pub proof fn Tree.order_is_shared(self, larger: Tree) {
+  require @is_valid() and larger.is_valid()
+  require every id: ElementId {
+    every anchor: Anchor {
+      if @hangs(id, anchor) { larger.hangs(id, anchor) }
+    }
+  }
+
+  claim @ids() == larger.ids().filter(id => @order.has(id))
+
+  prove every at in 0..@paths.size { larger.paths.has(@paths[at]) } by {
+    @path_is_shared(larger, at)
+  }
+
+  @front_is_shared(larger, @paths.size, larger.paths.size)
+  prove @ids()[..@paths.size - 1] == @ids()
+    and larger.ids()[..larger.paths.size - 1] == larger.ids()
+}
+
+// Goes down both lists of paths from the back. They've been matched from `end` and `larger_end` on.
+proof fn Tree.front_is_shared(self, larger: Tree, end: Int, larger_end: Int) {
+  require @is_valid() and larger.is_valid() and every path in @paths { larger.paths.has(path) }
+  require 1 <= end <= @paths.size and 1 <= larger_end <= larger.paths.size
+  require every at in 0..@paths.size {
+    every other in 0..larger.paths.size {
+      if @paths[at] == larger.paths[other] { (at < end) == (other < larger_end) }
+    }
+  }
+
+  decreases larger_end
+  claim @ids()[..end - 1] == larger.ids()[..larger_end - 1].filter(id => @order.has(id))
+
+  spec twin = larger.paths.find_where(path => path == @paths[end - 1]) else 0
+  prove larger.paths[twin] == @paths[end - 1] and twin < larger_end
+  if larger_end == 1 {
+    prove end == 1
+    return
+  }
+
+  spec id = end_of(larger.paths[larger_end - 1])
+  prove larger.ids()[..larger_end - 1] == larger.ids()[..larger_end - 2] + [id]
+  if @order.has(id) {
+    spec found = index_of_id(@paths, @order, id)
+    prove larger.paths.has(@paths[found])
+    prove @paths[found] == larger.paths[larger_end - 1]
+    indexes_compare(@paths, found, end - 1)
+    indexes_compare(larger.paths, larger_end - 1, twin)
+    prove found == end - 1
+    prove @ids()[..end - 1] == @ids()[..end - 2] + [id]
+    prove every at in 0..@paths.size { (@paths[at] == @paths[found]) == (at == found) } by {
+      indexes_compare(@paths, at, found)
+    }
+
+    prove every at in 0..larger.paths.size {
+      (larger.paths[at] == @paths[found]) == (at == larger_end - 1)
+    } by {
+      indexes_compare(larger.paths, at, larger_end - 1)
+    }
+
+    @front_is_shared(larger, end - 1, larger_end - 1)
+  } else {
+    prove every at in 0..@paths.size { @paths[at] != larger.paths[larger_end - 1] }
+    @front_is_shared(larger, end, larger_end - 1)
+  }
+}

@@ -2,7 +2,7 @@
 
 pub module
 
-part cursors, encoding, merging, views, proofs/state
+part cursors, encoding, laws, merging, views, proofs/laws, proofs/state
 
 import bytes { Anywhere, Bytes }
 import cursor
@@ -10,7 +10,7 @@ import leb128
 import ./core/batch { Batch }
 import ./core/edits { anchor_of, need_of }
 import ./core/envelope
-import ./core/history { History }
+import ./core/history { History, Visibility }
 import ./core/ids { Anchor, ElementId }
 import ./core/items { chain_is_shown, id_of, id_range, shown_ids_follow, spliced, visible_count }
 import ./core/order { Spot }
@@ -210,8 +210,18 @@ fn State.next_run(self, replica: ReplicaId, action: Action, size: Size) -> Run {
   Run { replica, first: @history.count_by(replica), size, action }
 }
 
+spec fn Sequence.is_at(self, version: Version) -> Bool {
+  every replica: ReplicaId {
+    version.count_by(replica) == @state.history.count_by(replica)
+  }
+}
+
 // Names the edits that have taken effect here.
-pub fn Sequence.version(self) -> Version { @state.history.version() }
+pub fn Sequence.version(self) -> Version {
+  claim @is_at(result)
+
+  @state.history.version()
+}
 
 // Returns the edits that have taken effect here and aren't in `version`, whoever made them.
 pub fn Sequence.update_since(self, version: Version) -> Update<T> {

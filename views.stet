@@ -18,27 +18,87 @@ ViewError is Shown {
   }
 }
 
+// Lists the values of those of some elements that were visible at a version.
+spec fn State.values_at(self, version: Version, ids: [ElementId]) -> List<T> {
+  opaque
+  @history.values_of(ids.filter(id => @history.shows_at(version, id)))
+}
+
 // Returns what any replica at `version` showed. The time that it takes grows with the history.
 pub fn Sequence.view(self, version: Version) -> List<T> fails ViewError {
-  if not @version().includes(version) { fail :missing_edits }
-  visibility = @state.history.visibility_at(version) else fail :impossible_version
+  spec is_here = every replica: ReplicaId {
+    version.count_by(replica) <= @state.history.count_by(replica)
+  }
 
-  proof @state.basics()
-  proof @state.tree.order.start_is_first()
-  State { tree, history, .. } = @state
-  var shown = List<T>(), spot = tree.order.after(order.start)
-  while tree.order.next_piece(spot) is some((piece, next)) {
-    invariant tree.order.holds(spot)
+  claim (fails :missing_edits) == not is_here
+  claim succeeds == (is_here and @state.history.is_possible(version))
+  claim if succeeds {
+    identical(result, @state.values_at(version, @state.tree.ids()))
+  }
 
-    spot = next
-    flags = visibility.get(piece.first.replica) else continue
-    values = history.values(piece.first, piece.size)
-    for number in piece.first.number..min(piece.first.number + piece.size, flags.size) {
-      if flags[number] { shown.push(values[number - piece.first.number]) }
+  // If any replica was ever at this version, and its edits are here, the view is what it showed.
+  claim every past: Sequence<T> {
+    if @has_edits_of(past) and past.is_at(version) {
+      succeeds and identical(result, past.state.contents())
+    }
+  } by {
+    if @has_edits_of(past) and past.is_at(version) {
+      @state.edits_extend(past.state)
+      @state.past_is_shown(past.state, version)
     }
   }
 
+  proof @state.basics()
+  State { tree, history, .. } = @state
+  if not @version().includes(version) { fail :missing_edits }
+  visibility = history.visibility_at(version) else fail :impossible_version
+
+  proof tree.order.start_is_first()
+  proof tree.ids_are_distinct()
+  var shown = List<T>(), spot = tree.order.after(order.start)
+  while tree.order.next_piece(spot) is some((piece, next)) {
+    spec at = tree.order.index(spot)
+
+    invariant tree.order.holds(spot) and 0 < at <= tree.ids().size + 1
+    invariant identical(shown, @state.values_at(version, tree.ids()[..at - 1]))
+
+    proof @state.view_grows(version, at, piece)
+    @state.show_piece(piece, visibility, proof_only(version), edit shown)
+    spot = next
+  }
+
+  prove tree.order.index(spot) == tree.ids().size + 1
+  prove tree.ids()[..tree.ids().size] == tree.ids()
   shown
+}
+
+// Adds those of a piece's values that were visible at a version.
+fn State.show_piece(
+  self,
+  piece: Piece,
+  visibility: Visibility,
+  version: ProofOnly<Version>,
+  edit shown: List<T>,
+) {
+  spec ids = id_range(piece.first, piece.size)
+
+  proved require every id: ElementId {
+    @history.shows_at(version, id) == (visibility.get(id.replica)?.get(id.number) else false)
+  }
+
+  claim identical(shown, old shown + @values_at(version, ids))
+
+  values = @history.values(piece.first, piece.size)
+  flags = if visibility.get(piece.first.replica) is some(found) { found[..] } else { [] }
+  for offset, value in values {
+    invariant identical(shown, old shown + @values_at(version, ids[..offset]))
+
+    if flags.get(piece.first.number + offset) == true { shown.push(value) }
+    prove ids[..offset + 1] == ids[..offset] + [ids[offset]]
+    proof @values_add_up(version, ids[..offset], [ids[offset]])
+  }
+
+  prove ids[..values.size] == ids
 }
 
 // Counts the edits that have taken effect here, whoever made them.

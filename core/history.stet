@@ -1,7 +1,7 @@
 // Every edit that a replica has applied, in the order that it applied them, and the inserted
 // values.
 
-part proofs/history
+part proofs/history, proofs/history_versions
 
 import ./batch { Batch }
 import ./edits {
@@ -78,11 +78,22 @@ pub spec fn History.deletes(self, id: ElementId) -> Bool {
 
 // Whether this has every edit that the other has, with the same values.
 pub spec fn History.extends(self, other: History<T>) -> Bool {
-  every replica: ReplicaId {
-    other.actions(replica).is_prefix_of(@actions(replica))
-      and other.inserted(replica).size <= @inserted(replica).size
-      and identical(other.inserted(replica), @inserted(replica)[..other.inserted(replica).size])
-  }
+  every replica: ReplicaId { @extends_for(other, replica) }
+}
+
+spec fn History.extends_for(self, other: History<T>, replica: ReplicaId) -> Bool {
+  other.actions(replica).is_prefix_of(@actions(replica))
+    and other.inserted(replica).size <= @inserted(replica).size
+    and identical(other.inserted(replica), @inserted(replica)[..other.inserted(replica).size])
+}
+
+// Whether a version has the element that each of its edits needs.
+pub spec fn History.is_possible(self, version: Version) -> Bool { is_closed_within(@log, version) }
+
+// Whether an edit in a version inserts an element, and none deletes it.
+pub spec fn History.shows_at(self, version: Version, id: ElementId) -> Bool {
+  opaque
+  is_inserted_within(@log, version, id) and not is_deleted_within(@log, version, id)
 }
 
 pub spec fn History.has_need_of(self, action: Action) -> Bool {
@@ -173,27 +184,58 @@ pub fn History.version_after(self, count: Size) -> Version {
   version
 }
 
-// For each replica, says which of the elements that it had inserted by a version were visible then.
+// For each replica, which of the elements that it had inserted by some version were visible then.
+pub type Visibility = Map<ReplicaId, List<Bool>>
+
 // Returns none if the version has an edit without the element that it needs. Edits that aren't in
 // this history are ignored.
-pub fn History.visibility_at(self, version: Version) -> Map<ReplicaId, List<Bool>>? {
-  var visibility = Map<ReplicaId, List<Bool>>()
-  for entry in @log {
+pub fn History.visibility_at(self, version: Version) -> Visibility? {
+  proved require @is_valid()
+  claim (result is not none) == @is_possible(version)
+  claim if result is some(visibility) {
+    every id: ElementId {
+      @shows_at(version, id) == (visibility.get(id.replica)?.get(id.number) else false)
+    }
+  }
+
+  var visibility = Visibility()
+  for at, entry in @log {
+    invariant are_flags_of(visibility, @log[..at], version)
+
     count = version.count_by(entry.run.replica)
-    if count <= entry.run.first { continue }
+    if count <= entry.run.first {
+      proof flags_stay(visibility, @log, version, at)
+      continue
+    }
 
     // The log has each element before any edit that needs it.
     run = entry.run.slice(0, min(entry.run.size, count - entry.run.first))
-    if run.newest_need() is some(needed) {
-      edit flags = try visibility.get(needed.replica)
-      if needed.number >= flags.size { return none }
-      if run.lowest_target() is some(lowest) { flags[lowest.number..=needed.number].fill(false) }
-    }
-
-    visibility.get_or_insert(run.replica, []).grow_by(run.inserted_count(), true)
+    spec was = visibility
+    proof gap_is_final(was, @log, version, at, run)
+    if not flag(edit visibility, run) { return none }
+    proof flags_follow(was, visibility, @log, version, at, run)
   }
 
+  prove @log[..@log.size] == @log
   visibility
+}
+
+// Notes what a run inserts or deletes. Returns false if it needs an element that has no flag.
+fn flag(edit visibility: Visibility, run: Run) -> Bool {
+  claim if result {
+    is_flagged(visibility, old visibility, run)
+  } else {
+    run.newest_need() is some(id) and id.number >= flags_of(old visibility, id.replica).size
+  }
+
+  if run.newest_need() is some(needed) {
+    edit flags = visibility.get(needed.replica) else return false
+    if needed.number >= flags.size { return false }
+    if run.lowest_target() is some(lowest) { flags[lowest.number..=needed.number].fill(false) }
+  }
+
+  visibility.get_or_insert(run.replica, []).grow_by(run.inserted_count(), true)
+  true
 }
 
 // Returns the edits that aren't in a version. They're in the log's order, so none of them has to

@@ -1,7 +1,7 @@
 // An edit inserts or deletes one element. A run is several edits in a row by one replica, stored as
 // one record. How edits are grouped into runs never changes what they mean.
 
-import ./edits { Edit, insertions, is_insertion }
+import ./edits { Edit, insertions, is_insertion, need_of }
 import ./ids { Anchor, ElementId, ReplicaId }
 import ./items { id_of, is_among }
 
@@ -115,6 +115,15 @@ pub proof fn Run.names_its_targets(self) {
       spec offset = id.number - lowest.number
       prove @actions()[if @action is :delete_forward(_) { offset } else { @size - 1 - offset }]
         == :delete_forward(id)
+    }
+  }
+}
+
+// A run needs nothing newer than its `newest_need`.
+pub proof fn Run.names_its_needs(self) {
+  claim every action in @actions() {
+    if need_of(action) is some(id) {
+      @newest_need() is some(newest) and id.replica == newest.replica and id.number <= newest.number
     }
   }
 }

@@ -250,3 +250,74 @@ pub proof fn History.values_are_found(self, ids: [ElementId]) {
     prove ids == ids[..ids.size - 1] + [ids[ids.size - 1]]
   }
 }
+
+proof fn earlier_log_is_prefix(log: [Entry], at: Int, replica: ReplicaId) {
+  require 0 <= at <= log.size
+  claim actions_in(log[..at], replica).is_prefix_of(actions_in(log, replica))
+
+  prove log == log[..at] + log[at..]
+  prove actions_in(log, replica) == actions_in(log[..at], replica) + actions_in(log[at..], replica)
+}
+
+// Says which of its replica's edits an entry has.
+proof fn entry_is_placed(log: [Entry], at: Int) {
+  require is_in_order(log) and 0 <= at < log.size
+
+  spec run = log[at].run
+  spec all = actions_in(log, run.replica)
+  claim run.first == actions_in(log[..at], run.replica).size
+  claim run.end() <= all.size and all[run.first..run.end()] == run.actions()
+  claim log[at].elements_before == inserted_by(all, run.first)
+
+  prove follows(log[at], log[..at])
+  log_steps(log, at)
+  earlier_log_is_prefix(log, at + 1, run.replica)
+  earlier_log_is_prefix(log, at, run.replica)
+  later_edits_are_ignored(actions_in(log[..at], run.replica), all)
+}
+
+// Having the same edits, one by one, is having the same actions and the same values.
+pub proof fn History.edits_decide(self, other: History<T>) {
+  require @is_valid() and other.is_valid()
+  require every replica: ReplicaId {
+    every number: Size {
+      if other.edit_at(replica, number) is some(each) {
+        identical(@edit_at(replica, number), some(each))
+      }
+    }
+  }
+
+  claim @extends(other)
+
+  @counts_agree()
+  other.counts_agree()
+  prove every replica: ReplicaId { @extends_for(other, replica) } by {
+    @author_is_decided(other, replica)
+  }
+}
+
+proof fn History.author_is_decided(self, other: History<T>, replica: ReplicaId) {
+  spec actions = other.actions(replica)
+
+  require @has_author_right(replica) and other.has_author_right(replica)
+  require every number: Size {
+    if other.edit_at(replica, number) is some(each) {
+      identical(@edit_at(replica, number), some(each))
+    }
+  }
+
+  claim @extends_for(other, replica)
+
+  prove every number in 0..actions.size { @actions(replica).get(number) == actions[number] } by {
+    prove identical(@edit_at(replica, number), other.edit_at(replica, number))
+  }
+
+  prove if actions.size > 0 { @actions(replica).get(actions.size - 1) is not none }
+  later_edits_are_ignored(actions, @actions(replica))
+  prove every element in 0..other.inserted(replica).size {
+    identical(@inserted(replica)[element], other.inserted(replica)[element])
+  } by {
+    spec number = edit_of(actions, element)
+    prove identical(@edit_at(replica, number), other.edit_at(replica, number))
+  }
+}

@@ -255,6 +255,7 @@ pub proof fn Tree.ids_are_distinct(self) {
     and items.size >= 2
     and items[0] == edge()
     and items[items.size - 1] == edge()
+  claim items.size == @ids().size + 2
   claim every at in 1..items.size - 1 {
     0 <= items[at].number < @order.element_count(items[at].replica)
   }

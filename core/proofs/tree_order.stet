@@ -176,3 +176,12 @@ proof fn Tree.front_is_shared(self, larger: Tree, end: Int, larger_end: Int) {
     @front_is_shared(larger, end, larger_end - 1)
   }
 }
+
+pub proof fn Tree.piece_has_ids(self, at: Int, piece: Piece) {
+  require @is_valid() and piece.size > 0 and 0 <= at and at + piece.size <= @order.items.size
+  require piece.items() == @order.items[at..at + piece.size]
+  claim 0 < at and at - 1 + piece.size <= @ids().size
+  claim @ids()[at - 1..at - 1 + piece.size] == id_range(piece.first, piece.size)
+
+  prove every index in at..at + piece.size { @order.items[index] == piece.items()[index - at] }
+}

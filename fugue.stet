@@ -225,11 +225,15 @@ pub fn Sequence.version(self) -> Version {
 
 // Returns the edits that have taken effect here and aren't in `version`, whoever made them.
 pub fn Sequence.update_since(self, version: Version) -> Update<T> {
+  claim @state.history.is_update(result.batch, version)
+
+  proof @state.basics()
   Update { batch: @state.history.since(version) }
 }
 
 // Returns every edit that's here, including those that are waiting. This is what to save.
 pub fn Sequence.full_update(self) -> Update<T> {
+  proof @state.basics()
   var batch = @state.history.since(Version {})
   @state.waiting.copy_to(edit batch)
   Update { batch }

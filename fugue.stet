@@ -81,7 +81,10 @@ pub fn Sequence.restore(replica: ReplicaId, saved: [Update<T>]) -> Sequence<T>
     state.receive_all(update.batch)
   }
 
-  if state.waiting.any(run => state.is_ahead_of(replica, run)) { fail UnknownOwnEdits { replica } }
+  if state.waiting.run_list().any(run => state.is_ahead_of(replica, run)) {
+    fail UnknownOwnEdits { replica }
+  }
+
   Sequence { replica, state }
 }
 

@@ -1,30 +1,55 @@
 // Edits that arrived before something that they depend on.
 
-import sorted { SortedMap, SortedSet }
+part proofs/waiting
+
+import sorted { SortedMap }
 import ./batch { Batch }
+import ./edits { Edit }
 import ./ids { ElementId, ReplicaId }
 import ./runs { Run }
 
 data HeldRun<T: Owned + Copy> { run: Run, values: List<T> }
+type HeldRuns<T: Owned + Copy> = SortedMap<(ReplicaId, Size), HeldRun<T>>
 
 pub type Waiting<T: Owned + Copy> {
   // Each is under its replica and its end. No two overlap, so a repeat takes no more memory.
-  runs: SortedMap<(ReplicaId, Size), HeldRun<T>>,
+  runs: HeldRuns<T>,
 
   // The elements that are missing, each with a replica whose next edit needs it.
-  needs: SortedSet<(ElementId, ReplicaId)>,
+  needs: SortedMap<(ElementId, ReplicaId), ()>,
 
   pub readonly edit_count: Int,
 }
+  claim @runs.is_valid() and @needs.is_valid() and are_apart(@runs)
+  claim @edit_count == @runs.entries().sum(entry => entry.value.run.size)
+
+// Returns one replica's edit with this number, if it's waiting.
+pub spec fn Waiting.edit_at(self, replica: ReplicaId, number: Int) -> Edit<T>? {
+  edit_in(@runs, replica, number)
+}
+
+pub spec fn Waiting.has_run(self, run: Run) -> Bool {
+  @runs.get((run.replica, run.end()))?.run == run
+}
+
+pub spec fn Waiting.is_blocked(self, replica: ReplicaId, needed: ElementId) -> Bool {
+  @needs.has((needed, replica))
+}
 
 pub fn Waiting.new() -> Waiting<T> {
-  Waiting { runs: SortedMap.new(), needs: SortedSet.new(), edit_count: 0 }
+  claim result.edit_count == 0
+
+  Waiting { runs: SortedMap.new(), needs: SortedMap.new(), edit_count: 0 }
 }
 
 // Keeps those of a run's edits that aren't here yet.
 pub fn Waiting.hold(edit self, run: Run, values: [T]) {
+  claim @has_kept(old self, run, values, run.end())
+
   var first = run.first
   while first < run.end() {
+    invariant first >= run.first and @has_kept(old self, run, values, first)
+
     var gap_end = run.end()
     if @first_reaching(run.replica, first) is some(held) {
       if held.first <= first {
@@ -36,42 +61,154 @@ pub fn Waiting.hold(edit self, run: Run, values: [T]) {
     }
 
     (gap, gap_values) = run.portion(values, first, gap_end)
-    _ = @runs.put((run.replica, gap_end), HeldRun { run: gap, values: copy gap_values })
-    @edit_count += gap.size
+    @add(gap, gap_values)
     first = gap_end
   }
 }
 
+// Whether the only change is that a run's edits before `end` are here, where no other edit was.
+pub spec fn Waiting.has_kept(self, was: Waiting<T>, run: Run, values: [T], end: Int) -> Bool {
+  identical(@needs, was.needs) and every replica: ReplicaId {
+    every number: Size {
+      identical(
+        @edit_at(replica, number),
+        if was.edit_at(replica, number) is none and number < end {
+          run.edit_at(values, replica, number)
+        } else {
+          was.edit_at(replica, number)
+        },
+      )
+    }
+  }
+}
+
+// Keeps a run that overlaps none of those here.
+fn Waiting.add(edit self, run: Run, values: [T]) {
+  proved require values.size == run.inserted_count()
+  proved require every number in run.first..run.end() { @edit_at(run.replica, number) is none }
+  claim @has_kept(old self, run, values, run.end())
+
+  proof gap_is_free(@runs, run)
+  _ = @runs.put((run.replica, run.end()), HeldRun { run, values: copy values })
+  @edit_count += run.size
+  proof runs_differ_by(@runs, old @runs, (run.replica, run.end()))
+}
+
 // Returns a replica's earliest run that has an edit with this number or a higher one.
 pub fn Waiting.first_reaching(self, replica: ReplicaId, number: Size) -> Run? {
+  claim every later: Size {
+    if later >= number and @edit_at(replica, later) is not none {
+      result is some(run) and run.first <= later
+    }
+  }
+
+  claim if result is some(run) {
+    run.replica == replica
+      and run.end() > number
+      and @has_run(run)
+      and every each in run.first..run.end() {
+        @edit_at(replica, each)?.action == run.action_at(each - run.first)
+      }
+  }
+
+  proof edits_are_in_runs(@runs)
   entry = try @runs.iter().greater_than((replica, number)).first()
+  prove identical(@runs.get(entry.key), some(entry.value))
+  prove every key: (ReplicaId, Size) {
+    if @runs.has(key) and (replica, number) < key { entry.key <= key }
+  }
+
   if entry.value.run.replica == replica { entry.value.run } else { none }
 }
 
 // Takes out a run that `first_reaching` returned, and returns its values.
 pub fn Waiting.release(edit self, run: Run) -> List<T> {
+  proved require @has_run(run)
+  claim (old self).has_kept(self, run, result, run.end())
+  claim every number in run.first..run.end() { @edit_at(run.replica, number) is none }
+
   held = @runs.remove((run.replica, run.end())) else panic("only a run that's held is released")
   @edit_count -= run.size
+  proof runs_differ_by(old @runs, @runs, (run.replica, run.end()))
   held.values
 }
 
 pub fn Waiting.copy_to(self, edit batch: Batch<T>) {
-  for entry in @runs.iter() { batch.push(entry.value.run, entry.value.values) }
+  claim every replica: ReplicaId {
+    every number: Size {
+      every each: Edit<T> {
+        batch.carries(replica, number, each)
+          == ((old batch).carries(replica, number, each)
+            or identical(@edit_at(replica, number), some(each)))
+      }
+    }
+  }
+
+  spec var done = 0
+  for entry in @runs.iter() {
+    invariant 0 <= done <= @runs.entries().size
+      and identical(_rest.remaining(), @runs.entries()[done..])
+    invariant every replica: ReplicaId {
+      every number: Size {
+        every each: Edit<T> {
+          batch.carries(replica, number, each)
+            == ((old batch).carries(replica, number, each)
+              or is_in_first(@runs, done, replica, number, each))
+        }
+      }
+    }
+
+    batch.push(entry.value.run, entry.value.values)
+    spec done += 1
+  }
+
+  proof entries_have_edits(@runs)
 }
 
-pub fn Waiting.any(self, matches: fn(Run) -> Bool) -> Bool {
-  @runs.iter().any((_, held) => matches(held.run))
+// Lists the runs, without their values.
+pub fn Waiting.run_list(self) -> List<Run> {
+  claim every replica: ReplicaId {
+    every number: Size {
+      if @edit_at(replica, number) is some(each) {
+        any run in result {
+          run.covers(replica, number) and run.action_at(number - run.first) == each.action
+        }
+      }
+    }
+  }
+
+  proof entries_have_edits(@runs)
+  @runs.iter().map((_, held) => held.run)
 }
 
 // Records that a replica's next edit can't be applied until an element arrives.
 pub fn Waiting.block(edit self, replica: ReplicaId, needed: ElementId) {
-  _ = @needs.add((needed, replica))
+  claim @is_blocked(replica, needed) and @has_edits_of(old self)
+  claim every other: ReplicaId {
+    every id: ElementId {
+      if (old self).is_blocked(other, id) { @is_blocked(other, id) }
+    }
+  }
+
+  _ = @needs.put((needed, replica), ())
 }
+
+pub spec fn Waiting.has_edits_of(self, other: Waiting<T>) -> Bool { identical(@runs, other.runs) }
 
 // Returns, once, a replica that was blocked by one of an author's first `element_count` elements.
 pub fn Waiting.unblock(edit self, author: ReplicaId, element_count: Size) -> ReplicaId? {
+  claim @has_edits_of(old self)
+  claim every other: ReplicaId {
+    every id: ElementId {
+      if (old self).is_blocked(other, id) {
+        (result == other or @is_blocked(other, id))
+          and (result is not none or id.replica != author or id.number >= element_count)
+      }
+    }
+  }
+
   lowest = (ElementId { replica: author, number: 0 }, ReplicaId(0))
-  (needed, replica) = copy try @needs.iter().at_least(lowest).first()
+  (needed, replica) = copy try @needs.iter().at_least(lowest).first()?.key
   if needed.replica != author or needed.number >= element_count { return none }
 
   _ = @needs.remove((needed, replica))

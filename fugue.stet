@@ -2,13 +2,13 @@
 
 pub module
 
-part cursors, encoding, laws, merging, views, proofs/laws, proofs/state
+part cursors, encoding, laws, merging, views, proofs/laws, proofs/merging, proofs/state
 
 import bytes { Anywhere, Bytes }
 import cursor
 import leb128
 import ./core/batch { Batch }
-import ./core/edits { anchor_of, need_of }
+import ./core/edits { Edit, anchor_of, need_of }
 import ./core/envelope
 import ./core/history { History, Visibility }
 import ./core/ids { Anchor, ElementId }
@@ -48,23 +48,54 @@ UnknownOwnEdits is Shown {
 
 // One replica of a sequence. It can't be copied, since the copy would edit under the same identity.
 pub unique type Sequence<T: Owned + Copy> { pub readonly replica: ReplicaId, state: State<T> }
-  claim @state.is_valid()
+  claim @state.is_valid() and @state.is_settled() and @state.leaves_room_for(@replica)
 
 // This is a type of its own so that a helper can be given it partway through a change.
 type State<T: Owned + Copy> { tree: Tree, history: History<T>, waiting: Waiting<T> }
 
 fn State.new() -> State<T> {
-  claim result.is_valid() and result.contents().is_empty()
+  claim result.is_valid() and result.is_settled() and result.contents().is_empty()
+  claim every replica: ReplicaId {
+    every number: Size { result.edit_at(replica, number) is none }
+  }
 
-  State { tree: Tree.new(), history: History.new(), waiting: Waiting.new() }
+  waiting = Waiting<T>.new()
+  proof waiting.count_tells()
+  State { tree: Tree.new(), history: History.new(), waiting }
 }
 
 // The plain list that a replica stands for, which `list` returns.
 spec fn State.contents(self) -> List<T> { @history.values_of(@tree.shown()) }
 
+// Returns one replica's edit with this number, if it's here, whether applied or waiting.
+spec fn State.edit_at(self, replica: ReplicaId, number: Int) -> Edit<T>? {
+  @history.edit_at(replica, number) else @waiting.edit_at(replica, number)
+}
+
+// Whether the edits here are just the earlier ones and a batch's.
+spec fn State.has_merged(self, was: State<T>, batch: Batch<T>) -> Bool {
+  every replica: ReplicaId {
+    every number: Size {
+      if @edit_at(replica, number) is some(each) {
+        identical(was.edit_at(replica, number), some(each)) or batch.carries(replica, number, each)
+      } else {
+        was.edit_at(replica, number) is none and not batch.covers(replica, number)
+      }
+    }
+  }
+}
+
+// Whether one replica has made `count` more edits, and all the other edits are as they were.
+spec fn State.has_made(self, was: State<T>, own: ReplicaId, count: Int) -> Bool {
+  @history.extends(was.history) and identical(@waiting, was.waiting) and every replica: ReplicaId {
+    @history.count_by(replica)
+      == was.history.count_by(replica) + if replica == own { count } else { 0 }
+  }
+}
+
 // Makes an empty replica, under an identity that has never been used for this sequence.
 pub fn Sequence.new(replica: ReplicaId) -> Sequence<T> {
-  claim result.state.contents().is_empty()
+  claim result.state.contents().is_empty() and result.is_at(Version {})
 
   Sequence { replica, state: State.new() }
 }
@@ -74,18 +105,34 @@ pub fn Sequence.new(replica: ReplicaId) -> Sequence<T> {
 // not, pass a new identity.
 pub fn Sequence.restore(replica: ReplicaId, saved: [Update<T>]) -> Sequence<T>
     fails UnknownOwnEdits {
+  // It has just the edits that were saved.
+  claim if succeeds { result.replica == replica and result.state.is_made_of(saved) }
+
   var state = State<T>.new()
-  for update in saved {
-    invariant state.is_valid()
+  for done, update in saved {
+    invariant state.is_valid() and state.is_settled() and state.is_made_of(saved[..done])
 
     state.receive_all(update.batch)
+    prove identical(saved[..done + 1], saved[..done] + [update])
   }
 
-  if state.waiting.run_list().any(run => state.is_ahead_of(replica, run)) {
-    fail UnknownOwnEdits { replica }
-  }
+  early = state.waiting.run_list()
+  if early.any(run => state.is_ahead_of(replica, run)) { fail UnknownOwnEdits { replica } }
 
+  proof state.runs_leave_room(replica, early)
+  proof state.edits_are_sorted()
   Sequence { replica, state }
+}
+
+spec fn State.is_made_of(self, saved: [Update<T>]) -> Bool {
+  every replica: ReplicaId {
+    every number: Size {
+      match @edit_at(replica, number) {
+        some(each) => any update in saved { update.batch.carries(replica, number, each) }
+        none => every update in saved { not update.batch.covers(replica, number) }
+      }
+    }
+  }
 }
 
 // Counts the elements, apart from deleted ones.
@@ -158,7 +205,7 @@ pub fn Sequence.insert(edit self, position: Int, take value: T) {
 pub fn Sequence.insert_all(edit self, position: Int, values: [T]) {
   require 0 <= position <= @size()
   claim identical(@state.contents(), spliced((old @state).contents(), position, position, values))
-  claim @state.history.extends(old @state.history)
+  claim @state.has_made(old @state, @replica, values.size)
 
   if values.is_empty() { return }
 
@@ -176,6 +223,7 @@ pub fn Sequence.insert_all(edit self, position: Int, values: [T]) {
 
   proof {
     run_keeps_step(was, @state, run, values)
+    own_edits_settle(was, @state, run, values)
     @state.history.values_are_found(ids)
     contents_follow(was, @state, position, position, ids)
     prove identical(@state.history.values_of(ids), values)
@@ -188,13 +236,12 @@ pub fn Sequence.delete(edit self, position: Int, count: Int = 1) {
 
   require 0 <= position <= @size() and 0 <= count <= @size() - position
   claim identical(@state.contents(), spliced(before, position, position + count, []))
-  claim @state.history.extends(old @state.history)
+  claim @state.has_made(old @state, @replica, count)
 
   var left = count
   while left > 0 {
-    invariant 0 <= left <= count
-      and @state.is_valid()
-      and @state.history.extends(old @state.history)
+    invariant 0 <= left <= count and @state.has_made(old @state, @replica, count - left)
+    invariant @state.is_valid() and @state.is_settled() and @state.leaves_room_for(@replica)
     invariant identical(@state.contents(), spliced(before, position, position + count - left, []))
 
     spec was = @state
@@ -205,6 +252,7 @@ pub fn Sequence.delete(edit self, position: Int, count: Int = 1) {
     left -= piece.size
 
     proof run_keeps_step(was, @state, run, [])
+    proof own_edits_settle(was, @state, run, [])
     proof contents_follow(was, @state, position, position + piece.size, [])
   }
 }
@@ -236,7 +284,17 @@ pub fn Sequence.update_since(self, version: Version) -> Update<T> {
 
 // Returns every edit that's here, including those that are waiting. This is what to save.
 pub fn Sequence.full_update(self) -> Update<T> {
+  claim every replica: ReplicaId {
+    every number: Size {
+      every each: Edit<T> {
+        result.batch.carries(replica, number, each)
+          == identical(@state.edit_at(replica, number), some(each))
+      }
+    }
+  }
+
   proof @state.basics()
+  proof @state.edits_are_sorted()
   var batch = @state.history.since(Version {})
   @state.waiting.copy_to(edit batch)
   Update { batch }
@@ -245,6 +303,10 @@ pub fn Sequence.full_update(self) -> Update<T> {
 // Merges an update. Edits that are here already are skipped, and those that depend on one that's
 // missing wait for it.
 pub fn Sequence.apply(edit self, update: Update<T>) fails UnknownOwnEdits {
+  claim if succeeds {
+    @state.has_merged(old @state, update.batch) and @has_edits_of(old self)
+  }
+
   claim if fails { identical(self, old self) }
 
   // An update that doesn't mention this replica is never refused.
@@ -259,6 +321,8 @@ pub fn Sequence.apply(edit self, update: Update<T>) fails UnknownOwnEdits {
   }
 
   @state.receive_all(update.batch)
+  proof merging_leaves_room(old @state, @state, @replica, update.batch)
+  proof @state.history.edits_are_kept(old @state.history)
 }
 
 // Counts the edits that have arrived but can't take effect yet.

@@ -1,11 +1,12 @@
 // The rules that compare two replicas, or one replica at two times. They hold for any replicas that
 // the package's calls can make.
 //
-// Where one replica `has_edits_of` another, it has applied every edit that the other has, and they
-// agree on what each of those was. That needs each identity to have been used by one replica.
+// Two replicas that have one edit agree on what it was, so long as each identity has been used by
+// just one replica. `has_edits_of` and `holds_edits_of` both include that agreement.
 
 part of fugue
 
+// Whether this replica has applied every edit that the other has applied.
 spec fn Sequence.has_edits_of(self, other: Sequence<T>) -> Bool {
   every replica: ReplicaId {
     every number: Size {
@@ -16,14 +17,86 @@ spec fn Sequence.has_edits_of(self, other: Sequence<T>) -> Bool {
   }
 }
 
+// Whether it holds every edit that the other holds, whether that's applied or waiting.
+spec fn Sequence.holds_edits_of(self, other: Sequence<T>) -> Bool {
+  every replica: ReplicaId {
+    every number: Size {
+      if other.state.edit_at(replica, number) is some(each) {
+        identical(@state.edit_at(replica, number), some(each))
+      }
+    }
+  }
+}
+
 // Replicas that have applied the same edits show the same sequence.
-pub proof fn same_edits_show_the_same<T: Owned + Copy>(a: Sequence<T>, b: Sequence<T>) {
+pub proof fn same_version_shows_the_same<T: Owned + Copy>(a: Sequence<T>, b: Sequence<T>) {
   require a.has_edits_of(b) and b.has_edits_of(a)
   claim if a.list() returns first and b.list() returns second { identical(first, second) }
 
   a.state.edits_extend(b.state)
   b.state.edits_extend(a.state)
   states_converge(a.state, b.state)
+}
+
+// So do replicas that hold the same edits, however those were ordered, split or repeated on the
+// way.
+pub proof fn same_edits_show_the_same<T: Owned + Copy>(a: Sequence<T>, b: Sequence<T>) {
+  require a.holds_edits_of(b) and b.holds_edits_of(a)
+  claim a.has_edits_of(b) and b.has_edits_of(a)
+  claim if a.list() returns first and b.list() returns second { identical(first, second) }
+
+  held_edits_take_effect(a, b)
+  held_edits_take_effect(b, a)
+  same_version_shows_the_same(a, b)
+}
+
+// An edit that has taken effect on one replica doesn't wait on another that holds all of its edits.
+pub proof fn held_edits_take_effect<T: Owned + Copy>(a: Sequence<T>, b: Sequence<T>) {
+  require b.holds_edits_of(a)
+  claim b.has_edits_of(a)
+
+  a.state.basics()
+  b.state.basics()
+  a.state.edits_are_sorted()
+  b.state.edits_are_sorted()
+  prove every replica: ReplicaId { a.state.history.only_stops(b.state.history, replica) } by {
+    spec stop = b.state.history.count_by(replica)
+    prove b.state.is_settled_for(replica, [])
+    prove every number in 0..a.state.history.count_by(replica) {
+      identical(b.state.edit_at(replica, number), a.state.history.edit_at(replica, number))
+        and a.state.history.edit_at(replica, number)?.action
+          == a.state.history.actions(replica)[number]
+    }
+
+    prove every number in 0..stop {
+      b.state.history.edit_at(replica, number)?.action == b.state.history.actions(replica)[number]
+    }
+
+    if stop < a.state.history.count_by(replica) {
+      prove b.state.waiting.edit_at(replica, stop)?.action == a.state.history.actions(replica)[stop]
+    }
+  }
+
+  a.state.history.is_caught_up_by(b.state.history)
+}
+
+// An edit that's here has been applied exactly when its author's earlier edits have been, and the
+// element that it names is here. Otherwise it's waiting.
+pub proof fn an_edit_waits_only_for_its_needs<T: Owned + Copy>(
+  sequence: Sequence<T>,
+  author: ReplicaId,
+  number: Size,
+) {
+  spec history = sequence.state.history
+
+  claim if sequence.state.edit_at(author, number) is some(each) {
+    (history.edit_at(author, number) is not none)
+      == (number <= history.count_by(author) and history.has_need_of(each.action))
+  }
+
+  sequence.state.basics()
+  history.has_all_needs()
+  prove sequence.state.is_settled_for(author, [])
 }
 
 // No edit loses, repeats or reorders an element. A replica with more edits has each earlier

@@ -14,54 +14,88 @@ fn State.is_ahead_of(self, own: ReplicaId, run: Run) -> Bool {
 }
 
 fn State.receive_all(edit self, batch: Batch<T>) {
-  proved require @is_valid()
-  claim @is_valid() and @history.extends(old @history)
+  proved require @is_valid() and @is_settled()
+  claim @is_valid() and @is_settled() and @history.extends(old @history)
+  claim @has_merged(old self, batch)
 
   var done = 0
-  for run in batch.runs {
-    invariant @is_valid() and @history.extends(old @history)
+  for index, run in batch.runs {
+    invariant @is_valid() and @is_settled() and @history.extends(old @history)
+    invariant done == batch.values_before(index) and @has_taken_first(old self, batch, index)
 
-    @receive(run, batch.values[done..done + run.inserted_count()])
-    done += run.inserted_count()
+    spec was = self
+    values = batch.values[done..done + run.inserted_count()]
+    prove identical(values, batch.share(index))
+    @receive(run, values)
+    done += values.size
+    proof one_more_is_taken(old self, was, self, batch, index)
   }
 }
 
 fn State.receive(edit self, run: Run, values: [T]) {
-  proved require @is_valid()
-  claim @is_valid() and @history.extends(old @history)
+  proved require @is_valid() and @is_settled()
+  claim @is_valid() and @is_settled() and @history.extends(old @history)
+  claim @has_taken(old self, run, values)
 
   @apply_or_hold(run, values)
+  proof @waiting.count_tells()
   if @waiting.edit_count == 0 { return }
 
   // A chain of replicas that wait for each other can be long, so this isn't recursive.
+  spec taken = self
+  proof others_stay_settled(old self, self, run.replica, [])
   var authors: List<ReplicaId> = [run.replica]
   while authors.pop() is some(author) {
-    invariant @is_valid() and @history.extends(old @history)
+    invariant @is_valid() and @history.extends(old @history) and @has_same_edits(taken)
+    invariant @is_settled_except(authors, authors)
 
+    spec was = self
     @resume(author)
-    while @waiting.unblock(author, @tree.order.element_count(author)) is some(blocked) {
-      authors.push(blocked)
-    }
+    proof others_stay_settled(was, self, author, authors)
+    @wake(author, edit authors)
+  }
+}
+
+// Adds the replicas that were blocked by an element that an author now has.
+fn State.wake(edit self, author: ReplicaId, edit authors: List<ReplicaId>) {
+  proved require @is_valid() and @is_settled_except(authors, authors + [author])
+  claim @is_settled_except(authors, authors) and @waiting.has_edits_of(old @waiting)
+
+  proof @basics()
+  loop {
+    invariant @is_settled_except(authors, authors + [author])
+      and @waiting.has_edits_of(old @waiting)
+
+    spec was = self
+    blocked = @waiting.unblock(author, @tree.order.element_count(author))
+    proof unblocking_settles(was, self, author, authors, blocked)
+    authors.push(blocked else return)
   }
 }
 
 // Applies an author's waiting edits, up to the first that isn't ready.
 fn State.resume(edit self, author: ReplicaId) {
   proved require @is_valid()
-  claim @is_valid() and @history.extends(old @history)
+  claim @is_valid() and @history.extends(old @history) and @has_same_edits(old self)
+  claim @differs_only_for(old self, author) and @is_settled_for(author, [])
 
   while @waiting.first_reaching(author, 0) is some(run) and run.first <= @history.count_by(author) {
-    invariant @is_valid() and @history.extends(old @history)
+    invariant @is_valid() and @history.extends(old @history) and @has_same_edits(old self)
+    invariant @differs_only_for(old self, author)
 
+    proof @basics()
     if run.first_need() is some(needed)
         and not @tree.order.has(needed)
         and run.first == @history.count_by(author) {
+      prove @waiting.edit_at(author, run.first)?.action == run.action_at(0)
       @waiting.block(author, needed)
       return
     }
 
+    spec was = self
     values = @waiting.release(run)
     @apply_or_hold(run, values)
+    prove @has_same_edits(was)
   }
 }
 
@@ -69,8 +103,19 @@ fn State.resume(edit self, author: ReplicaId) {
 // rest.
 fn State.apply_or_hold(edit self, run: Run, values: [T]) {
   proved require @is_valid()
-  claim @is_valid() and @history.extends(old @history)
+  claim @is_valid() and @history.extends(old @history) and @has_taken(old self, run, values)
+  claim @differs_only_for(old self, run.replica)
 
+  // What has been applied stays as it is, whatever the run says.
+  claim every replica: ReplicaId {
+    every number: Size {
+      if (old @history).edit_at(replica, number) is some(each) {
+        identical(@history.edit_at(replica, number), some(each))
+      }
+    }
+  }
+
+  proof @basics()
   known = @history.count_by(run.replica)
   if known >= run.end() { return }
   if known < run.first { return @waiting.hold(run, values) }
@@ -79,6 +124,8 @@ fn State.apply_or_hold(edit self, run: Run, values: [T]) {
   if known < ready_end {
     (ready, ready_values) = run.portion(values, known, ready_end)
     @apply_ready(ready, ready_values)
+    proof @basics()
+    proof @history.run_is_added(old @history, ready, ready_values)
   }
 
   if ready_end < run.end() {

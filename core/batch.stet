@@ -43,6 +43,11 @@ pub spec fn Batch.carries(self, replica: ReplicaId, number: Int, each: Edit<T>) 
   @carries_in(@runs.size, replica, number, each)
 }
 
+// Whether some run has one replica's edit with this number.
+pub spec fn Batch.covers(self, replica: ReplicaId, number: Int) -> Bool {
+  any run in @runs { run.covers(replica, number) }
+}
+
 pub fn Batch.new() -> Batch<T> {
   claim result.runs.is_empty()
 

@@ -195,17 +195,28 @@ pub fn Waiting.block(edit self, replica: ReplicaId, needed: ElementId) {
 
 pub spec fn Waiting.has_edits_of(self, other: Waiting<T>) -> Bool { identical(@runs, other.runs) }
 
-// Returns, once, a replica that was blocked by one of an author's first `element_count` elements.
-pub fn Waiting.unblock(edit self, author: ReplicaId, element_count: Size) -> ReplicaId? {
-  claim @has_edits_of(old self)
-  claim every other: ReplicaId {
+// Whether only `released` has been unblocked, and if that's none, nobody is blocked by one of an
+// author's first `element_count` elements.
+pub spec fn Waiting.has_unblocked(
+  self,
+  was: Waiting<T>,
+  author: ReplicaId,
+  element_count: Int,
+  released: ReplicaId?,
+) -> Bool {
+  @has_edits_of(was) and every other: ReplicaId {
     every id: ElementId {
-      if (old self).is_blocked(other, id) {
-        (result == other or @is_blocked(other, id))
-          and (result is not none or id.replica != author or id.number >= element_count)
+      if was.is_blocked(other, id) {
+        (released == other or @is_blocked(other, id))
+          and (released is not none or id.replica != author or id.number >= element_count)
       }
     }
   }
+}
+
+// Returns, once, a replica that was blocked by one of an author's first `element_count` elements.
+pub fn Waiting.unblock(edit self, author: ReplicaId, element_count: Size) -> ReplicaId? {
+  claim @has_unblocked(old self, author, element_count, result)
 
   lowest = (ElementId { replica: author, number: 0 }, ReplicaId(0))
   (needed, replica) = copy try @needs.iter().at_least(lowest).first()?.key

@@ -31,9 +31,11 @@ proof fn State.basics(self) {
     @tree.order.element_count(replica) == @history.inserted(replica).size
   }
 
+  claim every replica: ReplicaId { @history.count_by(replica) == @history.actions(replica).size }
   claim @contents().size == @tree.shown().size == @tree.order.size
   claim every at, id in @tree.shown() { identical(some(@contents()[at]), @history.value(id)) }
 
+  @history.counts_agree()
   @tree.ids_are_distinct()
   @tree.shown_is_filtered()
   @history.values_are_found(@tree.shown())

@@ -232,3 +232,83 @@ pub proof fn History.elements_are_kept(self, past: History<T>) {
     if past.deletes(id) { @deletes(id) }
   }
 }
+
+pub proof fn History.edits_are_kept(self, past: History<T>) {
+  require past.is_valid() and @extends(past)
+  claim every replica: ReplicaId {
+    every number: Size {
+      if past.edit_at(replica, number) is some(each) {
+        identical(@edit_at(replica, number), some(each))
+      }
+    }
+  } by {
+    past.counts_agree()
+    later_edits_are_ignored(past.actions(replica), @actions(replica))
+    if number < past.actions(replica).size {
+      insertions_add_up(past.actions(replica), number, number + 1)
+    }
+  }
+}
+
+// No edit has been applied without the element that it needs.
+pub proof fn History.has_all_needs(self) {
+  require @is_valid()
+  claim every replica: ReplicaId {
+    every action in @actions(replica) { @has_need_of(action) }
+  }
+
+  @counts_agree()
+  needs_are_met(@log, @log.size)
+  prove @log[..@log.size] == @log
+}
+
+// Whether another history agrees on a replica's edits as far as both go, and if it stops sooner,
+// that's because it lacks what the next one needs.
+pub spec fn History.only_stops(self, other: History<T>, replica: ReplicaId) -> Bool {
+  (mine, theirs) = (@actions(replica), other.actions(replica))
+  (every number in 0..min(mine.size, theirs.size) { mine[number] == theirs[number] })
+    and (mine.size <= theirs.size or not other.has_need_of(mine[theirs.size]))
+}
+
+// Then it doesn't stop sooner at all, since the first edit in the log that it lacked would be
+// ready.
+pub proof fn History.is_caught_up_by(self, other: History<T>) {
+  require @is_valid()
+    and other.is_valid()
+    and every replica: ReplicaId { @only_stops(other, replica) }
+  claim every replica: ReplicaId { @actions(replica).size <= other.actions(replica).size }
+
+  @front_is_caught_up_by(other, @log.size)
+  prove @log[..@log.size] == @log
+}
+
+proof fn History.front_is_caught_up_by(self, other: History<T>, end: Int) {
+  require @is_valid()
+    and other.is_valid()
+    and every replica: ReplicaId { @only_stops(other, replica) }
+  require 0 <= end <= @log.size
+  decreases end
+  claim every replica: ReplicaId {
+    actions_in(@log[..end], replica).size <= other.actions(replica).size
+  }
+
+  if end == 0 { return }
+  spec earlier = @log[..end - 1]
+  spec run = @log[end - 1].run
+  spec stop = other.actions(run.replica).size
+  @front_is_caught_up_by(other, end - 1)
+  log_steps(@log, end - 1)
+  entry_is_placed(@log, end - 1)
+  prove @only_stops(other, run.replica) and follows(@log[end - 1], earlier)
+  if stop < run.end() {
+    spec action = run.actions()[stop - run.first]
+    prove @actions(run.replica)[stop] == action
+    if need_of(action) is some(id) {
+      prove has_element(earlier, id) and @only_stops(other, id.replica)
+      earlier_log_is_prefix(@log, end - 1, id.replica)
+      later_edits_are_ignored(actions_in(earlier, id.replica), other.actions(id.replica))
+      other.counts_agree()
+      prove other.has(id)
+    }
+  }
+}

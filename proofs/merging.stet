@@ -1,0 +1,239 @@
+// Why merging loses no edit, and leaves none waiting that's ready.
+
+part of fugue
+
+// Whether an author's waiting edits come after its applied ones, and the next of them is known to
+// be blocked by an element. That element is missing, unless it's by one of `news`, whose latest
+// elements haven't been announced yet.
+spec fn State.is_settled_for(self, author: ReplicaId, news: [ReplicaId]) -> Bool {
+  (every number in 0..@history.count_by(author) { @waiting.edit_at(author, number) is none })
+    and if @waiting.edit_at(author, @history.count_by(author)) is some(next) {
+      need_of(next.action) is some(id)
+        and @waiting.is_blocked(author, id)
+        and (not @history.has(id) or news.has(id.replica))
+    } else {
+      true
+    }
+}
+
+// Whether every author is settled, apart from those that are still to be resumed.
+spec fn State.is_settled_except(self, authors: [ReplicaId], news: [ReplicaId]) -> Bool {
+  opaque
+  every author: ReplicaId { authors.has(author) or @is_settled_for(author, news) }
+}
+
+spec fn State.is_settled(self) -> Bool { @is_settled_except([], []) }
+
+// Whether no waiting edit is by this replica, or needs an element that it has yet to insert.
+spec fn State.leaves_room_for(self, own: ReplicaId) -> Bool {
+  opaque
+  every author: ReplicaId {
+    every number: Size {
+      if @waiting.edit_at(author, number) is some(each) {
+        author != own and not @lacks_own(own, each.action)
+      }
+    }
+  }
+}
+
+spec fn State.lacks_own(self, own: ReplicaId, action: Action) -> Bool {
+  need_of(action) is some(id) and id.replica == own and not @history.has(id)
+}
+
+// Whether only one author's edits have changed, and nobody has been unblocked.
+spec fn State.differs_only_for(self, was: State<T>, author: ReplicaId) -> Bool {
+  opaque
+  every other: ReplicaId {
+    if other != author {
+      @history.count_by(other) == was.history.count_by(other)
+        and @history.inserted(other).size == was.history.inserted(other).size
+        and (every number: Size {
+          identical(@waiting.edit_at(other, number), was.waiting.edit_at(other, number))
+        })
+        and every id: ElementId {
+          if was.waiting.is_blocked(other, id) { @waiting.is_blocked(other, id) }
+        }
+    }
+  }
+}
+
+spec fn State.has_same_edits(self, was: State<T>) -> Bool {
+  every replica: ReplicaId {
+    every number: Size {
+      identical(@edit_at(replica, number), was.edit_at(replica, number))
+    }
+  }
+}
+
+// Whether the edits here are the earlier ones and a run's.
+spec fn State.has_taken(self, was: State<T>, run: Run, values: [T]) -> Bool {
+  every replica: ReplicaId {
+    every number: Size {
+      if @edit_at(replica, number) is some(each) {
+        identical(was.edit_at(replica, number), some(each))
+          or identical(run.edit_at(values, replica, number), some(each))
+      } else {
+        was.edit_at(replica, number) is none and not run.covers(replica, number)
+      }
+    }
+  }
+}
+
+// The same, for a batch's first `count` runs.
+spec fn State.has_taken_first(self, was: State<T>, batch: Batch<T>, count: Int) -> Bool {
+  opaque
+  every replica: ReplicaId {
+    every number: Size {
+      if @edit_at(replica, number) is some(each) {
+        identical(was.edit_at(replica, number), some(each))
+          or batch.carries_in(count, replica, number, each)
+      } else {
+        was.edit_at(replica, number) is none and every index in 0..min(count, batch.runs.size) {
+          not batch.runs[index].covers(replica, number)
+        }
+      }
+    }
+  }
+}
+
+proof fn one_more_is_taken<T: Owned + Copy>(
+  first: State<T>,
+  was: State<T>,
+  now: State<T>,
+  batch: Batch<T>,
+  index: Int,
+) {
+  require 0 <= index < batch.runs.size and was.has_taken_first(first, batch, index)
+  require now.has_taken(was, batch.runs[index], batch.share(index))
+  claim now.has_taken_first(first, batch, index + 1)
+}
+
+proof fn others_stay_settled<T: Owned + Copy>(
+  was: State<T>,
+  now: State<T>,
+  author: ReplicaId,
+  authors: [ReplicaId],
+) {
+  require now.differs_only_for(was, author)
+  require was.is_settled_except(authors + [author], authors + [author])
+  claim now.is_settled_except(authors + [author], authors + [author])
+  claim if now.is_settled_for(author, []) { now.is_settled_except(authors, authors + [author]) }
+
+  prove every other: ReplicaId {
+    other == author or authors.has(other) or now.is_settled_for(other, authors + [author])
+  } by {
+    prove other == author or authors.has(other) or was.is_settled_for(other, authors + [author])
+  }
+}
+
+proof fn unblocking_settles<T: Owned + Copy>(
+  was: State<T>,
+  now: State<T>,
+  author: ReplicaId,
+  authors: [ReplicaId],
+  blocked: ReplicaId?,
+) {
+  require was.is_settled_except(authors, authors + [author]) and identical(now.history, was.history)
+  require now.waiting.has_unblocked(was.waiting, author, was.history.inserted(author).size, blocked)
+  claim match blocked {
+    some(next) => now.is_settled_except(authors + [next], authors + [next] + [author])
+    none => now.is_settled_except(authors, authors)
+  }
+
+  spec more = if blocked is some(next) { authors + [next] } else { authors }
+  spec news = if blocked is none { authors } else { more + [author] }
+  prove every other: ReplicaId { more.has(other) or now.is_settled_for(other, news) } by {
+    prove authors.has(other) or was.is_settled_for(other, authors + [author])
+  }
+}
+
+// A replica's own edits make no waiting edit ready.
+proof fn own_edits_settle<T: Owned + Copy>(was: State<T>, now: State<T>, run: Run, values: [T]) {
+  require was.is_valid()
+    and now.is_valid()
+    and was.is_settled()
+    and was.leaves_room_for(run.replica)
+  require now.history.has_recorded(was.history, run, values) and identical(now.waiting, was.waiting)
+  claim now.is_settled() and now.leaves_room_for(run.replica)
+  claim now.has_made(was, run.replica, run.size)
+
+  was.basics()
+  now.basics()
+  prove every author: ReplicaId { now.is_settled_for(author, []) } by {
+    prove was.is_settled_for(author, [])
+  }
+}
+
+// An edit is waiting exactly when it's here and hasn't been applied.
+proof fn State.edits_are_sorted(self) {
+  require @is_valid() and @is_settled()
+  claim every author: ReplicaId {
+    every number: Size {
+      if number < @history.count_by(author) {
+        @waiting.edit_at(author, number) is none and @history.edit_at(author, number) is not none
+      } else {
+        @history.edit_at(author, number) is none
+      }
+    }
+  } by {
+    @basics()
+    prove @is_settled_for(author, [])
+  }
+}
+
+// A run that isn't ahead of a replica has no edit that would be in the way of its own.
+proof fn State.run_leaves_room(self, own: ReplicaId, run: Run) {
+  require @is_valid() and not @is_ahead_of(own, run)
+  claim every number in run.first..run.end() {
+    (run.replica != own or number < @history.count_by(own))
+      and not @lacks_own(own, run.action_at(number - run.first))
+  }
+
+  @basics()
+  run.names_its_needs()
+  prove every offset in 0..run.size { not @lacks_own(own, run.actions()[offset]) }
+}
+
+proof fn State.runs_leave_room(self, own: ReplicaId, runs: [Run]) {
+  require @is_valid() and every run in runs { not @is_ahead_of(own, run) }
+  claim every run in runs {
+    every number in run.first..run.end() {
+      (run.replica != own or number < @history.count_by(own))
+        and not @lacks_own(own, run.action_at(number - run.first))
+    }
+  } by {
+    @run_leaves_room(own, run)
+  }
+}
+
+proof fn merging_leaves_room<T: Owned + Copy>(
+  was: State<T>,
+  now: State<T>,
+  own: ReplicaId,
+  batch: Batch<T>,
+) {
+  require was.is_valid() and was.is_settled() and was.leaves_room_for(own)
+  require now.is_valid() and now.is_settled() and now.history.extends(was.history)
+  require now.has_merged(was, batch) and every run in batch.runs { not was.is_ahead_of(own, run) }
+  claim now.leaves_room_for(own)
+
+  was.basics()
+  now.basics()
+  was.edits_are_sorted()
+  now.edits_are_sorted()
+  was.runs_leave_room(own, batch.runs)
+  prove every author: ReplicaId {
+    every number: Size {
+      if now.waiting.edit_at(author, number) is some(each) {
+        author != own and not was.lacks_own(own, each.action)
+      }
+    }
+  } by {
+    if now.waiting.edit_at(author, number) is some(each) {
+      prove number >= now.history.count_by(author) >= was.history.count_by(author)
+      prove identical(now.edit_at(author, number), some(each))
+      prove identical(was.waiting.edit_at(author, number), some(each))
+        or batch.carries(author, number, each)
+    }
+  }
+}

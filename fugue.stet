@@ -203,14 +203,22 @@ pub fn Sequence.insert(edit self, position: Int, take value: T) {
 
 // Inserts several values, so that the first is at `position`.
 pub fn Sequence.insert_all(edit self, position: Int, values: [T]) {
+  spec first = id_of(old @replica, (old @state).history.inserted(old @replica).size)
+
   require 0 <= position <= @size()
   claim identical(@state.contents(), spliced((old @state).contents(), position, position, values))
   claim @state.has_made(old @state, @replica, values.size)
 
+  // Typing on, forwards or backwards, keeps a run in the subtree of its first element.
+  claim if values.size > 0 {
+    @state.tree.has_typed(old @state.tree, position, first, values.size)
+      and @state.tree.shown()[position..position + values.size] == id_range(first, values.size)
+  }
+
   if values.is_empty() { return }
 
   spec was = @state
-  spec ids = id_range(id_of(@replica, was.tree.order.element_count(@replica)), values.size)
+  spec ids = id_range(first, values.size)
   proof was.basics()
   after_latest = @state.tree.anchor_after_latest(@replica)
   anchor = @state.tree.insert_at(position, @replica, values.size)
@@ -309,10 +317,25 @@ pub fn Sequence.apply(edit self, update: Update<T>) fails UnknownOwnEdits {
 
   claim if fails { identical(self, old self) }
 
-  // An update that doesn't mention this replica is never refused.
+  // It's only refused for an edit or an element under this replica's identity that it doesn't have.
+  claim if fails {
+    any run in update.batch.runs {
+      (run.replica == @replica and run.end() > @state.history.count_by(@replica))
+        or run.actions().any(action => @state.lacks_own(@replica, action))
+    }
+  }
+
+  // So an update that doesn't mention this replica is never refused.
   claim if fails {
     any run in update.batch.runs {
       run.replica == old @replica or run.first_need()?.replica == old @replica
+    }
+  }
+
+  proof @state.basics()
+  prove every run in update.batch.runs {
+    if run.newest_need() is some(id) {
+      need_of(run.actions()[if run.action is :delete_forward(_) { run.size - 1 } else { 0 }]) == id
     }
   }
 

@@ -119,3 +119,33 @@ pub proof fn more_edits_keep_the_order<T: Owned + Copy>(earlier: Sequence<T>, la
   later.state.shown_are_undeleted()
   earlier.state.shown_are_undeleted()
 }
+
+// Runs that two replicas type at the same time come out one whole run after the other. Each run is
+// known by its first element, and `insert_all` claims that the rest of it descends from that.
+internal proof fn concurrent_runs_stay_whole<T: Owned + Copy>(
+  a: Sequence<T>,
+  a_first: ElementId,
+  b: Sequence<T>,
+  b_first: ElementId,
+  merged: Sequence<T>,
+) {
+  spec tree = merged.state.tree
+
+  require merged.has_edits_of(a) and merged.has_edits_of(b)
+  require a.state.history.has(a_first) and not a.state.history.has(b_first)
+  require b.state.history.has(b_first) and not b.state.history.has(a_first)
+
+  claim every x in a.state.tree.ids() {
+    every y in b.state.tree.ids() {
+      if a.state.tree.descends(x, a_first) and b.state.tree.descends(y, b_first) {
+        tree.is_before(x, y) == tree.is_before(a_first, b_first)
+      }
+    }
+  }
+
+  merged.state.edits_extend(a.state)
+  merged.state.edits_extend(b.state)
+  merged.state.descent_is_kept(a.state)
+  merged.state.descent_is_kept(b.state)
+  tree.subtrees_stay_apart(a_first, b_first)
+}

@@ -12,7 +12,7 @@
 // The same goes for the elements before X, with left and right swapped. So placing an element takes
 // logarithmic time, however deep or wide the tree is.
 
-part proofs/tree, proofs/tree_edits, proofs/tree_order
+part proofs/tree, proofs/tree_edits, proofs/tree_order, proofs/tree_runs
 
 import sorted { SortedMap }
 import ./ids { Anchor, ElementId, ReplicaId, Side }
@@ -76,6 +76,36 @@ pub spec fn Tree.shown_among_first(self, count: Int) -> Int {
   @ids()[..count.clamp(0, @ids().size)].count(id => @shows(id))
 }
 
+pub spec fn Tree.is_before(self, a: ElementId, b: ElementId) -> Bool {
+  @ids().find(a) is some(first) and @ids().find(b) is some(second) and first < second
+}
+
+// Whether an element is `top`, or is in its subtree.
+pub spec fn Tree.descends(self, id: ElementId, top: ElementId) -> Bool {
+  opaque
+  any at in 1..@paths.size { end_of(@paths[at]) == id and passes(@paths[at], top) }
+}
+
+// Whether typing at a position carries on the run that began with `top`.
+pub spec fn Tree.continues_run(self, top: ElementId, position: Int) -> Bool {
+  opaque
+  any at in 0..@paths.size {
+    is_previous(@order.items, at, position) and leads_into(@paths, at, top)
+  }
+}
+
+// Whether the new elements at a position are in the run that they begin, and in any run that they
+// carry on, and typing just before or just after them will carry those on too.
+pub spec fn Tree.has_typed(self, was: Tree, position: Int, first: ElementId, count: Int) -> Bool {
+  every top: ElementId {
+    if top == first or was.continues_run(top, position) {
+      (every offset in 0..count { @descends(id_of(first.replica, first.number + offset), top) })
+        and @continues_run(top, position)
+        and @continues_run(top, position + count)
+    }
+  }
+}
+
 // Whether the only change is that a replica's next `count` elements have been added, the first at
 // `anchor` and each of the others as a right child of the one before it.
 pub spec fn Tree.has_added(
@@ -135,6 +165,7 @@ pub fn Tree.insert_at(edit self, position: Int, replica: ReplicaId, count: Size)
   claim @is_valid() and @has_added(old self, result, replica, count)
   claim position <= (old self).shown().size
   claim @shown() == spliced((old self).shown(), position, position, id_range(first, count))
+  claim @has_typed(old self, position, first, count)
   claim if result is :left_of(parent) | :right_of(parent) { (old @order).has(parent) }
 
   proof @ids_are_distinct()
@@ -157,7 +188,9 @@ pub fn Tree.insert_at(edit self, position: Int, replica: ReplicaId, count: Size)
   }
 
   proof only_child_fits(self, @order.index(parent), Edge { side, id: first }, anchor)
+  spec path = @paths[@order.index(parent)] + [Edge { side, id: first }]
   @add_chain(next, parent, side, proof_only(anchor), replica, count)
+  proof chain_joins_run(old self, self, at, position, path, count)
   anchor
 }
 
@@ -197,14 +230,16 @@ fn Tree.add_chain(
   spec at = was.order.index(next)
   spec top = was.order.index(parent)
   spec step = Edge { side, id: id_of(replica, was.order.element_count(replica)) }
+  spec path = was.paths[top] + [step]
   spec position = visible_count(was.order.items[..at])
 
   proved require @is_ready_for(next, parent, step, anchor) and count > 0
   claim @is_valid() and @has_added(was, anchor, replica, count)
   claim position <= was.shown().size
   claim @shown() == spliced(was.shown(), position, position, id_range(step.id, count))
+  claim @paths == spliced(was.paths, at, at, typed_paths(path, count))
+  claim has_chain(@order, was.order, at, path, count) and @order.items[at].is_visible
 
-  spec path = @paths[top] + [step]
   prove every index in 1..@paths.size { @order.has(end_of(@paths[index])) }
   depth = @depth(parent).below(side)
   prove depth.left == depth_of(path, :left) and depth.right == depth_of(path, :right)

@@ -37,11 +37,7 @@ proof fn State.order_is_kept(self, past: State<T>) {
   }
 
   @history.elements_are_kept(past.history)
-  past.history.counts_agree()
-  prove every id: ElementId {
-    (past.history.anchor(id) is not none) == past.history.has(id)
-  }
-
+  @tree_is_kept(past)
   past.tree.order_is_shared(@tree)
   prove every id: ElementId { past.tree.order.has(id) == past.history.has(id) }
 }
@@ -126,4 +122,33 @@ proof fn State.values_add_up(self, version: Version, front: [ElementId], back: [
     @values_at(version, front + back),
     @values_at(version, front) + @values_at(version, back),
   )
+}
+
+proof fn State.descent_is_kept(self, past: State<T>) {
+  require @is_valid() and past.is_valid() and @history.extends(past.history)
+  claim @tree.is_valid() and every id in past.tree.ids() { past.history.has(id) }
+  claim every id: ElementId {
+    every top: ElementId {
+      if past.history.has(id) {
+        @tree.order.has(id)
+          and @tree.descends(id, top) == (past.history.has(top) and past.tree.descends(id, top))
+          and (past.history.has(top) or not past.tree.descends(id, top))
+      }
+    }
+  }
+
+  past.shown_are_undeleted()
+  @tree_is_kept(past)
+  past.tree.descent_is_shared(@tree)
+}
+
+proof fn State.tree_is_kept(self, past: State<T>) {
+  require @is_valid() and past.is_valid() and @history.extends(past.history)
+  claim past.tree.is_part_of(@tree)
+
+  @history.elements_are_kept(past.history)
+  past.history.counts_agree()
+  prove every id: ElementId {
+    (past.history.anchor(id) is not none) == past.history.has(id)
+  }
 }

@@ -68,7 +68,7 @@ pub proof fn Tree.element_is_placed(self, at: Int, id: ElementId) {
   shown_ids_follow(@order.items, at, at + 1, [])
 }
 
-spec fn Tree.is_part_of(self, larger: Tree) -> Bool {
+pub spec fn Tree.is_part_of(self, larger: Tree) -> Bool {
   every id: ElementId {
     every anchor: Anchor {
       if @hangs(id, anchor) { larger.hangs(id, anchor) }
@@ -112,13 +112,7 @@ spec fn anchor_at(parent: [Edge], side: Side) -> Anchor {
 // The order of any two elements depends only on where they and their ancestors hang. So it's the
 // same in every tree that has them, whatever else that has, and however it was built.
 pub proof fn Tree.order_is_shared(self, larger: Tree) {
-  require @is_valid() and larger.is_valid()
-  require every id: ElementId {
-    every anchor: Anchor {
-      if @hangs(id, anchor) { larger.hangs(id, anchor) }
-    }
-  }
-
+  require @is_valid() and larger.is_valid() and @is_part_of(larger)
   claim @ids() == larger.ids().filter(id => @order.has(id))
 
   prove every at in 0..@paths.size { larger.paths.has(@paths[at]) } by {

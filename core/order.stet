@@ -97,7 +97,6 @@ pub fn Order.has(self, id: ElementId) -> Bool { id.number < @element_count(id.re
 
 pub fn Order.element(self, spot: Spot) -> Element {
   proved require @is_valid() and @holds(spot)
-  claim 0 <= @index(spot) < @items.size
   claim result.item() == @items[@index(spot)]
     or (@items[@index(spot)] == edge() and result.item() == Item { ..edge(), number: 0 })
 

@@ -74,7 +74,7 @@ test "a search by depth finds the nearest element that's shallow enough" (seed: 
   }
 }
 
-test "typing and then backspacing leaves one piece" {
+test "typing and then deleting from either end leaves one piece" {
   var order = Order.new(), last = start
   for number in 0..100 {
     order.insert_before(order.after(last), 1, Depth { left: 0, right: number + 1 }, 1)
@@ -82,6 +82,10 @@ test "typing and then backspacing leaves one piece" {
   }
 
   expect order.nodes[0].pieces.map(piece => piece.size) == [0, 100, 0]
-  while order.size > 0 { _ = order.hide(order.spot_at(order.size - 1), 1) }
+  is_backspace = each(true, false)
+  while order.size > 0 {
+    _ = order.hide(order.spot_at(if is_backspace { order.size - 1 } else { 0 }), 1)
+  }
+
   expect order.nodes[0].pieces.map(piece => piece.size) == [0, 100, 0]
 }

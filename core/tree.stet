@@ -164,7 +164,7 @@ pub fn Tree.insert_at(edit self, position: Int, replica: ReplicaId, count: Size)
   proved require @is_valid() and count > 0
   claim @is_valid() and @has_added(old self, result, replica, count)
   claim position <= (old self).shown().size
-  claim @shown() == spliced((old self).shown(), position, position, id_range(first, count))
+    and @shown() == spliced((old self).shown(), position, position, id_range(first, count))
   claim @has_typed(old self, position, first, count)
   claim if result is :left_of(parent) | :right_of(parent) { (old @order).has(parent) }
 
@@ -236,7 +236,7 @@ fn Tree.add_chain(
   proved require @is_ready_for(next, parent, step, anchor) and count > 0
   claim @is_valid() and @has_added(was, anchor, replica, count)
   claim position <= was.shown().size
-  claim @shown() == spliced(was.shown(), position, position, id_range(step.id, count))
+    and @shown() == spliced(was.shown(), position, position, id_range(step.id, count))
   claim @paths == spliced(was.paths, at, at, typed_paths(path, count))
   claim has_chain(@order, was.order, at, path, count) and @order.items[at].is_visible
 

@@ -218,6 +218,9 @@ pub spec fn Waiting.has_unblocked(
 pub fn Waiting.unblock(edit self, author: ReplicaId, element_count: Size) -> ReplicaId? {
   claim @has_unblocked(old self, author, element_count, result)
 
+  // Otherwise a caller that asks until there's none would ask for ever.
+  claim result is none or @needs.size < old @needs.size
+
   lowest = (ElementId { replica: author, number: 0 }, ReplicaId(0))
   (needed, replica) = copy try @needs.iter().at_least(lowest).first()?.key
   if needed.replica != author or needed.number >= element_count { return none }

@@ -16,7 +16,6 @@ pub fn Sequence.cursor_at(self, position: Int) -> Cursor {
   claim result.place
     == if @state.tree.shown().get(position) is some(id) { :before(id) } else { :end }
 
-  proof @state.basics()
   Cursor { place: if position == @size() { :end } else { :before(@id_at(position)) } }
 }
 
@@ -59,8 +58,6 @@ pub fn Sequence.position_of(self, cursor: Cursor) -> Size? {
     result is some(position) and tree.shown().get(position - 1) == id
   }
 
-  proof @state.basics()
-  proof tree.shown_is_filtered()
   order = @state.tree.order
   match cursor.place {
     :start => 0
@@ -81,7 +78,6 @@ pub fn Sequence.element_of(self, cursor: Cursor) -> read T? {
     result is none
   }
 
-  proof @state.basics()
   (:before(id) | :after(id)) = cursor.place else return none
   is_visible = @state.tree.order.element(try @spot_of(id)).is_visible
   if is_visible { @state.history.values(id, 1)[0] } else { none }
@@ -95,7 +91,6 @@ fn Sequence.spot_of(self, id: ElementId) -> Spot? {
     none => not tree.ids().has(id) and not tree.shows(id)
   }
 
-  proof @state.basics()
   proof tree.shown_is_filtered()
   if not @state.tree.order.has(id) { return none }
 

@@ -109,18 +109,12 @@ pub fn Sequence.restore(replica: ReplicaId, saved: [Update<T>]) -> Sequence<T>
   claim if succeeds { result.replica == replica and result.state.is_made_of(saved) }
 
   var state = State<T>.new()
-  for done, update in saved {
-    invariant state.is_valid() and state.is_settled() and state.is_made_of(saved[..done])
-
-    state.receive_all(update.batch)
-    prove identical(saved[..done + 1], saved[..done] + [update])
-  }
+  for update in saved { state.receive_all(update.batch) }
 
   early = state.waiting.run_list()
   if early.any(run => state.is_ahead_of(replica, run)) { fail UnknownOwnEdits { replica } }
 
   proof state.runs_leave_room(replica, early)
-  proof state.edits_are_sorted()
   Sequence { replica, state }
 }
 
@@ -153,7 +147,6 @@ pub fn Sequence.get(self, position: Int) -> read T? {
 fn Sequence.id_at(self, position: Int) -> ElementId {
   claim 0 <= position < @state.tree.shown().size and result == @state.tree.shown()[position]
 
-  proof @state.basics()
   order = @state.tree.order
   spot = order.spot_at(position)
   id = order.element(spot).id
@@ -166,13 +159,9 @@ pub fn Sequence.slice(self, start: Int, end: Int) -> List<T> {
   require 0 <= start <= end <= @size()
   claim identical(result, @state.contents()[start..end])
 
-  proof @state.basics()
   State { tree, history, .. } = @state
   var values = List<T>()
   while start + values.size < end {
-    invariant start + values.size <= end
-    invariant identical(values, @state.contents()[start..start + values.size])
-
     position = start + values.size
     spot = tree.order.spot_at(position)
     piece = tree.order.stretch(spot, end - position)
@@ -253,7 +242,6 @@ pub fn Sequence.delete(edit self, position: Int, count: Int = 1) {
     invariant identical(@state.contents(), spliced(before, position, position + count - left, []))
 
     spec was = @state
-    proof was.basics()
     piece = @state.tree.hide_at(position, left)
     run = @state.next_run(@replica, :delete_forward(piece.first), piece.size)
     @state.history.record(run, [])
@@ -286,7 +274,6 @@ pub fn Sequence.version(self) -> Version {
 pub fn Sequence.update_since(self, version: Version) -> Update<T> {
   claim @state.history.is_update(result.batch, version)
 
-  proof @state.basics()
   Update { batch: @state.history.since(version) }
 }
 
@@ -301,7 +288,6 @@ pub fn Sequence.full_update(self) -> Update<T> {
     }
   }
 
-  proof @state.basics()
   proof @state.edits_are_sorted()
   var batch = @state.history.since(Version {})
   @state.waiting.copy_to(edit batch)
@@ -332,7 +318,6 @@ pub fn Sequence.apply(edit self, update: Update<T>) fails UnknownOwnEdits {
     }
   }
 
-  proof @state.basics()
   prove every run in update.batch.runs {
     if run.newest_need() is some(id) {
       need_of(run.actions()[if run.action is :delete_forward(_) { run.size - 1 } else { 0 }]) == id

@@ -34,7 +34,6 @@ pub proof fn same_version_shows_the_same<T: Owned + Copy>(a: Sequence<T>, b: Seq
   claim if a.list() returns first and b.list() returns second { identical(first, second) }
 
   a.state.edits_extend(b.state)
-  b.state.edits_extend(a.state)
   states_converge(a.state, b.state)
 }
 
@@ -45,6 +44,7 @@ pub proof fn same_edits_show_the_same<T: Owned + Copy>(a: Sequence<T>, b: Sequen
   claim a.has_edits_of(b) and b.has_edits_of(a)
   claim if a.list() returns first and b.list() returns second { identical(first, second) }
 
+  // Each has applied whatever the other has, so they're at the same version.
   held_edits_take_effect(a, b)
   held_edits_take_effect(b, a)
   same_version_shows_the_same(a, b)
@@ -55,25 +55,13 @@ pub proof fn held_edits_take_effect<T: Owned + Copy>(a: Sequence<T>, b: Sequence
   require b.holds_edits_of(a)
   claim b.has_edits_of(a)
 
-  a.state.basics()
-  b.state.basics()
-  a.state.edits_are_sorted()
   b.state.edits_are_sorted()
   prove every replica: ReplicaId { a.state.history.only_stops(b.state.history, replica) } by {
-    spec stop = b.state.history.count_by(replica)
     prove b.state.is_settled_for(replica, [])
     prove every number in 0..a.state.history.count_by(replica) {
       identical(b.state.edit_at(replica, number), a.state.history.edit_at(replica, number))
         and a.state.history.edit_at(replica, number)?.action
           == a.state.history.actions(replica)[number]
-    }
-
-    prove every number in 0..stop {
-      b.state.history.edit_at(replica, number)?.action == b.state.history.actions(replica)[number]
-    }
-
-    if stop < a.state.history.count_by(replica) {
-      prove b.state.waiting.edit_at(replica, stop)?.action == a.state.history.actions(replica)[stop]
     }
   }
 
@@ -94,7 +82,6 @@ pub proof fn an_edit_waits_only_for_its_needs<T: Owned + Copy>(
       == (number <= history.count_by(author) and history.has_need_of(each.action))
   }
 
-  sequence.state.basics()
   history.has_all_needs()
   prove sequence.state.is_settled_for(author, [])
 }
@@ -117,7 +104,6 @@ pub proof fn more_edits_keep_the_order<T: Owned + Copy>(earlier: Sequence<T>, la
   later.state.edits_extend(earlier.state)
   later.state.order_is_kept(earlier.state)
   later.state.shown_are_undeleted()
-  earlier.state.shown_are_undeleted()
 }
 
 // Runs that two replicas type at the same time come out one whole run after the other. Each run is
@@ -144,7 +130,6 @@ internal proof fn concurrent_runs_stay_whole<T: Owned + Copy>(
   }
 
   merged.state.edits_extend(a.state)
-  merged.state.edits_extend(b.state)
   merged.state.descent_is_kept(a.state)
   merged.state.descent_is_kept(b.state)
   tree.subtrees_stay_apart(a_first, b_first)

@@ -20,15 +20,11 @@ fn State.receive_all(edit self, batch: Batch<T>) {
 
   var done = 0
   for index, run in batch.runs {
-    invariant @is_valid() and @is_settled() and @history.extends(old @history)
     invariant done == batch.values_before(index) and @has_taken_first(old self, batch, index)
 
-    spec was = self
     values = batch.values[done..done + run.inserted_count()]
-    prove identical(values, batch.share(index))
     @receive(run, values)
     done += values.size
-    proof one_more_is_taken(old self, was, self, batch, index)
   }
 }
 
@@ -47,7 +43,6 @@ fn State.receive(edit self, run: Run, values: [T]) {
   var authors: List<ReplicaId> = [run.replica]
   while authors.pop() is some(author) {
     invariant @is_valid() and @history.extends(old @history) and @has_same_edits(taken)
-    invariant @is_settled_except(authors, authors)
 
     spec was = self
     @resume(author)
@@ -61,11 +56,7 @@ fn State.wake(edit self, author: ReplicaId, edit authors: List<ReplicaId>) {
   proved require @is_valid() and @is_settled_except(authors, authors + [author])
   claim @is_settled_except(authors, authors) and @waiting.has_edits_of(old @waiting)
 
-  proof @basics()
   loop {
-    invariant @is_settled_except(authors, authors + [author])
-      and @waiting.has_edits_of(old @waiting)
-
     spec was = self
     blocked = @waiting.unblock(author, @tree.order.element_count(author))
     proof unblocking_settles(was, self, author, authors, blocked)
@@ -80,10 +71,8 @@ fn State.resume(edit self, author: ReplicaId) {
   claim @differs_only_for(old self, author) and @is_settled_for(author, [])
 
   while @waiting.first_reaching(author, 0) is some(run) and run.first <= @history.count_by(author) {
-    invariant @is_valid() and @history.extends(old @history) and @has_same_edits(old self)
     invariant @differs_only_for(old self, author)
 
-    proof @basics()
     if run.first_need() is some(needed)
         and not @tree.order.has(needed)
         and run.first == @history.count_by(author) {
@@ -124,7 +113,6 @@ fn State.apply_or_hold(edit self, run: Run, values: [T]) {
   if known < ready_end {
     (ready, ready_values) = run.portion(values, known, ready_end)
     @apply_ready(ready, ready_values)
-    proof @basics()
     proof @history.run_is_added(old @history, ready, ready_values)
   }
 
@@ -141,7 +129,6 @@ fn State.ready_count(self, run: Run) -> Size {
   claim every offset in 0..result { @history.has_need_of(run.action_at(offset)) }
   claim result == run.size or not @history.has_need_of(run.action_at(result))
 
-  proof @basics()
   if run.first_need() is some(needed) and not @tree.order.has(needed) { return 0 }
 
   // Only a forward deletion goes on to newer elements than its first edit needs.
@@ -153,7 +140,6 @@ fn State.apply_ready(edit self, run: Run, values: [T]) {
   proved require @is_valid() and @history.is_ready(run)
   claim @is_valid() and @history.has_recorded(old @history, run, values)
 
-  proof @basics()
   match run.action {
     :insert(anchor) => @tree.insert_under(anchor, run.replica, run.size)
     :append => @tree.insert_under(@tree.anchor_after_latest(run.replica), run.replica, run.size)

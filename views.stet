@@ -48,7 +48,6 @@ pub fn Sequence.view(self, version: Version) -> List<T> fails ViewError {
     }
   }
 
-  proof @state.basics()
   State { tree, history, .. } = @state
   if not @version().includes(version) { fail :missing_edits }
   visibility = history.visibility_at(version) else fail :impossible_version
@@ -59,7 +58,6 @@ pub fn Sequence.view(self, version: Version) -> List<T> fails ViewError {
   while tree.order.next_piece(spot) is some((piece, next)) {
     spec at = tree.order.index(spot)
 
-    invariant tree.order.holds(spot) and 0 < at <= tree.ids().size + 1
     invariant identical(shown, @state.values_at(version, tree.ids()[..at - 1]))
 
     proof @state.view_grows(version, at, piece)
@@ -67,8 +65,6 @@ pub fn Sequence.view(self, version: Version) -> List<T> fails ViewError {
     spot = next
   }
 
-  prove tree.order.index(spot) == tree.ids().size + 1
-  prove tree.ids()[..tree.ids().size] == tree.ids()
   shown
 }
 

@@ -86,9 +86,7 @@ pub fn Batch.push(edit self, run: Run, values: [T]) {
 
   @runs.push(run)
   @values.extend(values)
-  prove every index in 0..=old @runs.size { @runs[..index] == (old @runs)[..index] }
   prove every index in 0..old @runs.size { identical(@share(index), (old self).share(index)) }
-  prove identical(@share(@runs.size - 1), values)
 }
 
 pub fn Batch.edit_count(self) -> Int { @runs.sum(run => run.size) }

@@ -1,6 +1,6 @@
 // Edits one at a time, which is what runs, batches and the history stand for. Only claims use it.
 
-import ./ids { Anchor, ElementId, ReplicaId }
+import ./ids { Anchor, ElementId }
 import ./items { id_of }
 import ./runs { Action }
 
@@ -46,17 +46,12 @@ pub proof fn later_edits_are_ignored(front: [Action], all: [Action]) {
   require front.is_prefix_of(all)
   claim insertions(front).is_prefix_of(insertions(all))
   claim every count in 0..=front.size { inserted_by(all, count) == inserted_by(front, count) }
-
-  prove all == front + all[front.size..]
-  prove every count in 0..=front.size { all[..count] == front[..count] }
 }
 
 pub proof fn insertions_add_up(actions: [Action], first: Int, end: Int) {
   require 0 <= first <= end <= actions.size
   claim inserted_by(actions, end)
     == inserted_by(actions, first) + insertions(actions[first..end]).size
-
-  prove actions[..end] == actions[..first] + actions[first..end]
 }
 
 // Returns the number of the edit that inserted an element.

@@ -216,7 +216,6 @@ pub fn History.visibility_at(self, version: Version) -> Visibility? {
     proof flags_follow(was, visibility, @log, version, at, run)
   }
 
-  prove @log[..@log.size] == @log
   visibility
 }
 
@@ -270,10 +269,8 @@ pub fn History.since(self, version: Version) -> Batch<T> {
     (unknown, unknown_values) =
       run.portion(values, max(run.first, version.count_by(run.replica)), run.end())
     batch.push(unknown, unknown_values)
-    prove indexes[..done + 1] == indexes[..done] + [index]
   }
 
-  prove indexes[..indexes.size] == indexes
   proof @batch_is_whole(batch, version, indexes)
   batch
 }

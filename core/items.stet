@@ -97,7 +97,6 @@ pub proof fn shown_ids_follow(items: [Item], start: Int, end: Int, added: [Item]
   claim shown_ids(spliced(items, start, end, added))
     == spliced(shown_ids(items), position, position + removed.size, shown_ids(added))
 
-  prove items == items[..start] + items[start..end] + items[end..]
   shown_ids_add_up(items[..start], items[start..end], items[end..])
   shown_ids_add_up(items[..start], added, items[end..])
 }

@@ -132,7 +132,6 @@ pub fn Order.spot_at(self, position: Int) -> Spot {
     children = @nodes[node].children[..]
     var slot = 0
     while rest >= children[slot].visible {
-      invariant slot <= children.size and rest >= 0
       invariant @visible_before(node, slot) + rest == position
 
       proof @child_is_placed(node, slot)
@@ -264,7 +263,6 @@ pub fn Order.next_within(self, spot: Spot, side: Side, limit: Int) -> Spot {
     children = @nodes[node].children[..]
     spec skipped = if children.is_empty() { pieces.size - first } else { 0 }
     while first < children.size and children[first].least.on(side) > limit {
-      invariant first + skipped <= @nodes[node].width() and origin < @gap(node, first + skipped)
       invariant are_deeper(@items, origin + 1, @gap(node, first + skipped), side, limit)
 
       proof @child_is_placed(node, first)
@@ -349,7 +347,6 @@ pub fn Order.next_piece(self, spot: Spot) -> (Piece, Spot)? {
   whole = @piece(spot)
   if whole == boundary { return none }
   last = Spot { ..spot, offset: whole.size - 1 }
-  proof @spot_is_placed(last)
   (whole.slice(spot.offset, whole.size), @after(last))
 }
 
@@ -367,14 +364,12 @@ pub fn Order.insert_before(edit self, spot: Spot, replica: ReplicaId, depth: Dep
 
   var next = spot, done = 0
   while done < count {
-    invariant done <= count and @is_valid()
     invariant @items == spliced(old @items, at, at, chain(head, done))
     invariant done == count or (@holds(next) and @index(next) == at + done)
     invariant @has_grown(old self, replica, done)
 
     size = min(count - done, max_piece_size)
     last = @insert_piece(next, replica, depth.below(:right, done), size)
-    proof chain_grows(old @items, at, head, done, size)
     done += size
     if done < count { next = @after(@spot_of(last)) }
   }
@@ -457,7 +452,6 @@ fn add_piece(edit pieces: List<Piece>, index: Size, offset: Size, piece: Piece) 
     proof spread_replaces(parted, place, place, [piece], pieces)
   } else {
     proof spread_replaces(parted, place - 1, place, [pieces[place - 1]], pieces)
-    proof spread_splits(parted, place - 1)
   }
 }
 
@@ -537,7 +531,6 @@ fn Order.tell_ancestors(edit self, leaf: NodeIndex, change: Int, depth: Depth) {
     }
 
     invariant is_change(@recorded(node), @nodes[node].items(), change, depth)
-    invariant lies_at(was, @recorded(node), inner)
     invariant @nodes[node].items() == spliced(@recorded(node), inner, inner + was.size, now)
 
     spec before = self
@@ -554,11 +547,9 @@ fn Order.tell_ancestors(edit self, leaf: NodeIndex, change: Int, depth: Depth) {
       was,
       now,
     )
-    proof unfold offset(old @nodes, node)
     node = link.branch
   }
 
-  proof unfold offset(old @nodes, node)
   @size += change
   @items = proof_only(@nodes[node].items())
 }
@@ -570,8 +561,6 @@ fn Order.split_if_full(edit self, leaf: NodeIndex) {
 
   var node = leaf
   while @nodes[node].width() > @fanout {
-    invariant @is_valid() and @items == old @items and @has_counts_of(old self)
-
     parent = @nodes[node].parent else @add_root()
     @split(node, parent)
     node = parent.branch
@@ -658,8 +647,6 @@ fn Order.link_children(edit self, branch: NodeIndex, first_slot: Size) {
   claim are_relinked(@nodes, old @nodes, branch, first_slot, children.size)
 
   for slot in first_slot..@nodes[branch].children.size {
-    invariant are_relinked(@nodes, old @nodes, branch, first_slot, slot)
-
     child = @nodes[branch].children[slot].node
     @nodes[child].parent = Link { branch, slot }
   }
@@ -677,15 +664,12 @@ fn Order.describe(self, node: NodeIndex) -> Child {
     invariant visible == visible_count(spread(pieces[..index]))
     invariant are_below(spread(pieces[..index]), least)
 
-    proof spread_splits(pieces, index)
     (visible, least) = (visible + piece.visible_size(), least.min(piece.depth))
   }
 
   for slot, child in children {
     invariant visible == visible_count(spread(pieces)) + visible_count(gathered(children[..slot]))
-    invariant are_below(spread(pieces), least) and are_below(gathered(children[..slot]), least)
 
-    proof gathered_splits(children, slot)
     prove child.is_accurate()
     (visible, least) = (visible + child.visible, least.min(child.least))
   }

@@ -75,6 +75,7 @@ pub spec fn typed_after(path: [Edge], first: ElementId, offset: Int) -> List<Edg
     + [Edge { side: :right, id: id_of(first.replica, first.number + offset) }]
 }
 
+// This and the next show that `precedes` puts all paths in one order.
 pub proof fn order_is_strict(a: [Edge], b: [Edge]) {
   claim fork(a, b) == fork(b, a)
   claim if a == b { not precedes(a, b) } else { precedes(a, b) != precedes(b, a) }
@@ -83,9 +84,6 @@ pub proof fn order_is_strict(a: [Edge], b: [Edge]) {
 pub proof fn order_is_transitive(a: [Edge], b: [Edge], c: [Edge]) {
   require precedes(a, b) and precedes(b, c)
   claim precedes(a, c)
-
-  prove fork(a, c) >= min(fork(a, b), fork(b, c))
-  prove fork(a, b) == fork(b, c) or fork(a, c) == min(fork(a, b), fork(b, c))
 }
 
 // A whole subtree is on the same side of any element that's outside it.
@@ -94,19 +92,12 @@ pub proof fn subtree_stays_together(top: [Edge], inside: [Edge], outside: [Edge]
   claim fork(inside, outside) == fork(top, outside) == fork(outside, inside)
   claim precedes(inside, outside) == precedes(top, outside)
   claim precedes(outside, inside) == precedes(outside, top)
-
-  order_is_strict(top, outside)
-  order_is_strict(inside, outside)
-  prove fork(inside, outside) == fork(top, outside)
 }
 
 pub proof fn descendant_is_past(parent: [Edge], side: Side, path: [Edge]) {
   require is_under(parent, side, path)
   claim is_past(parent, path, side) and depth_of(path, side) > depth_of(parent, side)
   claim path[..parent.size] == parent
-
-  order_is_strict(parent, path)
-  prove path == parent + [path[parent.size]] + path[parent.size + 1..]
 }
 
 // What's between an element and one of its descendants is a descendant too.
@@ -114,10 +105,6 @@ pub proof fn between_is_under(parent: [Edge], side: Side, between: [Edge], path:
   require is_under(parent, side, path)
   require is_past(parent, between, side) and is_past(between, path, side)
   claim is_under(parent, side, between)
-
-  order_is_strict(parent, between)
-  order_is_strict(between, path)
-  if fork(parent, between) < parent.size { subtree_stays_together(parent, path, between) }
 }
 
 // For an element that's past a subtree, returns the size of the path to one of its ancestors, or to
@@ -152,28 +139,4 @@ pub spec fn exit_size(top: [Edge], side: Side, path: [Edge]) -> Int {
 pub proof fn prefix_forks(path: [Edge], size: Int) {
   require 0 <= size <= path.size
   claim fork(path[..size], path) == size == fork(path, path[..size])
-}
-
-// Says where a new child goes in relation to any other element.
-pub proof fn child_compares(parent: [Edge], edge: Edge, other: [Edge]) {
-  spec child = parent + [edge]
-
-  require not is_under(parent, edge.side, other) or other[parent.size].id != edge.id
-
-  claim precedes(child, other) != precedes(other, child)
-  claim precedes(other, child)
-    == if is_under(parent, edge.side, other) {
-      other[parent.size].id < edge.id
-    } else {
-      precedes(other, parent) or (other == parent and edge.side is :right)
-    }
-
-  order_is_strict(child, other)
-  order_is_strict(parent, other)
-  prove fork(parent, child) == parent.size
-  if fork(parent, other) < parent.size {
-    subtree_stays_together(parent, child, other)
-  } else {
-    prove fork(other, child) == parent.size
-  }
 }

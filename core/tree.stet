@@ -22,9 +22,8 @@ import ./items {
 }
 import ./order { Fanout, Order, Spot, default_fanout, start }
 import ./paths {
-  Edge, between_is_under, child_compares, depth_of, descendant_is_past, end_of, ends_at, exit_size,
-  fork, is_anchor, is_past, is_under, order_is_strict, precedes, prefix_forks,
-  subtree_stays_together, typed_after,
+  Edge, between_is_under, depth_of, descendant_is_past, end_of, ends_at, exit_size, fork, is_anchor,
+  is_past, is_under, precedes, prefix_forks, subtree_stays_together, typed_after,
 }
 import ./pieces { Depth, Piece }
 
@@ -173,7 +172,6 @@ pub fn Tree.insert_at(edit self, position: Int, replica: ReplicaId, count: Size)
   previous = if position == 0 { start } else { @order.spot_at(position - 1) }
   next = @order.after(previous)
   spec at = @order.index(previous)
-  prove visible_count(@order.items[..at + 1]) == position
   proof neighbor_tells(@paths, @order, at, :right)
 
   // Fugue's rule: be the right child of the element before, unless it has one already. In that case
@@ -244,7 +242,6 @@ fn Tree.add_chain(
   depth = @depth(parent).below(side)
   prove depth.left == depth_of(path, :left) and depth.right == depth_of(path, :right)
   prove path[0].side is :right
-  prove depth.right >= 1 by { prove path == [path[0]] + path[1..] }
   @order.insert_before(next, replica, depth, count)
   @paths = proof_only(spliced(was.paths, at, at, typed_paths(path, count)))
   proof chain_is_added(was, self, at, top, step, anchor, count)
@@ -350,7 +347,6 @@ fn Tree.add_sibling(
     and every id: ElementId { siblings.has(id) == is_child(@paths, id, anchor) }
   nearer = next_nearer(siblings, added, side)
   _ = siblings.put(added, ())
-  prove every id: ElementId { siblings.has(id) == is_child(@paths + [path], id, anchor) }
   prove every other: Anchor { are_listed(@siblings.get(other), @paths + [path], other) } by {
     prove are_listed((old @siblings).get(other), @paths, other)
   }
@@ -401,13 +397,10 @@ pub fn Tree.hide(edit self, first: ElementId, count: Size) {
 
   var done = 0
   while done < count {
-    invariant done <= count and @is_valid() and @has_hidden(old self, first, done)
-
     spec was = self
     spot = @order.spot_of(first.plus(done))
     piece = @order.hide(spot, count - done)
     proof hiding_keeps_validity(was, self, was.order.index(spot), piece)
-    prove piece.items()[0] == was.order.items[was.order.index(spot)]
     done += piece.size
   }
 }

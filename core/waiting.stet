@@ -48,8 +48,6 @@ pub fn Waiting.hold(edit self, run: Run, values: [T]) {
 
   var first = run.first
   while first < run.end() {
-    invariant first >= run.first and @has_kept(old self, run, values, first)
-
     var gap_end = run.end()
     if @first_reaching(run.replica, first) is some(held) {
       if held.first <= first {
@@ -114,9 +112,6 @@ pub fn Waiting.first_reaching(self, replica: ReplicaId, number: Size) -> Run? {
   proof edits_are_in_runs(@runs)
   entry = try @runs.iter().greater_than((replica, number)).first()
   prove identical(@runs.get(entry.key), some(entry.value))
-  prove every key: (ReplicaId, Size) {
-    if @runs.has(key) and (replica, number) < key { entry.key <= key }
-  }
 
   if entry.value.run.replica == replica { entry.value.run } else { none }
 }
@@ -146,8 +141,6 @@ pub fn Waiting.copy_to(self, edit batch: Batch<T>) {
 
   spec var done = 0
   for entry in @runs.iter() {
-    invariant 0 <= done <= @runs.entries().size
-      and identical(_rest.remaining(), @runs.entries()[done..])
     invariant every replica: ReplicaId {
       every number: Size {
         every each: Edit<T> {
@@ -177,7 +170,6 @@ pub fn Waiting.run_list(self) -> List<Run> {
     }
   }
 
-  proof entries_have_edits(@runs)
   @runs.iter().map((_, held) => held.run)
 }
 

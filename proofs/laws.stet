@@ -37,9 +37,7 @@ proof fn State.order_is_kept(self, past: State<T>) {
   }
 
   @history.elements_are_kept(past.history)
-  @tree_is_kept(past)
   past.tree.order_is_shared(@tree)
-  prove every id: ElementId { past.tree.order.has(id) == past.history.has(id) }
 }
 
 // Leaving out what the past lacked or had deleted gives what it showed.
@@ -52,9 +50,7 @@ proof fn State.past_is_filtered(self, past: State<T>) {
   @order_is_kept(past)
   past.shown_are_undeleted()
   filters_combine(@tree.ids(), past.history)
-  prove every id in past.tree.shown() { past.history.has(id) }
   past.history.values_are_found(past.tree.shown())
-  @history.values_are_found(past.tree.shown())
 }
 
 proof fn filters_combine<T: Owned + Copy>(ids: [ElementId], past: History<T>) {
@@ -62,10 +58,7 @@ proof fn filters_combine<T: Owned + Copy>(ids: [ElementId], past: History<T>) {
   claim ids.filter(id => past.has(id)).filter(id => not past.deletes(id))
     == ids.filter(id => past.has(id) and not past.deletes(id))
 
-  if ids.size > 0 {
-    filters_combine(ids[..ids.size - 1], past)
-    prove ids == ids[..ids.size - 1] + [ids[ids.size - 1]]
-  }
+  if ids.size > 0 { filters_combine(ids[..ids.size - 1], past) }
 }
 
 proof fn states_converge<T: Owned + Copy>(a: State<T>, b: State<T>) {
@@ -82,8 +75,6 @@ proof fn states_converge<T: Owned + Copy>(a: State<T>, b: State<T>) {
   prove every id in a.tree.ids() {
     (b.history.has(id) and not b.history.deletes(id)) == not a.history.deletes(id)
   }
-
-  prove a.tree.shown() == b.tree.shown()
 }
 
 proof fn State.past_is_shown(self, past: State<T>, version: Version) {
@@ -93,11 +84,8 @@ proof fn State.past_is_shown(self, past: State<T>, version: Version) {
   claim every replica: ReplicaId { version.count_by(replica) <= @history.count_by(replica) }
   claim identical(@values_at(version, @tree.ids()), past.contents())
 
-  @history.counts_agree()
-  past.history.counts_agree()
   @history.past_is_kept(past.history, version)
   @past_is_filtered(past)
-  prove @tree.ids().filter(id => @history.shows_at(version, id)) == past.tree.shown()
 }
 
 // A view grows by the values that one piece of the index had at its version.
@@ -112,9 +100,6 @@ proof fn State.view_grows(self, version: Version, at: Int, piece: Piece) {
   )
 
   @tree.piece_has_ids(at, piece)
-  prove @tree.ids()[..at - 1 + piece.size]
-    == @tree.ids()[..at - 1] + id_range(piece.first, piece.size)
-  @values_add_up(version, @tree.ids()[..at - 1], id_range(piece.first, piece.size))
 }
 
 proof fn State.values_add_up(self, version: Version, front: [ElementId], back: [ElementId]) {
@@ -137,7 +122,6 @@ proof fn State.descent_is_kept(self, past: State<T>) {
     }
   }
 
-  past.shown_are_undeleted()
   @tree_is_kept(past)
   past.tree.descent_is_shared(@tree)
 }
@@ -145,10 +129,4 @@ proof fn State.descent_is_kept(self, past: State<T>) {
 proof fn State.tree_is_kept(self, past: State<T>) {
   require @is_valid() and past.is_valid() and @history.extends(past.history)
   claim past.tree.is_part_of(@tree)
-
-  @history.elements_are_kept(past.history)
-  past.history.counts_agree()
-  prove every id: ElementId {
-    (past.history.anchor(id) is not none) == past.history.has(id)
-  }
 }

@@ -96,18 +96,6 @@ spec fn State.has_taken_first(self, was: State<T>, batch: Batch<T>, count: Int) 
   }
 }
 
-proof fn one_more_is_taken<T: Owned + Copy>(
-  first: State<T>,
-  was: State<T>,
-  now: State<T>,
-  batch: Batch<T>,
-  index: Int,
-) {
-  require 0 <= index < batch.runs.size and was.has_taken_first(first, batch, index)
-  require now.has_taken(was, batch.runs[index], batch.share(index))
-  claim now.has_taken_first(first, batch, index + 1)
-}
-
 proof fn others_stay_settled<T: Owned + Copy>(
   was: State<T>,
   now: State<T>,
@@ -118,12 +106,6 @@ proof fn others_stay_settled<T: Owned + Copy>(
   require was.is_settled_except(authors + [author], authors + [author])
   claim now.is_settled_except(authors + [author], authors + [author])
   claim if now.is_settled_for(author, []) { now.is_settled_except(authors, authors + [author]) }
-
-  prove every other: ReplicaId {
-    other == author or authors.has(other) or now.is_settled_for(other, authors + [author])
-  } by {
-    prove other == author or authors.has(other) or was.is_settled_for(other, authors + [author])
-  }
 }
 
 proof fn unblocking_settles<T: Owned + Copy>(
@@ -142,9 +124,7 @@ proof fn unblocking_settles<T: Owned + Copy>(
 
   spec more = if blocked is some(next) { authors + [next] } else { authors }
   spec news = if blocked is none { authors } else { more + [author] }
-  prove every other: ReplicaId { more.has(other) or now.is_settled_for(other, news) } by {
-    prove authors.has(other) or was.is_settled_for(other, authors + [author])
-  }
+  prove every other: ReplicaId { more.has(other) or now.is_settled_for(other, news) }
 }
 
 // A replica's own edits make no waiting edit ready.
@@ -175,23 +155,7 @@ proof fn State.edits_are_sorted(self) {
         @history.edit_at(author, number) is none
       }
     }
-  } by {
-    @basics()
-    prove @is_settled_for(author, [])
   }
-}
-
-// A run that isn't ahead of a replica has no edit that would be in the way of its own.
-proof fn State.run_leaves_room(self, own: ReplicaId, run: Run) {
-  require @is_valid() and not @is_ahead_of(own, run)
-  claim every number in run.first..run.end() {
-    (run.replica != own or number < @history.count_by(own))
-      and not @lacks_own(own, run.action_at(number - run.first))
-  }
-
-  @basics()
-  run.names_its_needs()
-  prove every offset in 0..run.size { not @lacks_own(own, run.actions()[offset]) }
 }
 
 proof fn State.runs_leave_room(self, own: ReplicaId, runs: [Run]) {
@@ -201,8 +165,6 @@ proof fn State.runs_leave_room(self, own: ReplicaId, runs: [Run]) {
       (run.replica != own or number < @history.count_by(own))
         and not @lacks_own(own, run.action_at(number - run.first))
     }
-  } by {
-    @run_leaves_room(own, run)
   }
 }
 
@@ -217,9 +179,6 @@ proof fn merging_leaves_room<T: Owned + Copy>(
   require now.has_merged(was, batch) and every run in batch.runs { not was.is_ahead_of(own, run) }
   claim now.leaves_room_for(own)
 
-  was.basics()
-  now.basics()
-  was.edits_are_sorted()
   now.edits_are_sorted()
   was.runs_leave_room(own, batch.runs)
   prove every author: ReplicaId {
@@ -231,7 +190,6 @@ proof fn merging_leaves_room<T: Owned + Copy>(
   } by {
     if now.waiting.edit_at(author, number) is some(each) {
       prove number >= now.history.count_by(author) >= was.history.count_by(author)
-      prove identical(now.edit_at(author, number), some(each))
       prove identical(was.waiting.edit_at(author, number), some(each))
         or batch.carries(author, number, each)
     }

@@ -35,8 +35,6 @@ proof fn State.basics(self) {
   claim @contents().size == @tree.shown().size == @tree.order.size
   claim every at, id in @tree.shown() { identical(some(@contents()[at]), @history.value(id)) }
 
-  @history.counts_agree()
-  @tree.ids_are_distinct()
   @tree.shown_is_filtered()
   @history.values_are_found(@tree.shown())
 }
@@ -59,7 +57,6 @@ proof fn run_keeps_step<T: Owned + Copy>(was: State<T>, now: State<T>, run: Run,
   require now.history.is_valid() and now.history.has_recorded(was.history, run, values)
   claim now.is_valid() and now.history.extends(was.history)
 
-  was.history.counts_agree()
   now.history.run_takes_effect(was.history, run, values)
   run.names_its_targets()
   prove every id: ElementId {
@@ -98,7 +95,6 @@ proof fn contents_follow<T: Owned + Copy>(
   claim end <= was.contents().size
   claim identical(now.contents(), spliced(was.contents(), start, end, now.history.values_of(ids)))
 
-  was.tree.shown_is_filtered()
   was.basics()
   prove every id in was.tree.shown() { was.history.has(id) }
   prove every id: ElementId {
@@ -108,7 +104,6 @@ proof fn contents_follow<T: Owned + Copy>(
   }
 
   now.history.values_are_found(now.tree.shown())
-  now.history.values_are_found(ids)
 }
 
 // A piece of the index holds the elements that are shown from its position on.
@@ -127,11 +122,6 @@ proof fn State.piece_is_shown(self, at: Int, piece: Piece) {
   )
 
   @basics()
-  prove piece.items()[0] == @tree.order.items[at]
   shown_ids_follow(@tree.order.items, at, at + piece.size, [])
   chain_is_shown(@tree.order.items[at], piece.size)
-  prove @tree.shown()[position..position + piece.size] == id_range(piece.first, piece.size)
-  prove every offset in 0..piece.size {
-    @tree.shown()[position + offset] == id_range(piece.first, piece.size)[offset]
-  }
 }

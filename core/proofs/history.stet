@@ -59,14 +59,6 @@ pub proof fn History.counts_agree(self) {
   }
 }
 
-proof fn log_grows(log: [Entry], entry: Entry) {
-  claim every replica: ReplicaId {
-    actions_in(log + [entry], replica)
-      == actions_in(log, replica)
-        + if entry.run.replica == replica { entry.run.actions() } else { [] }
-  }
-}
-
 proof fn log_steps(log: [Entry], at: Int) {
   require 0 <= at < log.size
   claim every replica: ReplicaId {
@@ -74,10 +66,6 @@ proof fn log_steps(log: [Entry], at: Int) {
       == actions_in(log[..at], replica)
         + if log[at].run.replica == replica { log[at].run.actions() } else { [] }
   }
-
-  prove log[..at + 1] == log[..at] + [log[at]]
-
-  log_grows(log[..at], log[at])
 }
 
 // Whether `now` is `was` with a run at its end, in an entry of its own or joined to the last one.
@@ -109,18 +97,13 @@ proof fn run_is_logged(now: [Entry], was: [Entry], run: Run) {
 
   spec last = now.size - 1
   log_steps(now, last)
-  prove now[..last + 1] == now
-  prove every at in 0..last { now[..at] == was[..at] and now[at] == was[at] }
   if now.size == was.size {
     log_steps(was, last)
-    prove was[..last + 1] == was and follows(was[last], was[..last])
     was[last].run.counts_its_insertions()
     if run.inserted_count() == 0 {
       prove every id: ElementId { has_element(was, id) == has_element(was[..last], id) }
     }
   }
-
-  prove follows(now[last], now[..last])
 }
 
 proof fn recording_keeps_validity<T: Owned + Copy>(
@@ -150,13 +133,10 @@ proof fn recording_keeps_validity<T: Owned + Copy>(
   was.counts_agree()
   run_is_logged(now.log, was.log, run)
   run.counts_its_insertions()
-  prove every at in 0..was.log.size { now.log[at].run.replica == was.log[at].run.replica } by {
-    if at < now.log.size - 1 { prove now.log[at] == now.log[..now.log.size - 1][at] }
-  }
+  prove every at in 0..was.log.size { now.log[at].run.replica == was.log[at].run.replica }
 
   prove every replica: ReplicaId { now.has_author_right(replica) } by {
     prove was.has_author_right(replica)
-    prove is_index_of(now.entries_of(replica), now.log, replica)
   }
 }
 
@@ -178,17 +158,9 @@ pub proof fn History.run_takes_effect(self, was: History<T>, run: Run, values: [
       }
   }
 
-  was.counts_agree()
   run.counts_its_insertions()
   prove insertions(@actions(run.replica))
     == insertions(was.actions(run.replica)) + insertions(run.actions())
-  prove every id: ElementId {
-    @deletes(id) == (was.deletes(id) or run.actions().has(:delete_forward(id)))
-  } by {
-    prove @actions(run.replica).has(:delete_forward(id))
-      == (was.actions(run.replica).has(:delete_forward(id))
-        or run.actions().has(:delete_forward(id)))
-  }
 }
 
 // Whether a history has a run's edits, given the values from its first element on.
@@ -205,11 +177,6 @@ proof fn History.run_is_held(self, run: Run, values: [T]) {
     identical(@edit_at(run.replica, number), run.edit_at(values, run.replica, number))
   } by {
     insertions_add_up(all, run.first, number)
-    prove all[number] == run.actions()[number - run.first]
-    if values.size > 0 {
-      prove all[run.first..number] == run.actions()[..number - run.first]
-      prove insertions(all[run.first..number]).size == number - run.first
-    }
   }
 }
 
@@ -245,18 +212,12 @@ pub proof fn History.values_are_found(self, ids: [ElementId]) {
   claim @values_of(ids).size == ids.size
   claim every at, id in ids { identical(some(@values_of(ids)[at]), @value(id)) }
 
-  if ids.size > 0 {
-    @values_are_found(ids[..ids.size - 1])
-    prove ids == ids[..ids.size - 1] + [ids[ids.size - 1]]
-  }
+  if ids.size > 0 { @values_are_found(ids[..ids.size - 1]) }
 }
 
 proof fn earlier_log_is_prefix(log: [Entry], at: Int, replica: ReplicaId) {
   require 0 <= at <= log.size
   claim actions_in(log[..at], replica).is_prefix_of(actions_in(log, replica))
-
-  prove log == log[..at] + log[at..]
-  prove actions_in(log, replica) == actions_in(log[..at], replica) + actions_in(log[at..], replica)
 }
 
 // Says which of its replica's edits an entry has.
@@ -269,11 +230,7 @@ proof fn entry_is_placed(log: [Entry], at: Int) {
   claim run.end() <= all.size and all[run.first..run.end()] == run.actions()
   claim log[at].elements_before == inserted_by(all, run.first)
 
-  prove follows(log[at], log[..at])
-  log_steps(log, at)
   earlier_log_is_prefix(log, at + 1, run.replica)
-  earlier_log_is_prefix(log, at, run.replica)
-  later_edits_are_ignored(actions_in(log[..at], run.replica), all)
 }
 
 // Having the same edits, one by one, is having the same actions and the same values.
@@ -289,8 +246,6 @@ pub proof fn History.edits_decide(self, other: History<T>) {
 
   claim @extends(other)
 
-  @counts_agree()
-  other.counts_agree()
   prove every replica: ReplicaId { @extends_for(other, replica) } by {
     @author_is_decided(other, replica)
   }
@@ -312,7 +267,6 @@ proof fn History.author_is_decided(self, other: History<T>, replica: ReplicaId) 
     prove identical(@edit_at(replica, number), other.edit_at(replica, number))
   }
 
-  prove if actions.size > 0 { @actions(replica).get(actions.size - 1) is not none }
   later_edits_are_ignored(actions, @actions(replica))
   prove every element in 0..other.inserted(replica).size {
     identical(@inserted(replica)[element], other.inserted(replica)[element])

@@ -9,11 +9,8 @@ proof fn runs_ascend(log: [Entry], at: Int, later: Int) {
     and log[at].run.replica == log[later].run.replica
   claim log[at].run.end() <= log[later].run.first
 
-  entry_is_placed(log, at)
   entry_is_placed(log, later)
   log_steps(log, at)
-  earlier_log_is_prefix(log[..later], at + 1, log[at].run.replica)
-  prove log[..later][..at + 1] == log[..at + 1]
 }
 
 // Every edit is in some run.
@@ -24,14 +21,8 @@ proof fn edit_is_logged(log: [Entry], end: Int, replica: ReplicaId, number: Int)
   decreases end
   claim any at in 0..end { log[at].run.covers(replica, number) }
 
-  prove end > 0
-
-  log_steps(log, end - 1)
-  entry_is_placed(log, end - 1)
   if number < actions_in(log[..end - 1], replica).size {
     edit_is_logged(log, end - 1, replica, number)
-  } else {
-    prove log[end - 1].run.covers(replica, number)
   }
 }
 
@@ -70,7 +61,6 @@ proof fn History.batch_is_whole(self, batch: Batch<T>, version: Version, indexes
       }
     }
   } by {
-    prove @log[..@log.size] == @log
     if number < @actions(replica).size { edit_is_logged(@log, @log.size, replica, number) }
   }
 }

@@ -62,9 +62,6 @@ proof fn version_steps(log: [Entry], version: Version, at: Int) {
       == actions_within(log[..at], version, replica)
         + if replica == run.replica { added } else { [] }
   }
-
-  entry_is_placed(log, at)
-  log_steps(log, at)
 }
 
 proof fn flags_stay(visibility: Visibility, log: [Entry], version: Version, at: Int) {
@@ -72,13 +69,8 @@ proof fn flags_stay(visibility: Visibility, log: [Entry], version: Version, at: 
   require version.count_by(log[at].run.replica) <= log[at].run.first
   claim are_flags_of(visibility, log[..at + 1], version)
 
-  version_steps(log, version, at)
   prove every replica: ReplicaId {
     actions_within(log[..at + 1], version, replica) == actions_within(log[..at], version, replica)
-  }
-
-  prove every id: ElementId {
-    is_deleted_within(log[..at + 1], version, id) == is_deleted_within(log[..at], version, id)
   }
 
   prove is_closed_within(log[..at + 1], version)
@@ -111,28 +103,15 @@ proof fn flags_follow(
   run.names_its_needs()
   prove actions_within(after, version, run.replica)
     == actions_within(before, version, run.replica) + run.actions()
-  prove every replica: ReplicaId {
-    insertions(actions_within(after, version, replica)).size
-      == insertions(actions_within(before, version, replica)).size
-        + if replica == run.replica { run.inserted_count() } else { 0 }
-  }
 
   prove every id: ElementId {
     is_deleted_within(after, version, id)
       == (is_deleted_within(before, version, id) or run.actions().has(:delete_forward(id)))
-  } by {
-    prove actions_within(after, version, run.replica).has(:delete_forward(id))
-      == (actions_within(before, version, run.replica).has(:delete_forward(id))
-        or run.actions().has(:delete_forward(id)))
   }
 
   prove is_closed_within(before, version)
   prove every id: ElementId {
     if is_deleted_within(before, version, id) { is_inserted_within(before, version, id) }
-  }
-
-  prove every action in run.actions() {
-    if need_of(action) is some(id) { is_inserted_within(before, version, id) }
   }
 
   prove is_closed_within(after, version)
@@ -171,9 +150,7 @@ proof fn gap_is_final(visibility: Visibility, log: [Entry], version: Version, at
     entry_is_placed(log, at)
     prove actions_within(log, version, run.replica)[log[at].run.first + offset] == action
     prove follows(log[at], log[..at])
-    prove has_element(log[..at], id) and not is_inserted_within(log[..at], version, id)
     earlier_log_is_prefix(log, at, id.replica)
-    prove version.count_by(id.replica) < actions_in(log[..at], id.replica).size
     prove actions_within(log, version, id.replica) == actions_within(log[..at], version, id.replica)
   }
 }
@@ -187,14 +164,11 @@ pub proof fn History.past_is_kept(self, past: History<T>, version: Version) {
     @shows_at(version, id) == (past.has(id) and not past.deletes(id))
   }
 
-  past.counts_agree()
   prove every replica: ReplicaId {
     actions_within(@log, version, replica) == past.actions(replica)
   }
 
   needs_are_met(past.log, past.log.size)
-  prove past.log[..past.log.size] == past.log
-  prove every id: ElementId { is_deleted_within(@log, version, id) == past.deletes(id) }
 }
 
 proof fn needs_are_met(log: [Entry], end: Int) {
@@ -209,10 +183,6 @@ proof fn needs_are_met(log: [Entry], end: Int) {
   if end > 0 {
     needs_are_met(log, end - 1)
     log_steps(log, end - 1)
-    prove follows(log[end - 1], log[..end - 1])
-    prove every id: ElementId {
-      if has_element(log[..end - 1], id) { has_element(log[..end], id) }
-    }
   }
 }
 
@@ -223,9 +193,6 @@ pub proof fn History.elements_are_kept(self, past: History<T>) {
     if past.has(id) {
       @has(id) and @anchor(id) == past.anchor(id) and identical(@value(id), past.value(id))
     }
-  } by {
-    past.counts_agree()
-    later_edits_are_ignored(past.actions(id.replica), @actions(id.replica))
   }
 
   claim every id: ElementId {
@@ -241,12 +208,6 @@ pub proof fn History.edits_are_kept(self, past: History<T>) {
         identical(@edit_at(replica, number), some(each))
       }
     }
-  } by {
-    past.counts_agree()
-    later_edits_are_ignored(past.actions(replica), @actions(replica))
-    if number < past.actions(replica).size {
-      insertions_add_up(past.actions(replica), number, number + 1)
-    }
   }
 }
 
@@ -257,9 +218,7 @@ pub proof fn History.has_all_needs(self) {
     every action in @actions(replica) { @has_need_of(action) }
   }
 
-  @counts_agree()
   needs_are_met(@log, @log.size)
-  prove @log[..@log.size] == @log
 }
 
 // Whether another history agrees on a replica's edits as far as both go, and if it stops sooner,
@@ -279,7 +238,6 @@ pub proof fn History.is_caught_up_by(self, other: History<T>) {
   claim every replica: ReplicaId { @actions(replica).size <= other.actions(replica).size }
 
   @front_is_caught_up_by(other, @log.size)
-  prove @log[..@log.size] == @log
 }
 
 proof fn History.front_is_caught_up_by(self, other: History<T>, end: Int) {
@@ -297,18 +255,13 @@ proof fn History.front_is_caught_up_by(self, other: History<T>, end: Int) {
   spec run = @log[end - 1].run
   spec stop = other.actions(run.replica).size
   @front_is_caught_up_by(other, end - 1)
-  log_steps(@log, end - 1)
   entry_is_placed(@log, end - 1)
   prove @only_stops(other, run.replica) and follows(@log[end - 1], earlier)
   if stop < run.end() {
     spec action = run.actions()[stop - run.first]
-    prove @actions(run.replica)[stop] == action
     if need_of(action) is some(id) {
-      prove has_element(earlier, id) and @only_stops(other, id.replica)
       earlier_log_is_prefix(@log, end - 1, id.replica)
       later_edits_are_ignored(actions_in(earlier, id.replica), other.actions(id.replica))
-      other.counts_agree()
-      prove other.has(id)
     }
   }
 }

@@ -163,7 +163,6 @@ proof fn Order.record_is_placed(self, node: Int, stale: Int) {
   decreases @nodes.size - @nodes[node].height
   claim lies_at(@recorded(node), @items, offset(@nodes, node))
 
-  unfold offset(@nodes, node)
   if @nodes[node].parent is some(link) {
     @record_is_placed(link.branch, stale)
     gathered_splits(@nodes[link.branch].children, link.slot)
@@ -200,12 +199,8 @@ proof fn Order.child_is_placed(self, node: Int, slot: Int) {
   }
 
   @node_is_placed(child.node)
-  gathered_splits(@nodes[node].children, slot)
-  unfold offset(@nodes, child.node)
   prove @gap(node, slot + 1) == @gap(node, slot) + child.items.size
-  prove lies_at(child.items, @items, @gap(node, slot))
   prove child.is_accurate()
-  counts_part(child.items, @items, @gap(node, slot))
 }
 
 proof fn Order.parent_is_placed(self, node: Int) {
@@ -237,8 +232,6 @@ proof fn Order.piece_is_placed(self, leaf: Int, index: Int) {
 
   @node_is_placed(leaf)
   spread_splits(@nodes[leaf].pieces, index)
-  prove @gap(leaf, index + 1) == @gap(leaf, index) + piece.items().size
-  prove lies_at(piece.items(), @items, @gap(leaf, index))
   counts_part(piece.items(), @items, @gap(leaf, index))
 }
 
@@ -253,7 +246,6 @@ proof fn Order.spot_is_placed(self, spot: Spot) {
     == @visible_before(spot.leaf, spot.piece) + if piece.is_visible { spot.offset } else { 0 }
 
   @piece_is_placed(spot.leaf, spot.piece)
-  counts_part(piece.items()[..spot.offset], @items, @gap(spot.leaf, spot.piece))
 }
 
 proof fn counts_part(part: [Item], whole: [Item], at: Int) {
@@ -277,7 +269,6 @@ proof fn Order.slots_are_deeper(self, node: Int, first: Int, end: Int, side: Sid
   claim first == end or are_deeper(@items, @gap(node, first), @gap(node, end), side, limit)
 
   if first < end {
-    @node_is_placed(node)
     @slots_are_deeper(node, first + 1, end, side, limit)
     if @nodes[node].pieces.is_empty() {
       @child_is_placed(node, first)
@@ -298,7 +289,6 @@ pub proof fn Order.start_is_first(self) {
 
   @first_has_no_offset(0)
   @node_is_placed(0)
-  @spot_is_placed(start)
 }
 
 proof fn Order.first_has_no_offset(self, node: Int) {
@@ -306,6 +296,5 @@ proof fn Order.first_has_no_offset(self, node: Int) {
   decreases @nodes.size - @nodes[node].height
   claim offset(@nodes, node) == 0
 
-  unfold offset(@nodes, node)
   if @nodes[node].parent is some(link) { @first_has_no_offset(link.branch) }
 }

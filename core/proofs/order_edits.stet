@@ -2,16 +2,6 @@
 
 part of order
 
-proof fn chain_grows(items: [Item], at: Int, head: Item, done: Int, size: Int) {
-  require 0 <= at <= items.size and done >= 0 and size >= 0
-
-  spec next = Item { ..head, number: head.number + done, right: head.right + done }
-  claim spliced(spliced(items, at, at, chain(head, done)), at + done, at + done, chain(next, size))
-    == spliced(items, at, at, chain(head, done + size))
-
-  prove chain(head, done) + chain(next, size) == chain(head, done + size)
-}
-
 proof fn spread_replaces(was: [Piece], first: Int, end: Int, added: [Piece], now: [Piece]) {
   require 0 <= first <= end <= was.size and now == spliced(was, first, end, added)
   claim spread(was) == spread(was[..first]) + spread(was[first..end]) + spread(was[end..])
@@ -60,8 +50,6 @@ proof fn offset_ignores_pieces(a: [Node], b: [Node], node: Int) {
   decreases max(0, a.size - (a.get(node)?.height else 0))
   claim offset(a, node) == offset(b, node)
 
-  unfold offset(a, node)
-  unfold offset(b, node)
   if a.get(node) is some(below)
       and below.parent is some(link)
       and a.get(link.branch) is some(branch)
@@ -112,11 +100,8 @@ proof fn leaf_is_spliced(
   offset_ignores_pieces(was.nodes, now.nodes, spot.leaf)
   spec items = spread(leaf.pieces)
   spec removed = items[inner..inner + count]
-  prove are_linked(now.nodes, now.root)
   prove now.recorded(spot.leaf) == items and leaf.items() == items
-  prove now.nodes[spot.leaf].items() == spread(pieces)
   prove at == first + inner
-  splices_nest(was.items, first, items, inner, removed, added)
   change_spreads(
     items[..inner],
     removed,
@@ -125,7 +110,6 @@ proof fn leaf_is_spliced(
     visible_count(added) - visible_count(removed),
     depth,
   )
-  prove items[..inner] + removed + items[inner + count..] == items
 }
 
 // Bringing a node's entry up to date leaves its parent's out of date, by the same change.
@@ -165,13 +149,11 @@ proof fn change_climbs(was: Order, now: Order, node: Int, link: Link, change: In
   spec back = gathered(branch.children[link.slot + 1..])
   gathered_splits(branch.children, link.slot)
   gathered_splits(children, link.slot)
-  prove children[..link.slot] == branch.children[..link.slot]
   prove children[link.slot + 1..] == branch.children[link.slot + 1..]
   prove are_linked(now.nodes, now.root)
   prove was.recorded(node) == entry.items and entry.is_accurate()
   prove updated.is_accurate()
   prove was.recorded(link.branch) == front + entry.items + back
-  prove now.nodes[link.branch].items() == front + updated.items + back
   change_spreads(front, entry.items, updated.items, back, change, depth)
 }
 
@@ -267,15 +249,6 @@ proof fn split_is_sound(was: Order, now: Order, node: Int, parent: Link) {
 
   claim now.is_valid()
 
-  prove node != parent.branch
-  prove every at in 0..after.size {
-    if at < slot {
-      identical(after[at], before[at])
-    } else {
-      at <= slot + 1 or identical(after[at], before[at - 1])
-    }
-  }
-
   prove are_linked(now.nodes, now.root)
   halves_add_up(now.nodes[node], now.nodes[back], whole)
   prove before[slot].items == whole.items()
@@ -296,7 +269,4 @@ proof fn split_is_sound(was: Order, now: Order, node: Int, parent: Link) {
 proof fn halves_add_up(front: Node, back: Node, whole: Node) {
   require are_halves(front, back, whole) and (whole.pieces.is_empty() or whole.children.is_empty())
   claim front.items() + back.items() == whole.items()
-
-  prove front.pieces + back.pieces == whole.pieces
-  prove front.children + back.children == whole.children
 }

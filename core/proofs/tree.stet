@@ -106,8 +106,6 @@ proof fn indexes_compare(paths: [List<Edge>], a: Int, b: Int) {
   require are_sorted(paths) and 0 <= a < paths.size and 0 <= b < paths.size
   claim precedes(paths[a], paths[b]) == (a < b) and precedes(paths[b], paths[a]) == (b < a)
   claim (paths[a] == paths[b]) == (a == b)
-
-  order_is_strict(paths[a], paths[b])
 }
 
 spec fn ancestor_index(paths: [List<Edge>], at: Int, size: Int) -> Int {
@@ -134,6 +132,8 @@ proof fn subtree_ends(paths: [List<Edge>], order: Order, top: Int, side: Side, e
       if end < paths.size and is_beyond(end, at, side) {
         indexes_compare(paths, top, end)
         indexes_compare(paths, end, at)
+
+        // Then `end` would be a descendant too, and so deeper than it is.
         between_is_under(paths[top], side, paths[end], paths[at])
         descendant_is_past(paths[top], side, paths[end])
       }
@@ -152,11 +152,9 @@ proof fn outsider_is_found(paths: [List<Edge>], order: Order, top: Int, side: Si
       and order.items[exit].depth(side) <= order.items[top].depth(side)
   }
 
-  indexes_compare(paths, top, at)
   spec found = ancestor_index(paths, at, exit_size(paths[top], side, paths[at]))
   indexes_compare(paths, top, found)
   indexes_compare(paths, at, found)
-  prove order.items[found].depth(side) <= order.items[top].depth(side)
 }
 
 // An element has children on a side exactly when its neighbor there is deeper.
@@ -174,7 +172,6 @@ proof fn neighbor_tells(paths: [List<Edge>], order: Order, top: Int, side: Side)
   if order.items[neighbor].depth(side) <= order.items[top].depth(side) {
     subtree_ends(paths, order, top, side, neighbor)
   } else {
-    prove neighbor < paths.size
     if not is_under(paths[top], side, paths[neighbor]) {
       outsider_is_found(paths, order, top, side, neighbor)
     }
@@ -242,11 +239,6 @@ proof fn child_is_found(
   prove not is_beyond(child, found, side) and 0 <= found < paths.size
   indexes_compare(paths, top, found)
   indexes_compare(paths, found, child)
-  if found != child {
-    between_is_under(paths[top], side, paths[found], paths[child])
-  }
-
-  prove is_under(paths[top], side, paths[found])
 
   // If it weren't a child itself, the child that it's under would be nearer.
   spec above = ancestor_index(paths, found, size + 1)
@@ -254,8 +246,6 @@ proof fn child_is_found(
   indexes_compare(paths, top, above)
   indexes_compare(paths, above, found)
   prove order.items[above].depth(other) == order.items[top].depth(other)
-  prove above == found
-  prove ends_at(paths[found], end_of(paths[found]), anchor)
 }
 
 proof fn first_step_is_child(parent: [Edge], side: Side, path: [Edge]) {
@@ -268,14 +258,6 @@ proof fn first_step_is_child(parent: [Edge], side: Side, path: [Edge]) {
   claim is_past(parent, child, side) and depth_of(child, other) == depth_of(parent, other)
   claim if child != path and depth_of(path, other) <= depth_of(parent, other) {
     is_past(child, path, side)
-  }
-
-  descendant_is_past(parent, side, path)
-  prefix_forks(child, parent.size)
-  prefix_forks(path, parent.size + 1)
-  prove child == parent + [path[parent.size]]
-  if child != path {
-    prove path == child + [path[child.size]] + path[child.size + 1..]
   }
 }
 
@@ -294,18 +276,6 @@ proof fn fits_by_parent(paths: [List<Edge>], top: Int, step: Edge) {
   }
 
   claim fits(paths, if step.side is :right { top + 1 } else { top }, paths[top] + [step])
-
-  spec gap = if step.side is :right { top + 1 } else { top }
-  prove every at in 0..paths.size {
-    precedes(paths[at], paths[top] + [step]) == (at < gap)
-      and precedes(paths[top] + [step], paths[at]) == (at >= gap)
-  } by {
-    indexes_compare(paths, top, at)
-    child_compares(paths[top], step, paths[at])
-    if is_under(paths[top], step.side, paths[at]) {
-      descendant_is_past(paths[top], step.side, paths[at])
-    }
-  }
 }
 
 // Otherwise it goes just past the subtree of the furthest sibling that's nearer.
@@ -340,31 +310,6 @@ proof fn fits_by_sibling(
       and precedes(paths[top] + [step], paths[at]) == (at >= gap)
   } by {
     indexes_compare(paths, sibling, at)
-    child_follows_sibling(paths[top], step, sibling_id, paths[at])
-  }
-}
-
-proof fn child_follows_sibling(parent: [Edge], step: Edge, sibling_id: ElementId, other: [Edge]) {
-  spec side = step.side
-  spec sibling = parent + [Edge { side, id: sibling_id }]
-
-  require is_nearer(sibling_id, step.id, side)
-  require if is_under(parent, side, other) {
-    not is_nearer(sibling_id, other[parent.size].id, side)
-      or is_nearer(step.id, other[parent.size].id, side)
-  }
-
-  claim precedes(parent + [step], other) != precedes(other, parent + [step])
-  claim is_past(parent + [step], other, side)
-    == (is_past(sibling, other, side) and not is_under(sibling, side, other))
-
-  child_compares(parent, step, other)
-  order_is_strict(sibling, other)
-  if is_under(parent, side, other) and other[parent.size].id == sibling_id {
-    prove fork(sibling, other) == sibling.size
-  } else {
-    child_compares(parent, Edge { side, id: sibling_id }, other)
-    prove fork(sibling, other) < sibling.size
   }
 }
 
@@ -373,12 +318,7 @@ proof fn successor_is_free(paths: [List<Edge>], order: Order, top: Int) {
   require is_fugue(paths, order) and 0 <= top and top + 1 < paths.size
   require is_under(paths[top], :right, paths[top + 1])
   claim every at in 0..paths.size { not is_under(paths[top + 1], :left, paths[at]) } by {
-    if is_under(paths[top + 1], :left, paths[at]) {
-      descendant_is_past(paths[top + 1], :left, paths[at])
-      prove is_under(paths[top], :right, paths[at])
-      indexes_compare(paths, top, at)
-      indexes_compare(paths, top + 1, at)
-    }
+    if is_under(paths[top + 1], :left, paths[at]) { indexes_compare(paths, top, at) }
   }
 }
 
@@ -397,12 +337,8 @@ proof fn only_child_fits(tree: Tree, top: Int, step: Edge, anchor: Anchor) {
   children_are_steps(tree.paths, tree.order, top, step.side, anchor)
   prove every id: ElementId { not is_child(tree.paths, id, anchor) }
   child_is_added(tree.paths, child, step.id, anchor)
-  prove are_listed(tree.siblings.get(anchor), tree.paths, anchor)
-  prove tree.siblings.get(anchor) is none
   prove every other: Anchor {
     are_listed(tree.siblings.get(other), tree.paths + [child], other)
-  } by {
-    prove are_listed(tree.siblings.get(other), tree.paths, other)
   }
 }
 
@@ -468,9 +404,6 @@ proof fn sibling_decides(
   }
 
   children_are_steps(paths, order, top, step.side, anchor)
-  prove every path in paths {
-    every each in path { each.id != step.id }
-  }
 
   if found is none { fits_by_parent(paths, top, step) }
 }
@@ -494,11 +427,6 @@ proof fn fits_past(
   claim fits(paths, if step.side is :right { end } else { end + 1 }, paths[top] + [step])
 
   children_are_steps(paths, order, top, step.side, anchor)
-  prove every path in paths {
-    every each in path { each.id != step.id }
-  }
 
-  prove 0 < sibling < paths.size and end_of(paths[sibling]) == found
-  prove ends_at(paths[sibling], found, anchor)
   fits_by_sibling(paths, order, top, step, sibling, end)
 }

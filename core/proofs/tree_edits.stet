@@ -61,13 +61,7 @@ proof fn chain_is_sorted(paths: [List<Edge>], order: Order, at: Int, path: [Edge
         and precedes(typed[offset], paths[index]) == (index >= at)
     }
   } by {
-    prove fork(path, typed[offset]) == path.size
-    prove if paths[index].size >= path.size { order.has(paths[index][path.size - 1].id) }
     subtree_stays_together(path, typed[offset], paths[index])
-  }
-
-  prove every later in 0..count {
-    every offset in 0..later { precedes(typed[offset], typed[later]) }
   }
 }
 
@@ -81,16 +75,10 @@ proof fn chain_has_ancestors(paths: [List<Edge>], at: Int, top: Int, step: Edge,
 
   spec typed = typed_paths(path, count)
   prove every each in paths { all.has(each) }
-  prove every each in typed { all.has(each) }
-  prove every size in 0..path.size { all.has(path[..size]) } by {
-    prove paths[ancestor_index(paths, top, size)] == path[..size]
-  }
+  prove every size in 0..path.size { all.has(path[..size]) }
 
   prove every offset in 0..count {
     every size in 0..typed[offset].size { all.has(typed[offset][..size]) }
-  } by {
-    chain_path(path, offset)
-    prove size < path.size or typed[offset][..size] == typed[size - path.size]
   }
 }
 
@@ -116,12 +104,9 @@ proof fn chain_has_ids(
   prove now.element_count(step.id.replica) == step.id.number + count
   prove every offset in 0..count {
     end_of(typed[offset]) == id_of(step.id.replica, step.id.number + offset)
-  } by {
-    chain_path(path, offset)
   }
 
   prove every id: ElementId { now.has(id) == (was.has(id) or is_among(id, step.id, count)) }
-  prove every each in path { now.has(each.id) }
   prove every offset in 0..count {
     every each in typed[offset] { now.has(each.id) }
   }
@@ -143,10 +128,7 @@ proof fn chain_has_ids(
       any index in 1..all.size { end_of(all[index]) == id }
     }
   } by {
-    if was.has(id) {
-      spec found = index_of_id(paths, was, id)
-      prove end_of(all[if found < at { found } else { found + count }]) == id
-    } else {
+    if was.has(id) {} else {
       if now.has(id) { prove end_of(all[at + id.number - step.id.number]) == id }
     }
   }
@@ -184,16 +166,6 @@ proof fn chain_has_children(
   }
 
   spec typed = typed_paths(path, count)
-  prove every offset in 0..count {
-    every id: ElementId {
-      every place: Anchor {
-        ends_at(typed[offset], id, place)
-          == (id.number == first.number + offset and is_in_chain(id, place, first, anchor, count))
-      }
-    }
-  } by {
-    chain_path(path, offset)
-  }
 
   prove every id: ElementId {
     every place: Anchor {
@@ -233,15 +205,9 @@ proof fn chain_is_listed(
   chain_has_children(paths, at, path, anchor, count)
   child_is_added(paths, path, step.id, anchor)
   prove every place: Anchor { are_listed(siblings.get(place), all, place) } by {
-    prove are_listed(siblings.get(place), paths + [path], place)
     if place is :right_of(parent) and is_among(parent, step.id, count) {
       prove place != anchor
       prove every id: ElementId { not is_child(paths, id, place) }
-      prove siblings.get(place) is none
-    } else {
-      prove every id: ElementId {
-        is_child(all, id, place) == is_child(paths + [path], id, place)
-      }
     }
   }
 }
@@ -305,7 +271,6 @@ proof fn hiding_keeps_validity(was: Tree, now: Tree, at: Int, piece: Piece) {
   }
 
   was.ids_are_distinct()
-  prove every index in at..end { was.order.items[index] == piece.items()[index - at] }
   prove 0 < at and end < was.order.items.size
   prove every index, item in now.order.items {
     item == Item {
@@ -337,7 +302,6 @@ proof fn hiding_is_seen(items: [Item], at: Int, piece: Piece) {
     == spliced(shown_ids(items), position, position + piece.size, [])
 
   spec hidden = Piece { ..piece, is_visible: false }.items()
-  prove piece.items()[0] == items[at]
   shown_ids_follow(items, at, end, hidden)
   prove visible_count(hidden) == 0 and visible_count(piece.items()) == piece.size
 }
@@ -365,7 +329,6 @@ proof fn chain_is_added(
   claim position <= was.shown().size
   claim now.shown() == spliced(was.shown(), position, position, id_range(step.id, count))
 
-  prove now.order.element_count(step.id.replica) == step.id.number + count
   chain_is_sorted(was.paths, was.order, at, path, count)
   chain_has_ancestors(was.paths, at, top, step, count)
   chain_has_ids(was.paths, was.order, now.order, at, top, step, count)

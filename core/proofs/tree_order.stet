@@ -15,7 +15,6 @@ pub proof fn Tree.shown_is_filtered(self) {
 
   @order.size_is_count()
   @front_is_filtered(@paths.size)
-  prove @order.items == @order.items[..@paths.size] + [edge()] + []
   shown_ids_add_up(@order.items[..@paths.size], [edge()], [])
   prove @ids()[..@paths.size - 1] == @ids()
   prove every at in 1..@paths.size {
@@ -41,8 +40,6 @@ proof fn Tree.item_is_shown(self, at: Int) {
   require @is_valid() and 0 < at < @paths.size
   claim @order.items[at].has_id(@ids()[at - 1])
     and @shows(@ids()[at - 1]) == @order.items[at].is_visible
-
-  @ids_are_distinct()
 }
 
 // Says where in `ids` and in `shown` the element at an index is.
@@ -82,20 +79,14 @@ proof fn Tree.path_is_shared(self, larger: Tree, at: Int) {
   claim larger.paths.has(@paths[at])
 
   spec path = @paths[at]
-  if at == 0 {
-    prove larger.paths[0] == path
-  } else {
+  if at == 0 {} else {
     spec parent = path[..path.size - 1]
     spec step = path[path.size - 1]
     spec anchor = anchor_at(parent, step.side)
     @path_is_shared(larger, ancestor_index(@paths, at, path.size - 1))
-    prove ends_at(path, step.id, anchor) and @hangs(step.id, anchor)
     prove larger.hangs(step.id, anchor)
     spec top = larger.paths.find_where(each => each == parent) else 0
     children_are_steps(larger.paths, larger.order, top, step.side, anchor)
-    spec found = larger.paths.find_where(each => ends_at(each, step.id, anchor)) else 0
-    prove ends_at(larger.paths[found], step.id, anchor)
-    prove larger.paths[found] == parent + [step] and path == parent + [step]
   }
 }
 
@@ -120,8 +111,6 @@ pub proof fn Tree.order_is_shared(self, larger: Tree) {
   }
 
   @front_is_shared(larger, @paths.size, larger.paths.size)
-  prove @ids()[..@paths.size - 1] == @ids()
-    and larger.ids()[..larger.paths.size - 1] == larger.ids()
 }
 
 // Goes down both lists of paths from the back. They've been matched from `end` and `larger_end` on.
@@ -149,24 +138,10 @@ proof fn Tree.front_is_shared(self, larger: Tree, end: Int, larger_end: Int) {
   if @order.has(id) {
     spec found = index_of_id(@paths, @order, id)
     prove larger.paths.has(@paths[found])
-    prove @paths[found] == larger.paths[larger_end - 1]
     indexes_compare(@paths, found, end - 1)
-    indexes_compare(larger.paths, larger_end - 1, twin)
-    prove found == end - 1
-    prove @ids()[..end - 1] == @ids()[..end - 2] + [id]
-    prove every at in 0..@paths.size { (@paths[at] == @paths[found]) == (at == found) } by {
-      indexes_compare(@paths, at, found)
-    }
-
-    prove every at in 0..larger.paths.size {
-      (larger.paths[at] == @paths[found]) == (at == larger_end - 1)
-    } by {
-      indexes_compare(larger.paths, at, larger_end - 1)
-    }
 
     @front_is_shared(larger, end - 1, larger_end - 1)
   } else {
-    prove every at in 0..@paths.size { @paths[at] != larger.paths[larger_end - 1] }
     @front_is_shared(larger, end, larger_end - 1)
   }
 }
@@ -176,6 +151,4 @@ pub proof fn Tree.piece_has_ids(self, at: Int, piece: Piece) {
   require piece.items() == @order.items[at..at + piece.size]
   claim 0 < at and at - 1 + piece.size <= @ids().size
   claim @ids()[at - 1..at - 1 + piece.size] == id_range(piece.first, piece.size)
-
-  prove every index in at..at + piece.size { @order.items[index] == piece.items()[index - at] }
 }

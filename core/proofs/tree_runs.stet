@@ -24,12 +24,7 @@ spec fn leads_into(paths: [List<Edge>], at: Int, top: ElementId) -> Bool {
 
 proof fn previous_is_unique(items: [Item], at: Int, position: Int) {
   require is_previous(items, at, position)
-  claim every other in 0..items.size { other == at or not is_previous(items, other, position) } by {
-    spec (low, high) = (min(at, other), max(at, other))
-    if low < high {
-      prove items[..high + 1] == items[..low + 1] + items[low + 1..high] + [items[high]]
-    }
-  }
+  claim every other in 0..items.size { other == at or not is_previous(items, other, position) }
 }
 
 proof fn chain_joins_run(was: Tree, now: Tree, at: Int, position: Int, path: [Edge], count: Int) {
@@ -53,23 +48,15 @@ proof fn chain_joins_run(was: Tree, now: Tree, at: Int, position: Int, path: [Ed
   spec typed = typed_paths(path, count)
   spec (before, after) = (was.order.items, now.order.items)
   previous_is_unique(before, at, position)
-  prove now.order.element_count(first.replica) == first.number + count
   prove is_under(was.paths[at], :right, path)
   chain_path(path, 0)
   prove now.paths[at] == was.paths[at]
     and now.paths[at + 1] == path
     and now.paths[at + count] == typed[count - 1]
-  prove after[..at + 1] == before[..at + 1]
   prove after[..at + count + 1] == before[..at + 1] + chain(after[at + 1], count)
-  prove visible_count(chain(after[at + 1], count)) == count
   prove is_previous(after, at, position) and is_previous(after, at + count, position + count)
   prove every top: ElementId {
     if top == first or was.continues_run(top, position) { passes(path, top) }
-  } by {
-    if top != first and was.continues_run(top, position) {
-      prove leads_into(was.paths, at, top)
-      if has_right { descendant_is_past(was.paths[at], :right, was.paths[at + 1]) }
-    }
   }
 
   prove every top: ElementId {
@@ -81,17 +68,6 @@ proof fn chain_joins_run(was: Tree, now: Tree, at: Int, position: Int, path: [Ed
     }
   } by {
     chain_path(path, offset)
-    prove now.paths[at + 1 + offset] == typed[offset]
-  }
-
-  prove every top: ElementId {
-    if passes(path, top) {
-      now.continues_run(top, position) and now.continues_run(top, position + count)
-    }
-  } by {
-    if passes(path, top) {
-      prove leads_into(now.paths, at, top) and leads_into(now.paths, at + count, top)
-    }
   }
 }
 
@@ -103,7 +79,6 @@ proof fn Tree.passing_is_prefix(self, at: Int, top: Int) {
 
   if @paths[at].find_where(step => step.id == end_of(@paths[top])) is some(depth) {
     prove ancestor_index(@paths, at, depth + 1) == top
-    prefix_forks(@paths[at], depth + 1)
   }
 }
 
@@ -147,16 +122,10 @@ proof fn Tree.pair_stays_apart(self, a: ElementId, b: ElementId, x: ElementId, y
   require @descends(x, a) and @descends(y, b)
   claim @is_before(x, y) == @is_before(a, b)
 
-  prove @order.has(x) and @order.has(y)
-
   spec (at_a, at_b) = (index_of_id(@paths, @order, a), index_of_id(@paths, @order, b))
   spec (at_x, at_y) = (index_of_id(@paths, @order, x), index_of_id(@paths, @order, y))
   @passing_is_prefix(at_a, at_b)
-  @passing_is_prefix(at_b, at_a)
-  @passing_is_prefix(at_x, at_a)
-  @passing_is_prefix(at_y, at_b)
   subtree_stays_together(@paths[at_a], @paths[at_x], @paths[at_b])
-  order_is_strict(@paths[at_a], @paths[at_b])
   subtree_stays_together(@paths[at_b], @paths[at_y], @paths[at_x])
   indexes_compare(@paths, at_a, at_b)
   indexes_compare(@paths, at_x, at_y)

@@ -57,10 +57,6 @@ proof fn edits_are_in_runs<T: Owned + Copy>(runs: HeldRuns<T>) {
         identical(edit_in(runs, key.0, number), held.run.edit_at(held.values, key.0, number))
       }
     }
-  } by {
-    if runs.get(key) is some(held) and held.run.covers(key.0, number) {
-      prove key_of(runs, key.0, number) == key
-    }
   }
 
   claim every replica: ReplicaId {
@@ -80,9 +76,6 @@ proof fn gap_is_free<T: Owned + Copy>(runs: HeldRuns<T>, run: Run) {
     }
   } by {
     edits_are_in_runs(runs)
-    if runs.get(key) is some(held) and max(run.first, held.run.first) < run.end() {
-      prove edit_in(runs, run.replica, max(run.first, held.run.first)) is none
-    }
   }
 }
 
@@ -112,7 +105,6 @@ proof fn runs_differ_by<T: Owned + Copy>(
       }
     }
   } by {
-    prove are_apart(fewer)
     edits_are_in_runs(more)
     edits_are_in_runs(fewer)
     prove key_of(fewer, replica, number)
@@ -160,6 +152,4 @@ pub proof fn Waiting.count_tells(self) {
       every number: Size { @edit_at(replica, number) is none }
     }
   }
-
-  prove @edit_count >= @runs.entries().size
 }

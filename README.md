@@ -79,20 +79,51 @@ core/tree.stet explains how Fugue's tree is kept in a B-tree (core/order.stet) w
 edges. core/runs.stet has the run storage, and encoding.stet the format.
 
 ## What's proved, and what's tested
-Proved:
-- Cutting a run of edits, or joining two, doesn't change where any edit inserts or what it deletes.
-  Cutting or joining the index's pieces doesn't change any element's id, depth or visibility.
-- An update that `apply` refuses changes nothing, and one that doesn't mention the replica's own
-  identity is never refused. This is checked for one element type.
+Proved, for any replica that these calls can make, of any size:
+- **Your edits act as on a list.** `insert`, `insert_all` and `delete` do just what they'd do to a
+  plain list, and `size`, `get`, `slice` and `list` read that list.
+- **Replicas that hold the same edits show the same sequence,** even while some of those are
+  waiting.
+- **Merging loses and invents nothing.** After `apply`, a replica holds just its earlier edits and
+  the update's, and after `restore` just the saved ones. More edits never repeat or reorder an
+  element or change its value, and it's shown until an edit deletes it.
+- **An early edit waits for just what it needs.** An edit that's here has taken effect exactly when
+  its author's earlier edits have, and the element that it names is here.
+- **Concurrent runs stay whole.** What's typed on from an element, forwards or backwards, stays in
+  its subtree. If two replicas each began a run without the other's first element, all of one run
+  comes before all of the other.
+- **A cursor stays with its element.** Its position is the number of shown elements before that one,
+  even once it's deleted, and is none only if the element hasn't arrived.
+- **A view is what a replica at that version showed,** and isn't refused if that replica's edits
+  have all taken effect here.
+- **An update has just the edits that a version lacks,** each with its own value, and `full_update`
+  has all that the replica holds.
+- **An update that `apply` refuses changes nothing.** It's only refused for an edit or an element
+  under the replica's own identity that the replica doesn't have.
 - `Version.includes` is true exactly when a version has every edit of the other, and two versions
   that include each other are equal.
-- An update always has exactly one value for each insertion.
 - No bytes make `decode_version`, `decode_cursor` or the reading of an update's runs panic.
 
-**The main rules are only tested:** that replicas converge, that edits act as on a list, that early
-edits wait, that runs don't interleave, that cursors and views are right, that catching up sends only
-what's lacking, and that bytes read back. tests/ runs random histories, with lost, late and repeated
-updates and with restarts, beside a plain Fugue that keeps one record for each edit. The index and
-the tree are compared with plain versions of their own, and merging is also tried with forged edits.
+Where the proofs stop:
+- Apart from that last one, they're about calls that return. That no other call panics, hangs or is
+  slow is only tested. Positions, and the indexes inside the B-tree, are checked at run time.
+- "The same edits" means the same in content, which a reused identity or a forged edit can break.
+- They cover updates as values. **That an update, a version or a cursor reads back from its bytes is
+  only tested,** and so is the checksum.
+- The proof of whole runs covers typing with nothing in between. A run that has deletions in the
+  middle of it is only tested, and so is which of two runs comes first.
+- These are also only tested: `version_after`, the counts of edits (`edit_count`, `waiting_count`),
+  that an update has each edit only once, that `restore` accepts a good save, and that new elements
+  go before the deleted ones at their position.
+- The code is generic, and is proved here with Int as the element type. The claims on single calls
+  are also proved with Char, where the demo makes those calls.
 
-Positions, and the indexes inside the B-tree, are checked at run time.
+tests/ runs random histories, with long pastes and cuts, with lost, late and repeated updates and
+with restarts, beside a plain Fugue that keeps one record for each edit. The index and the tree are
+compared with plain versions of their own, and merging is also tried with forged edits.
+test/scale.stet checks edits of millions of elements.
+
+The rules that compare two replicas are in laws.stet, and the others are claims on the calls
+themselves. They rest on three layers: the B-tree acts as a plain list (core/order.stet), that list
+is in Fugue's order (core/tree.stet, with the order defined in core/paths.stet), and the tree has
+just what the history's edits say (proofs/state.stet). The lemmas are in the two proofs/ folders.

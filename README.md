@@ -123,7 +123,7 @@ with restarts, beside a plain Fugue that keeps one record for each edit. The ind
 compared with plain versions of their own, and merging is also tried with forged edits.
 test/scale.stet checks edits of millions of elements.
 
-The rules that compare two replicas are in laws.stet, and the others are claims on the calls
+The rules on order and on waiting are in laws.stet, and the others are claims on the calls
 themselves. They rest on three layers: the B-tree acts as a plain list (core/order.stet), that list
 is in Fugue's order (core/tree.stet, with the order defined in core/paths.stet), and the tree has
 just what the history's edits say (proofs/state.stet). The lemmas are in the two proofs/ folders.

@@ -181,11 +181,17 @@ pub fn Sequence.list(self) -> List<T> {
 
 // Inserts a value, so that it's at `position`.
 pub fn Sequence.insert(edit self, position: Int, take value: T) {
+  spec first = id_of(old @replica, (old @state).history.inserted(old @replica).size)
+
   require 0 <= position <= @size()
   claim identical(
     @state.contents(),
     spliced((old @state).contents(), position, position, [old value]),
   )
+
+  claim @state.has_made(old @state, @replica, 1)
+  claim @state.tree.has_typed(old @state.tree, position, first, 1)
+    and @state.tree.shown()[position] == first
 
   @insert_all(position, [value])
 }

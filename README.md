@@ -75,7 +75,7 @@ test/scale.stet measured these on one core:
 | Merge 1,000,000 updates that arrive last first | 0.3 s |
 | Merge 100,000 replicas that all inserted at one spot | 0.1 s |
 
-core/tree.stet explains how Fugue's tree is kept in a B-tree (core/order.stet) without storing its
+tree.stet explains how Fugue's tree is kept in a B-tree (order.stet) without storing its
 edges. core/runs.stet has the run storage, and encoding.stet the format.
 
 ## What's proved, and what's tested
@@ -121,9 +121,9 @@ Where the proofs stop:
 tests/ runs random histories, with long pastes and cuts, with lost, late and repeated updates and
 with restarts, beside a plain Fugue that keeps one record for each edit. The index and the tree are
 compared with plain versions of their own, and merging is also tried with forged edits.
-test/scale.stet checks edits of millions of elements.
+test/scale.stet checks edits of millions of elements, and test/importer.sh runs the first example.
 
 The rules on order and on waiting are in laws.stet, and the others are claims on the calls
-themselves. They rest on three layers: the B-tree acts as a plain list (core/order.stet), that list
-is in Fugue's order (core/tree.stet, with the order defined in core/paths.stet), and the tree has
-just what the history's edits say (proofs/state.stet). The lemmas are in the two proofs/ folders.
+themselves. They rest on three layers: the B-tree acts as a plain list (order.stet), that list
+is in Fugue's order (tree.stet, with the order defined in core/paths.stet), and the tree has
+just what the history's edits say (proofs/state.stet). The lemmas are in proofs/.

@@ -10,16 +10,16 @@ import leb128
 import ./core/batch { Batch }
 import ./core/edits { Edit, anchor_of, need_of }
 import ./core/envelope
-import ./core/history { History, Visibility }
 import ./core/ids { Anchor, ElementId }
 import ./core/items { chain_is_shown, id_of, id_range, shown_ids_follow, spliced, visible_count }
-import ./core/order { Spot }
 import ./core/pieces { Piece }
 import ./core/run_format { read_runs, write_runs }
 import ./core/runs { Action, Run }
-import ./core/tree { Tree }
 import ./core/version as versions
-import ./core/waiting { Waiting }
+import ./history { History, Visibility }
+import ./order { Spot }
+import ./tree { Tree }
+import ./waiting { Waiting }
 
 // Says who made an edit. No two replicas of a sequence may ever have the same one.
 pub type ReplicaId = ids.ReplicaId

@@ -90,8 +90,7 @@ fn State.show_piece(
     invariant identical(shown, old shown + @values_at(version, ids[..offset]))
 
     if flags.get(piece.first.number + offset) == true { shown.push(value) }
-    prove ids[..offset + 1] == ids[..offset] + [ids[offset]]
-    proof @values_add_up(version, ids[..offset], [ids[offset]])
+    proof @one_more_value(version, ids, offset, value)
   }
 
   prove ids[..values.size] == ids

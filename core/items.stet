@@ -27,8 +27,9 @@ pub spec fn chain(first: Item, count: Int) -> List<Item> {
     result[offset] == Item { ..first, number: first.number + offset, right: first.right + offset }
   }
 
-  range_list(0, count)
-    .map(offset => Item { ..first, number: first.number + offset, right: first.right + offset })
+  if count <= 0 { return [] }
+  chain(first, count - 1)
+    + [Item { ..first, number: first.number + count - 1, right: first.right + count - 1 }]
 }
 
 pub spec fn visible_count(items: [Item]) -> Int { items.count(item => item.is_visible) }
@@ -70,7 +71,8 @@ pub spec fn id_range(first: ElementId, count: Int) -> List<ElementId> {
   claim result.size == max(count, 0)
   claim every offset, id in result { id == id_of(first.replica, first.number + offset) }
 
-  range_list(0, count).map(offset => id_of(first.replica, first.number + offset))
+  if count <= 0 { return [] }
+  id_range(first, count - 1) + [id_of(first.replica, first.number + count - 1)]
 }
 
 pub proof fn shown_ids_add_up(front: [Item], middle: [Item], back: [Item]) {

@@ -130,3 +130,16 @@ proof fn State.tree_is_kept(self, past: State<T>) {
   require @is_valid() and past.is_valid() and @history.extends(past.history)
   claim past.tree.is_part_of(@tree)
 }
+
+proof fn State.one_more_value(self, version: Version, ids: [ElementId], at: Int, value: T) {
+  require 0 <= at < ids.size and identical(@history.value(ids[at]), some(value))
+  claim identical(
+    @values_at(version, ids[..at + 1]),
+    @values_at(version, ids[..at]) + if @history.shows_at(version, ids[at]) { [value] } else { [] },
+  )
+
+  prove ids[..at + 1] == ids[..at] + [ids[at]]
+
+  @values_add_up(version, ids[..at], [ids[at]])
+  @history.values_are_found([ids[at]])
+}

@@ -7,9 +7,9 @@
 
 part proofs/order, proofs/order_edits
 
-import ./ids { ElementId, ReplicaId, Side }
-import ./items { Item, are_deeper, chain, edge, spliced, visible_count }
-import ./pieces { Depth, Element, Piece, max_piece_size }
+import ./core/ids { ElementId, ReplicaId, Side }
+import ./core/items { Item, are_deeper, chain, edge, spliced, visible_count }
+import ./core/pieces { Depth, Element, Piece, max_piece_size }
 
 // An empty piece at each end means that every element has a spot before it and a spot after it. It
 // has the depth of the Fugue tree's root, so every search by depth stops there at the latest.
@@ -21,15 +21,15 @@ const boundary = Piece {
 }
 
 // Where an element or a boundary is stored. Any change to the Order makes it stale.
-pub type Spot { leaf: NodeIndex, piece: Size, offset: Size }
+internal type Spot { leaf: NodeIndex, piece: Size, offset: Size }
 
 // The boundary before the first element. A leaf that splits keeps its front half, so this is fixed.
-pub const start = Spot { leaf: 0, piece: 0, offset: 0 }
+internal const start = Spot { leaf: 0, piece: 0, offset: 0 }
 
 type NodeIndex = u32
-pub type Fanout = Size where it >= 4
+internal type Fanout = Size where it >= 4
 
-pub const default_fanout = 32
+internal const default_fanout = 32
 
 // A leaf has only pieces, and a branch has only children.
 type Node {
@@ -47,7 +47,7 @@ fn Node.width(self) -> Size { @pieces.size + @children.size }
 data Link { branch: NodeIndex, slot: Size }
 data Child { node: NodeIndex, visible: Size, least: Depth, items: ProofOnly<List<Item>> }
 
-pub type Order {
+internal type Order {
   nodes: List<Node>,
   root: NodeIndex,
 
@@ -58,14 +58,14 @@ pub type Order {
   fanout: Fanout,
 
   // The number of visible elements.
-  pub readonly size: Size,
+  internal readonly size: Size,
 
   // The plain list that the tree stands for, with an edge at each end. The methods' claims say what
   // they do in terms of it.
-  pub readonly items: ProofOnly<List<Item>>,
+  internal readonly items: ProofOnly<List<Item>>,
 }
 
-pub fn Order.new(fanout: Fanout = default_fanout) -> Order {
+internal fn Order.new(fanout: Fanout = default_fanout) -> Order {
   claim result.is_valid() and result.items == [edge(), edge()]
   claim every replica: ReplicaId { result.element_count(replica) == 0 }
 
@@ -80,22 +80,24 @@ pub fn Order.new(fanout: Fanout = default_fanout) -> Order {
 }
 
 // Counts a replica's elements, including the hidden ones.
-pub fn Order.element_count(self, replica: ReplicaId) -> Size { @leaves.get(replica)?.size else 0 }
+internal fn Order.element_count(self, replica: ReplicaId) -> Size {
+  @leaves.get(replica)?.size else 0
+}
 
-pub spec fn Order.has_counts_of(self, other: Order) -> Bool {
+internal spec fn Order.has_counts_of(self, other: Order) -> Bool {
   every replica: ReplicaId { @element_count(replica) == other.element_count(replica) }
 }
 
 // Whether one replica has `count` more elements than it had, and the others have as many.
-pub spec fn Order.has_grown(self, was: Order, replica: ReplicaId, count: Int) -> Bool {
+internal spec fn Order.has_grown(self, was: Order, replica: ReplicaId, count: Int) -> Bool {
   every other: ReplicaId {
     @element_count(other) == was.element_count(other) + if other == replica { count } else { 0 }
   }
 }
 
-pub fn Order.has(self, id: ElementId) -> Bool { id.number < @element_count(id.replica) }
+internal fn Order.has(self, id: ElementId) -> Bool { id.number < @element_count(id.replica) }
 
-pub fn Order.element(self, spot: Spot) -> Element {
+internal fn Order.element(self, spot: Spot) -> Element {
   proved require @is_valid() and @holds(spot)
   claim result.item() == @items[@index(spot)]
     or (@items[@index(spot)] == edge() and result.item() == Item { ..edge(), number: 0 })
@@ -107,7 +109,7 @@ pub fn Order.element(self, spot: Spot) -> Element {
 fn Order.piece(self, spot: Spot) -> read Piece { @nodes[spot.leaf].pieces[spot.piece] }
 
 // Returns the elements from this spot to the end of its piece, but no more than `limit`.
-pub fn Order.stretch(self, spot: Spot, limit: Size) -> Piece {
+internal fn Order.stretch(self, spot: Spot, limit: Size) -> Piece {
   proved require @is_valid() and @holds(spot) and @items[@index(spot)] != edge() and limit > 0
   claim 0 < result.size <= limit and @index(spot) + result.size <= @items.size
   claim result.items() == @items[@index(spot)..@index(spot) + result.size]
@@ -118,7 +120,7 @@ pub fn Order.stretch(self, spot: Spot, limit: Size) -> Piece {
 }
 
 // Finds the visible element at a position.
-pub fn Order.spot_at(self, position: Int) -> Spot {
+internal fn Order.spot_at(self, position: Int) -> Spot {
   require 0 <= position < @size
   proved require @is_valid()
   claim @holds(result)
@@ -158,7 +160,7 @@ pub fn Order.spot_at(self, position: Int) -> Spot {
   panic("a leaf has as many visible elements as its parent counts")
 }
 
-pub fn Order.spot_of(self, id: ElementId) -> Spot {
+internal fn Order.spot_of(self, id: ElementId) -> Spot {
   proved require @is_valid()
   claim @holds(result) and @items[@index(result)].has_id(id)
 
@@ -172,7 +174,7 @@ pub fn Order.spot_of(self, id: ElementId) -> Spot {
 }
 
 // Counts the visible elements before a spot.
-pub fn Order.position_of(self, spot: Spot) -> Size {
+internal fn Order.position_of(self, spot: Spot) -> Size {
   proved require @is_valid() and @holds(spot)
   claim result == visible_count(@items[..@index(spot)])
 
@@ -208,7 +210,7 @@ pub fn Order.position_of(self, spot: Spot) -> Size {
 }
 
 // Returns the next spot, whether or not it's visible. There's none after the last boundary.
-pub fn Order.after(self, spot: Spot) -> Spot {
+internal fn Order.after(self, spot: Spot) -> Spot {
   proved require @is_valid() and @holds(spot)
   claim @holds(result) and @index(result) == @index(spot) + 1
 
@@ -218,7 +220,7 @@ pub fn Order.after(self, spot: Spot) -> Spot {
 }
 
 // Returns the previous spot, whether or not it's visible. There's none before `start`.
-pub fn Order.before(self, spot: Spot) -> Spot {
+internal fn Order.before(self, spot: Spot) -> Spot {
   proved require @is_valid() and @holds(spot)
   claim @holds(result) and @index(result) == @index(spot) - 1
 
@@ -228,7 +230,7 @@ pub fn Order.before(self, spot: Spot) -> Spot {
 }
 
 // Finds the nearest later spot whose depth on one side is at most `limit`.
-pub fn Order.next_within(self, spot: Spot, side: Side, limit: Int) -> Spot {
+internal fn Order.next_within(self, spot: Spot, side: Side, limit: Int) -> Spot {
   proved require @is_valid() and @holds(spot)
   claim @holds(result) and @index(result) > @index(spot)
   claim @items[@index(result)].depth(side) <= limit
@@ -281,7 +283,7 @@ pub fn Order.next_within(self, spot: Spot, side: Side, limit: Int) -> Spot {
 }
 
 // Finds the nearest earlier spot whose depth on one side is at most `limit`.
-pub fn Order.previous_within(self, spot: Spot, side: Side, limit: Int) -> Spot {
+internal fn Order.previous_within(self, spot: Spot, side: Side, limit: Int) -> Spot {
   proved require @is_valid() and @holds(spot)
   claim @holds(result) and @index(result) < @index(spot)
   claim @items[@index(result)].depth(side) <= limit
@@ -333,7 +335,7 @@ fn last_within(piece: Piece, side: Side, limit: Int) -> Size {
 
 // Returns the rest of the piece at a spot, hidden or not, and the spot after it. There's none at a
 // boundary.
-pub fn Order.next_piece(self, spot: Spot) -> (Piece, Spot)? {
+internal fn Order.next_piece(self, spot: Spot) -> (Piece, Spot)? {
   proved require @is_valid() and @holds(spot)
   claim (result is none) == (@items[@index(spot)] == edge())
   claim if result is some((piece, next)) {
@@ -352,7 +354,13 @@ pub fn Order.next_piece(self, spot: Spot) -> (Piece, Spot)? {
 
 // Adds a replica's next `count` elements just before a spot. The first is at `depth`, and each of
 // the others is a right child of the one before it.
-pub fn Order.insert_before(edit self, spot: Spot, replica: ReplicaId, depth: Depth, count: Size) {
+internal fn Order.insert_before(
+  edit self,
+  spot: Spot,
+  replica: ReplicaId,
+  depth: Depth,
+  count: Size,
+) {
   spec at = (old self).index(spot)
   spec number = (old self).element_count(replica)
   spec head = Item { replica, number, left: depth.left, right: depth.right, is_visible: true }
@@ -406,7 +414,7 @@ fn Order.insert_piece(
 }
 
 // Hides the elements of `stretch(spot, limit)`, and returns what they were before.
-pub fn Order.hide(edit self, spot: Spot, limit: Size) -> Piece {
+internal fn Order.hide(edit self, spot: Spot, limit: Size) -> Piece {
   spec at = (old self).index(spot)
 
   proved require @is_valid() and @holds(spot) and @items[at] != edge() and limit > 0

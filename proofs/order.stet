@@ -91,7 +91,7 @@ spec fn Order.is_sound_except(self, stale: Int) -> Bool {
     }
 }
 
-pub spec fn Order.is_valid(self) -> Bool {
+internal spec fn Order.is_valid(self) -> Bool {
   opaque
   @is_sound_except(-1)
 }
@@ -128,10 +128,12 @@ spec fn Order.visible_before(self, node: Int, slot: Int) -> Int {
 }
 
 // Says where a spot is in `items`.
-pub spec fn Order.index(self, spot: Spot) -> Int { @gap(spot.leaf, spot.piece) + spot.offset }
+internal spec fn Order.index(self, spot: Spot) -> Int { @gap(spot.leaf, spot.piece) + spot.offset }
 
 // Whether a spot is that of an element or an edge, as the Order is now.
-pub spec fn Order.holds(self, spot: Spot) -> Bool { @has_slot(spot) and @index(spot) < @items.size }
+internal spec fn Order.holds(self, spot: Spot) -> Bool {
+  @has_slot(spot) and @index(spot) < @items.size
+}
 
 spec fn Order.has_slot(self, spot: Spot) -> Bool {
   spot.leaf < @nodes.size
@@ -278,12 +280,12 @@ proof fn Order.slots_are_deeper(self, node: Int, first: Int, end: Int, side: Sid
   }
 }
 
-pub proof fn Order.size_is_count(self) {
+internal proof fn Order.size_is_count(self) {
   require @is_valid()
   claim @size == visible_count(@items)
 }
 
-pub proof fn Order.start_is_first(self) {
+internal proof fn Order.start_is_first(self) {
   require @is_valid()
   claim @holds(start) and @index(start) == 0
 

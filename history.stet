@@ -3,20 +3,20 @@
 
 part proofs/history, proofs/history_updates, proofs/history_versions
 
-import ./batch { Batch }
-import ./edits {
+import ./core/batch { Batch }
+import ./core/edits {
   Edit, anchor_of, edit_of, inserted_by, insertions, insertions_add_up, is_insertion,
   later_edits_are_ignored, need_of,
 }
-import ./ids { Anchor, ElementId, ReplicaId }
-import ./items { id_of, is_among }
-import ./runs { Action, Run }
-import ./version { Version }
+import ./core/ids { Anchor, ElementId, ReplicaId }
+import ./core/items { id_of, is_among }
+import ./core/runs { Action, Run }
+import ./core/version { Version }
 
-pub type History<T: Owned + Copy> {
+internal type History<T: Owned + Copy> {
   log: List<Entry>,
   authors: Map<ReplicaId, Author<T>>,
-  pub readonly edit_count: Size,
+  internal readonly edit_count: Size,
 }
 
 data Entry {
@@ -41,43 +41,45 @@ type Author<T: Owned + Copy> {
 }
 
 // Lists what each of a replica's edits does.
-pub spec fn History.actions(self, replica: ReplicaId) -> List<Action> { actions_in(@log, replica) }
+internal spec fn History.actions(self, replica: ReplicaId) -> List<Action> {
+  actions_in(@log, replica)
+}
 
 // Lists the values that a replica has inserted.
-pub spec fn History.inserted(self, replica: ReplicaId) -> List<T> {
+internal spec fn History.inserted(self, replica: ReplicaId) -> List<T> {
   if @authors.get(replica) is some(author) { author.values } else { [] }
 }
 
 // Returns one replica's edit with this number, if it has been applied.
-pub spec fn History.edit_at(self, replica: ReplicaId, number: Int) -> Edit<T>? {
+internal spec fn History.edit_at(self, replica: ReplicaId, number: Int) -> Edit<T>? {
   opaque
   action = try @actions(replica).get(number)
   element = inserted_by(@actions(replica), number)
   Edit { action, value: if is_insertion(action) { @inserted(replica).get(element) } else { none } }
 }
 
-pub spec fn History.has(self, id: ElementId) -> Bool { id.number < @inserted(id.replica).size }
+internal spec fn History.has(self, id: ElementId) -> Bool { id.number < @inserted(id.replica).size }
 
-pub spec fn History.value(self, id: ElementId) -> T? { @inserted(id.replica).get(id.number) }
+internal spec fn History.value(self, id: ElementId) -> T? { @inserted(id.replica).get(id.number) }
 
-pub spec fn History.values_of(self, ids: [ElementId]) -> List<T> {
+internal spec fn History.values_of(self, ids: [ElementId]) -> List<T> {
   opaque
   ids.filter_map(id => @value(id))
 }
 
 // Says where an element was inserted.
-pub spec fn History.anchor(self, id: ElementId) -> Anchor? {
+internal spec fn History.anchor(self, id: ElementId) -> Anchor? {
   opaque
   anchor_of(try insertions(@actions(id.replica)).get(id.number), id)
 }
 
-pub spec fn History.deletes(self, id: ElementId) -> Bool {
+internal spec fn History.deletes(self, id: ElementId) -> Bool {
   opaque
   any replica: ReplicaId { @actions(replica).has(:delete_forward(id)) }
 }
 
 // Whether this has every edit that the other has, with the same values.
-pub spec fn History.extends(self, other: History<T>) -> Bool {
+internal spec fn History.extends(self, other: History<T>) -> Bool {
   every replica: ReplicaId { @extends_for(other, replica) }
 }
 
@@ -88,24 +90,26 @@ spec fn History.extends_for(self, other: History<T>, replica: ReplicaId) -> Bool
 }
 
 // Whether a version has the element that each of its edits needs.
-pub spec fn History.is_possible(self, version: Version) -> Bool { is_closed_within(@log, version) }
+internal spec fn History.is_possible(self, version: Version) -> Bool {
+  is_closed_within(@log, version)
+}
 
 // Whether an edit in a version inserts an element, and none deletes it.
-pub spec fn History.shows_at(self, version: Version, id: ElementId) -> Bool {
+internal spec fn History.shows_at(self, version: Version, id: ElementId) -> Bool {
   opaque
   is_inserted_within(@log, version, id) and not is_deleted_within(@log, version, id)
 }
 
-pub spec fn History.has_need_of(self, action: Action) -> Bool {
+internal spec fn History.has_need_of(self, action: Action) -> Bool {
   if need_of(action) is some(id) { @has(id) } else { true }
 }
 
 // Whether a run is its replica's next, and every element that it needs is here.
-pub spec fn History.is_ready(self, run: Run) -> Bool {
+internal spec fn History.is_ready(self, run: Run) -> Bool {
   run.first == @count_by(run.replica) and every action in run.actions() { @has_need_of(action) }
 }
 
-pub spec fn History.has_recorded(self, was: History<T>, run: Run, values: [T]) -> Bool {
+internal spec fn History.has_recorded(self, was: History<T>, run: Run, values: [T]) -> Bool {
   every replica: ReplicaId {
     if replica == run.replica {
       @actions(replica) == was.actions(replica) + run.actions()
@@ -117,7 +121,7 @@ pub spec fn History.has_recorded(self, was: History<T>, run: Run, values: [T]) -
   }
 }
 
-pub fn History.new() -> History<T> {
+internal fn History.new() -> History<T> {
   claim result.is_valid()
   claim every replica: ReplicaId {
     result.actions(replica).is_empty() and result.inserted(replica).is_empty()
@@ -126,12 +130,12 @@ pub fn History.new() -> History<T> {
   History { log: [], authors: Map(), edit_count: 0 }
 }
 
-pub fn History.count_by(self, replica: ReplicaId) -> Size {
+internal fn History.count_by(self, replica: ReplicaId) -> Size {
   @authors.get(replica)?.edit_count else 0
 }
 
 // Returns the values of `count` elements with consecutive ids.
-pub fn History.values(self, first: ElementId, count: Size) -> [T] {
+internal fn History.values(self, first: ElementId, count: Size) -> [T] {
   claim first.number + count <= @inserted(first.replica).size
   claim identical(result, @inserted(first.replica)[first.number..first.number + count])
 
@@ -140,7 +144,7 @@ pub fn History.values(self, first: ElementId, count: Size) -> [T] {
 }
 
 // Adds a replica's next edits, and the values that they insert.
-pub fn History.record(edit self, run: Run, values: [T]) {
+internal fn History.record(edit self, run: Run, values: [T]) {
   proved require @is_valid() and @is_ready(run)
   claim @is_valid() and @has_recorded(old self, run, values) and values.size == run.inserted_count()
 
@@ -162,7 +166,7 @@ pub fn History.record(edit self, run: Run, values: [T]) {
   proof recording_keeps_validity(old self, self, run, values)
 }
 
-pub fn History.version(self) -> Version {
+internal fn History.version(self) -> Version {
   claim every replica: ReplicaId { result.count_by(replica) == @count_by(replica) }
 
   var version = Version {}
@@ -171,7 +175,7 @@ pub fn History.version(self) -> Version {
 }
 
 // Returns the version that the log's first `count` edits make up.
-pub fn History.version_after(self, count: Size) -> Version {
+internal fn History.version_after(self, count: Size) -> Version {
   var version = Version {}
   for replica, author in @authors {
     begun = author.entries.partition_point(index => @log[index].edits_before < count)
@@ -185,11 +189,11 @@ pub fn History.version_after(self, count: Size) -> Version {
 }
 
 // For each replica, which of the elements that it had inserted by some version were visible then.
-pub type Visibility = Map<ReplicaId, List<Bool>>
+internal type Visibility = Map<ReplicaId, List<Bool>>
 
 // Returns none if the version has an edit without the element that it needs. Edits that aren't in
 // this history are ignored.
-pub fn History.visibility_at(self, version: Version) -> Visibility? {
+internal fn History.visibility_at(self, version: Version) -> Visibility? {
   proved require @is_valid()
   claim (result is not none) == @is_possible(version)
   claim if result is some(visibility) {
@@ -238,7 +242,7 @@ fn flag(edit visibility: Visibility, run: Run) -> Bool {
 }
 
 // Whether a batch has just those of the edits here that aren't in a version.
-pub spec fn History.is_update(self, batch: Batch<T>, version: Version) -> Bool {
+internal spec fn History.is_update(self, batch: Batch<T>, version: Version) -> Bool {
   every replica: ReplicaId {
     every number: Size {
       every each: Edit<T> {
@@ -252,7 +256,7 @@ pub spec fn History.is_update(self, batch: Batch<T>, version: Version) -> Bool {
 
 // Returns the edits that aren't in a version. They're in the log's order, so none of them has to
 // wait at a replica that has the version.
-pub fn History.since(self, version: Version) -> Batch<T> {
+internal fn History.since(self, version: Version) -> Batch<T> {
   proved require @is_valid()
   claim @is_update(result, version)
 

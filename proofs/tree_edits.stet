@@ -9,7 +9,8 @@ spec fn typed_paths(path: [Edge], count: Int) -> List<List<Edge>> {
   claim result.size == max(count, 0)
   claim every offset, each in result { each == typed_after(path, end_of(path), offset) }
 
-  range_list(0, count).map(offset => typed_after(path, end_of(path), offset))
+  if count <= 0 { return [] }
+  typed_paths(path, count - 1) + [typed_after(path, end_of(path), count - 1)]
 }
 
 // Whether `now` is `was` with a chain of elements at an index, the first of which has this path.
@@ -213,7 +214,7 @@ proof fn chain_is_listed(
 }
 
 // A valid tree has each of its ids once.
-pub proof fn Tree.ids_are_distinct(self) {
+internal proof fn Tree.ids_are_distinct(self) {
   require @is_valid()
 
   spec items = @order.items

@@ -156,7 +156,7 @@ proof fn gap_is_final(visibility: Visibility, log: [Entry], version: Version, at
 }
 
 // At the version of a history that it extends, a history has just that one's edits.
-pub proof fn History.past_is_kept(self, past: History<T>, version: Version) {
+internal proof fn History.past_is_kept(self, past: History<T>, version: Version) {
   require @is_valid() and past.is_valid() and @extends(past)
   require every replica: ReplicaId { version.count_by(replica) == past.count_by(replica) }
   claim @is_possible(version)
@@ -187,7 +187,7 @@ proof fn needs_are_met(log: [Entry], end: Int) {
 }
 
 // An element hangs in the same place, and has the same value, in every history that has it.
-pub proof fn History.elements_are_kept(self, past: History<T>) {
+internal proof fn History.elements_are_kept(self, past: History<T>) {
   require @is_valid() and past.is_valid() and @extends(past)
   claim every id: ElementId {
     if past.has(id) {
@@ -200,7 +200,7 @@ pub proof fn History.elements_are_kept(self, past: History<T>) {
   }
 }
 
-pub proof fn History.edits_are_kept(self, past: History<T>) {
+internal proof fn History.edits_are_kept(self, past: History<T>) {
   require past.is_valid() and @extends(past)
   claim every replica: ReplicaId {
     every number: Size {
@@ -212,7 +212,7 @@ pub proof fn History.edits_are_kept(self, past: History<T>) {
 }
 
 // No edit has been applied without the element that it needs.
-pub proof fn History.has_all_needs(self) {
+internal proof fn History.has_all_needs(self) {
   require @is_valid()
   claim every replica: ReplicaId {
     every action in @actions(replica) { @has_need_of(action) }
@@ -223,7 +223,7 @@ pub proof fn History.has_all_needs(self) {
 
 // Whether another history agrees on a replica's edits as far as both go, and if it stops sooner,
 // that's because it lacks what the next one needs.
-pub spec fn History.only_stops(self, other: History<T>, replica: ReplicaId) -> Bool {
+internal spec fn History.only_stops(self, other: History<T>, replica: ReplicaId) -> Bool {
   (mine, theirs) = (@actions(replica), other.actions(replica))
   (every number in 0..min(mine.size, theirs.size) { mine[number] == theirs[number] })
     and (mine.size <= theirs.size or not other.has_need_of(mine[theirs.size]))
@@ -231,7 +231,7 @@ pub spec fn History.only_stops(self, other: History<T>, replica: ReplicaId) -> B
 
 // Then it doesn't stop sooner at all, since the first edit in the log that it lacked would be
 // ready.
-pub proof fn History.is_caught_up_by(self, other: History<T>) {
+internal proof fn History.is_caught_up_by(self, other: History<T>) {
   require @is_valid()
     and other.is_valid()
     and every replica: ReplicaId { @only_stops(other, replica) }

@@ -15,23 +15,23 @@
 part proofs/tree, proofs/tree_edits, proofs/tree_order, proofs/tree_runs
 
 import sorted { SortedMap }
-import ./ids { Anchor, ElementId, ReplicaId, Side }
-import ./items {
+import ./core/ids { Anchor, ElementId, ReplicaId, Side }
+import ./core/items {
   Item, are_deeper, chain, chain_is_shown, edge, id_of, id_range, is_among, shown_ids,
   shown_ids_add_up, shown_ids_follow, spliced, visible_count,
 }
-import ./order { Fanout, Order, Spot, default_fanout, start }
-import ./paths {
+import ./core/paths {
   Edge, between_is_under, depth_of, descendant_is_past, end_of, ends_at, exit_size, fork, is_anchor,
   is_past, is_under, precedes, prefix_forks, subtree_stays_together, typed_after,
 }
-import ./pieces { Depth, Piece }
+import ./core/pieces { Depth, Piece }
+import ./order { Fanout, Order, Spot, default_fanout, start }
 
 // This isn't a SortedSet, because that has no claims for a proof to use.
 type Siblings = SortedMap<ElementId, ()>
 
-pub type Tree {
-  pub readonly order: Order,
+internal type Tree {
+  internal readonly order: Order,
 
   // The children of each anchor that has more than one, which only concurrent edits can cause.
   siblings: Map<Anchor, Siblings>,
@@ -41,25 +41,25 @@ pub type Tree {
 }
 
 // Whether the index has the elements in Fugue's order.
-pub spec fn Tree.is_valid(self) -> Bool {
+internal spec fn Tree.is_valid(self) -> Bool {
   opaque
   @order.is_valid() and is_fugue(@paths, @order) and are_all_listed(@siblings, @paths)
 }
 
 // Whether an element is in the tree, as a child of this anchor.
-pub spec fn Tree.hangs(self, id: ElementId, anchor: Anchor) -> Bool {
+internal spec fn Tree.hangs(self, id: ElementId, anchor: Anchor) -> Bool {
   opaque
   is_child(@paths, id, anchor)
 }
 
 // Whether an element is in the tree, and hasn't been hidden.
-pub spec fn Tree.shows(self, id: ElementId) -> Bool {
+internal spec fn Tree.shows(self, id: ElementId) -> Bool {
   opaque
   any item in @order.items { item.is_visible and item.has_id(id) }
 }
 
 // Lists all the elements in order, including the hidden ones.
-pub spec fn Tree.ids(self) -> List<ElementId> {
+internal spec fn Tree.ids(self) -> List<ElementId> {
   opaque
 
   claim result.size == max(@paths.size - 1, 0)
@@ -68,25 +68,25 @@ pub spec fn Tree.ids(self) -> List<ElementId> {
   @paths[min(1, @paths.size)..].map(path => end_of(path))
 }
 
-pub spec fn Tree.shown(self) -> List<ElementId> { shown_ids(@order.items) }
+internal spec fn Tree.shown(self) -> List<ElementId> { shown_ids(@order.items) }
 
 // Counts the elements that are shown, among the first `count` of `ids`.
-pub spec fn Tree.shown_among_first(self, count: Int) -> Int {
+internal spec fn Tree.shown_among_first(self, count: Int) -> Int {
   @ids()[..count.clamp(0, @ids().size)].count(id => @shows(id))
 }
 
-pub spec fn Tree.is_before(self, a: ElementId, b: ElementId) -> Bool {
+internal spec fn Tree.is_before(self, a: ElementId, b: ElementId) -> Bool {
   @ids().find(a) is some(first) and @ids().find(b) is some(second) and first < second
 }
 
 // Whether an element is `top`, or is in its subtree.
-pub spec fn Tree.descends(self, id: ElementId, top: ElementId) -> Bool {
+internal spec fn Tree.descends(self, id: ElementId, top: ElementId) -> Bool {
   opaque
   any at in 1..@paths.size { end_of(@paths[at]) == id and passes(@paths[at], top) }
 }
 
 // Whether typing at a position carries on the run that began with `top`.
-pub spec fn Tree.continues_run(self, top: ElementId, position: Int) -> Bool {
+internal spec fn Tree.continues_run(self, top: ElementId, position: Int) -> Bool {
   opaque
   any at in 0..@paths.size {
     is_previous(@order.items, at, position) and leads_into(@paths, at, top)
@@ -95,7 +95,13 @@ pub spec fn Tree.continues_run(self, top: ElementId, position: Int) -> Bool {
 
 // Whether the new elements at a position are in the run that they begin, and in any run that they
 // carry on, and typing just before or just after them will carry those on too.
-pub spec fn Tree.has_typed(self, was: Tree, position: Int, first: ElementId, count: Int) -> Bool {
+internal spec fn Tree.has_typed(
+  self,
+  was: Tree,
+  position: Int,
+  first: ElementId,
+  count: Int,
+) -> Bool {
   every top: ElementId {
     if top == first or was.continues_run(top, position) {
       (every offset in 0..count { @descends(id_of(first.replica, first.number + offset), top) })
@@ -107,7 +113,7 @@ pub spec fn Tree.has_typed(self, was: Tree, position: Int, first: ElementId, cou
 
 // Whether the only change is that a replica's next `count` elements have been added, the first at
 // `anchor` and each of the others as a right child of the one before it.
-pub spec fn Tree.has_added(
+internal spec fn Tree.has_added(
   self,
   was: Tree,
   anchor: Anchor,
@@ -125,7 +131,7 @@ pub spec fn Tree.has_added(
 }
 
 // Whether an element hangs at `place` in a chain whose first element hangs at `anchor`.
-pub spec fn is_in_chain(
+internal spec fn is_in_chain(
   id: ElementId,
   place: Anchor,
   first: ElementId,
@@ -137,14 +143,14 @@ pub spec fn is_in_chain(
 }
 
 // Whether the only change is that `count` elements with consecutive ids are now hidden.
-pub spec fn Tree.has_hidden(self, was: Tree, first: ElementId, count: Int) -> Bool {
+internal spec fn Tree.has_hidden(self, was: Tree, first: ElementId, count: Int) -> Bool {
   @order.has_counts_of(was.order) and @paths == was.paths and every id: ElementId {
     @shows(id) == (was.shows(id) and not is_among(id, first, count))
   }
 }
 
 // Tests pass a small fanout, to get a tall index.
-pub fn Tree.new(fanout: Fanout = default_fanout) -> Tree {
+internal fn Tree.new(fanout: Fanout = default_fanout) -> Tree {
   claim result.is_valid() and result.order.items == [edge(), edge()]
   claim every replica: ReplicaId { result.order.element_count(replica) == 0 }
   claim every id: ElementId {
@@ -156,7 +162,7 @@ pub fn Tree.new(fanout: Fanout = default_fanout) -> Tree {
 
 // Adds a replica's next `count` elements at a position, and returns the anchor of the first. Each
 // of the others is a right child of the one before it.
-pub fn Tree.insert_at(edit self, position: Int, replica: ReplicaId, count: Size) -> Anchor {
+internal fn Tree.insert_at(edit self, position: Int, replica: ReplicaId, count: Size) -> Anchor {
   spec first = id_of(replica, (old @order).element_count(replica))
 
   require 0 <= position <= @order.size
@@ -193,7 +199,7 @@ pub fn Tree.insert_at(edit self, position: Int, replica: ReplicaId, count: Size)
 }
 
 // Adds a replica's next `count` elements where `insert_at` put them on that replica.
-pub fn Tree.insert_under(edit self, anchor: Anchor, replica: ReplicaId, count: Size) {
+internal fn Tree.insert_under(edit self, anchor: Anchor, replica: ReplicaId, count: Size) {
   proved require @is_valid() and count > 0
   claim @is_valid() and @has_added(old self, anchor, replica, count)
 
@@ -248,7 +254,7 @@ fn Tree.add_chain(
 }
 
 // Returns the anchor to the right of a replica's latest element, or the root if it has none.
-pub fn Tree.anchor_after_latest(self, replica: ReplicaId) -> Anchor {
+internal fn Tree.anchor_after_latest(self, replica: ReplicaId) -> Anchor {
   count = @order.element_count(replica)
   if count == 0 { :root } else { :right_of(ElementId { replica, number: count - 1 }) }
 }
@@ -371,7 +377,7 @@ fn next_nearer(siblings: Siblings, id: ElementId, side: Side) -> ElementId? {
 }
 
 // Hides up to `limit` elements with consecutive ids from a position on, and returns them.
-pub fn Tree.hide_at(edit self, position: Int, limit: Size) -> Piece {
+internal fn Tree.hide_at(edit self, position: Int, limit: Size) -> Piece {
   proved require @is_valid() and limit > 0
   claim @is_valid()
     and 0 < result.size <= limit
@@ -391,7 +397,7 @@ pub fn Tree.hide_at(edit self, position: Int, limit: Size) -> Piece {
 }
 
 // Hides `count` elements with consecutive ids, wherever they are. Some may be hidden already.
-pub fn Tree.hide(edit self, first: ElementId, count: Size) {
+internal fn Tree.hide(edit self, first: ElementId, count: Size) {
   proved require @is_valid()
   claim @is_valid() and @has_hidden(old self, first, count)
 

@@ -83,7 +83,7 @@ proof fn Tree.passing_is_prefix(self, at: Int, top: Int) {
 }
 
 // An element's ancestors are the same in every tree that has it.
-pub proof fn Tree.descent_is_shared(self, larger: Tree) {
+internal proof fn Tree.descent_is_shared(self, larger: Tree) {
   require @is_valid() and larger.is_valid() and @is_part_of(larger)
   claim every id: ElementId {
     every top: ElementId {
@@ -98,7 +98,7 @@ pub proof fn Tree.descent_is_shared(self, larger: Tree) {
 }
 
 // Of two subtrees that are apart, all of one comes before all of the other.
-pub proof fn Tree.subtrees_stay_apart(self, a: ElementId, b: ElementId) {
+internal proof fn Tree.subtrees_stay_apart(self, a: ElementId, b: ElementId) {
   require @is_valid()
     and @order.has(a)
     and @order.has(b)

@@ -3,7 +3,7 @@
 part of tree
 
 // The elements that are shown are those of `ids` that haven't been hidden.
-pub proof fn Tree.shown_is_filtered(self) {
+internal proof fn Tree.shown_is_filtered(self) {
   require @is_valid()
   claim @shown() == @ids().filter(id => @shows(id)) and @shown().size == @order.size
   claim every id: ElementId { @ids().has(id) == @order.has(id) }
@@ -27,13 +27,31 @@ proof fn Tree.front_is_filtered(self, end: Int) {
   decreases end
   claim shown_ids(@order.items[..end]) == @ids()[..end - 1].filter(id => @shows(id))
 
+  // Both sides grow by the same element, if it's visible.
   if end > 1 {
     @front_is_filtered(end - 1)
     @item_is_shown(end - 1)
-    prove @order.items[..end] == @order.items[..end - 1] + [@order.items[end - 1]] + []
-    shown_ids_add_up(@order.items[..end - 1], [@order.items[end - 1]], [])
-    prove @ids()[..end - 1] == @ids()[..end - 2] + [@ids()[end - 2]]
+    shown_ids_grow(@order.items, end - 1, @ids()[end - 2])
+    @shown_filter_grows(@ids(), end - 2)
   }
+}
+
+proof fn shown_ids_grow(items: [Item], at: Int, id: ElementId) {
+  require 0 <= at < items.size and items[at].has_id(id)
+  claim shown_ids(items[..at + 1])
+    == shown_ids(items[..at]) + if items[at].is_visible { [id] } else { [] }
+
+  prove items[..at + 1] == items[..at] + [items[at]] + []
+
+  shown_ids_add_up(items[..at], [items[at]], [])
+}
+
+proof fn Tree.shown_filter_grows(self, ids: [ElementId], at: Int) {
+  require 0 <= at < ids.size
+  claim ids[..at + 1].filter(id => @shows(id))
+    == ids[..at].filter(id => @shows(id)) + if @shows(ids[at]) { [ids[at]] } else { [] }
+
+  prove ids[..at + 1] == ids[..at] + [ids[at]]
 }
 
 proof fn Tree.item_is_shown(self, at: Int) {
@@ -43,7 +61,7 @@ proof fn Tree.item_is_shown(self, at: Int) {
 }
 
 // Says where in `ids` and in `shown` the element at an index is.
-pub spec fn Tree.is_placed(self, id: ElementId, at: Int) -> Bool {
+internal spec fn Tree.is_placed(self, id: ElementId, at: Int) -> Bool {
   0 < at < @order.items.size
     and @ids().find(id) == at - 1
     and @order.items[at].has_id(id)
@@ -53,19 +71,27 @@ pub spec fn Tree.is_placed(self, id: ElementId, at: Int) -> Bool {
     and (not @shows(id) or @shown().get(@shown_among_first(at - 1)) == id)
 }
 
-pub proof fn Tree.element_is_placed(self, at: Int, id: ElementId) {
+internal proof fn Tree.element_is_placed(self, at: Int, id: ElementId) {
   require @is_valid() and 0 <= at < @order.items.size and @order.items[at].has_id(id)
   claim @is_placed(id, at)
 
+  // Each part of `is_placed` is a step of its own, which keeps the search short.
   @shown_is_filtered()
   @item_is_shown(at)
+  prove @ids().find(id) == at - 1
   @front_is_filtered(at)
-  prove @ids()[..at] == @ids()[..at - 1] + [id]
-  prove @order.items[at..at + 1] == [@order.items[at]]
-  shown_ids_follow(@order.items, at, at + 1, [])
+  prove visible_count(@order.items[..at]) == @shown_among_first(at - 1)
+  @shown_filter_grows(@ids(), at - 1)
+  prove @shown_among_first(at) == @shown_among_first(at - 1) + Int(@shows(id))
+  if @shows(id) {
+    prove @order.items[at..at + 1] == [@order.items[at]]
+    prove shown_ids([@order.items[at]]) == [id]
+    shown_ids_follow(@order.items, at, at + 1, [])
+    prove @shown().get(visible_count(@order.items[..at])) == id
+  }
 }
 
-pub spec fn Tree.is_part_of(self, larger: Tree) -> Bool {
+internal spec fn Tree.is_part_of(self, larger: Tree) -> Bool {
   every id: ElementId {
     every anchor: Anchor {
       if @hangs(id, anchor) { larger.hangs(id, anchor) }
@@ -102,7 +128,7 @@ spec fn anchor_at(parent: [Edge], side: Side) -> Anchor {
 
 // The order of any two elements depends only on where they and their ancestors hang. So it's the
 // same in every tree that has them, whatever else that has, and however it was built.
-pub proof fn Tree.order_is_shared(self, larger: Tree) {
+internal proof fn Tree.order_is_shared(self, larger: Tree) {
   require @is_valid() and larger.is_valid() and @is_part_of(larger)
   claim @ids() == larger.ids().filter(id => @order.has(id))
 
@@ -146,7 +172,7 @@ proof fn Tree.front_is_shared(self, larger: Tree, end: Int, larger_end: Int) {
   }
 }
 
-pub proof fn Tree.piece_has_ids(self, at: Int, piece: Piece) {
+internal proof fn Tree.piece_has_ids(self, at: Int, piece: Piece) {
   require @is_valid() and piece.size > 0 and 0 <= at and at + piece.size <= @order.items.size
   require piece.items() == @order.items[at..at + piece.size]
   claim 0 < at and at - 1 + piece.size <= @ids().size

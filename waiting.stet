@@ -3,47 +3,47 @@
 part proofs/waiting
 
 import sorted { SortedMap }
-import ./batch { Batch }
-import ./edits { Edit }
-import ./ids { ElementId, ReplicaId }
-import ./runs { Run }
+import ./core/batch { Batch }
+import ./core/edits { Edit }
+import ./core/ids { ElementId, ReplicaId }
+import ./core/runs { Run }
 
 data HeldRun<T: Owned + Copy> { run: Run, values: List<T> }
 type HeldRuns<T: Owned + Copy> = SortedMap<(ReplicaId, Size), HeldRun<T>>
 
-pub type Waiting<T: Owned + Copy> {
+internal type Waiting<T: Owned + Copy> {
   // Each is under its replica and its end. No two overlap, so a repeat takes no more memory.
   runs: HeldRuns<T>,
 
   // The elements that are missing, each with a replica whose next edit needs it.
   needs: SortedMap<(ElementId, ReplicaId), ()>,
 
-  pub readonly edit_count: Int,
+  internal readonly edit_count: Int,
 }
   claim @runs.is_valid() and @needs.is_valid() and are_apart(@runs)
   claim @edit_count == @runs.entries().sum(entry => entry.value.run.size)
 
 // Returns one replica's edit with this number, if it's waiting.
-pub spec fn Waiting.edit_at(self, replica: ReplicaId, number: Int) -> Edit<T>? {
+internal spec fn Waiting.edit_at(self, replica: ReplicaId, number: Int) -> Edit<T>? {
   edit_in(@runs, replica, number)
 }
 
-pub spec fn Waiting.has_run(self, run: Run) -> Bool {
+internal spec fn Waiting.has_run(self, run: Run) -> Bool {
   @runs.get((run.replica, run.end()))?.run == run
 }
 
-pub spec fn Waiting.is_blocked(self, replica: ReplicaId, needed: ElementId) -> Bool {
+internal spec fn Waiting.is_blocked(self, replica: ReplicaId, needed: ElementId) -> Bool {
   @needs.has((needed, replica))
 }
 
-pub fn Waiting.new() -> Waiting<T> {
+internal fn Waiting.new() -> Waiting<T> {
   claim result.edit_count == 0
 
   Waiting { runs: SortedMap.new(), needs: SortedMap.new(), edit_count: 0 }
 }
 
 // Keeps those of a run's edits that aren't here yet.
-pub fn Waiting.hold(edit self, run: Run, values: [T]) {
+internal fn Waiting.hold(edit self, run: Run, values: [T]) {
   claim @has_kept(old self, run, values, run.end())
 
   var first = run.first
@@ -65,7 +65,7 @@ pub fn Waiting.hold(edit self, run: Run, values: [T]) {
 }
 
 // Whether the only change is that a run's edits before `end` are here, where no other edit was.
-pub spec fn Waiting.has_kept(self, was: Waiting<T>, run: Run, values: [T], end: Int) -> Bool {
+internal spec fn Waiting.has_kept(self, was: Waiting<T>, run: Run, values: [T], end: Int) -> Bool {
   identical(@needs, was.needs) and every replica: ReplicaId {
     every number: Size {
       identical(
@@ -93,7 +93,7 @@ fn Waiting.add(edit self, run: Run, values: [T]) {
 }
 
 // Returns a replica's earliest run that has an edit with this number or a higher one.
-pub fn Waiting.first_reaching(self, replica: ReplicaId, number: Size) -> Run? {
+internal fn Waiting.first_reaching(self, replica: ReplicaId, number: Size) -> Run? {
   claim every later: Size {
     if later >= number and @edit_at(replica, later) is not none {
       result is some(run) and run.first <= later
@@ -117,7 +117,7 @@ pub fn Waiting.first_reaching(self, replica: ReplicaId, number: Size) -> Run? {
 }
 
 // Takes out a run that `first_reaching` returned, and returns its values.
-pub fn Waiting.release(edit self, run: Run) -> List<T> {
+internal fn Waiting.release(edit self, run: Run) -> List<T> {
   proved require @has_run(run)
   claim (old self).has_kept(self, run, result, run.end())
   claim every number in run.first..run.end() { @edit_at(run.replica, number) is none }
@@ -128,7 +128,7 @@ pub fn Waiting.release(edit self, run: Run) -> List<T> {
   held.values
 }
 
-pub fn Waiting.copy_to(self, edit batch: Batch<T>) {
+internal fn Waiting.copy_to(self, edit batch: Batch<T>) {
   claim every replica: ReplicaId {
     every number: Size {
       every each: Edit<T> {
@@ -159,7 +159,7 @@ pub fn Waiting.copy_to(self, edit batch: Batch<T>) {
 }
 
 // Lists the runs, without their values.
-pub fn Waiting.run_list(self) -> List<Run> {
+internal fn Waiting.run_list(self) -> List<Run> {
   claim every replica: ReplicaId {
     every number: Size {
       if @edit_at(replica, number) is some(each) {
@@ -174,7 +174,7 @@ pub fn Waiting.run_list(self) -> List<Run> {
 }
 
 // Records that a replica's next edit can't be applied until an element arrives.
-pub fn Waiting.block(edit self, replica: ReplicaId, needed: ElementId) {
+internal fn Waiting.block(edit self, replica: ReplicaId, needed: ElementId) {
   claim @is_blocked(replica, needed) and @has_edits_of(old self)
   claim every other: ReplicaId {
     every id: ElementId {
@@ -185,11 +185,13 @@ pub fn Waiting.block(edit self, replica: ReplicaId, needed: ElementId) {
   _ = @needs.put((needed, replica), ())
 }
 
-pub spec fn Waiting.has_edits_of(self, other: Waiting<T>) -> Bool { identical(@runs, other.runs) }
+internal spec fn Waiting.has_edits_of(self, other: Waiting<T>) -> Bool {
+  identical(@runs, other.runs)
+}
 
 // Whether only `released` has been unblocked, and if that's none, nobody is blocked by one of an
 // author's first `element_count` elements.
-pub spec fn Waiting.has_unblocked(
+internal spec fn Waiting.has_unblocked(
   self,
   was: Waiting<T>,
   author: ReplicaId,
@@ -207,7 +209,7 @@ pub spec fn Waiting.has_unblocked(
 }
 
 // Returns, once, a replica that was blocked by one of an author's first `element_count` elements.
-pub fn Waiting.unblock(edit self, author: ReplicaId, element_count: Size) -> ReplicaId? {
+internal fn Waiting.unblock(edit self, author: ReplicaId, element_count: Size) -> ReplicaId? {
   claim @has_unblocked(old self, author, element_count, result)
 
   // Otherwise a caller that asks until there's none would ask for ever.

@@ -146,7 +146,7 @@ proof fn entries_have_edits<T: Owned + Copy>(runs: HeldRuns<T>) {
   }
 }
 
-pub proof fn Waiting.count_tells(self) {
+internal proof fn Waiting.count_tells(self) {
   claim if @edit_count == 0 {
     every replica: ReplicaId {
       every number: Size { @edit_at(replica, number) is none }

@@ -46,12 +46,12 @@ spec fn History.has_author_right(self, replica: ReplicaId) -> Bool {
     and is_index_of(@entries_of(replica), @log, replica)
 }
 
-pub spec fn History.is_valid(self) -> Bool {
+internal spec fn History.is_valid(self) -> Bool {
   opaque
   is_in_order(@log) and every replica: ReplicaId { @has_author_right(replica) }
 }
 
-pub proof fn History.counts_agree(self) {
+internal proof fn History.counts_agree(self) {
   require @is_valid()
   claim every replica: ReplicaId {
     @count_by(replica) == @actions(replica).size
@@ -141,7 +141,7 @@ proof fn recording_keeps_validity<T: Owned + Copy>(
 }
 
 // Says which elements hang where, and which are deleted, once a run has been recorded.
-pub proof fn History.run_takes_effect(self, was: History<T>, run: Run, values: [T]) {
+internal proof fn History.run_takes_effect(self, was: History<T>, run: Run, values: [T]) {
   require was.is_valid() and @has_recorded(was, run, values) and @is_valid()
 
   spec first = id_of(run.replica, was.inserted(run.replica).size)
@@ -181,7 +181,7 @@ proof fn History.run_is_held(self, run: Run, values: [T]) {
 }
 
 // Recording a run adds its edits, and changes no others.
-pub proof fn History.run_is_added(self, was: History<T>, run: Run, values: [T]) {
+internal proof fn History.run_is_added(self, was: History<T>, run: Run, values: [T]) {
   require was.is_valid() and @has_recorded(was, run, values) and @is_valid()
   require values.size == run.inserted_count() and run.first == was.count_by(run.replica)
   claim @extends(was)
@@ -206,7 +206,7 @@ pub proof fn History.run_is_added(self, was: History<T>, run: Run, values: [T]) 
   }
 }
 
-pub proof fn History.values_are_found(self, ids: [ElementId]) {
+internal proof fn History.values_are_found(self, ids: [ElementId]) {
   require every id in ids { @has(id) }
   decreases ids.size
   claim @values_of(ids).size == ids.size
@@ -234,7 +234,7 @@ proof fn entry_is_placed(log: [Entry], at: Int) {
 }
 
 // Having the same edits, one by one, is having the same actions and the same values.
-pub proof fn History.edits_decide(self, other: History<T>) {
+internal proof fn History.edits_decide(self, other: History<T>) {
   require @is_valid() and other.is_valid()
   require every replica: ReplicaId {
     every number: Size {

@@ -1,6 +1,11 @@
 # Notes
 
 ## Open questions about the spec
+- **Should a backwards run stay whole even when its neighbor changes?** The spec asks for Fugue and
+  for whole runs, and here the two disagree (README.md has an example). This keeps to Fugue. The
+  alternative is to hang a new element by whichever shown neighbor its replica typed last. That
+  needs no new format, but it isn't Fugue's rule, and new elements would no longer always go before
+  the deleted ones at their position.
 - **What does an edit depend on?** The spec doesn't say. Here it's the earlier edits of the same
   replica, and the element that it's attached to or deletes. It doesn't wait for everything else
   that its author had seen.
@@ -17,7 +22,7 @@
    an element that nobody deleted.
 3. An edit that arrives early waits, and takes effect as soon as what it depends on has arrived.
 4. Runs typed at one spot at the same time, forwards or backwards, come out one whole run after
-   another.
+   another. The one exception is the first open question above.
 5. A cursor stays with its element, and keeps that element's place once it's deleted.
 6. A view of a past version is exactly what a replica at that version showed.
 7. Catching up sends only the edits that the other replica lacks, and an update that's refused

@@ -48,6 +48,11 @@ As with a List, `get` returns none for a position that's out of range, and the o
 An edit inserts or deletes one element. Runs typed at one spot of the same version come out with the
 lower identity first.
 
+**A run that's typed backwards can be split** if its neighbor changes partway through: the element
+just before it is deleted, or a merge puts another one there. Say that Ann types "b" after "-",
+deletes the "-" and types "a" before her "b", while Bo types "xy" after the "-". They may end up
+with "axyb". That's how Fugue places elements, and the replicas still agree.
+
 **Never let two replicas edit under one identity.** Restore with the old identity only if the save
 has every edit that was made under it, and otherwise take a new one. `apply` and `restore` fail with
 `UnknownOwnEdits` when they meet an edit under their own identity whose number they haven't reached.
@@ -110,8 +115,9 @@ Where the proofs stop:
 - "The same edits" means the same in content, which a reused identity or a forged edit can break.
 - They cover updates as values. **That an update, a version or a cursor reads back from its bytes is
   only tested,** and so is the checksum.
-- The proof of whole runs covers typing with nothing in between. A run that has deletions in the
-  middle of it is only tested, and so is which of two runs comes first.
+- The proof of whole runs covers typing with nothing in between. It's only tested that a forwards
+  run survives deletions and merges, that a backwards run survives taking back its own elements, and
+  which of two runs comes first.
 - These are also only tested: `version_after`, the counts of edits (`edit_count`, `waiting_count`),
   that an update has each edit only once, that `restore` accepts a good save, and that new elements
   go before the deleted ones at their position.

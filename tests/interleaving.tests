@@ -75,3 +75,68 @@ test "runs typed at one spot stay whole, whatever the history around it" (seed: 
     expect shown[start..].starts_with(run)
   }
 }
+
+test "runs typed forwards stay whole, whatever is deleted or merged meanwhile" (seed: u32) {
+  var world = World.new(seed)
+  for _ in 0..20 { _ = world.step() }
+  for who in 0..world.peers.size { world.catch_up(0, who) }
+  for who in 0..world.peers.size { world.catch_up(who, 0) }
+
+  // Each replica types values from its own million, and begins before it sees another's run.
+  spot = world.rng.below(world.peers[0].sequence.size() + 1)
+  var latest = List.filled_by(world.peers.size, who => 1_000_000 * (who + 1))
+  for who, value in latest { world.peers[who].sequence.insert(spot, value) }
+
+  for _ in 0..40 {
+    who = world.rng.below(world.peers.size)
+    other = world.rng.below(world.peers.size)
+    news = world.peers[other].sequence.update_since(world.peers[who].sequence.version())
+    edit sequence = world.peers[who].sequence
+    shown = sequence.list()
+    match world.rng.below(3) {
+      0 => sequence.apply(news)
+      1 => {
+        // A run's latest element is spared, since its typist goes on from there.
+        position = world.rng.below(shown.size)
+        if not latest.has(shown[position]) { sequence.delete(position) }
+      }
+      else => {
+        previous = shown.find(latest[who]) else panic("a run was lost")
+        latest[who] += 1
+        sequence.insert(previous + 1, latest[who])
+      }
+    }
+  }
+
+  merged = Sequence.restore(50, world.peers.map(peer => peer.sequence.full_update()))
+  typed = merged.list().filter(value => value >= 1_000_000)
+  expect typed.chunks_by(value => value / 1_000_000).size == world.peers.size
+}
+
+// These two pin the limit that README.md warns of. Fugue hangs a new element by the one shown
+// before it, so a backwards run leaves its subtree when that neighbor changes.
+test "a backwards run is split if the element before it is deleted partway through" {
+  var ann = Sequence<Char>.new(2), bo = Sequence<Char>.new(1)
+  ann.insert(0, '-')
+  bo.apply(ann.full_update())
+
+  type_word(edit bo, 1, "xy", :forwards)
+  ann.insert(1, 'b')
+  ann.delete(0)
+  ann.insert(0, 'a')
+
+  ann.apply(bo.full_update())
+  expect ann.list() == "axyb".char_list()
+}
+
+test "a backwards run is split if another's element arrives just before it partway through" {
+  var ann = Sequence<Char>.new(3), bo = Sequence<Char>.new(2), cy = Sequence<Char>.new(1)
+  type_word(edit bo, 0, "xy", :forwards)
+  cy.insert(0, '-')
+  ann.insert(0, 'b')
+  ann.apply(cy.full_update())
+  ann.insert(1, 'a')
+
+  ann.apply(bo.full_update())
+  expect ann.list() == "-axyb".char_list()
+}

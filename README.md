@@ -94,9 +94,9 @@ Proved, for any replica that these calls can make, of any size:
   element or change its value, and it's shown until an edit deletes it.
 - **An early edit waits for just what it needs.** An edit that's here has taken effect exactly when
   its author's earlier edits have, and the element that it names is here.
-- **Concurrent runs stay whole.** What's typed on from an element, forwards or backwards, stays in
-  its subtree. If two replicas each began a run without the other's first element, all of one run
-  comes before all of the other.
+- **Concurrent runs stay whole.** If two replicas each began a run without the other's first
+  element, all of one run comes before all of the other. That covers typing forwards, whatever is
+  deleted or merged meanwhile, and typing backwards with nothing else in between.
 - **A cursor stays with its element.** Its position is the number of shown elements before that one,
   even once it's deleted, and is none only if the element hasn't arrived.
 - **A view is what a replica at that version showed,** and isn't refused if that replica's edits
@@ -115,8 +115,7 @@ Where the proofs stop:
 - "The same edits" means the same in content, which a reused identity or a forged edit can break.
 - They cover updates as values. **That an update, a version or a cursor reads back from its bytes is
   only tested,** and so is the checksum.
-- The proof of whole runs covers typing with nothing in between. It's only tested that a forwards
-  run survives deletions and merges, that a backwards run survives taking back its own elements, and
+- It's only tested that a backwards run stays whole when you delete some of its own elements, and
   which of two runs comes first.
 - These are also only tested: `version_after`, the counts of edits (`edit_count`, `waiting_count`),
   that an update has each edit only once, that `restore` accepts a good save, and that new elements

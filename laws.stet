@@ -134,3 +134,22 @@ internal proof fn concurrent_runs_stay_whole<T: Owned + Copy>(
   merged.state.descent_is_kept(b.state)
   tree.subtrees_stay_apart(a_first, b_first)
 }
+
+// A run that's typed forwards can be carried on from any of its elements, whatever has been deleted
+// or merged since. That isn't so backwards, where the element before the run decides.
+internal proof fn typing_forwards_continues_a_run<T: Owned + Copy>(
+  earlier: Sequence<T>,
+  first: ElementId,
+  typed: ElementId,
+  later: Sequence<T>,
+  position: Int,
+) {
+  require later.has_edits_of(earlier)
+  require earlier.state.history.has(typed) and earlier.state.tree.descends(typed, first)
+  require later.state.tree.shown().get(position - 1) == typed
+  claim later.state.tree.continues_run(first, position)
+
+  later.state.edits_extend(earlier.state)
+  later.state.descent_is_kept(earlier.state)
+  later.state.tree.run_continues_after(typed, first, position)
+}

@@ -105,6 +105,8 @@ Proved, for any replica that these calls can make, of any size:
   has all that the replica holds.
 - **An update that `apply` refuses changes nothing.** It's only refused for an edit or an element
   under the replica's own identity that the replica doesn't have.
+- **A replica keeps the identity that you gave it,** and `restore` never refuses one that the saves
+  don't mention.
 - `Version.includes` is true exactly when a version has every edit of the other, and two versions
   that include each other are equal.
 - No bytes make `decode_version`, `decode_cursor` or the reading of an update's runs panic.
@@ -118,8 +120,8 @@ Where the proofs stop:
 - It's only tested that a backwards run stays whole when you delete some of its own elements, and
   which of two runs comes first.
 - These are also only tested: `version_after`, the counts of edits (`edit_count`, `waiting_count`),
-  that an update has each edit only once, that `restore` accepts a good save, and that new elements
-  go before the deleted ones at their position.
+  that an update has each edit only once, that `restore` accepts a good save under its old identity,
+  and that new elements go before the deleted ones at their position.
 - The code is generic, and is proved here with Int as the element type. The claims on single calls
   are also proved with Char, where the demo makes those calls.
 

@@ -49,6 +49,7 @@ UnknownOwnEdits is Shown {
 // One replica of a sequence. It can't be copied, since the copy would edit under the same identity.
 pub unique type Sequence<T: Owned + Copy> { pub readonly replica: ReplicaId, state: State<T> }
   claim @state.is_valid() and @state.is_settled() and @state.leaves_room_for(@replica)
+  claim every method { @replica == old @replica }
 
 // This is a type of its own so that a helper can be given it partway through a change.
 type State<T: Owned + Copy> { tree: Tree, history: History<T>, waiting: Waiting<T> }
@@ -95,6 +96,7 @@ spec fn State.has_made(self, was: State<T>, own: ReplicaId, count: Int) -> Bool 
 
 // Makes an empty replica, under an identity that has never been used for this sequence.
 pub fn Sequence.new(replica: ReplicaId) -> Sequence<T> {
+  claim result.replica == replica
   claim result.state.contents().is_empty() and result.is_at(Version {})
 
   Sequence { replica, state: State.new() }
@@ -108,10 +110,18 @@ pub fn Sequence.restore(replica: ReplicaId, saved: [Update<T>]) -> Sequence<T>
   // It has just the edits that were saved.
   claim if succeeds { result.replica == replica and result.state.is_made_of(saved) }
 
+  // An identity that the saves don't mention is never refused, so taking a new one always works.
+  claim if fails {
+    any update in saved {
+      any run in update.batch.runs { run.mentions(replica) }
+    }
+  }
+
   var state = State<T>.new()
   for update in saved { state.receive_all(update.batch) }
 
   early = state.waiting.run_list()
+  proof state.runs_were_saved(saved, replica, early)
   if early.any(run => state.is_ahead_of(replica, run)) { fail UnknownOwnEdits { replica } }
 
   proof state.runs_leave_room(replica, early)
@@ -319,9 +329,7 @@ pub fn Sequence.apply(edit self, update: Update<T>) fails UnknownOwnEdits {
 
   // So an update that doesn't mention this replica is never refused.
   claim if fails {
-    any run in update.batch.runs {
-      run.replica == old @replica or run.first_need()?.replica == old @replica
-    }
+    any run in update.batch.runs { run.mentions(old @replica) }
   }
 
   prove every run in update.batch.runs {

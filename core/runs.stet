@@ -61,6 +61,11 @@ pub fn Run.newest_need(self) -> ElementId? {
   if @action is :delete_forward(target) { target.plus(@size - 1) } else { @first_need() }
 }
 
+// Whether a run is by a replica, or names one of its elements.
+pub spec fn Run.mentions(self, replica: ReplicaId) -> Bool {
+  @replica == replica or @first_need()?.replica == replica
+}
+
 // What one of a run's edits does, in a form that doesn't depend on the run.
 pub spec fn Run.does(self, offset: Int, action: Action) -> Bool {
   match @action {

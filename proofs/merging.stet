@@ -168,6 +168,29 @@ proof fn State.runs_leave_room(self, own: ReplicaId, runs: [Run]) {
   }
 }
 
+// A waiting run only mentions a replica if a saved one does.
+proof fn State.runs_were_saved(self, saved: [Update<T>], own: ReplicaId, runs: [Run]) {
+  require @is_valid() and @is_settled() and @is_made_of(saved)
+  require every run in runs {
+    @waiting.edit_at(run.replica, run.first)?.action == run.action_at(0)
+  }
+
+  claim every early in runs {
+    if early.mentions(own) {
+      any update in saved {
+        any run in update.batch.runs { run.mentions(own) }
+      }
+    }
+  } by {
+    @edits_are_sorted()
+    if @waiting.edit_at(early.replica, early.first) is some(each) {
+      prove identical(@edit_at(early.replica, early.first), some(each))
+      prove any update in saved { update.batch.carries(early.replica, early.first, each) }
+      prove need_of(each.action) == early.first_need()
+    }
+  }
+}
+
 proof fn merging_leaves_room<T: Owned + Copy>(
   was: State<T>,
   now: State<T>,

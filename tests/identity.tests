@@ -65,3 +65,15 @@ test "an old save that has made as many edits as it lost, or more, goes unnotice
   bo.apply(stale.update_since(bo.version()))
   expect stale.version() == bo.version() and stale.list() != bo.list()
 }
+
+test "a journal with all of a replica's edits, but not one that they need, is refused for that" {
+  var ann = Sequence<Char>.new(1), bo = Sequence<Char>.new(2)
+  bo.insert(0, 'b')
+  ann.apply(bo.full_update())
+  ann.insert(1, 'a')
+  own_edits = ann.update_since(bo.version())
+
+  expect Sequence.restore(1, [own_edits]) fails UnknownOwnEdits { replica: 1 }
+  expect "{UnknownOwnEdits { replica: 1 }}".contains("that those depend on")
+  expect Sequence.restore(1, [own_edits, bo.full_update()]).list() == ['b', 'a']
+}

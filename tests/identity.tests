@@ -1,4 +1,6 @@
 import fugue { Sequence, UnknownOwnEdits, Version }
+import ./model { Model }
+import ./world { World }
 
 test "edits from a second replica with the same identity are refused, along with their update" {
   var ann = Sequence<Char>.new(1), twin = Sequence<Char>.new(1), bo = Sequence<Char>.new(2)
@@ -76,4 +78,38 @@ test "a journal with all of a replica's edits, but not one that they need, is re
   expect Sequence.restore(1, [own_edits]) fails UnknownOwnEdits { replica: 1 }
   expect "{UnknownOwnEdits { replica: 1 }}".contains("that those depend on")
   expect Sequence.restore(1, [own_edits, bo.full_update()]).list() == ['b', 'a']
+}
+
+test "any part of a journal is restored as the model has it, or refused for a true reason" (
+  seed: u32,
+) {
+  var world = World.new(seed)
+  for _ in 0..40 { _ = world.step() }
+
+  own = world.peers[0].model.replica
+  made = world.peers[0].model.applied.filter(each => each.author == own)
+  kept = each(0.6, 0.95)
+  journal = world.messages.filter(_ => world.rng.chance(kept))
+  var model = Model { replica: own }
+  for message in journal { model.receive(message.edits) }
+
+  // The replica can't edit on if one of its edits is waiting, or one of its elements is awaited.
+  is_stuck = model.early.any(
+    early => early.author == own or made.any(each => {
+      each.change is :insert(node)
+        and node.value == early.need()
+        and not model.inserted.has(node.value)
+    })
+  )
+
+  saved = journal.map(message => fugue.decode_update<Int>(message.update))
+  restored = Sequence.restore(own, saved) catch e {
+    expect is_stuck
+    held = Set.of(model.applied + model.early)
+    expect "{e}".contains(if held.has_all(Set.of(made)) { "depend on" } else { "own identity" })
+    return
+  }
+
+  expect not is_stuck
+  expect restored.list() == model.shown() and restored.waiting_count() == model.early.size
 }

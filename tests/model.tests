@@ -95,10 +95,13 @@ pub fn Model.receive(edit self, edits: [Edit]) {
 }
 
 fn Model.is_ready(self, candidate: Edit) -> Bool {
-  needed = match candidate.change {
+  candidate.number == @count_by(candidate.author) and @inserted.has(candidate.need())
+}
+
+// Returns the element that an edit is attached to or deletes.
+pub fn Edit.need(self) -> Int {
+  match @change {
     :insert(node) => node.parent
     :delete(value) => value
   }
-
-  candidate.number == @count_by(candidate.author) and @inserted.has(needed)
 }

@@ -54,12 +54,13 @@ deletes the "-" and types "a" before her "b", while Bo types "xy" after the "-".
 with "axyb". That's how Fugue places elements, and the replicas still agree.
 
 **Never let two replicas edit under one identity.** Restore with the old identity only if the save
-has every edit that was made under it, and otherwise take a new one. `apply` and `restore` fail with
-`UnknownOwnEdits` when they meet an edit under their own identity whose number they haven't reached.
-Don't rely on that, since edits are told apart only by identity and number. Once a replica that was
-restored from an old save has made as many edits as it lost, **or more,** nothing is refused. It
-catches up with the others, reports the same version as they do, and shows a different sequence for
-good. Two live replicas under one identity go the same way.
+has every edit that was made under it and all that those depend on, as its latest `full_update`
+does. Otherwise take a new one. `apply` and `restore` fail with `UnknownOwnEdits` when they meet an
+edit under their own identity whose number they haven't reached. Don't rely on that, since edits are
+told apart only by identity and number. Once a replica that was restored from an old save has made
+as many edits as it lost, **or more,** nothing is refused. It catches up with the others, reports
+the same version as they do, and shows a different sequence for good. Two live replicas under one
+identity go the same way.
 
 The bytes have a checksum against damage, but nothing shows who wrote them. A peer can forge edits or
 fill your memory, so only take updates from replicas that you trust.

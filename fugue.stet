@@ -36,13 +36,13 @@ pub fn Update.edit_count(self) -> Int { @batch.edit_count() }
 
 pub fn Update.is_empty(self) -> Bool { @batch.runs.is_empty() }
 
-// There are edits under a replica's identity that it doesn't have, so either two replicas were
-// given that identity, or this one was restored from an old save.
+// There are edits under a replica's identity that haven't taken effect on it. Either two replicas
+// were given that identity, or this one's save is old, or lacks an edit that its own depend on.
 pub data UnknownOwnEdits { replica: ReplicaId }
 
 UnknownOwnEdits is Shown {
   fn text(self) -> Text {
-    "replica {@replica} lacks edits that were made under its own identity"
+    "replica {@replica} lacks edits that were made under its own identity, or that those depend on"
   }
 }
 
@@ -103,8 +103,8 @@ pub fn Sequence.new(replica: ReplicaId) -> Sequence<T> {
 }
 
 // Brings a replica back from updates that were saved, in any order, such as its latest
-// `full_update`. They have to hold every edit that was ever made under this identity. If they might
-// not, pass a new identity.
+// `full_update`. They have to hold every edit that was ever made under this identity, and the edits
+// that those depend on. If they might not, pass a new identity.
 pub fn Sequence.restore(replica: ReplicaId, saved: [Update<T>]) -> Sequence<T>
     fails UnknownOwnEdits {
   // It has just the edits that were saved.

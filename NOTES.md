@@ -25,11 +25,12 @@
    another. The one exception is the first open question above.
 5. A cursor stays with its element, and keeps that element's place once it's deleted.
 6. A view of a past version is exactly what a replica at that version showed.
-7. Catching up sends only the edits that the other replica lacks, and an update that's refused
-   changes nothing.
+7. Catching up sends only the edits that the other replica's version lacks, and an update that's
+   refused changes nothing.
 
 ## Other rules
 - Catching up passes on only the edits that have taken effect. A save has the waiting ones too.
+- A version doesn't name waiting edits, so catching up sends those again.
 - An edit whose dependency never comes waits for ever, and so do its author's later edits.
 - An edit of no elements doesn't change the version.
 - What's inserted where elements were deleted goes before them, and so before their cursors.

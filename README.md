@@ -62,8 +62,10 @@ as many edits as it lost, **or more,** nothing is refused. It catches up with th
 the same version as they do, and shows a different sequence for good. Two live replicas under one
 identity go the same way.
 
-The bytes have a checksum against damage, but nothing shows who wrote them. A peer can forge edits or
-fill your memory, so only take updates from replicas that you trust.
+The bytes have a checksum against damage, but nothing shows who wrote them. A peer can forge edits
+or fill your memory, so only take updates from replicas that you trust. Nor does an update say which
+sequence it's from, so one from another document is merged like any other. A wrong element type may
+go unnoticed too, as when Chars are read as Ints.
 
 ## Speed and memory
 An edit, a lookup by position and a cursor each take logarithmic time, and so does merging an edit.

@@ -20,7 +20,7 @@ pub fn Sequence.cursor_at(self, position: Int) -> Cursor {
 }
 
 // Returns a cursor at `position` that sticks to the element before it, or to the start if there's
-// none. What's inserted at the cursor goes after it.
+// none. What's inserted at the cursor goes after it, unless its element has been deleted.
 pub fn Sequence.trailing_cursor_at(self, position: Int) -> Cursor {
   require 0 <= position <= @size()
   claim result.place

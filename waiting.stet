@@ -173,7 +173,6 @@ internal fn Waiting.run_list(self) -> List<Run> {
   claim every run in result { @edit_at(run.replica, run.first)?.action == run.action_at(0) }
 
   proof edits_are_in_runs(@runs)
-  prove every entry in @runs.entries() { identical(@runs.get(entry.key), some(entry.value)) }
   @runs.iter().map((_, held) => held.run)
 }
 

@@ -183,11 +183,6 @@ proof fn State.runs_were_saved(self, saved: [Update<T>], own: ReplicaId, runs: [
     }
   } by {
     @edits_are_sorted()
-    if @waiting.edit_at(early.replica, early.first) is some(each) {
-      prove identical(@edit_at(early.replica, early.first), some(each))
-      prove any update in saved { update.batch.carries(early.replica, early.first, each) }
-      prove need_of(each.action) == early.first_need()
-    }
   }
 }
 

@@ -79,30 +79,6 @@ internal proof fn Tree.run_continues_after(self, id: ElementId, top: ElementId, 
   @shown_is_filtered()
   spec at = index_of_id(@paths, @order, id)
   @element_is_placed(at, id)
-  prove @shows(id)
-  @shown_are_distinct(@ids())
-  prove @shown_among_first(at - 1) == position - 1
-  prove is_previous(@order.items, at, position)
-  prove passes(@paths[at], top)
-}
-
-proof fn Tree.shown_are_distinct(self, ids: [ElementId]) {
-  spec shown = ids.filter(id => @shows(id))
-
-  require every later in 0..ids.size {
-    every at in 0..later { ids[at] != ids[later] }
-  }
-
-  decreases ids.size
-
-  claim every later in 0..shown.size {
-    every at in 0..later { shown[at] != shown[later] }
-  }
-
-  if ids.size > 0 {
-    @shown_are_distinct(ids[..ids.size - 1])
-    @shown_filter_grows(ids, ids.size - 1)
-  }
 }
 
 // A path passes through an element just when it begins with that element's path.

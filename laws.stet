@@ -129,6 +129,15 @@ internal proof fn concurrent_runs_stay_whole<T: Owned + Copy>(
     }
   }
 
+  // That goes for what's typed on later too, even after the two have seen each other's runs.
+  claim every x: ElementId {
+    every y: ElementId {
+      if tree.descends(x, a_first) and tree.descends(y, b_first) {
+        tree.is_before(x, y) == tree.is_before(a_first, b_first)
+      }
+    }
+  }
+
   merged.state.edits_extend(a.state)
   merged.state.descent_is_kept(a.state)
   merged.state.descent_is_kept(b.state)

@@ -1,19 +1,7 @@
 # Notes
 
 ## Open questions about the spec
-- **Should a backwards run stay whole even when its neighbor changes?** The spec asks for Fugue and
-  for whole runs, and here the two disagree (README.md has an example). This keeps to Fugue. The
-  alternative is to hang a new element by whichever shown neighbor its replica typed last. That
-  needs no new format, but it isn't Fugue's rule, and new elements would no longer always go before
-  the deleted ones at their position.
-- **What does an edit depend on?** The spec doesn't say. Here it's the earlier edits of the same
-  replica, and the element that it's attached to or deletes. It doesn't wait for everything else
-  that its author had seen.
-- **How is a past version named?** By a `Version` that some replica reported, or by how many edits
-  this replica had applied at the time.
-- **Should a reused identity always be noticed?** The spec leaves unique identities to the user, so
-  it isn't (README.md says when). Noticing it would take a hash of each replica's edits in every
-  version and update, and so a new format.
+None.
 
 ## Rules that must always hold
 1. Replicas that hold the same edits show the same sequence, however those were ordered, split or
@@ -22,15 +10,32 @@
    an element that nobody deleted.
 3. An edit that arrives early waits, and takes effect as soon as what it depends on has arrived.
 4. Runs typed at one spot at the same time, forwards or backwards, come out one whole run after
-   another. The one exception is the first open question above.
+   another. A backwards run counts as typed at one spot only while the element just before it stays
+   the same.
 5. A cursor stays with its element, and keeps that element's place once it's deleted.
 6. A view of a past version is exactly what a replica at that version showed.
 7. Catching up sends only the edits that the other replica's version lacks, and an update that's
    refused changes nothing.
+8. Carrying out the steps from one version to another, in order, on the first version's view gives
+   exactly the second's, and each removal finds the values that it names.
+9. No step touches an element that both versions show.
+10. Every replica that can view both versions gives the same steps.
 
 ## Other rules
+- An edit depends on the earlier edits of the same replica, and on the element that it's attached to
+  or deletes. It doesn't wait for everything else that its author had seen.
 - Catching up passes on only the edits that have taken effect. A save has the waiting ones too.
 - A version doesn't name waiting edits, so catching up sends those again.
 - An edit whose dependency never comes waits for ever, and so do its author's later edits.
 - An edit of no elements doesn't change the version.
 - What's inserted where elements were deleted goes before them, and so before their cursors.
+- Changes are given between any two versions that a replica can view. Otherwise they're refused as a
+  view would be, with the first version's reason if both are bad.
+- Only the net change counts, and elements are told apart by which they are, never by value. An edit
+  that waits is no change yet.
+- An insertion is by the replica that first inserted the elements. A removal is by the lowest identity
+  that deleted them in the second version, or by nobody if that version doesn't have them.
+- Steps go from left to right. Between elements that both versions show, removals come before
+  insertions, and a new step begins only where the kind or the "who" changes.
+- The changes that an update has just made cost time by its edits and the identities, and only
+  logarithmically by the history. Any others cost about as much as viewing both versions.

@@ -55,17 +55,19 @@ with "axyb". That's how Fugue places elements, and the replicas still agree.
 
 **Never let two replicas edit under one identity.** Restore with the old identity only if the save
 has every edit that was made under it and all that those depend on, as its latest `full_update`
-does. Otherwise take a new one. `apply` and `restore` fail with `UnknownOwnEdits` when they meet an
-edit under their own identity whose number they haven't reached. Don't rely on that, since edits are
-told apart only by identity and number. Once a replica that was restored from an old save has made
-as many edits as it lost, **or more,** nothing is refused. It catches up with the others, reports
-the same version as they do, and shows a different sequence for good. Two live replicas under one
-identity go the same way.
+does. Otherwise take a new one. The safe habit is to **save before sending anything, or take a new
+identity at each start.** Edits that were neither saved nor sent are then just lost.
+
+`apply` and `restore` fail with `UnknownOwnEdits` when they meet an edit under their own identity
+whose number they haven't reached. Don't rely on that, since edits are told apart only by identity
+and number. Once a replica that was restored from an old save has made as many edits as it lost,
+**or more,** nothing is refused. It catches up with the others, reports the same version as they do,
+and shows a different sequence for good. Two live replicas under one identity go the same way.
 
 The bytes have a checksum against damage, but nothing shows who wrote them. A peer can forge edits
 or fill your memory, so only take updates from replicas that you trust. Nor does an update say which
-sequence it's from, so one from another document is merged like any other. A wrong element type may
-go unnoticed too, as when Chars are read as Ints.
+sequence it's from, so keep different documents' updates apart: one from another document is merged
+like any other. A wrong element type may go unnoticed too, as when Chars are read as Ints.
 
 ## Speed and memory
 An edit, a lookup by position and a cursor each take logarithmic time, and so does merging an edit.

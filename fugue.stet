@@ -2,7 +2,7 @@
 
 pub module
 
-part cursors, encoding, laws, merging, views, proofs/laws, proofs/merging, proofs/state
+part changes, cursors, encoding, laws, merging, views, proofs/laws, proofs/merging, proofs/state
 
 import bytes { Anywhere, Bytes }
 import cursor
@@ -15,8 +15,9 @@ import ./core/items { chain_is_shown, id_of, id_range, shown_ids_follow, spliced
 import ./core/pieces { Piece }
 import ./core/run_format { read_runs, write_runs }
 import ./core/runs { Action, Run }
+import ./core/steps { Fate, StepWriter }
 import ./core/version as versions
-import ./history { History, Visibility }
+import ./history { Deleters, History, Visibility }
 import ./order { Spot }
 import ./tree { Tree }
 import ./waiting { Waiting }

@@ -12,9 +12,9 @@ test "one replica is edited like a list" {
 }
 
 // The numbers are a position and a count, which the test brings into range.
-type Step = insert(u16, u8) | delete(u16, u8)
+type ListEdit = insert(u16, u8) | delete(u16, u8)
 
-test "any edits give what they'd give on a plain list" (steps: List<Step>) {
+test "any edits give what they'd give on a plain list" (steps: List<ListEdit>) {
   var sequence = Sequence<Int>.new(0), model = List<Int>(), next_value = 0
   for step in steps {
     match step {

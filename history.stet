@@ -241,6 +241,33 @@ fn flag(edit visibility: Visibility, run: Run) -> Bool {
   true
 }
 
+// For each replica, the lowest identity that deleted each of its elements, up to the last that
+// anyone deleted.
+internal type Deleters = Map<ReplicaId, List<ReplicaId?>>
+
+// Finds who deleted each element, going by just the edits in a version.
+internal fn History.deleters_at(self, version: Version) -> Deleters {
+  var deleters = Deleters()
+  for entry in @log {
+    count = version.count_by(entry.run.replica)
+    if count > entry.run.first {
+      note_deleter(edit deleters, entry.run.slice(0, min(entry.run.size, count - entry.run.first)))
+    }
+  }
+
+  deleters
+}
+
+fn note_deleter(edit deleters: Deleters, run: Run) {
+  lowest = run.lowest_target() else return
+  end = lowest.number + run.size
+  edit known = deleters.get_or_insert(lowest.replica, [])
+  if known.size < end { known.grow_to(end, none) }
+  for number in lowest.number..end {
+    known[number] = min(known[number] else run.replica, run.replica)
+  }
+}
+
 // Whether a batch has just those of the edits here that aren't in a version.
 internal spec fn History.is_update(self, batch: Batch<T>, version: Version) -> Bool {
   every replica: ReplicaId {

@@ -48,9 +48,8 @@ pub fn Sequence.view(self, version: Version) -> List<T> fails ViewError {
     }
   }
 
-  State { tree, history, .. } = @state
-  if not @version().includes(version) { fail :missing_edits }
-  visibility = history.visibility_at(version) else fail :impossible_version
+  tree = @state.tree
+  visibility = @visibility_at(version)
 
   proof tree.order.start_is_first()
   proof tree.ids_are_distinct()
@@ -66,6 +65,12 @@ pub fn Sequence.view(self, version: Version) -> List<T> fails ViewError {
   }
 
   shown
+}
+
+// Works out which elements a version shows, or why it can't be viewed.
+fn Sequence.visibility_at(self, version: Version) -> Visibility fails ViewError {
+  if not @version().includes(version) { fail :missing_edits }
+  @state.history.visibility_at(version) else fail :impossible_version
 }
 
 // Adds those of a piece's values that were visible at a version.

@@ -105,3 +105,44 @@ pub fn Edit.need(self) -> Int {
     :delete(value) => value
   }
 }
+
+// A step from one version to another. `by` is none if it's by nobody.
+pub data Step { is_removal: Bool, position: Int, values: List<Int>, by: u64? }
+
+// Returns a replica that has just these counts of this one's edits.
+pub fn Model.at(self, count_by: fn(u64) -> Int) -> Model {
+  var past = Model { replica: @replica }
+  past.receive(@applied.filter(each => each.number < count_by(each.author)))
+  past
+}
+
+// Lists the steps between two replicas whose edits this one has.
+pub fn Model.changes(self, first: Model, second: Model) -> List<Step> {
+  (before, after) = (Set.of(first.shown()), Set.of(second.shown()))
+  var inserters = Map<Int, u64>(), deleters = Map<Int, List<u64>>()
+  for each in second.applied {
+    match each.change {
+      :insert(node) => inserters[node.value] = each.author
+      :delete(value) => deleters.get_or_insert(value, []).push(each.author)
+    }
+  }
+
+  var steps = List<Step>(), position = 0
+  everything = @everything()
+  for gap in everything.split_where(value => before.has(value) and after.has(value)) {
+    removed = gap.filter(value => before.has(value))
+    for values in removed.chunks_by(value => deleters.get(value)?.min()) {
+      steps.push(Step { is_removal: true, position, values, by: deleters.get(values[0])?.min() })
+    }
+
+    inserted = gap.filter(value => after.has(value))
+    for values in inserted.chunks_by(value => inserters.get(value)) {
+      steps.push(Step { is_removal: false, position, values, by: inserters.get(values[0]) })
+      position += values.size
+    }
+
+    position += 1
+  }
+
+  steps
+}

@@ -1,7 +1,7 @@
 // Several replicas that edit at random and exchange updates over a bad network. Each has a model
 // beside it, and the two are compared after every step.
 
-import fugue { Sequence, Version }
+import fugue { Sequence, Step, Version }
 import random
 import ./model { Edit, Model }
 
@@ -71,7 +71,7 @@ fn World.pick_position(edit self, who: Int) -> Int {
 }
 
 // Returns a version that some replica reported, or one that may be partway through an edit.
-fn World.pick_version(edit self, who: Int) -> Version {
+pub fn World.pick_version(edit self, who: Int) -> Version {
   if @rng.chance(0.5) { return @snapshots[@rng.below(@snapshots.size)].version }
   @peers[who].sequence.version_after(@rng.below(@peers[who].sequence.edit_count() + 1))
 }
@@ -133,4 +133,21 @@ pub fn Peer.check(self) {
   var version = Version {}
   for each in @model.applied { version.counts[each.author] = each.number + 1 }
   expect @sequence.version() == version
+}
+
+// Puts steps in the model's form.
+pub fn plain(steps: [Step<Int>]) -> List<model.Step> {
+  steps.map(step => model.Step {
+    is_removal: step.kind is :remove,
+    position: step.position,
+    values: step.values,
+    by: step.by,
+  })
+}
+
+pub fn Peer.modeled_changes(self, first: Version, second: Version) -> List<model.Step> {
+  @model.changes(
+    @model.at(author => first.count_by(author)),
+    @model.at(author => second.count_by(author)),
+  )
 }

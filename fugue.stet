@@ -13,6 +13,7 @@ import ./core/envelope
 import ./core/ids { Anchor, ElementId }
 import ./core/items { chain_is_shown, id_of, id_range, shown_ids_follow, spliced, visible_count }
 import ./core/pieces { Piece }
+import ./core/repeats { Repeats }
 import ./core/run_format { read_runs, write_runs }
 import ./core/runs { Action, Run }
 import ./core/steps { Fate, StepWriter }
@@ -53,7 +54,12 @@ pub unique type Sequence<T: Owned + Copy> { pub readonly replica: ReplicaId, sta
   claim every method { @replica == old @replica }
 
 // This is a type of its own so that a helper can be given it partway through a change.
-type State<T: Owned + Copy> { tree: Tree, history: History<T>, waiting: Waiting<T> }
+type State<T: Owned + Copy> {
+  tree: Tree,
+  history: History<T>,
+  waiting: Waiting<T>,
+  repeats: Repeats,
+}
 
 fn State.new() -> State<T> {
   claim result.is_valid() and result.is_settled() and result.contents().is_empty()
@@ -63,7 +69,7 @@ fn State.new() -> State<T> {
 
   waiting = Waiting<T>.new()
   proof waiting.count_tells()
-  State { tree: Tree.new(), history: History.new(), waiting }
+  State { tree: Tree.new(), history: History.new(), waiting, repeats: Repeats.new() }
 }
 
 // The plain list that a replica stands for, which `list` returns.

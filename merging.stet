@@ -143,10 +143,17 @@ fn State.apply_ready(edit self, run: Run, values: [T]) {
   match run.action {
     :insert(anchor) => @tree.insert_under(anchor, run.replica, run.size)
     :append => @tree.insert_under(@tree.anchor_after_latest(run.replica), run.replica, run.size)
-    :delete_forward(target) => @tree.hide(target, run.size)
-    :delete_backward(target) => @tree.hide(target.plus(1 - run.size), run.size)
+    :delete_forward(target) => @hide_targets(run, target)
+    :delete_backward(target) => @hide_targets(run, target.plus(1 - run.size))
   }
 
   @history.record(run, values)
   proof run_keeps_step(old self, self, run, values)
+}
+
+// Hides what the next run deletes, and notes which of its edits are repeats.
+fn State.hide_targets(edit self, run: Run, lowest: ElementId) {
+  proved require @tree.is_valid()
+
+  for piece in @tree.hide(lowest, run.size) { @repeats.note(run, @history.edit_count, piece) }
 }

@@ -396,19 +396,23 @@ internal fn Tree.hide_at(edit self, position: Int, limit: Size) -> Piece {
   piece
 }
 
-// Hides `count` elements with consecutive ids, wherever they are. Some may be hidden already.
-internal fn Tree.hide(edit self, first: ElementId, count: Size) {
+// Hides `count` elements with consecutive ids, wherever they are. Returns those that were hidden
+// already.
+internal fn Tree.hide(edit self, first: ElementId, count: Size) -> List<Piece> {
   proved require @is_valid()
   claim @is_valid() and @has_hidden(old self, first, count)
 
-  var done = 0
+  var done = 0, hidden = List<Piece>()
   while done < count {
     spec was = self
     spot = @order.spot_of(first.plus(done))
     piece = @order.hide(spot, count - done)
     proof hiding_keeps_validity(was, self, was.order.index(spot), piece)
+    if not piece.is_visible { hidden.push(piece) }
     done += piece.size
   }
+
+  hidden
 }
 
 // For the neighbor on one side of a spot, this says whether the spot has children on that side.

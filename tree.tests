@@ -79,6 +79,7 @@ test "hiding by id finds elements that others have come between" {
   _ = tree.insert_at(0, 1, 4)
   _ = tree.insert_at(2, 2, 1)
   _ = tree.hide_at(1, 1)
-  tree.hide(ElementId { replica: 1, number: 0 }, 3)
+  hidden = tree.hide(ElementId { replica: 1, number: 0 }, 3)
+  expect hidden.map(piece => (piece.first.number, piece.size)) == [(1, 1)]
   expect tree.visible_ids().map(id => (id.replica, id.number)) == [(2, 0), (1, 3)]
 }

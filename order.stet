@@ -209,6 +209,20 @@ internal fn Order.position_of(self, spot: Spot) -> Size {
   position
 }
 
+// Lists the slots that lead from the root down to a spot, and then its offset. Routes sort as their
+// spots do, even hidden ones that share a position.
+internal fn Order.route_to(self, spot: Spot) -> List<Size> {
+  proved require @is_valid() and @holds(spot)
+
+  var route: List<Size> = [spot.piece, spot.offset], node = spot.leaf
+  while @nodes[node].parent is some(link) {
+    route.insert(0, link.slot)
+    node = link.branch
+  }
+
+  route
+}
+
 // Returns the next spot, whether or not it's visible. There's none after the last boundary.
 internal fn Order.after(self, spot: Spot) -> Spot {
   proved require @is_valid() and @holds(spot)

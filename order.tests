@@ -39,6 +39,7 @@ test "the index agrees with a plain list" (seed: u32, steps: u8) {
   var spot = start, position = 0
   for element in model {
     expect order.before(order.after(spot)) == spot
+    expect order.route_to(spot) < order.route_to(order.after(spot))
     spot = order.after(spot)
     expect order.element(spot) == element and order.spot_of(element.id) == spot
     expect order.position_of(spot) == position

@@ -9,12 +9,27 @@ pub type StepKind = steps.StepKind
 // the lowest identity that deleted them in the second version, or none if that doesn't have them.
 pub type Step<T: Owned + Copy> = steps.Step<T>
 
+// Looking up one edit's element costs about as much as passing over this many in order. So the
+// lookups only pay for up to one in so many of the history's edits.
+const recent_share = 64
+
 // Returns the steps that turn the view of one version into the view of another, from left to right.
 // A version is refused as `view` would refuse it, the first before the second.
+//
+// From a version that this replica was at lately to its present one, the time that it takes grows
+// with the edits in between, and only logarithmically with the history. Otherwise it's about that
+// of viewing both.
 pub fn Sequence.changes(self, first: Version, second: Version) -> List<Step<T>> fails ViewError {
+  history = @state.history
+  if history.count_at(first) is some(count)
+      and history.edit_count - count <= history.edit_count / recent_share
+      and second == @version() {
+    return @state.changes_after(count)
+  }
+
   before = @visibility_at(first)
   after = @visibility_at(second)
-  @state.compare(Comparison { before, after, deleters: @state.history.deleters_at(second) })
+  @state.compare(Comparison { before, after, deleters: history.deleters_at(second) })
 }
 
 // What two versions show, and who deleted what in the second.

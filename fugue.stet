@@ -2,7 +2,16 @@
 
 pub module
 
-part changes, cursors, encoding, laws, merging, views, proofs/laws, proofs/merging, proofs/state
+part changes
+part cursors
+part encoding
+part laws
+part merging
+part recent
+part views
+part proofs/laws
+part proofs/merging
+part proofs/state
 
 import bytes { Anywhere, Bytes }
 import cursor
@@ -18,7 +27,7 @@ import ./core/run_format { read_runs, write_runs }
 import ./core/runs { Action, Run }
 import ./core/steps { Fate, StepWriter }
 import ./core/version as versions
-import ./history { Deleters, History, Visibility }
+import ./history { Deleters, Event, History, Visibility }
 import ./order { Spot }
 import ./tree { Tree }
 import ./waiting { Waiting }

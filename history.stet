@@ -188,6 +188,44 @@ internal fn History.version_after(self, count: Size) -> Version {
   version
 }
 
+// Returns how many edits had taken effect when this history was at a version, if it ever was.
+internal fn History.count_at(self, version: Version) -> Size? {
+  var count = 0
+  for replica, made in version.counts {
+    if made > @count_by(replica) { return none }
+    count += made
+  }
+
+  if @version_after(count) == version { count } else { none }
+}
+
+// One edit, by the element that it inserts or deletes.
+internal data Event { author: ReplicaId, is_insertion: Bool, id: ElementId }
+
+// Lists the log's edits, apart from the first `count`.
+internal fn History.events_after(self, count: Size) -> List<Event> {
+  var events = List<Event>()
+  first = @log.partition_point(entry => entry.edits_before + entry.run.size <= count)
+  for entry in @log[first..] {
+    for offset in max(0, count - entry.edits_before)..entry.run.size {
+      events.push(entry.event(offset))
+    }
+  }
+
+  events
+}
+
+fn Entry.event(self, offset: Size) -> Event {
+  author = @run.replica
+  id = match @run.action {
+    :insert(_) | :append => ElementId { replica: author, number: @elements_before + offset }
+    :delete_forward(target) => target.plus(offset)
+    :delete_backward(target) => target.plus(-offset)
+  }
+
+  Event { author, is_insertion: @run.inserted_count() > 0, id }
+}
+
 // For each replica, which of the elements that it had inserted by some version were visible then.
 internal type Visibility = Map<ReplicaId, List<Bool>>
 

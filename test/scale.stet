@@ -1,7 +1,7 @@
 // Runs long histories of the shapes that could make a step take linear time, checks the results,
 // and prints the times. A step that had become linear would take many minutes here.
 
-import fugue { Sequence, Update }
+import fugue { Sequence, Step, Update, Version }
 import random
 
 const million = 1_000_000
@@ -12,13 +12,14 @@ data Failed { job: Text, why: Text }
 fn timed(
   job: Str,
   is_right: fn() -> Bool fails fugue.UnknownOwnEdits | fugue.ViewError | fugue.DecodeError,
+  limit: Duration = time_limit,
 ) {
   started = Clock.monotonic()
   if not is_right() { fail Failed { job, why: "the result is wrong" } }
 
   elapsed = Clock.monotonic() - started
   Console.print("{"{elapsed.ms()}".pad_start(6)} ms  {job}")
-  if elapsed > time_limit { fail Failed { job, why: "it took {elapsed}" } }
+  if elapsed > limit { fail Failed { job, why: "it took {elapsed}" } }
 }
 
 fn counts_up(values: [Int], size: Size) -> Bool { values == List.filled_by(size, index => index) }
@@ -145,6 +146,81 @@ fn paste_and_cut() {
   })
 }
 
+// Merges an update, and returns the changes that it made.
+fn take_in(edit sequence: Sequence<Int>, update: Update<Int>) -> List<Step<Int>> {
+  before = sequence.version()
+  sequence.apply(update)
+  sequence.changes(before, sequence.version())
+}
+
+fn remote_keystrokes() {
+  var rng = random.new(3), ann = Sequence<Int>.new(1)
+  for value in 0..million { ann.insert(rng.below(value + 1), value) }
+  shared = ann.version()
+
+  var bo = Sequence.restore(2, [ann.full_update()]), sent = List<(Update<Int>, Step<Int>)>()
+  for value in million..million + 100_000 {
+    before = bo.version()
+    position = rng.below(bo.size())
+    step = if value % 3 == 0 {
+      removed = bo.slice(position, position + 1)
+      bo.delete(position)
+      Step { kind: :remove, position, values: removed, by: 2 }
+    } else {
+      bo.insert(position, value)
+      Step { kind: :insert, position, values: [value], by: 2 }
+    }
+
+    sent.push((bo.update_since(before), step))
+  }
+
+  timed("merge 100,000 keystrokes into 1,000,000 elements, and get each one's changes", () => {
+    for (update, step) in sent {
+      if take_in(edit ann, update) != [step] { return false }
+    }
+
+    true
+  }, limit: 5s)
+
+  timed("view the versions before and after those", () => {
+    ann.view(shared).size == million and ann.view(ann.version()).size == bo.size()
+  })
+
+  timed("get the changes from the later to the earlier", () => {
+    growth(ann.changes(ann.version(), shared)) == million - bo.size()
+  })
+
+  timed("say who wrote what", () => growth(ann.changes(Version {}, ann.version())) == bo.size())
+}
+
+fn growth(steps: [Step<Int>]) -> Int {
+  steps.sum(step => if step.kind is :insert { step.values.size } else { -step.values.size })
+}
+
+// Each update has to be put in order across 3,000,000 deleted elements, and deletes one of them
+// again.
+fn edits_around_a_cut() {
+  var ann = Sequence<Int>.new(1)
+  ann.insert_all(0, List.filled_by(3 * million + 200_000, value => value))
+  var bo = Sequence.restore(2, [ann.full_update()])
+  ann.delete(100_000, 3 * million)
+
+  timed("get the changes of 100,000 updates that span a long cut", () => {
+    for done in 0..100_000 {
+      (before, left) = (bo.version(), 99_999 - done)
+      bo.delete(left + 1 + 3 * million - done)
+      bo.delete(left, 2)
+      values = [left, 3 * million + 100_000 + done]
+      if take_in(edit ann, bo.update_since(before))
+          != [Step { kind: :remove, position: left, values, by: 2 }] {
+        return false
+      }
+    }
+
+    ann.size() == 0
+  })
+}
+
 fn main() {
   typing()
   random_edits()
@@ -152,4 +228,6 @@ fn main() {
   wide_tree()
   deep_tree()
   paste_and_cut()
+  remote_keystrokes()
+  edits_around_a_cut()
 }

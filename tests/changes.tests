@@ -165,3 +165,23 @@ test "any two versions have the model's steps, on every replica that can view th
     }
   }
 }
+
+// In a long history each update is a small share, and `changes` then goes by just its edits.
+test "an update makes the same changes in a long history, whatever order it comes in" (seed: u32) {
+  var world = World.new(seed), short = Sequence<Int>.new(50), long = Sequence<Int>.new(51)
+  for _ in 0..80 { _ = world.step() }
+  long.insert_all(0, List.filled(20_000, 0))
+  long.delete(0, 20_000)
+
+  var updates = (world.messages + world.messages).map(message => message.update)
+  world.rng.shuffle(edit updates)
+  for update in updates {
+    (shown, short_was, long_was) = (long.list(), short.version(), long.version())
+    short.apply(fugue.decode_update<Int>(update))
+    long.apply(fugue.decode_update<Int>(update))
+
+    steps = long.changes(long_was, long.version())
+    check_steps(steps, shown, long.list())
+    expect steps == short.changes(short_was, short.version())
+  }
+}

@@ -42,6 +42,7 @@ demo/main.stet does the same with text, and sends everything as bytes.
 | Save and load | `full_update()`, `Sequence.restore(identity, updates)` |
 | Keep a place | `cursor_at(position)` sticks to the next element, and `trailing_cursor_at(position)` to the previous one. `position_of(cursor)` and `element_of(cursor)` work on any replica that has the element |
 | See the past | `view(version)`. For a history slider, `version_after(n)`, with n from 0 to `edit_count()` |
+| Say what changed, and who changed it | `changes(first, second)`, for any two versions that `view` accepts |
 | Make bytes | `encode_update`, `encode_version`, `encode_cursor`, and a `decode_` for each. If the elements aren't `Bytes`, or you want a format such as UTF-8, use `encode_update_with` and `decode_update_with` |
 
 As with a List, `get` returns none for a position that's out of range, and the other calls panic.
@@ -69,11 +70,61 @@ or fill your memory, so only take updates from replicas that you trust. Nor does
 sequence it's from, so keep different documents' updates apart: one from another document is merged
 like any other. A wrong element type may go unnoticed too, as when Chars are read as Ints.
 
+## Keeping an editor's buffer in step
+`changes` lists the steps from one version to another. Ask for those that an update made right after
+you apply it, before any other edit or update, since that's when it's fast.
+
+```stet
+import local/fugue { Sequence, Update }
+
+fn take_in(edit text: Sequence<Char>, edit buffer: List<Char>, update: Update<Char>) {
+  before = text.version()
+  text.apply(update)
+  for step in text.changes(before, text.version()) {
+    match step.kind {
+      :remove => buffer.remove_range(step.position, step.position + step.values.size)
+      :insert => buffer.replace_range(step.position, step.position, step.values)
+    }
+
+    if step.by is some(who) { Console.print("{who}: {step.kind} {joined(step.values)}") }
+  }
+}
+
+fn joined(letters: [Char]) -> Text { letters.map(letter => "{letter}").join("") }
+
+fn main() {
+  // Ann's own edits go to both her buffer and her replica.
+  var ann = Sequence<Char>.new(1), buffer = "the cat sat".char_list()
+  ann.insert_all(0, buffer)
+
+  var bo = Sequence.restore(2, [ann.full_update()])
+  bo.delete(4, 3)
+  bo.insert_all(4, "dog".char_list())
+
+  take_in(edit ann, edit buffer, bo.update_since(ann.version()))  // 2: remove cat, 2: insert dog
+  Console.print(joined(buffer))  // the dog sat
+}
+```
+- The second version may be later, earlier or concurrent. The changes from `Version {}` say who wrote
+  what. A version is refused as `view` would refuse it, and the first one's reason wins.
+- A step's `position` counts in the list as the steps before it have left it.
+- Only the net change counts, and elements are told apart by which they are, never by value. An edit
+  that waits is no change until it takes effect.
+- An insertion is `by` the replica that first inserted the elements. A removal is by the lowest
+  identity that deleted them in the second version, or by none if that version doesn't have them.
+- Steps go from left to right. Between two elements that both versions show, and at either end, the
+  removals come before the insertions, and a new step begins only where the kind or `by` changes.
+
 ## Speed and memory
 An edit, a lookup by position and a cursor each take logarithmic time, and so does merging an edit.
 `version` and `update_since` also take a step for each identity that has ever edited. `view` goes
-through the whole history. Deleted elements are kept, so memory grows with history: an element takes
-its own size and about 5 bytes, and each separate run of edits about 150 more.
+through the whole history. From a version that a replica was at to its present one, `changes` takes
+logarithmic time for each edit in between, and a step for each identity. Any other pair costs about
+as much as viewing both, and that includes an earlier update's pair once the replica has moved on.
+
+Deleted elements are kept, so memory grows with history: an element takes its own size and about 5
+bytes, and each separate run of edits about 150 more. Once two replicas have deleted the same
+element, each edit takes up to 1 byte more.
 
 test/scale.stet measured these on one core:
 
@@ -84,6 +135,7 @@ test/scale.stet measured these on one core:
 | Encode, decode and merge those | 0.5 s |
 | Merge 1,000,000 updates that arrive last first | 0.3 s |
 | Merge 100,000 replicas that all inserted at one spot | 0.1 s |
+| Merge 100,000 keystrokes into 1,000,000 elements, and get each one's changes | 0.3 s |
 
 tree.stet explains how Fugue's tree is kept in a B-tree (order.stet) without storing its
 edges. core/runs.stet has the run storage, and encoding.stet the format.
@@ -133,7 +185,7 @@ Where the proofs stop:
 tests/ runs random histories, with long pastes and cuts, with lost, late and repeated updates and
 with restarts, beside a plain Fugue that keeps one record for each edit. The index and the tree are
 compared with plain versions of their own, and merging is also tried with forged edits.
-test/scale.stet checks edits of millions of elements, and test/importer.sh runs the first example.
+test/scale.stet checks edits of millions of elements, and test/importer.sh runs the examples above.
 
 The rules on order and on waiting are in laws.stet, and the others are claims on the calls
 themselves. They rest on three layers: the B-tree acts as a plain list (order.stet), that list

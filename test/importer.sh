@@ -1,5 +1,5 @@
 #!/bin/sh
-# Builds the README's example as a program of its own, as a user would. It has to print what the
+# Builds the README's examples as programs of their own, as a user would. Each has to print what the
 # README says, and mustn't have to repeat this package's proofs.
 set -eu
 
@@ -12,13 +12,21 @@ stet new user tool empty
 cd user
 stet add "$package" local/fugue
 rm -f src/*.tests
-awk '/^```/ { inside = ($0 == "```stet"); next } inside' "$package/README.md" > src/main.stet
 
-stet prove > ../proved.txt 2>&1 || { cat ../proved.txt; exit 1; }
-if grep '^Proved' ../proved.txt; then
-  echo "the importer had to prove the package's claims"
-  exit 1
-fi
+# Takes an example's number, and what it should print.
+try_example() {
+  awk -v wanted="$1" '/^```/ { inside = ($0 == "```stet" && ++seen == wanted); next } inside' \
+    "$package/README.md" > src/main.stet
 
-stet run > ../printed.txt
-printf 'Allemande, Courante, Sarabande, Gigue\nPrelude, Gigue\n3\n' | diff - ../printed.txt
+  stet prove > ../proved.txt 2>&1 || { cat ../proved.txt; exit 1; }
+  if grep '^Proved' ../proved.txt; then
+    echo "the importer had to prove the package's claims"
+    exit 1
+  fi
+
+  stet run > ../printed.txt
+  printf "$2" | diff - ../printed.txt
+}
+
+try_example 1 'Allemande, Courante, Sarabande, Gigue\nPrelude, Gigue\n3\n'
+try_example 2 '2: remove cat\n2: insert dog\nthe dog sat\n'

@@ -1,6 +1,7 @@
 // Turns the elements that just one of two versions shows into steps from the first to the second.
 
 import ./ids { ReplicaId }
+import ./marks { Draft, Mark, Move, added, draft_of }
 
 pub type StepKind = remove | insert
 
@@ -24,10 +25,35 @@ pub type StepWriter<T: Owned + Copy> {
   gap_end: Size = 0,
 }
 
-pub fn StepWriter.new() -> StepWriter<T> { StepWriter {} }
+pub spec fn as_moves<T: Owned + Copy>(steps: [Step<T>]) -> List<Move<T>> {
+  steps.map(step => as_move(step))
+}
+
+pub spec fn as_move<T: Owned + Copy>(step: Step<T>) -> Move<T> {
+  fate = Fate { kind: step.kind, by: step.by }
+  Move { fate, position: step.position, marks: step.values.map(value => Mark { value, fate }) }
+}
+
+pub spec fn StepWriter.draft(self) -> Draft<T> {
+  opaque
+  Draft {
+    moves: as_moves(@steps),
+    insertions: as_moves(@insertions),
+    gap_start: @gap_start,
+    gap_end: @gap_end,
+  }
+}
+
+pub fn StepWriter.new() -> StepWriter<T> {
+  claim identical(result.draft(), draft_of<T>([]))
+
+  StepWriter {}
+}
 
 // Adds the next element. The second version shows `position` elements before it.
 pub fn StepWriter.add(edit self, fate: Fate, position: Size, take value: T) {
+  claim identical(@draft(), (old self).draft().reaching(position).adding(fate, old value))
+
   if position > @gap_end {
     @steps.append(replace(edit @insertions, []))
     (@gap_start, @gap_end) = (position, position)
@@ -43,12 +69,16 @@ pub fn StepWriter.add(edit self, fate: Fate, position: Size, take value: T) {
 }
 
 pub fn StepWriter.finish(take self) -> List<Step<T>> {
+  claim identical(as_moves(result), (old self).draft().moves + (old self).draft().insertions)
+
   StepWriter { steps, insertions, .. } = take self
   steps + insertions
 }
 
 // Lets the last step take in one more element if it can, and otherwise begins a new one.
 fn add_to<T: Owned + Copy>(edit steps: List<Step<T>>, fate: Fate, position: Size, take value: T) {
+  claim identical(as_moves(steps), added(as_moves(old steps), fate, position, old value))
+
   if edit steps.last() is some(last)
       and last.kind == fate.kind
       and last.by == fate.by

@@ -9,6 +9,7 @@ part laws
 part merging
 part recent
 part views
+part proofs/changes
 part proofs/laws
 part proofs/merging
 part proofs/state
@@ -21,11 +22,14 @@ import ./core/edits { Edit, anchor_of, need_of }
 import ./core/envelope
 import ./core/ids { Anchor, ElementId }
 import ./core/items { chain_is_shown, id_of, id_range, shown_ids_follow, spliced, visible_count }
+import ./core/marks {
+  Mark, carried_out, draft_of, firsts, moves_lead_to_the_second, moves_of, seconds,
+}
 import ./core/pieces { Piece }
 import ./core/repeats { Repeats }
 import ./core/run_format { read_runs, write_runs }
 import ./core/runs { Action, Run }
-import ./core/steps { Fate, StepWriter }
+import ./core/steps { Fate, StepWriter, as_moves }
 import ./core/version as versions
 import ./history { Deleters, Event, History, Visibility }
 import ./order { Spot }

@@ -1,7 +1,7 @@
 // Every edit that a replica has applied, in the order that it applied them, and the inserted
 // values.
 
-part proofs/history, proofs/history_updates, proofs/history_versions
+part proofs/history, proofs/history_deleters, proofs/history_updates, proofs/history_versions
 
 import ./core/batch { Batch }
 import ./core/edits {
@@ -98,6 +98,17 @@ internal spec fn History.is_possible(self, version: Version) -> Bool {
 internal spec fn History.shows_at(self, version: Version, id: ElementId) -> Bool {
   opaque
   is_inserted_within(@log, version, id) and not is_deleted_within(@log, version, id)
+}
+
+// Returns the lowest identity that deletes an element in a version.
+internal spec fn History.deleter_at(self, version: Version, id: ElementId) -> ReplicaId? {
+  opaque
+
+  claim is_lowest_deleter(result, @log, version, id)
+
+  authors = @log.map(entry => entry.run.replica)
+  prove every replica: ReplicaId { authors.has(replica) or actions_in(@log, replica).size == 0 }
+  authors.filter(replica => actions_within(@log, version, replica).has(:delete_forward(id))).min()
 }
 
 internal spec fn History.has_need_of(self, action: Action) -> Bool {
@@ -285,23 +296,48 @@ internal type Deleters = Map<ReplicaId, List<ReplicaId?>>
 
 // Finds who deleted each element, going by just the edits in a version.
 internal fn History.deleters_at(self, version: Version) -> Deleters {
+  proved require @is_valid()
+  claim every id: ElementId {
+    @deleter_at(version, id) == (result.get(id.replica)?.get(id.number) else none)
+  }
+
   var deleters = Deleters()
-  for entry in @log {
+  for at, entry in @log {
+    invariant are_deleters_of(deleters, @log[..at], version)
+
+    spec was = deleters
     count = version.count_by(entry.run.replica)
     if count > entry.run.first {
-      note_deleter(edit deleters, entry.run.slice(0, min(entry.run.size, count - entry.run.first)))
+      run = entry.run.slice(0, min(entry.run.size, count - entry.run.first))
+      prove is_cut_of(run, entry, version)
+      note_deleter(edit deleters, run)
     }
+
+    proof deleters_follow(was, deleters, @log, version, at)
   }
 
   deleters
 }
 
 fn note_deleter(edit deleters: Deleters, run: Run) {
+  claim has_deleter(deleters, old deleters, run.replica, run.actions())
+
+  proof run.names_its_targets()
   lowest = run.lowest_target() else return
   end = lowest.number + run.size
   edit known = deleters.get_or_insert(lowest.replica, [])
-  if known.size < end { known.grow_to(end, none) }
+  known.grow_to(end, none)
+  spec was = known
   for number in lowest.number..end {
+    invariant known.size == was.size and every at, by in was {
+      known[at]
+        == if lowest.number <= at < number {
+          some(min(by else run.replica, run.replica))
+        } else {
+          by
+        }
+    }
+
     known[number] = min(known[number] else run.replica, run.replica)
   }
 }

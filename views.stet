@@ -24,11 +24,14 @@ spec fn State.values_at(self, version: Version, ids: [ElementId]) -> List<T> {
   @history.values_of(ids.filter(id => @history.shows_at(version, id)))
 }
 
+// Whether all of a version's edits have taken effect here.
+spec fn State.has_version(self, version: Version) -> Bool {
+  every replica: ReplicaId { version.count_by(replica) <= @history.count_by(replica) }
+}
+
 // Returns what any replica at `version` showed. The time that it takes grows with the history.
 pub fn Sequence.view(self, version: Version) -> List<T> fails ViewError {
-  spec is_here = every replica: ReplicaId {
-    version.count_by(replica) <= @state.history.count_by(replica)
-  }
+  spec is_here = @state.has_version(version)
 
   claim (fails :missing_edits) == not is_here
   claim succeeds == (is_here and @state.history.is_possible(version))

@@ -24,6 +24,6 @@ pub fn Repeats.note(edit self, run: Run, edits_before: Size, piece: Piece) {
 
   start = edits_before + offset
   end = start + piece.size
-  if @flags.size < end { @flags.grow_to(end, false) }
+  @flags.grow_to(end, false)
   @flags[start..end].fill(true)
 }

@@ -1,9 +1,14 @@
 // Every edit that a replica has applied, in the order that it applied them, and the inserted
 // values.
 
-part proofs/history, proofs/history_deleters, proofs/history_updates, proofs/history_versions
+part proofs/history, proofs/history_deeds
+part proofs/history_deleters, proofs/history_updates, proofs/history_versions
 
 import ./core/batch { Batch }
+import ./core/deeds {
+  Deed, actions_add_up, actions_are_listed, actions_by, are_in_order, deeds_of, front_is_closed,
+  is_deleted_in, is_inserted_in, is_lowest_in, is_shown_in, run_has_actions,
+}
 import ./core/edits {
   Edit, anchor_of, edit_of, inserted_by, insertions, insertions_add_up, is_insertion,
   later_edits_are_ignored, need_of,
@@ -43,6 +48,16 @@ type Author<T: Owned + Copy> {
 // Lists what each of a replica's edits does.
 internal spec fn History.actions(self, replica: ReplicaId) -> List<Action> {
   actions_in(@log, replica)
+}
+
+// Lists everyone's edits, in the order that they took effect.
+internal spec fn History.deeds(self) -> List<Deed> { deeds_in(@log) }
+
+// Whether a version has just the first `count` of those.
+internal spec fn History.was_at(self, version: Version, count: Int) -> Bool {
+  0 <= count <= @deeds().size and every replica: ReplicaId {
+    version.count_by(replica) == actions_by(@deeds()[..count], replica).size
+  }
 }
 
 // Lists the values that a replica has inserted.
@@ -133,7 +148,7 @@ internal spec fn History.has_recorded(self, was: History<T>, run: Run, values: [
 }
 
 internal fn History.new() -> History<T> {
-  claim result.is_valid()
+  claim result.is_valid() and result.deeds().is_empty()
   claim every replica: ReplicaId {
     result.actions(replica).is_empty() and result.inserted(replica).is_empty()
   }
@@ -158,6 +173,7 @@ internal fn History.values(self, first: ElementId, count: Size) -> [T] {
 internal fn History.record(edit self, run: Run, values: [T]) {
   proved require @is_valid() and @is_ready(run)
   claim @is_valid() and @has_recorded(old self, run, values) and values.size == run.inserted_count()
+  claim @deeds() == (old self).deeds() + deeds_of(run)
 
   edit author = @authors.get_or_insert(run.replica, Author {})
   if run.first != author.edit_count or run.inserted_count() != values.size {
@@ -174,6 +190,7 @@ internal fn History.record(edit self, run: Run, values: [T]) {
   author.edit_count = run.end()
   author.values.extend(values)
   @edit_count += run.size
+  proof run_is_counted(@log, old @log, run, (old self).inserted(run.replica).size, old @edit_count)
   proof recording_keeps_validity(old self, self, run, values)
 }
 
@@ -187,24 +204,45 @@ internal fn History.version(self) -> Version {
 
 // Returns the version that the log's first `count` edits make up.
 internal fn History.version_after(self, count: Size) -> Version {
+  proved require @is_valid() and count <= @edit_count
+  claim @was_at(result, count)
+
+  proof @deeds_agree()
+  spec front = @deeds()[..count]
   var version = Version {}
   for replica, author in @authors {
+    invariant every other: ReplicaId {
+      version.count_by(other)
+        == if @authors.has(other) and not _rest.has(other) {
+          actions_by(front, other).size
+        } else {
+          0
+        }
+    }
+
     begun = author.entries.partition_point(index => @log[index].edits_before < count)
+    prove @has_author_right(replica)
+    proof @share_is_found(replica, count, begun)
     if begun == 0 { continue }
 
     last = @log[author.entries[begun - 1]]
     version.counts[replica] = last.run.first + min(last.run.size, count - last.edits_before)
   }
 
+  proof front_is_closed(@deeds(), count)
+  proof @counts_agree()
   version
 }
 
 // Returns how many edits had taken effect when this history was at a version, if it ever was.
 internal fn History.count_at(self, version: Version) -> Size? {
+  proved require @is_valid()
+  claim if result is some(count) { @was_at(version, count) }
+
   var count = 0
-  for replica, made in version.counts {
-    if made > @count_by(replica) { return none }
+  for _, made in version.counts {
     count += made
+    if count > @edit_count { return none }
   }
 
   if @version_after(count) == version { count } else { none }

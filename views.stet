@@ -111,6 +111,7 @@ pub fn Sequence.edit_count(self) -> Size { @state.history.edit_count }
 // `view`, that gives a slider over the whole history.
 pub fn Sequence.version_after(self, count: Int) -> Version {
   require 0 <= count <= @edit_count()
+  claim @state.history.was_at(result, count)
 
   @state.history.version_after(count)
 }

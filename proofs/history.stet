@@ -48,7 +48,9 @@ spec fn History.has_author_right(self, replica: ReplicaId) -> Bool {
 
 internal spec fn History.is_valid(self) -> Bool {
   opaque
-  is_in_order(@log) and every replica: ReplicaId { @has_author_right(replica) }
+  is_in_order(@log)
+    and is_counted(@log, @edit_count)
+    and every replica: ReplicaId { @has_author_right(replica) }
 }
 
 internal proof fn History.counts_agree(self) {
@@ -114,6 +116,7 @@ proof fn recording_keeps_validity<T: Owned + Copy>(
 ) {
   require was.is_valid() and was.is_ready(run) and values.size == run.inserted_count()
   require is_logged(now.log, was.log, run, was.inserted(run.replica).size)
+  require is_counted(now.log, now.edit_count)
   require every replica: ReplicaId {
     if replica == run.replica {
       now.count_by(replica) == run.end()

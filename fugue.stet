@@ -18,6 +18,10 @@ import bytes { Anywhere, Bytes }
 import cursor
 import leb128
 import ./core/batch { Batch }
+import ./core/deeds {
+  Deed, actions_add_up, actions_by, deeds_of, front_is_closed, is_deleted_in, is_inserted_in,
+  is_lowest_in, is_shown_in,
+}
 import ./core/edits { Edit, anchor_of, need_of }
 import ./core/envelope
 import ./core/ids { Anchor, ElementId }

@@ -153,7 +153,19 @@ fn State.apply_ready(edit self, run: Run, values: [T]) {
 
 // Hides what the next run deletes, and notes which of its edits are repeats.
 fn State.hide_targets(edit self, run: Run, lowest: ElementId) {
-  proved require @tree.is_valid()
+  proved require @tree.is_valid() and run.lowest_target() == lowest
+  claim @tree.is_valid() and @tree.has_hidden(old @tree, lowest, run.size)
+  claim @has_noted(old self, run)
 
-  for piece in @tree.hide(lowest, run.size) { @repeats.note(run, @history.edit_count, piece) }
+  hidden = @tree.hide(lowest, run.size)
+  for done, piece in hidden {
+    invariant every index: Size {
+      @repeats.has(index)
+        == ((old @repeats).has(index)
+          or (run.actions().get(index - @history.edit_count) is some(:delete_forward(id))
+            and any at in 0..done { hidden[at].has(id) }))
+    }
+
+    @repeats.note(run, @history.edit_count, piece)
+  }
 }

@@ -149,6 +149,13 @@ internal spec fn Tree.has_hidden(self, was: Tree, first: ElementId, count: Int) 
   }
 }
 
+// Whether some pieces have just the hidden ones of `count` elements with consecutive ids.
+internal spec fn Tree.are_hidden(self, pieces: [Piece], first: ElementId, count: Int) -> Bool {
+  every id: ElementId {
+    (any piece in pieces { piece.has(id) }) == (is_among(id, first, count) and not @shows(id))
+  }
+}
+
 // Tests pass a small fanout, to get a tall index.
 internal fn Tree.new(fanout: Fanout = default_fanout) -> Tree {
   claim result.is_valid() and result.order.items == [edge(), edge()]
@@ -383,14 +390,20 @@ internal fn Tree.hide_at(edit self, position: Int, limit: Size) -> Piece {
     and 0 < result.size <= limit
     and @has_hidden(old self, result.first, result.size)
   claim result.first.number + result.size <= @order.element_count(result.first.replica)
+  claim every id: ElementId {
+    if result.has(id) { (old self).shows(id) }
+  }
+
   claim 0 <= position and position + result.size <= (old self).shown().size
   claim @shown() == spliced((old self).shown(), position, position + result.size, [])
 
   proof @ids_are_distinct()
   spot = @order.spot_at(position)
+  spec was = self
   spec at = @order.index(spot)
   piece = @order.hide(spot, limit)
   proof hiding_keeps_validity(old self, self, at, piece)
+  proof was.piece_is_seen(at, piece)
   proof hiding_is_seen(old @order.items, at, piece)
   prove (old @order.items)[at + piece.size - 1] == piece.items()[piece.size - 1]
   piece
@@ -401,13 +414,18 @@ internal fn Tree.hide_at(edit self, position: Int, limit: Size) -> Piece {
 internal fn Tree.hide(edit self, first: ElementId, count: Size) -> List<Piece> {
   proved require @is_valid()
   claim @is_valid() and @has_hidden(old self, first, count)
+  claim (old self).are_hidden(result, first, count)
 
   var done = 0, hidden = List<Piece>()
   while done < count {
+    invariant done <= count and @is_valid() and @has_hidden(old self, first, done)
+    invariant (old self).are_hidden(hidden, first, done)
+
     spec was = self
     spot = @order.spot_of(first.plus(done))
     piece = @order.hide(spot, count - done)
     proof hiding_keeps_validity(was, self, was.order.index(spot), piece)
+    proof was.piece_is_seen(was.order.index(spot), piece)
     if not piece.is_visible { hidden.push(piece) }
     done += piece.size
   }

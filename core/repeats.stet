@@ -2,13 +2,28 @@
 // the same time. Which edit is the repeat depends on the order that they took effect in, so this is
 // never saved or sent.
 
+import ./deeds { Deed, is_deleted_in }
 import ./pieces { Piece }
 import ./runs { Run }
 
 // There's a flag for each edit in the order that they took effect, but only up to the last repeat.
 pub type Repeats { flags: List<Bool> }
 
-pub fn Repeats.new() -> Repeats { Repeats { flags: [] } }
+// Whether just the repeats among some edits have been noted.
+pub spec fn Repeats.are_those_of(self, deeds: [Deed]) -> Bool {
+  opaque
+  every index: Size {
+    @has(index)
+      == (deeds.get(index)?.action is some(:delete_forward(id))
+        and is_deleted_in(deeds[..index], id))
+  }
+}
+
+pub fn Repeats.new() -> Repeats {
+  claim result.are_those_of([])
+
+  Repeats { flags: [] }
+}
 
 // Whether the edit that took effect after `index` others is a repeat.
 pub fn Repeats.has(self, index: Int) -> Bool { @flags.get(index) == true }
@@ -16,6 +31,16 @@ pub fn Repeats.has(self, index: Int) -> Bool { @flags.get(index) == true }
 // Notes the edits of a run that delete a piece again. The run took effect after `edits_before`
 // others.
 pub fn Repeats.note(edit self, run: Run, edits_before: Size, piece: Piece) {
+  require run.lowest_target() is some(lowest)
+    and piece.first.replica == lowest.replica
+    and lowest.number <= piece.first.number <= lowest.number + run.size - piece.size
+
+  claim every index: Size {
+    @has(index)
+      == ((old self).has(index)
+        or (run.actions().get(index - edits_before) is some(:delete_forward(id)) and piece.has(id)))
+  }
+
   offset = match run.action {
     :delete_forward(target) => piece.first.number - target.number
     :delete_backward(target) => target.number - (piece.first.number + piece.size - 1)

@@ -3,8 +3,10 @@
 part of fugue
 
 // Whether the tree has just the elements that the history inserted, where it inserted them, and
-// shows just those that it didn't delete.
-spec fn State.is_valid(self) -> Bool { are_in_step(@tree, @history) }
+// shows just those that it didn't delete, and whether the history's repeats have been noted.
+spec fn State.is_valid(self) -> Bool {
+  are_in_step(@tree, @history) and @repeats.are_those_of(@history.deeds())
+}
 
 spec fn are_in_step<T: Owned + Copy>(tree: Tree, history: History<T>) -> Bool {
   opaque
@@ -51,12 +53,49 @@ spec fn has_run(now: Tree, was: Tree, run: Run) -> Bool {
   }
 }
 
+// Whether the only new repeats are the edits of the next run that delete a hidden element.
+spec fn State.has_noted(self, was: State<T>, run: Run) -> Bool {
+  every index: Size {
+    @repeats.has(index)
+      == (was.repeats.has(index)
+        or (run.actions().get(index - was.history.edit_count) is some(:delete_forward(id))
+          and not was.tree.shows(id)))
+  }
+}
+
+proof fn repeats_follow<T: Owned + Copy>(was: State<T>, now: State<T>, run: Run) {
+  spec earlier = was.history.deeds()
+
+  require was.is_valid() and was.history.is_ready(run) and now.has_noted(was, run)
+
+  claim now.repeats.are_those_of(earlier + deeds_of(run))
+
+  spec deeds = earlier + deeds_of(run)
+  was.history.deeds_agree()
+  prove every index in 0..earlier.size { deeds[..index] == earlier[..index] }
+
+  // A run never deletes an element twice.
+  prove every index in earlier.size..deeds.size {
+    if deeds[index].action is :delete_forward(id) {
+      is_deleted_in(deeds[..index], id) == not was.tree.shows(id)
+    }
+  } by {
+    if deeds[index].action is :delete_forward(id) {
+      prove was.history.has_need_of(run.actions()[index - earlier.size])
+      prove deeds[..index] == earlier + deeds_of(run)[..index - earlier.size]
+      prove not is_deleted_in(deeds_of(run)[..index - earlier.size], id)
+    }
+  }
+}
+
 proof fn run_keeps_step<T: Owned + Copy>(was: State<T>, now: State<T>, run: Run, values: [T]) {
   require was.is_valid() and was.history.is_ready(run) and values.size == run.inserted_count()
   require now.tree.is_valid() and has_run(now.tree, was.tree, run)
   require now.history.is_valid() and now.history.has_recorded(was.history, run, values)
+  require now.history.deeds() == was.history.deeds() + deeds_of(run) and now.has_noted(was, run)
   claim now.is_valid() and now.history.extends(was.history)
 
+  repeats_follow(was, now, run)
   now.history.run_takes_effect(was.history, run, values)
   run.names_its_targets()
   prove every id: ElementId {

@@ -178,3 +178,17 @@ internal proof fn Tree.piece_has_ids(self, at: Int, piece: Piece) {
   claim 0 < at and at - 1 + piece.size <= @ids().size
   claim @ids()[at - 1..at - 1 + piece.size] == id_range(piece.first, piece.size)
 }
+
+proof fn Tree.piece_is_seen(self, at: Int, piece: Piece) {
+  require @is_valid() and piece.size > 0 and 0 <= at and at + piece.size <= @order.items.size
+  require piece.items() == @order.items[at..at + piece.size]
+  claim every id: ElementId {
+    if piece.has(id) { @shows(id) == piece.is_visible }
+  } by {
+    if piece.has(id) {
+      spec offset = id.number - piece.first.number
+      prove @order.items[at + offset] == piece.items()[offset]
+      @element_is_placed(at + offset, id)
+    }
+  }
+}

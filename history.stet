@@ -251,13 +251,47 @@ internal fn History.count_at(self, version: Version) -> Size? {
 // One edit, by the element that it inserts or deletes.
 internal data Event { author: ReplicaId, is_insertion: Bool, id: ElementId }
 
+// Whether an event stands for the edit at an index.
+internal spec fn Event.is_at(self, deeds: [Deed], at: Int) -> Bool {
+  opaque
+  deeds.get(at) is some(deed)
+    and deed.author == @author
+    and if @is_insertion {
+      is_insertion(deed.action)
+        and @id.replica == @author
+        and @id.number == insertions(actions_by(deeds[..at], @author)).size
+    } else {
+      deed.action == :delete_forward(@id)
+    }
+}
+
 // Lists the log's edits, apart from the first `count`.
 internal fn History.events_after(self, count: Size) -> List<Event> {
+  proved require @is_valid() and count <= @deeds().size
+  claim count + result.size == @deeds().size and @are_events_from(count, result)
+
   var events = List<Event>()
   first = @log.partition_point(entry => entry.edits_before + entry.run.size <= count)
-  for entry in @log[first..] {
+  proof if first > 0 { deeds_step(@log, first - 1) }
+  prove is_counted(@log, @edit_count) and @log[..@log.size] == @log
+  for at in first..@log.size {
+    invariant if at == first {
+      events.size == 0
+    } else {
+      count + events.size == deeds_in(@log[..at]).size
+    }
+
+    invariant @are_events_from(count, events)
+
+    entry = @log[at]
+    proof deeds_step(@log, at)
     for offset in max(0, count - entry.edits_before)..entry.run.size {
-      events.push(entry.event(offset))
+      invariant count + events.size == entry.edits_before + offset
+        and @are_events_from(count, events)
+
+      event = entry.event(offset)
+      proof event_is_placed(@log, at, offset, event)
+      events.push(event)
     }
   }
 
@@ -265,6 +299,8 @@ internal fn History.events_after(self, count: Size) -> List<Event> {
 }
 
 fn Entry.event(self, offset: Size) -> Event {
+  claim offset >= @run.size or @has_event(offset, result)
+
   author = @run.replica
   id = match @run.action {
     :insert(_) | :append => ElementId { replica: author, number: @elements_before + offset }

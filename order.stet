@@ -5,7 +5,7 @@
 // logarithmic time. Elements are only ever hidden, so nodes split and never merge. A branch also
 // knows the least depths under each child, which is how the ends of a Fugue subtree are found.
 
-part proofs/order, proofs/order_edits
+part proofs/order, proofs/order_edits, proofs/order_routes
 
 import ./core/ids { ElementId, ReplicaId, Side }
 import ./core/items { Item, are_deeper, chain, edge, spliced, visible_count }
@@ -213,13 +213,18 @@ internal fn Order.position_of(self, spot: Spot) -> Size {
 // spots do, even hidden ones that share a position.
 internal fn Order.route_to(self, spot: Spot) -> List<Size> {
   proved require @is_valid() and @holds(spot)
+  claim @is_route(result, @index(spot))
 
   var route: List<Size> = [spot.piece, spot.offset], node = spot.leaf
   while @nodes[node].parent is some(link) {
+    invariant node < @nodes.size and @leads(node, route, @index(spot))
+
+    proof @route_climbs(node, link, route, @index(spot))
     route.insert(0, link.slot)
     node = link.branch
   }
 
+  proof @root_is_placed()
   route
 }
 

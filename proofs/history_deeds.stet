@@ -214,3 +214,29 @@ internal proof fn History.front_is_shown(self, version: Version, count: Int) {
     is_deleted_within(@log, version, id) == is_deleted_in(front, id)
   }
 }
+
+spec fn History.are_events_from(self, start: Int, events: [Event]) -> Bool {
+  every offset, event in events { event.is_at(@deeds(), start + offset) }
+}
+
+spec fn Entry.has_event(self, offset: Int, event: Event) -> Bool {
+  event.author == @run.replica
+    and event.is_insertion == is_insertion(@run.action)
+    and if event.is_insertion {
+      event.id.replica == event.author and event.id.number == @elements_before + offset
+    } else {
+      @run.action_at(offset) == :delete_forward(event.id)
+    }
+}
+
+proof fn event_is_placed(log: [Entry], at: Int, offset: Int, event: Event) {
+  require is_in_order(log) and 0 <= at < log.size and 0 <= offset < log[at].run.size
+  require log[at].has_event(offset, event)
+  claim event.is_at(deeds_in(log), deeds_in(log[..at]).size + offset)
+
+  deed_is_placed(log, at, offset)
+  prove follows(log[at], log[..at])
+  if event.is_insertion {
+    prove insertions(log[at].run.actions()[..offset]).size == offset
+  }
+}

@@ -40,11 +40,25 @@ const recent_share = 64
 // with the edits in between, and only logarithmically with the history. Otherwise it's about that
 // of viewing both.
 pub fn Sequence.changes(self, first: Version, second: Version) -> List<Step<T>> fails ViewError {
+  spec marks = @state.marks(first, second, @state.tree.ids())
+
+  claim match @state.refusal(first) else @state.refusal(second) {
+    some(:missing_edits) => fails :missing_edits
+    some(:impossible_version) => fails :impossible_version
+    none => succeeds
+  }
+
+  claim if succeeds { identical(as_moves(result), moves_of(marks)) }
+
   history = @state.history
   if history.count_at(first) is some(count)
       and history.edit_count - count <= history.edit_count / recent_share
       and second == @version() {
-    return @state.changes_after(count)
+    proof history.deeds_agree()
+    proof @state.present_is_past(second)
+    proof history.front_is_shown(first, count)
+    proof history.front_is_shown(second, history.edit_count)
+    return @state.changes_after(count, proof_only(first), proof_only(second))
   }
 
   before = @visibility_at(first)

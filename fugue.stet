@@ -12,6 +12,7 @@ part views
 part proofs/changes
 part proofs/laws
 part proofs/merging
+part proofs/recent
 part proofs/state
 
 import bytes { Anywhere, Bytes }
@@ -19,8 +20,8 @@ import cursor
 import leb128
 import ./core/batch { Batch }
 import ./core/deeds {
-  Deed, actions_add_up, actions_by, deeds_of, front_is_closed, is_deleted_in, is_inserted_in,
-  is_lowest_in, is_shown_in,
+  Deed, actions_add_up, actions_by, are_in_order, deeds_of, front_is_closed, is_deleted_in,
+  is_inserted_in, is_lowest_in, is_shown_in,
 }
 import ./core/edits { Edit, anchor_of, need_of }
 import ./core/envelope

@@ -12,8 +12,13 @@ test "the changes since any earlier count of edits are the model's" (seed: u32) 
     earlier = peer.sequence.version_after(count)
 
     expect peer.sequence.state.history.count_at(earlier) == count
-    expect plain(peer.sequence.state.changes_after(count))
-      == peer.modeled_changes(earlier, peer.sequence.version())
+    expect plain(
+      peer.sequence.state.changes_after(
+        count,
+        proof_only(earlier),
+        proof_only(peer.sequence.version()),
+      )
+    ) == peer.modeled_changes(earlier, peer.sequence.version())
   }
 }
 

@@ -29,6 +29,12 @@ spec fn State.has_version(self, version: Version) -> Bool {
   every replica: ReplicaId { version.count_by(replica) <= @history.count_by(replica) }
 }
 
+// Says why a version can't be viewed, if it can't.
+spec fn State.refusal(self, version: Version) -> ViewError? {
+  if not @has_version(version) { return :missing_edits }
+  if @history.is_possible(version) { none } else { :impossible_version }
+}
+
 // Returns what any replica at `version` showed. The time that it takes grows with the history.
 pub fn Sequence.view(self, version: Version) -> List<T> fails ViewError {
   spec is_here = @state.has_version(version)

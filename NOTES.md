@@ -33,8 +33,8 @@ None.
   view would be, with the first version's reason if both are bad.
 - Only the net change counts, and elements are told apart by which they are, never by value. An edit
   that waits is no change yet.
-- An insertion is by the replica that first inserted the elements. A removal is by the lowest identity
-  that deleted them in the second version, or by nobody if that version doesn't have them.
+- An insertion is by the replica that first inserted the elements. A removal is by the lowest
+  identity that deleted them in the second version, or by nobody if that version doesn't have them.
 - Steps go from left to right. Between elements that both versions show, removals come before
   insertions, and a new step begins only where the kind or the "who" changes.
 - The changes that an update has just made cost time by its edits and the identities, and only

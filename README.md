@@ -105,8 +105,8 @@ fn main() {
   Console.print(joined(buffer))  // the dog sat
 }
 ```
-- The second version may be later, earlier or concurrent. The changes from `Version {}` say who wrote
-  what. A version is refused as `view` would refuse it, and the first one's reason wins.
+- The second version may be later, earlier or concurrent. The changes from `Version {}` say who
+  wrote what. A version is refused as `view` would refuse it, and the first one's reason wins.
 - A step's `position` counts in the list as the steps before it have left it.
 - Only the net change counts, and elements are told apart by which they are, never by value. An edit
   that waits is no change until it takes effect.
@@ -138,7 +138,8 @@ test/scale.stet measured these on one core:
 | Merge 100,000 keystrokes into 1,000,000 elements, and get each one's changes | 0.3 s |
 
 tree.stet explains how Fugue's tree is kept in a B-tree (order.stet) without storing its
-edges. core/runs.stet has the run storage, and encoding.stet the format.
+edges. core/runs.stet has the run storage, and encoding.stet the format. changes.stet compares any
+two versions, and recent.stet is its fast way.
 
 ## What's proved, and what's tested
 Proved, for any replica that these calls can make, of any size:
@@ -157,7 +158,14 @@ Proved, for any replica that these calls can make, of any size:
 - **A cursor stays with its element.** Its position is the number of shown elements before that one,
   even once it's deleted, and is none only if the element hasn't arrived.
 - **A view is what a replica at that version showed,** and isn't refused if that replica's edits
-  have all taken effect here.
+  have all taken effect here. `version_after(n)` names the first n edits that took effect.
+- **The changes lead from one view to the other.** Carried out in order on the first version's view,
+  the steps give exactly the second's. Each removal finds the values that it names, no step touches
+  an element that both versions show, and each is by whom the rules above say. That holds for the
+  fast way too. `changes` is refused just when a view of either version would be, and for that
+  reason.
+- **Replicas that can view both versions give the same steps,** whatever other edits each has, so
+  long as one replica could hold the edits of both.
 - **An update has just the edits that a version lacks,** each with its own value, and `full_update`
   has all that the replica holds.
 - **An update that `apply` refuses changes nothing.** It's only refused for an edit or an element
@@ -176,9 +184,12 @@ Where the proofs stop:
   only tested,** and so is the checksum.
 - It's only tested that a backwards run stays whole when you delete some of its own elements, and
   which of two runs comes first.
-- These are also only tested: `version_after`, the counts of edits (`edit_count`, `waiting_count`),
-  that an update has each edit only once, that `restore` accepts a good save under its old identity,
-  and that new elements go before the deleted ones at their position.
+- How changes are grouped into steps (from left to right, removals first, and no step split
+  needlessly) is only proved against a definition that mirrors the code, and is tested against a
+  plain model. That an update's changes are found the fast way is only tested.
+- These are also only tested: the counts of waiting edits and of an update's (`waiting_count`,
+  `Update.edit_count`), that an update has each edit only once, that `restore` accepts a good save
+  under its old identity, and that new elements go before the deleted ones at their position.
 - The code is generic, and is proved here with Int as the element type. The claims on single calls
   are also proved with Char, where the demo makes those calls.
 
@@ -187,7 +198,7 @@ with restarts, beside a plain Fugue that keeps one record for each edit. The ind
 compared with plain versions of their own, and merging is also tried with forged edits.
 test/scale.stet checks edits of millions of elements, and test/importer.sh runs the examples above.
 
-The rules on order and on waiting are in laws.stet, and the others are claims on the calls
-themselves. They rest on three layers: the B-tree acts as a plain list (order.stet), that list
-is in Fugue's order (tree.stet, with the order defined in core/paths.stet), and the tree has
-just what the history's edits say (proofs/state.stet). The lemmas are in proofs/.
+The rules that compare replicas, and the one on waiting, are in laws.stet, and the others are claims
+on the calls themselves. They rest on three layers: the B-tree acts as a plain list (order.stet),
+that list is in Fugue's order (tree.stet, with the order defined in core/paths.stet), and the tree
+has just what the history's edits say (proofs/state.stet). The lemmas are in proofs/.

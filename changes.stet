@@ -50,6 +50,18 @@ pub fn Sequence.changes(self, first: Version, second: Version) -> List<Step<T>> 
 
   claim if succeeds { identical(as_moves(result), moves_of(marks)) }
 
+  // The steps turn the first view into the second, and touch no element that's in both.
+  claim identical(firsts(marks).map(mark => mark.value), @state.values_at(first, @state.tree.ids()))
+  claim identical(
+    seconds(marks).map(mark => mark.value),
+    @state.values_at(second, @state.tree.ids()),
+  )
+  claim if succeeds {
+    identical(carried_out(firsts(marks), as_moves(result)), some(seconds(marks)))
+  }
+
+  proof @state.marks_are_views(first, second, @state.tree.ids())
+  proof moves_lead_to_the_second(marks)
   history = @state.history
   if history.count_at(first) is some(count)
       and history.edit_count - count <= history.edit_count / recent_share

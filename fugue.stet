@@ -34,7 +34,7 @@ import ./core/pieces { Piece }
 import ./core/repeats { Repeats }
 import ./core/run_format { read_runs, write_runs }
 import ./core/runs { Action, Run }
-import ./core/steps { Fate, StepWriter, as_moves }
+import ./core/steps { Fate, StepWriter, as_moves, moves_tell_steps }
 import ./core/version as versions
 import ./history { Deleters, Event, History, Visibility }
 import ./order { Spot }

@@ -106,6 +106,29 @@ pub proof fn more_edits_keep_the_order<T: Owned + Copy>(earlier: Sequence<T>, la
   later.state.shown_are_undeleted()
 }
 
+// Two replicas that can view two versions give the same steps between them, whatever other edits
+// each has. `merged` is any replica that has caught up with both.
+pub proof fn replicas_give_the_same_steps<T: Owned + Copy>(
+  a: Sequence<T>,
+  b: Sequence<T>,
+  merged: Sequence<T>,
+  first: Version,
+  second: Version,
+) {
+  require merged.has_edits_of(a) and merged.has_edits_of(b)
+  claim if a.changes(first, second) returns a_steps and b.changes(first, second) returns b_steps {
+    identical(a_steps, b_steps)
+  } by {
+    if a.changes(first, second) returns a_steps and b.changes(first, second) returns b_steps {
+      merged.state.edits_extend(a.state)
+      merged.state.edits_extend(b.state)
+      merged.state.marks_are_kept(a.state, first, second)
+      merged.state.marks_are_kept(b.state, first, second)
+      moves_tell_steps(a_steps, b_steps)
+    }
+  }
+}
+
 // Runs that two replicas type at the same time come out one whole run after the other. Each run is
 // known by its first element, and `insert_all` claims that the rest of it descends from that.
 internal proof fn concurrent_runs_stay_whole<T: Owned + Copy>(

@@ -57,3 +57,59 @@ proof fn State.one_more_mark(
     prove identical(now, was)
   }
 }
+
+proof fn State.marks_are_views(self, first: Version, second: Version, ids: [ElementId]) {
+  spec marks = @marks(first, second, ids)
+
+  decreases ids.size
+
+  claim identical(firsts(marks).map(mark => mark.value), @values_at(first, ids))
+  claim identical(seconds(marks).map(mark => mark.value), @values_at(second, ids))
+
+  if ids.last() is some(id) {
+    spec front = ids[..ids.size - 1]
+    prove ids == front + [id]
+    @marks_are_views(first, second, front)
+    @values_add_up(first, front, [id])
+    @values_add_up(second, front, [id])
+    prove identical(marks, @marks(first, second, front) + @marks(first, second, [id]))
+  }
+}
+
+// Edits that neither version has make no difference to the marks.
+proof fn State.marks_are_kept(self, past: State<T>, first: Version, second: Version) {
+  require @is_valid() and past.is_valid() and @history.extends(past.history)
+  require past.has_version(first) and past.has_version(second)
+  claim identical(@marks(first, second, @tree.ids()), past.marks(first, second, past.tree.ids()))
+
+  @order_is_kept(past)
+  @history.version_is_kept(past.history, first)
+  @history.version_is_kept(past.history, second)
+  @marks_are_filtered(past, first, second, @tree.ids())
+}
+
+proof fn State.marks_are_filtered(
+  self,
+  past: State<T>,
+  first: Version,
+  second: Version,
+  ids: [ElementId],
+) {
+  require every id: ElementId {
+    identical(
+      @mark(first, second, id),
+      if past.history.has(id) { past.mark(first, second, id) } else { none },
+    )
+  }
+
+  decreases ids.size
+  claim identical(
+    @marks(first, second, ids),
+    past.marks(first, second, ids.filter(id => past.history.has(id))),
+  )
+
+  if ids.last() is some(id) {
+    prove ids == ids[..ids.size - 1] + [id]
+    @marks_are_filtered(past, first, second, ids[..ids.size - 1])
+  }
+}

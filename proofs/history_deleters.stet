@@ -55,3 +55,19 @@ proof fn deleters_follow(was: Deleters, now: Deleters, log: [Entry], version: Ve
     prove is_lowest_deleter(deleter_in(was, id), log[..at], version, id)
   }
 }
+
+// A version shows the same elements, and has the same deleters, in every history that has it.
+internal proof fn History.version_is_kept(self, past: History<T>, version: Version) {
+  require past.is_valid() and @extends(past)
+  require every replica: ReplicaId { version.count_by(replica) <= past.count_by(replica) }
+  claim every id: ElementId {
+    @shows_at(version, id) == past.shows_at(version, id)
+      and @deleter_at(version, id) == past.deleter_at(version, id)
+      and (past.has(id) or not past.shows_at(version, id))
+  }
+
+  past.counts_agree()
+  prove every replica: ReplicaId {
+    actions_within(@log, version, replica) == actions_within(past.log, version, replica)
+  }
+}

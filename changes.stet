@@ -67,7 +67,6 @@ pub fn Sequence.changes(self, first: Version, second: Version) -> List<Step<T>> 
       and history.edit_count - count <= history.edit_count / recent_share
       and second == @version() {
     proof history.deeds_agree()
-    proof @state.present_is_past(second)
     proof history.front_is_shown(first, count)
     proof history.front_is_shown(second, history.edit_count)
     return @state.changes_after(count, proof_only(first), proof_only(second))
@@ -104,7 +103,6 @@ fn State.compare(self, comparison: Comparison) -> List<Step<T>> {
 
   proof @tree.order.start_is_first()
   proof @tree.ids_are_distinct()
-  proof @nothing_is_written(comparison.first, comparison.second)
   var writer = StepWriter<T>.new(), position = 0, spot = @tree.order.after(order.start)
   while @tree.order.next_piece(spot) is some((piece, next)) {
     spec at = @tree.order.index(spot)
@@ -120,8 +118,6 @@ fn State.compare(self, comparison: Comparison) -> List<Step<T>> {
     proof @tree.piece_has_ids(at, piece)
     position =
       @compare_piece(piece, comparison, proof_only(@tree.ids()[..at - 1]), position, edit writer)
-    prove @tree.ids()[..at - 1 + piece.size]
-      == @tree.ids()[..at - 1] + id_range(piece.first, piece.size)
     spot = next
   }
 
@@ -155,7 +151,6 @@ fn State.compare_piece(
     invariant @is_written(writer, position, first, second, passed + ids[..offset])
 
     proof @one_more_mark(first, second, passed + ids[..offset], ids[offset], value)
-    prove passed + ids[..offset + 1] == passed + ids[..offset] + [ids[offset]]
     number = piece.first.number + offset
     (was_shown, is_shown) = (before.get(number) == true, after.get(number) == true)
     if was_shown and not is_shown {
@@ -167,7 +162,6 @@ fn State.compare_piece(
     if is_shown { position += 1 }
   }
 
-  prove ids[..piece.size] == ids
   position
 }
 

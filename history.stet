@@ -273,7 +273,6 @@ internal fn History.events_after(self, count: Size) -> List<Event> {
   var events = List<Event>()
   first = @log.partition_point(entry => entry.edits_before + entry.run.size <= count)
   proof if first > 0 { deeds_step(@log, first - 1) }
-  prove is_counted(@log, @edit_count) and @log[..@log.size] == @log
   for at in first..@log.size {
     invariant if at == first {
       events.size == 0
@@ -281,10 +280,7 @@ internal fn History.events_after(self, count: Size) -> List<Event> {
       count + events.size == deeds_in(@log[..at]).size
     }
 
-    invariant @are_events_from(count, events)
-
     entry = @log[at]
-    proof deeds_step(@log, at)
     for offset in max(0, count - entry.edits_before)..entry.run.size {
       invariant count + events.size == entry.edits_before + offset
         and @are_events_from(count, events)

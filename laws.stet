@@ -120,6 +120,7 @@ pub proof fn replicas_give_the_same_steps<T: Owned + Copy>(
     identical(a_steps, b_steps)
   } by {
     if a.changes(first, second) returns a_steps and b.changes(first, second) returns b_steps {
+      // Each has the marks that `merged` has, and the steps depend on nothing else.
       merged.state.edits_extend(a.state)
       merged.state.edits_extend(b.state)
       merged.state.marks_are_kept(a.state, first, second)

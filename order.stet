@@ -219,12 +219,10 @@ internal fn Order.route_to(self, spot: Spot) -> List<Size> {
   while @nodes[node].parent is some(link) {
     invariant node < @nodes.size and @leads(node, route, @index(spot))
 
-    proof @route_climbs(node, link, route, @index(spot))
     route.insert(0, link.slot)
     node = link.branch
   }
 
-  proof @root_is_placed()
   route
 }
 

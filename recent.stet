@@ -17,12 +17,10 @@ fn State.changes_after(
   proved require @is_valid() and @history.was_at(first, count) and @is_at(second)
   claim identical(as_moves(result), moves_of(@marks(first, second, @tree.ids())))
 
-  proof @basics()
   fates = @fates_after(count)
   proof @fates_are_found(fates, count, first, second)
   changed = @in_order(fates)
 
-  proof @nothing_is_written(first, second)
   var writer = StepWriter<T>.new()
   for done, each in changed {
     invariant identical(writer.draft(), draft_of(@marks(first, second, @passed(changed, done))))
@@ -33,7 +31,6 @@ fn State.changes_after(
   }
 
   proof @stretch_is_unchanged(changed, fates, first, second, changed.size)
-  prove @tree.ids()[..@tree.ids().size] == @tree.ids()
   writer.finish()
 }
 

@@ -61,10 +61,6 @@ pub proof fn run_has_actions(run: Run, count: Int) {
   claim every replica: ReplicaId {
     actions_by(deeds_of(run)[..count], replica)
       == if replica == run.replica { run.actions()[..count] } else { [] }
-  } by {
-    spec deeds = deeds_of(run)[..count]
-    prove deeds.filter(deed => deed.author == replica)
-      == if replica == run.replica { deeds } else { [] }
   }
 }
 
@@ -88,10 +84,5 @@ pub proof fn front_is_closed(deeds: [Deed], count: Int) {
     if need_of(deeds[at].action) is some(id) { is_inserted_in(deeds[..count], id) }
   } by {
     prove deeds[..count] == deeds[..at] + deeds[at..count]
-    actions_add_up(deeds[..at], deeds[at..count])
   }
-
-  prove deeds == deeds[..count] + deeds[count..]
-
-  actions_add_up(deeds[..count], deeds[count..])
 }

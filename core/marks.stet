@@ -126,16 +126,6 @@ proof fn insertions_are_made<T: Any>(
     spec earlier = insertions[..insertions.size - 1]
     spec size = middle.size - last.marks.size
     insertions_are_made(list, moves, earlier, front, middle[..size], back)
-    one_more_move(list, moves + earlier, last)
-    prove identical(moves + insertions, moves + earlier + [last])
-  } else {
-    prove identical(moves + insertions, moves)
-  }
-}
-
-proof fn one_more_move<T: Any>(list: [Mark<T>], moves: [Move<T>], last: Move<T>) {
-  claim if carried_out(list, moves) is some(before) {
-    identical(carried_out(list, moves + [last]), last.done_on(before))
   }
 }
 
@@ -165,13 +155,6 @@ proof fn removal_is_added<T: Any>(
   require fate.kind is :remove
   require identical(carried_out(list, moves), some(front + [Mark { value, fate }] + back))
   claim identical(carried_out(list, added(moves, fate, front.size, value)), some(front + back))
-
-  spec mark = Mark { value, fate }
-  if moves.last() is some(last) and last.fate == fate and last.position == front.size {
-    one_more_move(list, moves[..moves.size - 1], Move { ..last, marks: last.marks + [mark] })
-  } else {
-    one_more_move(list, moves, Move { fate, position: front.size, marks: [mark] })
-  }
 }
 
 proof fn insertion_is_added<T: Any>(

@@ -37,13 +37,6 @@ pub spec fn as_move<T: Owned + Copy>(step: Step<T>) -> Move<T> {
 pub proof fn moves_tell_steps<T: Owned + Copy>(a: [Step<T>], b: [Step<T>]) {
   require identical(as_moves(a), as_moves(b))
   claim identical(a, b)
-
-  prove a.size == b.size
-  prove every at in 0..a.size { identical(a[at], b[at]) } by {
-    prove identical(as_move(a[at]), as_moves(b)[at])
-    prove identical(as_move(a[at]).marks.map(mark => mark.value), a[at].values)
-    prove identical(as_move(b[at]).marks.map(mark => mark.value), b[at].values)
-  }
 }
 
 pub spec fn StepWriter.draft(self) -> Draft<T> {

@@ -27,10 +27,6 @@ spec fn State.is_written(
   identical(writer.draft(), draft_of(marks)) and position == seconds(marks).size
 }
 
-proof fn State.nothing_is_written(self, first: Version, second: Version) {
-  claim identical(@marks(first, second, []), [])
-}
-
 proof fn State.one_more_mark(
   self,
   first: Version,
@@ -49,13 +45,6 @@ proof fn State.one_more_mark(
     some(fate) => draft_of(was).reaching(seconds(was).size).adding(fate, value)
     none => draft_of(was)
   })
-
-  if @mark(first, second, id) is some(mark) {
-    prove identical(now, was + [mark])
-    prove identical(now[..now.size - 1], was)
-  } else {
-    prove identical(now, was)
-  }
 }
 
 proof fn State.marks_are_views(self, first: Version, second: Version, ids: [ElementId]) {
@@ -109,7 +98,6 @@ proof fn State.marks_are_filtered(
   )
 
   if ids.last() is some(id) {
-    prove ids == ids[..ids.size - 1] + [id]
     @marks_are_filtered(past, first, second, ids[..ids.size - 1])
   }
 }

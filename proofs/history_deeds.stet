@@ -33,12 +33,7 @@ proof fn run_is_counted(
 
   spec last = now.size - 1
   deeds_step(now, last)
-  if now.size == was.size {
-    deeds_step(was, last)
-    prove deeds_of(now[last].run) == deeds_of(was[last].run) + deeds_of(run)
-  }
-
-  prove every at in 0..=last { now[..at] == was[..at] }
+  if now.size == was.size { deeds_step(was, last) }
 }
 
 proof fn deeds_have_actions(log: [Entry], end: Int) {
@@ -51,10 +46,7 @@ proof fn deeds_have_actions(log: [Entry], end: Int) {
   if end > 0 {
     spec run = log[end - 1].run
     deeds_have_actions(log, end - 1)
-    deeds_step(log, end - 1)
-    log_steps(log, end - 1)
     run_has_actions(run, run.size)
-    actions_add_up(deeds_in(log[..end - 1]), deeds_of(run)[..run.size])
   }
 }
 
@@ -75,8 +67,6 @@ proof fn deed_is_placed(log: [Entry], at: Int, offset: Int) {
   deeds_step(log, at)
   prove deeds_in(log)[..start + offset] == deeds_in(log[..at]) + deeds_of(run)[..offset]
   deeds_have_actions(log, at)
-  run_has_actions(run, offset)
-  actions_add_up(deeds_in(log[..at]), deeds_of(run)[..offset])
 }
 
 proof fn deeds_are_in_order(log: [Entry], end: Int) {
@@ -106,19 +96,9 @@ internal proof fn History.deeds_agree(self) {
   claim every replica: ReplicaId { actions_by(@deeds(), replica) == @actions(replica) }
   claim every id: ElementId { is_deleted_in(@deeds(), id) == @deletes(id) }
 
-  prove @log[..@log.size] == @log
-
   deeds_have_actions(@log, @log.size)
   deeds_are_in_order(@log, @log.size)
   actions_are_listed(@deeds())
-}
-
-proof fn entries_ascend(log: [Entry], at: Int, later: Int) {
-  require 0 <= at < later <= log.size
-  claim deeds_in(log[..at]).size + log[at].run.size <= deeds_in(log[..later]).size
-
-  deeds_step(log[..later], at)
-  prove log[..later][..at] == log[..at]
 }
 
 // A replica has no more of the first `count` edits than it had before an entry, if none of its runs
@@ -142,8 +122,6 @@ proof fn count_stays(log: [Entry], at: Int, replica: ReplicaId, count: Int) {
   if offset <= log[at].run.size {
     deed_is_placed(log, at, offset)
   } else {
-    deeds_step(log, at)
-    log_steps(log, at)
     count_stays(log, at + 1, replica, count)
   }
 }
@@ -169,11 +147,6 @@ proof fn History.share_is_found(self, replica: ReplicaId, count: Int, begun: Int
   prove is_counted(@log, @edit_count)
   prove every later in next..@log.size {
     if @log[later].run.replica == replica { deeds_in(@log[..later]).size >= count }
-  } by {
-    if @log[later].run.replica == replica {
-      prove begun < entries.size and entries[begun] <= later
-      if entries[begun] < later { entries_ascend(@log, entries[begun], later) }
-    }
   }
 
   if begun == 0 {
@@ -187,7 +160,6 @@ proof fn History.share_is_found(self, replica: ReplicaId, count: Int, begun: Int
     deed_is_placed(@log, next - 1, count - last.edits_before)
   } else {
     deeds_step(@log, next - 1)
-    log_steps(@log, next - 1)
     count_stays(@log, next, replica, count)
   }
 }
@@ -203,7 +175,6 @@ internal proof fn History.front_is_shown(self, version: Version, count: Int) {
   claim every id: ElementId { is_lowest_in(@deleter_at(version, id), front, id) }
 
   @deeds_agree()
-  @counts_agree()
   front_is_closed(@deeds(), count)
   prove every replica: ReplicaId {
     actions_within(@log, version, replica) == actions_by(front, replica)
@@ -235,8 +206,4 @@ proof fn event_is_placed(log: [Entry], at: Int, offset: Int, event: Event) {
   claim event.is_at(deeds_in(log), deeds_in(log[..at]).size + offset)
 
   deed_is_placed(log, at, offset)
-  prove follows(log[at], log[..at])
-  if event.is_insertion {
-    prove insertions(log[at].run.actions()[..offset]).size == offset
-  }
 }

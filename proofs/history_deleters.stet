@@ -49,11 +49,6 @@ proof fn deleters_follow(was: Deleters, now: Deleters, log: [Entry], version: Ve
   claim are_deleters_of(now, log[..at + 1], version)
 
   version_steps(log, version, at)
-  prove every id: ElementId {
-    is_lowest_deleter(deleter_in(now, id), log[..at + 1], version, id)
-  } by {
-    prove is_lowest_deleter(deleter_in(was, id), log[..at], version, id)
-  }
 }
 
 // A version shows the same elements, and has the same deleters, in every history that has it.
@@ -66,7 +61,6 @@ internal proof fn History.version_is_kept(self, past: History<T>, version: Versi
       and (past.has(id) or not past.shows_at(version, id))
   }
 
-  past.counts_agree()
   prove every replica: ReplicaId {
     actions_within(@log, version, replica) == actions_within(past.log, version, replica)
   }

@@ -20,21 +20,9 @@ internal spec fn Order.is_route(self, route: [Size], index: Int) -> Bool {
   @leads(@root, route, index)
 }
 
-proof fn Order.route_climbs(self, node: Int, link: Link, route: [Size], index: Int) {
-  require @is_valid()
-    and 0 <= node < @nodes.size
-    and @nodes[node].parent == link
-    and @leads(node, route, index)
-  claim link.branch < @nodes.size and @leads(link.branch, [link.slot] + route, index)
-
-  prove ([link.slot] + route)[1..] == route
-}
-
 proof fn Order.gaps_ascend(self, node: Int, first: Int, end: Int) {
   require @is_valid() and 0 <= node < @nodes.size and 0 <= first <= end <= @nodes[node].width()
   claim @gap(node, first) <= @gap(node, end)
-
-  @slots_are_deeper(node, first, end, :left, -1)
 }
 
 proof fn Order.route_stays_in_its_slot(self, node: Int, route: [Size], index: Int) {
@@ -46,10 +34,7 @@ proof fn Order.route_stays_in_its_slot(self, node: Int, route: [Size], index: In
   if @nodes[node].children.get(route[0]) is some(child) {
     @child_is_placed(node, route[0])
     @route_stays_in_its_slot(child.node, route[1..], index)
-    @gaps_ascend(child.node, 0, route[1])
     @gaps_ascend(child.node, route[1] + 1, @nodes[child.node].width())
-  } else {
-    @piece_is_placed(node, route[0])
   }
 }
 
@@ -67,6 +52,8 @@ proof fn Order.routes_compare_below(
 
   @route_stays_in_its_slot(node, a, a_index)
   @route_stays_in_its_slot(node, b, b_index)
+
+  // The first slot that they differ in decides, since an earlier slot has earlier items.
   if a[0] != b[0] {
     @gaps_ascend(node, min(a[0], b[0]) + 1, max(a[0], b[0]))
   } else if @nodes[node].children.get(a[0]) is some(child) {

@@ -27,10 +27,6 @@ proof fn deeds_accumulate(deeds: [Deed], count: Int, end: Int, id: ElementId) {
   claim if is_deleted_in(deeds[..end], id) { is_inserted_in(deeds[..end], id) }
   claim if is_inserted_in(deeds[..count], id) { is_inserted_in(deeds[..end], id) }
   claim if is_deleted_in(deeds[..count], id) { is_deleted_in(deeds[..end], id) }
-
-  front_is_closed(deeds, end)
-  prove deeds[..end] == deeds[..count] + deeds[count..end]
-  actions_add_up(deeds[..count], deeds[count..end])
 }
 
 proof fn one_more_deed(deeds: [Deed], at: Int, event: Event, id: ElementId) {
@@ -42,12 +38,6 @@ proof fn one_more_deed(deeds: [Deed], at: Int, event: Event, id: ElementId) {
   claim is_inserted_in(deeds[..at + 1], id) == (is_inserted_in(deeds[..at], id) or id == event.id)
   claim if id == event.id { is_inserted_in(deeds[..at], id) == not event.is_insertion }
   claim if event.is_insertion { event.id.replica == event.author }
-
-  prove deeds[..at + 1] == deeds[..at] + [deeds[at]]
-
-  actions_add_up(deeds[..at], [deeds[at]])
-  prove actions_by([deeds[at]], id.replica)
-    == if id.replica == event.author { [deeds[at].action] } else { [] }
 }
 
 spec fn next_fate(fate: Fate?, event: Event, is_repeat: Bool) -> Fate? {
@@ -75,24 +65,9 @@ proof fn fates_follow(
   claim are_fates(now, deeds[..count], deeds[..at + 1])
 
   prove every id: ElementId { is_fate(now.get(id), deeds[..count], deeds[..at + 1], id) } by {
-    prove is_fate(was.get(id), deeds[..count], deeds[..at], id)
     deeds_accumulate(deeds, count, at, id)
     one_more_deed(deeds, at, event, id)
-    prove is_deleted_in(deeds[..at + 1], id)
-      == (is_deleted_in(deeds[..at], id) or deeds[at].action == :delete_forward(id))
-    if id == event.id and not event.is_insertion {
-      prove repeats.has(at) == is_deleted_in(deeds[..at], id)
-    }
   }
-}
-
-proof fn State.present_is_past(self, version: Version) {
-  require @is_valid() and @is_at(version)
-  claim @history.was_at(version, @history.deeds().size)
-
-  @basics()
-  @history.deeds_agree()
-  prove @history.deeds()[..@history.deeds().size] == @history.deeds()
 }
 
 // Whether these are the fates between two versions, of which the second shows what the tree does.
@@ -122,17 +97,10 @@ proof fn State.fates_are_found(
 
   claim @has_fates(fates, first, second)
 
-  @present_is_past(second)
   @history.counts_agree()
   @history.deeds_agree()
   @history.front_is_shown(first, count)
   @history.front_is_shown(second, deeds.size)
-  prove deeds[..deeds.size] == deeds
-  prove every id: ElementId { @history.shows_at(second, id) == @tree.shows(id) }
-  prove every id: ElementId { fates.get(id) == @fate(first, second, id) } by {
-    prove is_fate(fates.get(id), deeds[..count], deeds, id)
-    prove is_lowest_in(@history.deleter_at(second, id), deeds, id)
-  }
 }
 
 spec fn State.index_of(self, changed: Changed) -> Int { @tree.order.index(changed.spot) }
@@ -189,15 +157,7 @@ proof fn State.draft_stays(
     draft_of(@marks(first, second, ids[..start])),
   )
 
-  if start < end {
-    @draft_stays(first, second, ids, start, end - 1)
-    prove ids[..end] == ids[..end - 1] + [ids[end - 1]]
-    if @history.value(ids[end - 1]) is some(value) {
-      @one_more_mark(first, second, ids[..end - 1], ids[end - 1], value)
-    } else {
-      prove identical(@marks(first, second, ids[..end]), @marks(first, second, ids[..end - 1]))
-    }
-  }
+  if start < end { @draft_stays(first, second, ids, start, end - 1) }
 }
 
 // Nothing has changed between one changed element and the next, or the end.
@@ -225,11 +185,8 @@ proof fn State.stretch_is_unchanged(
     @tree.element_is_placed(@index_of(each), each.id)
   }
 
-  @tree.shown_is_filtered()
   spec start = @passed(changed, done).size
-  prove every at in start..end { not fates.has(ids[at]) }
   @draft_stays(first, second, ids, start, end)
-  prove ids[..start] == @passed(changed, done)
 }
 
 proof fn State.seconds_are_counted(self, first: Version, second: Version, ids: [ElementId]) {
@@ -242,8 +199,6 @@ proof fn State.seconds_are_counted(self, first: Version, second: Version, ids: [
 
   if ids.last() is some(id) and @history.value(id) is some(value) {
     @seconds_are_counted(first, second, ids[..ids.size - 1])
-    prove ids == ids[..ids.size - 1] + [id]
-    @one_more_mark(first, second, ids[..ids.size - 1], id, value)
   }
 }
 

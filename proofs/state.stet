@@ -72,18 +72,11 @@ proof fn repeats_follow<T: Owned + Copy>(was: State<T>, now: State<T>, run: Run)
 
   spec deeds = earlier + deeds_of(run)
   was.history.deeds_agree()
-  prove every index in 0..earlier.size { deeds[..index] == earlier[..index] }
 
   // A run never deletes an element twice.
   prove every index in earlier.size..deeds.size {
     if deeds[index].action is :delete_forward(id) {
       is_deleted_in(deeds[..index], id) == not was.tree.shows(id)
-    }
-  } by {
-    if deeds[index].action is :delete_forward(id) {
-      prove was.history.has_need_of(run.actions()[index - earlier.size])
-      prove deeds[..index] == earlier + deeds_of(run)[..index - earlier.size]
-      prove not is_deleted_in(deeds_of(run)[..index - earlier.size], id)
     }
   }
 }

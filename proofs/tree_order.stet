@@ -188,7 +188,6 @@ proof fn Tree.piece_is_seen(self, at: Int, piece: Piece) {
     if piece.has(id) {
       spec offset = id.number - piece.first.number
       prove @order.items[at + offset] == piece.items()[offset]
-      @element_is_placed(at + offset, id)
     }
   }
 }

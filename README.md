@@ -198,7 +198,7 @@ with restarts, beside a plain Fugue that keeps one record for each edit. The ind
 compared with plain versions of their own, and merging is also tried with forged edits.
 test/scale.stet checks edits of millions of elements, and test/importer.sh runs the examples above.
 
-The rules that compare replicas, and the one on waiting, are in laws.stet, and the others are claims
+The rules on order, on waiting and on steps are in laws.stet, and the others are claims
 on the calls themselves. They rest on three layers: the B-tree acts as a plain list (order.stet),
 that list is in Fugue's order (tree.stet, with the order defined in core/paths.stet), and the tree
 has just what the history's edits say (proofs/state.stet). The lemmas are in proofs/.

@@ -40,28 +40,17 @@ const recent_share = 64
 // with the edits in between, and only logarithmically with the history. Otherwise it's about that
 // of viewing both.
 pub fn Sequence.changes(self, first: Version, second: Version) -> List<Step<T>> fails ViewError {
-  spec marks = @state.marks(first, second, @state.tree.ids())
-
   claim match @state.refusal(first) else @state.refusal(second) {
     some(:missing_edits) => fails :missing_edits
     some(:impossible_version) => fails :impossible_version
     none => succeeds
   }
 
-  claim if succeeds { identical(as_moves(result), moves_of(marks)) }
-
-  // The steps turn the first view into the second, and touch no element that's in both.
-  claim identical(firsts(marks).map(mark => mark.value), @state.values_at(first, @state.tree.ids()))
-  claim identical(
-    seconds(marks).map(mark => mark.value),
-    @state.values_at(second, @state.tree.ids()),
-  )
+  // laws.stet says what follows from this.
   claim if succeeds {
-    identical(carried_out(firsts(marks), as_moves(result)), some(seconds(marks)))
+    identical(as_moves(result), moves_of(@state.marks(first, second, @state.tree.ids())))
   }
 
-  proof @state.marks_are_views(first, second, @state.tree.ids())
-  proof moves_lead_to_the_second(marks)
   history = @state.history
   if history.count_at(first) is some(count)
       and history.edit_count - count <= history.edit_count / recent_share

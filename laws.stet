@@ -106,6 +106,31 @@ pub proof fn more_edits_keep_the_order<T: Owned + Copy>(earlier: Sequence<T>, la
   later.state.shown_are_undeleted()
 }
 
+// The steps between two versions turn the first view into the second. They're carried out on marked
+// elements, so none can touch an element that's in both views, or name the wrong replica.
+pub proof fn steps_lead_from_view_to_view<T: Owned + Copy>(
+  sequence: Sequence<T>,
+  first: Version,
+  second: Version,
+) {
+  spec marks = sequence.state.marks(first, second, sequence.state.tree.ids())
+
+  claim if sequence.view(first) returns view {
+    identical(view, firsts(marks).map(mark => mark.value))
+  }
+
+  claim if sequence.view(second) returns view {
+    identical(view, seconds(marks).map(mark => mark.value))
+  }
+
+  claim if sequence.changes(first, second) returns changes {
+    identical(carried_out(firsts(marks), as_moves(changes)), some(seconds(marks)))
+  }
+
+  sequence.state.marks_are_views(first, second, sequence.state.tree.ids())
+  moves_lead_to_the_second(marks)
+}
+
 // Two replicas that can view two versions give the same steps between them, whatever other edits
 // each has. `merged` is any replica that has caught up with both.
 pub proof fn replicas_give_the_same_steps<T: Owned + Copy>(

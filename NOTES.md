@@ -1,7 +1,10 @@
 # Notes
 
 ## Open questions about the spec
-None.
+- **Must an update's changes stay cheap after the replica has moved on?** Here they're cheap until
+  its next edit or update takes effect. After that the answer is the same, but costs about as much
+  as viewing both versions. Keeping it cheap would take a stored position for every edit, which would
+  slow `apply`.
 
 ## Rules that must always hold
 1. Replicas that hold the same edits show the same sequence, however those were ordered, split or

@@ -187,9 +187,9 @@ Where the proofs stop:
 - How changes are grouped into steps (from left to right, removals first, and no step split
   needlessly) is only proved against a definition that mirrors the code, and is tested against a
   plain model. That an update's changes are found the fast way is only tested.
-- These are also only tested: the counts of waiting edits and of an update's (`waiting_count`,
-  `Update.edit_count`), that an update has each edit only once, that `restore` accepts a good save
-  under its old identity, and that new elements go before the deleted ones at their position.
+- These are also only tested: the counts of edits (`edit_count`, `waiting_count`), that an update
+  has each edit only once, that `restore` accepts a good save under its old identity, and that new
+  elements go before the deleted ones at their position.
 - The code is generic, and is proved here with Int as the element type. The claims on single calls
   are also proved with Char, where the demo makes those calls.
 
@@ -198,7 +198,7 @@ with restarts, beside a plain Fugue that keeps one record for each edit. The ind
 compared with plain versions of their own, and merging is also tried with forged edits.
 test/scale.stet checks edits of millions of elements, and test/importer.sh runs the examples above.
 
-The rules on order, on waiting and on steps are in laws.stet, and the others are claims
-on the calls themselves. They rest on three layers: the B-tree acts as a plain list (order.stet),
-that list is in Fugue's order (tree.stet, with the order defined in core/paths.stet), and the tree
-has just what the history's edits say (proofs/state.stet). The lemmas are in proofs/.
+The rules on order, on waiting and on steps are in laws.stet, and the others are claims on the calls
+themselves. They rest on three layers: the B-tree acts as a plain list (order.stet), that list
+is in Fugue's order (tree.stet, with the order defined in core/paths.stet), and the tree has
+just what the history's edits say (proofs/state.stet). The lemmas are in proofs/.

@@ -175,6 +175,7 @@ test "an update makes the same changes in a long history, whatever order it come
 
   var updates = (world.messages + world.messages).map(message => message.update)
   world.rng.shuffle(edit updates)
+  var answers = List<(Version, Version, List<Step<Int>>)>()
   for update in updates {
     (shown, short_was, long_was) = (long.list(), short.version(), long.version())
     short.apply(fugue.decode_update<Int>(update))
@@ -183,5 +184,9 @@ test "an update makes the same changes in a long history, whatever order it come
     steps = long.changes(long_was, long.version())
     check_steps(steps, shown, long.list())
     expect steps == short.changes(short_was, short.version())
+    answers.push((long_was, long.version(), steps))
   }
+
+  // The answers stay the same once the replica has moved on.
+  for (first, second, steps) in answers { expect long.changes(first, second) == steps }
 }

@@ -3,8 +3,8 @@
 ## Open questions about the spec
 - **Must an update's changes stay cheap after the replica has moved on?** Here they're cheap until
   its next edit or update takes effect. After that the answer is the same, but costs about as much
-  as viewing both versions. Keeping it cheap would take a stored position for every edit, which would
-  slow `apply`.
+  as viewing both versions. Keeping it cheap would take a stored position for every edit, which
+  would slow `apply`.
 
 ## Rules that must always hold
 1. Replicas that hold the same edits show the same sequence, however those were ordered, split or
@@ -32,13 +32,3 @@
 - An edit whose dependency never comes waits for ever, and so do its author's later edits.
 - An edit of no elements doesn't change the version.
 - What's inserted where elements were deleted goes before them, and so before their cursors.
-- Changes are given between any two versions that a replica can view. Otherwise they're refused as a
-  view would be, with the first version's reason if both are bad.
-- Only the net change counts, and elements are told apart by which they are, never by value. An edit
-  that waits is no change yet.
-- An insertion is by the replica that first inserted the elements. A removal is by the lowest
-  identity that deleted them in the second version, or by nobody if that version doesn't have them.
-- Steps go from left to right. Between elements that both versions show, removals come before
-  insertions, and a new step begins only where the kind or the "who" changes.
-- The changes that an update has just made cost time by its edits and the identities, and only
-  logarithmically by the history. Any others cost about as much as viewing both versions.

@@ -1,17 +1,15 @@
 # Notes
 
 ## Open questions about the spec
-- **Must an update's changes stay cheap after the replica has moved on?** Here they're cheap until
-  its next edit or update takes effect. After that the answer is the same, but costs about as much
-  as viewing both versions. Keeping it cheap would take a stored position for every edit, which
-  would slow `apply`.
+None.
 
 ## Rules that must always hold
 1. Replicas that hold the same edits show the same sequence, however those were ordered, split or
    repeated on the way.
 2. My edit does just what it would do to a plain list, and a merge never loses, repeats or reorders
    an element that nobody deleted.
-3. An edit that arrives early waits, and takes effect as soon as what it depends on has arrived.
+3. An edit that arrives early waits, unless its update is refused, and takes effect as soon as what
+   it depends on has arrived.
 4. Runs typed at one spot at the same time, forwards or backwards, come out one whole run after
    another. A backwards run counts as typed at one spot only while the element just before it stays
    the same.
@@ -23,6 +21,10 @@
    exactly the second's, and each removal finds the values that it names.
 9. No step touches an element that both versions show.
 10. Every replica that can view both versions gives the same steps.
+11. Taking in an update under a limit never leaves more edits waiting than the limit, or than were
+    waiting before if that's more.
+12. No limit refuses the update that another replica makes to catch this one up from its present
+    version.
 
 ## Other rules
 - An edit depends on the earlier edits of the same replica, and on the element that it's attached to
@@ -30,5 +32,7 @@
 - Catching up passes on only the edits that have taken effect. A save has the waiting ones too.
 - A version doesn't name waiting edits, so catching up sends those again.
 - An edit whose dependency never comes waits for ever, and so do its author's later edits.
+- A limit goes by what waits once the whole update is in, however many edits wait partway through.
+- A negative limit panics even if the update is empty, or would be refused anyway.
 - An edit of no elements doesn't change the version.
 - What's inserted where elements were deleted goes before them, and so before their cursors.

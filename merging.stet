@@ -129,11 +129,7 @@ fn State.ready_count(self, run: Run) -> Size {
   claim every offset in 0..result { @history.has_need_of(run.action_at(offset)) }
   claim result == run.size or not @history.has_need_of(run.action_at(result))
 
-  if run.first_need() is some(needed) and not @tree.order.has(needed) { return 0 }
-
-  // Only a forward deletion goes on to newer elements than its first edit needs.
-  :delete_forward(target) = run.action else return run.size
-  min(run.size, @tree.order.element_count(target.replica) - target.number)
+  run.ready_count(replica => @tree.order.element_count(replica))
 }
 
 fn State.apply_ready(edit self, run: Run, values: [T]) {

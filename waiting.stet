@@ -47,21 +47,24 @@ internal fn Waiting.hold(edit self, run: Run, values: [T]) {
   claim @has_kept(old self, run, values, run.end())
 
   var first = run.first
-  while first < run.end() {
-    var gap_end = run.end()
-    if @first_reaching(run.replica, first) is some(held) {
-      if held.first <= first {
-        first = held.end()
-        continue
-      }
-
-      gap_end = min(gap_end, held.first)
-    }
-
-    (gap, gap_values) = run.portion(values, first, gap_end)
+  while @first_gap(run.replica, first, run.end()) is some((start, end)) {
+    (gap, gap_values) = run.portion(values, start, end)
     @add(gap, gap_values)
-    first = gap_end
+    first = end
   }
+}
+
+// Finds the first stretch of a replica's edits, from `first` up to `end`, that isn't here. Returns
+// its start and its end.
+internal fn Waiting.first_gap(self, replica: ReplicaId, first: Size, end: Size) -> (Size, Size)? {
+  var start = first
+  while start < end {
+    held = @first_reaching(replica, start) else return (start, end)
+    if start < held.first { return (start, min(end, held.first)) }
+    start = held.end()
+  }
+
+  none
 }
 
 // Whether the only change is that a run's edits before `end` are here, where no other edit was.
@@ -114,6 +117,12 @@ internal fn Waiting.first_reaching(self, replica: ReplicaId, number: Size) -> Ru
   prove identical(@runs.get(entry.key), some(entry.value))
 
   if entry.value.run.replica == replica { entry.value.run } else { none }
+}
+
+// Returns the run that has one of a replica's edits.
+internal fn Waiting.run_with(self, replica: ReplicaId, number: Size) -> Run? {
+  run = try @first_reaching(replica, number)
+  if run.first <= number { run } else { none }
 }
 
 // Takes out a run that `first_reaching` returned, and returns its values.
@@ -186,6 +195,13 @@ internal fn Waiting.block(edit self, replica: ReplicaId, needed: ElementId) {
   }
 
   _ = @needs.put((needed, replica), ())
+}
+
+// Lists the replicas that are blocked by one of `count` elements with consecutive ids.
+internal fn Waiting.blocked_by(self, first: ElementId, count: Size) -> List<ReplicaId> {
+  lowest = (first, ReplicaId(0))
+  end = (first.plus(count), ReplicaId(0))
+  @needs.iter().at_least(lowest).less_than(end).map((key, _) => key.1)
 }
 
 internal spec fn Waiting.has_edits_of(self, other: Waiting<T>) -> Bool {

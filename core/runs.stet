@@ -61,6 +61,17 @@ pub fn Run.newest_need(self) -> ElementId? {
   if @action is :delete_forward(target) { target.plus(@size - 1) } else { @first_need() }
 }
 
+// Counts the edits at the front that have the elements they need, given how many of each replica's
+// elements there are.
+pub fn Run.ready_count(self, element_count: pure fn(ReplicaId) -> Size) -> Size {
+  needed = @first_need() else return @size
+  available = element_count(needed.replica) - needed.number
+  if available <= 0 { return 0 }
+
+  // Only a forward deletion goes on to newer elements than its first edit needs.
+  if @action is :delete_forward(_) { min(@size, available) } else { @size }
+}
+
 // Whether a run is by a replica, or names one of its elements.
 pub spec fn Run.mentions(self, replica: ReplicaId) -> Bool {
   @replica == replica or @first_need()?.replica == replica

@@ -5,6 +5,7 @@ pub module
 part changes
 part cursors
 part encoding
+part forecast
 part laws
 part merging
 part recent

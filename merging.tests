@@ -18,14 +18,19 @@ fn forged_run(edit rng: random.Rng, replica: ReplicaId, first: Size) -> Run {
 }
 
 // An inserted value says which edit inserted it.
-fn update_of(run: Run) -> Update<Int> {
+fn batch_of(runs: [Run]) -> Batch<Int> {
   var batch = Batch<Int>.new()
-  batch.push(
-    run,
-    List.filled_by(run.inserted_count(), offset => Int(run.replica) * 1000 + run.first + offset),
-  )
-  Update { batch }
+  for run in runs {
+    batch.push(
+      run,
+      List.filled_by(run.inserted_count(), offset => Int(run.replica) * 1000 + run.first + offset),
+    )
+  }
+
+  batch
 }
+
+fn update_of(run: Run) -> Update<Int> { Update { batch: batch_of([run]) } }
 
 test "replicas agree on any edits, even those that need themselves or nothing real" (seed: u32) {
   var rng = random.new(seed), runs = List<Run>(), parts = List<Run>()
@@ -68,6 +73,23 @@ test "edits that contradict each other leave a replica that still works" (seed: 
   }
 
   expect Sequence.restore(0, [sequence.full_update()]).list() == sequence.list()
+}
+
+test "the forecast is exact, even for runs that overlap or contradict each other" (seed: u32) {
+  var rng = random.new(seed)
+  for _ in 0..20 {
+    var state = State<Int>.new()
+    for _ in 0..12 {
+      batch = batch_of(List.filled_by(rng.below(7), _ => {
+        replica = u64(rng.below(3))
+        forged_run(edit rng, replica, max(0, state.history.count_by(replica) + rng.between(-2, 6)))
+      }))
+
+      expected = state.waiting_after(batch)
+      state.receive_all(batch)
+      expect state.waiting.edit_count == expected
+    }
+  }
 }
 
 test "edits with the highest numbers just wait" {

@@ -67,6 +67,15 @@ UnknownOwnEdits is Shown {
   }
 }
 
+// An update was refused, since it would have left this many edits waiting.
+pub data TooManyWaiting { count: Int }
+
+TooManyWaiting is Shown {
+  fn text(self) -> Text {
+    "the update would leave {@count.with_noun("edit", "edits")} waiting, which is over the limit"
+  }
+}
+
 // One replica of a sequence. It can't be copied, since the copy would edit under the same identity.
 pub unique type Sequence<T: Owned + Copy> { pub readonly replica: ReplicaId, state: State<T> }
   claim @state.is_valid() and @state.is_settled() and @state.leaves_room_for(@replica)
@@ -364,13 +373,29 @@ pub fn Sequence.apply(edit self, update: Update<T>) fails UnknownOwnEdits {
     }
   }
 
-  if update.batch.runs.any(run => @state.is_ahead_of(@replica, run)) {
-    fail UnknownOwnEdits { replica: @replica }
-  }
-
+  @check_identity(update)
   @state.receive_all(update.batch)
   proof merging_leaves_room(old @state, @state, @replica, update.batch)
   proof @state.history.edits_are_kept(old @state.history)
+}
+
+// Merges an update as `apply` does, unless that would leave more edits waiting than `limit`, and
+// also more than are waiting now. A refused update isn't kept, so ask its sender to catch you up.
+pub fn Sequence.apply_limited(edit self, update: Update<T>, limit: Int)
+    fails UnknownOwnEdits | TooManyWaiting {
+  require limit >= 0
+
+  @check_identity(update)
+  count = @state.waiting_after(update.batch)
+  if count > limit and count > @waiting_count() { fail TooManyWaiting { count } }
+
+  @apply(update)
+}
+
+fn Sequence.check_identity(self, update: Update<T>) fails UnknownOwnEdits {
+  if update.batch.runs.any(run => @state.is_ahead_of(@replica, run)) {
+    fail UnknownOwnEdits { replica: @replica }
+  }
 }
 
 // Counts the edits that have arrived but can't take effect yet.

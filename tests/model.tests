@@ -94,6 +94,16 @@ pub fn Model.receive(edit self, edits: [Edit]) {
   }
 }
 
+// Returns the number that a refusal under a limit gives, or none if the edits are taken in.
+pub fn Model.receive_limited(edit self, edits: [Edit], limit: Int) -> Int? {
+  var after = copy self
+  after.receive(edits)
+  if after.early.size > limit and after.early.size > @early.size { return after.early.size }
+
+  self = after
+  none
+}
+
 fn Model.is_ready(self, candidate: Edit) -> Bool {
   candidate.number == @count_by(candidate.author) and @inserted.has(candidate.need())
 }

@@ -109,7 +109,7 @@ fn World.restart(edit self, who: Int) {
   peer.sequence = Sequence.restore(peer.model.replica, [fugue.decode_update<Int>(saved)])
 }
 
-fn World.message(self, who: Int, since: Version) -> Message {
+pub fn World.message(self, who: Int, since: Version) -> Message {
   update = @peers[who].sequence.update_since(since)
   edits = @peers[who].model.applied.filter(each => each.number >= since.count_by(each.author))
   expect update.edit_count() == edits.size

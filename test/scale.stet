@@ -11,7 +11,7 @@ data Failed { job: Text, why: Text }
 
 fn timed(
   job: Str,
-  is_right: fn() -> Bool fails fugue.UnknownOwnEdits | fugue.ViewError | fugue.DecodeError,
+  is_right: fn() -> Bool fails fugue.UnknownOwnEdits | fugue.TooManyWaiting | fugue.ViewError | fugue.DecodeError,
   limit: Duration = time_limit,
 ) {
   started = Clock.monotonic()
@@ -221,6 +221,80 @@ fn edits_around_a_cut() {
   })
 }
 
+// Makes single edits at scattered positions, and returns an update for each.
+fn keystrokes(
+  edit sequence: Sequence<Int>,
+  edit rng: random.Rng,
+  count: Size,
+) -> List<Update<Int>> {
+  List.filled_by(count, value => {
+    before = sequence.version()
+    position = rng.below(sequence.size())
+    if value % 3 == 0 { sequence.delete(position) } else { sequence.insert(position, value) }
+    sequence.update_since(before)
+  })
+}
+
+// Returns the number that a limit of 0 refuses an update with, or none if it's taken in.
+fn refusal(edit sequence: Sequence<Int>, update: Update<Int>) -> Int? {
+  sequence.apply_limited(update, 0) catch fugue.TooManyWaiting(refused) { return refused.count }
+  none
+}
+
+fn lost_keystroke() {
+  var rng = random.new(4), ann = Sequence<Int>.new(1)
+  for value in 0..million { ann.insert(rng.below(value + 1), value) }
+  var bo = Sequence.restore(2, [ann.full_update()]), cy = Sequence.restore(3, [ann.full_update()])
+  from_cy = keystrokes(edit cy, edit rng, 100_001)
+  for update in from_cy[1..] { ann.apply(update) }
+
+  from_bo = keystrokes(edit bo, edit rng, 100_000)
+  timed("merge 100,000 keystrokes under a limit, while 100,000 other edits wait", () => {
+    for update in from_bo { ann.apply_limited(update, 0) }
+    ann.waiting_count() == 100_000 and ann.version() == bo.version()
+  }, limit: 5s)
+
+  later = keystrokes(edit cy, edit rng, 100_000)
+  timed("refuse 100,000 more that would wait, and take 100,000 repeats", () => {
+    for at, update in later {
+      if refusal(edit ann, update) != 100_001 { return false }
+      ann.apply_limited(from_cy[at + 1], 0)
+    }
+
+    ann.waiting_count() == 100_000
+  }, limit: 5s)
+
+  timed("free those that wait, and catch up, under a limit", () => {
+    ann.apply_limited(from_cy[0], 0)
+    if ann.waiting_count() != 0 { return false }
+    ann.apply_limited(cy.update_since(ann.version()), 0)
+    ann.version().includes(cy.version())
+  })
+
+  timed("merge all 1,300,001 edits as one update, under a limit", () => {
+    var reader = Sequence<Int>.new(4)
+    reader.apply_limited(ann.full_update(), 0)
+    reader.list() == ann.list()
+  })
+}
+
+// Each keystroke brings the element that the others wait for closer, and only the last frees them.
+fn waiting_crowd() {
+  var writer = Sequence<Int>.new(million), reader = Sequence<Int>.new(million + 1)
+  typed = List.filled_by(100_000, value => insert_and_send(edit writer, value, value))
+  saved: List<Update<Int>> = [writer.full_update()]
+  for value in 0..20_000 {
+    var author = Sequence.restore(u64(value), saved)
+    author.insert(100_000, 100_000 + value)
+    reader.apply(author.update_since(writer.version()))
+  }
+
+  timed("merge 100,000 keystrokes under a limit, while 20,000 replicas wait for the last", () => {
+    for update in typed { reader.apply_limited(update, 0) }
+    counts_up(reader.list(), 120_000)
+  }, limit: 5s)
+}
+
 fn main() {
   typing()
   random_edits()
@@ -230,4 +304,6 @@ fn main() {
   paste_and_cut()
   remote_keystrokes()
   edits_around_a_cut()
+  lost_keystroke()
+  waiting_crowd()
 }

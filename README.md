@@ -39,6 +39,7 @@ demo/main.stet does the same with text, and sends everything as bytes.
 | Edit | `insert(position, value)`, `insert_all(position, values)`, `delete(position, count = 1)` |
 | Read | `size()`, `get(position)`, `slice(start, end)`, `list()` |
 | Catch up | `version()`, `update_since(version)`, `apply(update)`, `waiting_count()` |
+| Limit the edits that wait | `apply_limited(update, limit)` |
 | Save and load | `full_update()`, `Sequence.restore(identity, updates)` |
 | Keep a place | `cursor_at(position)` sticks to the next element, and `trailing_cursor_at(position)` to the previous one. `position_of(cursor)` and `element_of(cursor)` work on any replica that has the element |
 | See the past | `view(version)`. For a history slider, `version_after(n)`, with n from 0 to `edit_count()` |
@@ -59,11 +60,12 @@ has every edit that was made under it and all that those depend on, as its lates
 does. Otherwise take a new one. The safe habit is to **save before sending anything, or take a new
 identity at each start.** Edits that were neither saved nor sent are then just lost.
 
-`apply` and `restore` fail with `UnknownOwnEdits` when they meet an edit under their own identity
-whose number they haven't reached. Don't rely on that, since edits are told apart only by identity
-and number. Once a replica that was restored from an old save has made as many edits as it lost,
-**or more,** nothing is refused. It catches up with the others, reports the same version as they do,
-and shows a different sequence for good. Two live replicas under one identity go the same way.
+`apply`, `apply_limited` and `restore` fail with `UnknownOwnEdits` when they meet an edit under
+their own identity whose number they haven't reached. Don't rely on that, since edits are told apart
+only by identity and number. Once a replica that was restored from an old save has made as many
+edits as it lost, **or more,** nothing is refused. It catches up with the others, reports the same
+version as they do, and shows a different sequence for good. Two live replicas under one identity go
+the same way.
 
 The bytes have a checksum against damage, but nothing shows who wrote them. A peer can forge edits
 or fill your memory, so only take updates from replicas that you trust. Nor does an update say which
@@ -115,12 +117,54 @@ fn main() {
 - Steps go from left to right. Between two elements that both versions show, and at either end, the
   removals come before the insertions, and a new step begins only where the kind or `by` changes.
 
+## Catching up when an update is lost
+If one update is lost, all of its author's later edits wait, and `apply` says nothing. To be told,
+use `apply_limited`, and ask the sender to catch you up when it refuses.
+
+```stet
+import local/fugue { Sequence, TooManyWaiting, Update }
+
+const waiting_limit = 2
+
+fn take_in(edit text: Sequence<Char>, update: Update<Char>, sender: Sequence<Char>) {
+  text.apply_limited(update, waiting_limit) catch TooManyWaiting(refused) {
+    Console.print("{refused.count} edits would wait, so catching up")
+
+    // In a real program, the version and the answer would cross a network.
+    text.apply_limited(sender.update_since(text.version()), waiting_limit)
+  }
+}
+
+fn main() {
+  var ann = Sequence<Char>.new(1), bo = Sequence<Char>.new(2)
+  for position, letter in "hello".char_list() {
+    before = bo.version()
+    bo.insert(position, letter)
+    if letter == 'e' { continue }  // This keystroke's update is lost.
+
+    // At the "o", this prints "3 edits would wait, so catching up".
+    take_in(edit ann, bo.update_since(before), bo)
+  }
+
+  Console.print(ann.list().map(letter => "{letter}").join(""))  // hello
+}
+```
+- An update is refused if it would leave more edits waiting than the limit, and also more than are
+  waiting now. An edit counts once, however often it has come. `TooManyWaiting` gives the number
+  that would have been waiting, and `UnknownOwnEdits` wins if both apply.
+- A refused update changes nothing and isn't kept. Any other is taken in just as `apply` takes it.
+- No limit refuses what another replica's `update_since` returns for your present version.
+- The limit is for that call alone, and a negative one panics. Under a limit of 0 you're told at the
+  first edit that would wait, even if the one before it is only late.
+
 ## Speed and memory
 An edit, a lookup by position and a cursor each take logarithmic time, and so does merging an edit.
 `version` and `update_since` also take a step for each identity that has ever edited. `view` goes
 through the whole history. From a version that a replica was at to its present one, `changes` takes
 logarithmic time for each edit in between, and a step for each identity. Any other pair costs about
 as much as viewing both, and that includes an earlier update's pair once the replica has moved on.
+`apply_limited` takes logarithmic time for each edit that's in the update or that it would free,
+however many go on waiting.
 
 Deleted elements are kept, so memory grows with history: an element takes its own size and about 5
 bytes, and each separate run of edits about 150 more. Once two replicas have deleted the same
@@ -136,10 +180,12 @@ test/scale.stet measured these on one core:
 | Merge 1,000,000 updates that arrive last first | 0.3 s |
 | Merge 100,000 replicas that all inserted at one spot | 0.1 s |
 | Merge 100,000 keystrokes into 1,000,000 elements, and get each one's changes | 0.3 s |
+| Merge 100,000 keystrokes under a limit, while 100,000 other edits wait | 0.15 s |
 
 tree.stet explains how Fugue's tree is kept in a B-tree (order.stet) without storing its
 edges. core/runs.stet has the run storage, and encoding.stet the format. changes.stet compares any
-two versions, and recent.stet is its fast way.
+two versions, and recent.stet is its fast way. forecast.stet works out what an update would leave
+waiting.
 
 ## What's proved, and what's tested
 Proved, for any replica that these calls can make, of any size:

@@ -216,6 +216,13 @@ Proved, for any replica that these calls can make, of any size:
   has all that the replica holds.
 - **An update that `apply` refuses changes nothing.** It's only refused for an edit or an element
   under the replica's own identity that the replica doesn't have.
+- **A limit holds.** `apply_limited` never leaves more edits waiting than the limit, or than were
+  waiting before if that's more. The replica's own identity is judged first, as by `apply`. After
+  that, an update is refused exactly when `apply` would break that bound, with the number that
+  `apply` would leave, even if edits contradict each other. A refusal changes nothing, and
+  `waiting_count` counts each waiting edit once.
+- **No limit refuses catching up** from the replica's present version, so long as one replica could
+  hold the edits of both.
 - **A replica keeps the identity that you gave it,** and `restore` never refuses one that the saves
   don't mention.
 - `Version.includes` is true exactly when a version has every edit of the other, and two versions
@@ -233,9 +240,9 @@ Where the proofs stop:
 - How changes are grouped into steps (from left to right, removals first, and no step split
   needlessly) is only proved against a definition that mirrors the code, and is tested against a
   plain model. That an update's changes are found the fast way is only tested.
-- These are also only tested: the counts of edits (`edit_count`, `waiting_count`), that an update
-  has each edit only once, that `restore` accepts a good save under its old identity, and that new
-  elements go before the deleted ones at their position.
+- These are also only tested: `edit_count`, that an update has each edit only once, that `restore`
+  accepts a good save under its old identity, and that new elements go before the deleted ones at
+  their position.
 - The code is generic, and is proved here with Int as the element type. The claims on single calls
   are also proved with Char, where the demo makes those calls.
 

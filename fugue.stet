@@ -11,6 +11,7 @@ part merging
 part recent
 part views
 part proofs/changes
+part proofs/forecast
 part proofs/laws
 part proofs/merging
 part proofs/recent
@@ -21,10 +22,10 @@ import cursor
 import leb128
 import ./core/batch { Batch }
 import ./core/deeds {
-  Deed, actions_add_up, actions_by, are_in_order, deeds_of, front_is_closed, is_deleted_in,
-  is_inserted_in, is_lowest_in, is_shown_in,
+  Deed, deeds_are_caught_up, has_need_in, only_stop, run_stays_in_order, actions_add_up, actions_by,
+  are_in_order, deeds_of, front_is_closed, is_deleted_in, is_inserted_in, is_lowest_in, is_shown_in,
 }
-import ./core/edits { Edit, anchor_of, need_of }
+import ./core/edits { Edit, EditId, anchor_of, edit_ids, insertions, need_of }
 import ./core/envelope
 import ./core/ids { Anchor, ElementId }
 import ./core/items { chain_is_shown, id_of, id_range, shown_ids_follow, spliced, visible_count }
@@ -353,6 +354,12 @@ pub fn Sequence.apply(edit self, update: Update<T>) fails UnknownOwnEdits {
   }
 
   claim if fails { identical(self, old self) }
+  claim fails == (old self).is_behind(update)
+
+  // What a limit goes by is just what's left waiting.
+  claim if succeeds and (old @state).waiting_after(update.batch) returns count {
+    count == @waiting_count()
+  }
 
   // It's only refused for an edit or an element under this replica's identity that it doesn't have.
   claim if fails {
@@ -377,19 +384,42 @@ pub fn Sequence.apply(edit self, update: Update<T>) fails UnknownOwnEdits {
   @state.receive_all(update.batch)
   proof merging_leaves_room(old @state, @state, @replica, update.batch)
   proof @state.history.edits_are_kept(old @state.history)
+  proof forecast_is_exact(old @state, @state, update.batch.runs)
 }
 
 // Merges an update as `apply` does, unless that would leave more edits waiting than `limit`, and
 // also more than are waiting now. A refused update isn't kept, so ask its sender to catch you up.
 pub fn Sequence.apply_limited(edit self, update: Update<T>, limit: Int)
     fails UnknownOwnEdits | TooManyWaiting {
+  spec before = old @state.waiting.edit_count
+  spec is_behind = (old self).is_behind(update)
+
   require limit >= 0
+  claim @waiting_count() <= max(limit, before)
+  claim if succeeds {
+    @state.has_merged(old @state, update.batch) and @has_edits_of(old self)
+  }
+
+  claim if fails { identical(self, old self) }
+  claim if is_behind { fails UnknownOwnEdits { .. } }
+  claim if not is_behind and (old @state).waiting_after(update.batch) returns count {
+    if count > max(limit, before) {
+      fails TooManyWaiting { count: given } and given == count
+    } else {
+      succeeds and @waiting_count() == count
+    }
+  }
 
   @check_identity(update)
   count = @state.waiting_after(update.batch)
   if count > limit and count > @waiting_count() { fail TooManyWaiting { count } }
 
   @apply(update)
+}
+
+// Whether an update has or needs an edit under this replica's identity that it doesn't have.
+spec fn Sequence.is_behind(self, update: Update<T>) -> Bool {
+  any run in update.batch.runs { @state.is_ahead_of(@replica, run) }
 }
 
 fn Sequence.check_identity(self, update: Update<T>) fails UnknownOwnEdits {
@@ -399,4 +429,8 @@ fn Sequence.check_identity(self, update: Update<T>) fails UnknownOwnEdits {
 }
 
 // Counts the edits that have arrived but can't take effect yet.
-pub fn Sequence.waiting_count(self) -> Int { @state.waiting.edit_count }
+pub fn Sequence.waiting_count(self) -> Int {
+  claim result == @state.waiting.ids().size()
+
+  @state.waiting.edit_count
+}

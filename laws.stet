@@ -86,6 +86,34 @@ pub proof fn an_edit_waits_only_for_its_needs<T: Owned + Copy>(
   prove sequence.state.is_settled_for(author, [])
 }
 
+// The update that catches a replica up leaves no more edits waiting than before, so no limit
+// refuses it. `merged` is any replica that holds the edits of both.
+pub proof fn no_limit_refuses_catching_up<T: Owned + Copy>(
+  behind: Sequence<T>,
+  other: Sequence<T>,
+  merged: Sequence<T>,
+) {
+  require merged.holds_edits_of(behind) and merged.has_edits_of(other)
+  claim if behind.version() returns version
+      and other.update_since(version) returns update
+      and behind.state.waiting_after(update.batch) returns count {
+    count <= behind.waiting_count()
+  } by {
+    if behind.version() returns version and other.update_since(version) returns update {
+      spec runs = update.batch.runs
+      other.state.basics()
+      behind.state.update_catches_up(update.batch, version, other.state, merged.state)
+      prove every trail: Trail {
+        if trail.follows(behind.state, runs) {
+          trail.stages[runs.size].waiting_count(behind.state) <= behind.waiting_count()
+        }
+      } by {
+        trail.catches_up(behind.state, runs, other.state.history)
+      }
+    }
+  }
+}
+
 // No edit loses, repeats or reorders an element. A replica with more edits has each earlier
 // element, once and in the same order, and shows each that nobody has deleted.
 pub proof fn more_edits_keep_the_order<T: Owned + Copy>(earlier: Sequence<T>, later: Sequence<T>) {

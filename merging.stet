@@ -17,13 +17,17 @@ fn State.receive_all(edit self, batch: Batch<T>) {
   proved require @is_valid() and @is_settled()
   claim @is_valid() and @is_settled() and @history.extends(old @history)
   claim @has_merged(old self, batch)
+  claim @bears_out(old self, batch.runs, batch.runs.size)
 
   var done = 0
   for index, run in batch.runs {
     invariant done == batch.values_before(index) and @has_taken_first(old self, batch, index)
+    invariant @bears_out(old self, batch.runs, index)
 
+    spec was = self
     values = batch.values[done..done + run.inserted_count()]
     @receive(run, values)
+    proof @bears_out_again(was, old self, batch.runs, index)
     done += values.size
   }
 }
@@ -31,7 +35,7 @@ fn State.receive_all(edit self, batch: Batch<T>) {
 fn State.receive(edit self, run: Run, values: [T]) {
   proved require @is_valid() and @is_settled()
   claim @is_valid() and @is_settled() and @history.extends(old @history)
-  claim @has_taken(old self, run, values)
+  claim @has_taken(old self, run, values) and @has_received(old self, run)
 
   @apply_or_hold(run, values)
   proof @waiting.count_tells()
@@ -93,7 +97,7 @@ fn State.resume(edit self, author: ReplicaId) {
 fn State.apply_or_hold(edit self, run: Run, values: [T]) {
   proved require @is_valid()
   claim @is_valid() and @history.extends(old @history) and @has_taken(old self, run, values)
-  claim @differs_only_for(old self, run.replica)
+  claim @differs_only_for(old self, run.replica) and @has_received(old self, run)
 
   // What has been applied stays as it is, whatever the run says.
   claim every replica: ReplicaId {
@@ -105,11 +109,18 @@ fn State.apply_or_hold(edit self, run: Run, values: [T]) {
   }
 
   proof @basics()
+  proof @history.deeds_agree()
   known = @history.count_by(run.replica)
+  prove actions_by(@history.deeds(), run.replica).size == known
+  prove every number: Size {
+    (@history.edit_at(run.replica, number) is not none) == (number < known)
+  }
+
   if known >= run.end() { return }
   if known < run.first { return @waiting.hold(run, values) }
 
   ready_end = known + @ready_count(run.slice(known - run.first, run.size))
+  proof @ready_edits_are_taken(run, ready_end - known)
   if known < ready_end {
     (ready, ready_values) = run.portion(values, known, ready_end)
     @apply_ready(ready, ready_values)

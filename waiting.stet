@@ -4,8 +4,9 @@ part proofs/waiting
 
 import sorted { SortedMap }
 import ./core/batch { Batch }
-import ./core/edits { Edit }
+import ./core/edits { Edit, EditId, edit_ids }
 import ./core/ids { ElementId, ReplicaId }
+import ./core/items { is_among }
 import ./core/runs { Run }
 
 data HeldRun<T: Owned + Copy> { run: Run, values: List<T> }
@@ -48,6 +49,8 @@ internal fn Waiting.hold(edit self, run: Run, values: [T]) {
 
   var first = run.first
   while @first_gap(run.replica, first, run.end()) is some((start, end)) {
+    invariant run.first <= first <= run.end() and @has_kept(old self, run, values, first)
+
     (gap, gap_values) = run.portion(values, start, end)
     @add(gap, gap_values)
     first = end
@@ -57,8 +60,17 @@ internal fn Waiting.hold(edit self, run: Run, values: [T]) {
 // Finds the first stretch of a replica's edits, from `first` up to `end`, that isn't here. Returns
 // its start and its end.
 internal fn Waiting.first_gap(self, replica: ReplicaId, first: Size, end: Size) -> (Size, Size)? {
+  claim every number in first..(result?.0 else end) { @edit_at(replica, number) is not none }
+  claim if result is some((gap_start, gap_end)) {
+    first <= gap_start < gap_end <= end
+      and every number in gap_start..gap_end { @edit_at(replica, number) is none }
+  }
+
   var start = first
   while start < end {
+    invariant first <= start
+      and every number in first..start { @edit_at(replica, number) is not none }
+
     held = @first_reaching(replica, start) else return (start, end)
     if start < held.first { return (start, min(end, held.first)) }
     start = held.end()
@@ -121,6 +133,13 @@ internal fn Waiting.first_reaching(self, replica: ReplicaId, number: Size) -> Ru
 
 // Returns the run that has one of a replica's edits.
 internal fn Waiting.run_with(self, replica: ReplicaId, number: Size) -> Run? {
+  claim (result is none) == (@edit_at(replica, number) is none)
+  claim if result is some(run) {
+    run.covers(replica, number) and every each in run.first..run.end() {
+      @edit_at(replica, each)?.action == run.action_at(each - run.first)
+    }
+  }
+
   run = try @first_reaching(replica, number)
   if run.first <= number { run } else { none }
 }
@@ -199,6 +218,12 @@ internal fn Waiting.block(edit self, replica: ReplicaId, needed: ElementId) {
 
 // Lists the replicas that are blocked by one of `count` elements with consecutive ids.
 internal fn Waiting.blocked_by(self, first: ElementId, count: Size) -> List<ReplicaId> {
+  claim every replica: ReplicaId {
+    every id: ElementId {
+      if @is_blocked(replica, id) and is_among(id, first, count) { result.has(replica) }
+    }
+  }
+
   lowest = (first, ReplicaId(0))
   end = (first.plus(count), ReplicaId(0))
   @needs.iter().at_least(lowest).less_than(end).map((key, _) => key.1)

@@ -1,6 +1,6 @@
 // Edits one at a time, in the order that they took effect on a replica. Only claims use it.
 
-import ./edits { insertions, need_of }
+import ./edits { insertions, later_edits_are_ignored, need_of }
 import ./ids { ElementId, ReplicaId }
 import ./runs { Action, Run }
 
@@ -84,5 +84,74 @@ pub proof fn front_is_closed(deeds: [Deed], count: Int) {
     if need_of(deeds[at].action) is some(id) { is_inserted_in(deeds[..count], id) }
   } by {
     prove deeds[..count] == deeds[..at] + deeds[at..count]
+  }
+}
+
+pub spec fn has_need_in(deeds: [Deed], action: Action) -> Bool {
+  if need_of(action) is some(id) { is_inserted_in(deeds, id) } else { true }
+}
+
+// Whether other deeds agree on a replica's edits as far as both go, and if they stop sooner, that's
+// because they lack what the next one needs.
+pub spec fn only_stop(deeds: [Deed], other: [Deed], replica: ReplicaId) -> Bool {
+  (mine, theirs) = (actions_by(deeds, replica), actions_by(other, replica))
+  (every number in 0..min(mine.size, theirs.size) { mine[number] == theirs[number] })
+    and (mine.size <= theirs.size or not has_need_in(other, mine[theirs.size]))
+}
+
+// Then they don't stop sooner at all, since the first deed that they lacked would be ready.
+pub proof fn deeds_are_caught_up(deeds: [Deed], other: [Deed], count: Int) {
+  require are_in_order(deeds) and 0 <= count <= deeds.size
+  require every replica: ReplicaId { only_stop(deeds, other, replica) }
+  decreases count
+  claim every replica: ReplicaId {
+    actions_by(deeds[..count], replica).size <= actions_by(other, replica).size
+  }
+
+  if count == 0 { return }
+  spec earlier = deeds[..count - 1]
+  spec deed = deeds[count - 1]
+  deeds_are_caught_up(deeds, other, count - 1)
+  prove deeds[..count] == earlier + [deed]
+  actions_add_up(earlier, [deed])
+  front_is_closed(deeds, count)
+  front_is_closed(deeds, count - 1)
+  prove only_stop(deeds, other, deed.author)
+  if need_of(deed.action) is some(id) {
+    prove is_inserted_in(earlier, id) and only_stop(deeds, other, id.replica)
+    later_edits_are_ignored(actions_by(earlier, id.replica), actions_by(other, id.replica))
+  }
+}
+
+// Says what a run that's ready adds.
+pub proof fn run_stays_in_order(deeds: [Deed], run: Run) {
+  spec all = deeds + deeds_of(run)
+
+  require are_in_order(deeds) and every action in run.actions() { has_need_in(deeds, action) }
+
+  claim are_in_order(all)
+  claim every replica: ReplicaId {
+    actions_by(all, replica)
+      == actions_by(deeds, replica) + if replica == run.replica { run.actions() } else { [] }
+  }
+
+  claim every replica: ReplicaId {
+    insertions(actions_by(all, replica)).size
+      == insertions(actions_by(deeds, replica)).size
+        + if replica == run.replica { run.inserted_count() } else { 0 }
+  }
+
+  actions_add_up(deeds, deeds_of(run))
+  run_has_actions(run, run.size)
+  run.counts_its_insertions()
+  prove every at, deed in all {
+    if need_of(deed.action) is some(id) { is_inserted_in(all[..at], id) }
+  } by {
+    if at < deeds.size {
+      prove all[..at] == deeds[..at]
+    } else {
+      prove all[..at] == deeds + deeds_of(run)[..at - deeds.size]
+      actions_add_up(deeds, deeds_of(run)[..at - deeds.size])
+    }
   }
 }

@@ -1,11 +1,26 @@
 // Edits one at a time, which is what runs, batches and the history stand for. Only claims use it.
 
-import ./ids { Anchor, ElementId }
+import ./ids { Anchor, ElementId, ReplicaId }
 import ./items { id_of }
 import ./runs { Action }
 
 // One edit, with the value that it inserts, if it does. Its action is never `delete_backward`.
 pub spec data Edit<T: Any> { action: Action, value: T? }
+
+// An edit's author and its number.
+pub type EditId = (ReplicaId, Size)
+
+// Names a replica's edits from `first` up to `end`.
+pub spec fn edit_ids(replica: ReplicaId, first: Size, end: Size) -> SpecSet<EditId> {
+  opaque
+
+  decreases end
+  claim result.size() == max(0, end - first)
+  claim every id: EditId { result.has(id) == (id.0 == replica and first <= id.1 < end) }
+
+  if end <= first { return SpecSet<EditId>() }
+  edit_ids(replica, first, end - 1).with_key((replica, end - 1))
+}
 
 pub spec fn is_insertion(action: Action) -> Bool { action is :insert(_) | :append }
 

@@ -153,3 +153,44 @@ internal proof fn Waiting.count_tells(self) {
     }
   }
 }
+
+// Names the edits of the first `count` runs.
+spec fn ids_in<T: Owned + Copy>(runs: HeldRuns<T>, count: Int) -> SpecSet<EditId> {
+  decreases count
+
+  if count <= 0 or count > runs.entries().size { return SpecSet<EditId>() }
+  run = runs.entries()[count - 1].value.run
+  ids_in(runs, count - 1).union(edit_ids(run.replica, run.first, run.end()))
+}
+
+proof fn ids_are_counted<T: Owned + Copy>(runs: HeldRuns<T>, count: Int) {
+  spec entries = runs.entries()
+
+  require runs.is_valid() and are_apart(runs) and 0 <= count <= entries.size
+  decreases count
+
+  claim ids_in(runs, count).size() == entries[..count].sum(entry => entry.value.run.size)
+  claim every id: EditId {
+    ids_in(runs, count).has(id) == any at in 0..count { entries[at].value.run.covers(id.0, id.1) }
+  }
+
+  if count == 0 { return }
+  spec run = entries[count - 1].value.run
+  ids_are_counted(runs, count - 1)
+  prove every entry in entries { identical(runs.get(entry.key), some(entry.value)) }
+  prove every at in 0..count - 1 { entries[at].key != entries[count - 1].key }
+  prove not ids_in(runs, count - 1).has_any(edit_ids(run.replica, run.first, run.end()))
+}
+
+// Names the edits that are waiting, so that they can be counted.
+internal spec fn Waiting.ids(self) -> SpecSet<EditId> {
+  opaque
+
+  claim result.size() == @edit_count
+  claim every id: EditId { result.has(id) == (@edit_at(id.0, id.1) is not none) }
+
+  ids_are_counted(@runs, @runs.entries().size)
+  edits_are_in_runs(@runs)
+  prove every entry in @runs.entries() { identical(@runs.get(entry.key), some(entry.value)) }
+  ids_in(@runs, @runs.entries().size)
+}

@@ -1,7 +1,9 @@
 # Notes
 
 ## Open questions about the spec
-None.
+- **What if a reused identity sets rules 11 and 12 against each other?** If two replicas hold
+  different edits under one identity and number, even a catch-up can bring edits that have to wait.
+  Here rule 11 wins, and the limit refuses it. `apply` still takes it in.
 
 ## Rules that must always hold
 1. Replicas that hold the same edits show the same sequence, however those were ordered, split or

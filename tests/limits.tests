@@ -100,6 +100,20 @@ test "the replica's own identity is the reason that's given, where both apply" {
   expect shows(stale, "a", waiting: 0)
 }
 
+// This pins the open question in NOTES.md.
+test "the limit holds even for a catch-up, if a reused identity would make its edits wait" {
+  var ann = Sequence<Char>.new(1), bo = Sequence<Char>.new(2), twin = Sequence<Char>.new(2)
+  twin.insert(0, 't')
+  twin.delete(0)
+  ann.apply(twin.full_update())
+  bo.insert_all(0, "ab".char_list())
+  bo.delete(1)
+
+  expect ann.apply_limited(bo.update_since(ann.version()), 0) fails TooManyWaiting { count: 1 }
+  ann.apply(bo.update_since(ann.version()))
+  expect shows(ann, "", waiting: 1)
+}
+
 test "a negative limit panics, as a position that's out of range does" {
   sim.allow_panics(1)
   update = each(sent("a"), sent("b"), Sequence<Char>.new(2).full_update())

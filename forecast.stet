@@ -112,8 +112,7 @@ fn Forecast.note_arrivals<T: Owned + Copy>(edit self, state: State<T>, run: Run)
   }
 }
 
-// Passes those of a run's edits that are ready, and adds the authors that may then be able to go
-// on.
+// Counts a run's ready edits as applied, and adds the authors that may then be able to go on.
 fn Forecast.advance<T: Owned + Copy>(
   edit self,
   state: State<T>,
@@ -129,6 +128,7 @@ fn Forecast.advance<T: Owned + Copy>(
 
   rest = run.slice(edits - run.first, run.size)
   count = rest.ready_count(author => @progress(state, author).elements)
+  proof ready_edits_are_taken(run, count, @deeds)
   if count == 0 {
     if rest.first_need() is some(needed) { @arrived.block(run.replica, needed) }
     return

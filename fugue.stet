@@ -22,8 +22,9 @@ import cursor
 import leb128
 import ./core/batch { Batch }
 import ./core/deeds {
-  Deed, deeds_are_caught_up, has_need_in, only_stop, run_stays_in_order, actions_add_up, actions_by,
-  are_in_order, deeds_of, front_is_closed, is_deleted_in, is_inserted_in, is_lowest_in, is_shown_in,
+  Deed, actions_add_up, actions_by, are_in_order, deeds_are_caught_up, deeds_of, front_is_closed,
+  has_need_in, is_deleted_in, is_inserted_in, is_lowest_in, is_shown_in, only_stop,
+  run_stays_in_order,
 }
 import ./core/edits { Edit, EditId, anchor_of, edit_ids, insertions, need_of }
 import ./core/envelope

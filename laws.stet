@@ -101,7 +101,6 @@ pub proof fn no_limit_refuses_catching_up<T: Owned + Copy>(
   } by {
     if behind.version() returns version and other.update_since(version) returns update {
       spec runs = update.batch.runs
-      other.state.basics()
       behind.state.update_catches_up(update.batch, version, other.state, merged.state)
       prove every trail: Trail {
         if trail.follows(behind.state, runs) {

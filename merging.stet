@@ -22,6 +22,8 @@ fn State.receive_all(edit self, batch: Batch<T>) {
   var done = 0
   for index, run in batch.runs {
     invariant done == batch.values_before(index) and @has_taken_first(old self, batch, index)
+
+    // The state keeps in step with the forecast, run by run.
     invariant @bears_out(old self, batch.runs, index)
 
     spec was = self
@@ -120,7 +122,7 @@ fn State.apply_or_hold(edit self, run: Run, values: [T]) {
   if known < run.first { return @waiting.hold(run, values) }
 
   ready_end = known + @ready_count(run.slice(known - run.first, run.size))
-  proof @ready_edits_are_taken(run, ready_end - known)
+  proof ready_edits_are_taken(run, ready_end - known, @history.deeds())
   if known < ready_end {
     (ready, ready_values) = run.portion(values, known, ready_end)
     @apply_ready(ready, ready_values)

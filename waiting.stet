@@ -68,9 +68,6 @@ internal fn Waiting.first_gap(self, replica: ReplicaId, first: Size, end: Size) 
 
   var start = first
   while start < end {
-    invariant first <= start
-      and every number in first..start { @edit_at(replica, number) is not none }
-
     held = @first_reaching(replica, start) else return (start, end)
     if start < held.first { return (start, min(end, held.first)) }
     start = held.end()

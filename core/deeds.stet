@@ -112,13 +112,8 @@ pub proof fn deeds_are_caught_up(deeds: [Deed], other: [Deed], count: Int) {
   spec earlier = deeds[..count - 1]
   spec deed = deeds[count - 1]
   deeds_are_caught_up(deeds, other, count - 1)
-  prove deeds[..count] == earlier + [deed]
-  actions_add_up(earlier, [deed])
   front_is_closed(deeds, count)
-  front_is_closed(deeds, count - 1)
-  prove only_stop(deeds, other, deed.author)
   if need_of(deed.action) is some(id) {
-    prove is_inserted_in(earlier, id) and only_stop(deeds, other, id.replica)
     later_edits_are_ignored(actions_by(earlier, id.replica), actions_by(other, id.replica))
   }
 }
@@ -147,11 +142,6 @@ pub proof fn run_stays_in_order(deeds: [Deed], run: Run) {
   prove every at, deed in all {
     if need_of(deed.action) is some(id) { is_inserted_in(all[..at], id) }
   } by {
-    if at < deeds.size {
-      prove all[..at] == deeds[..at]
-    } else {
-      prove all[..at] == deeds + deeds_of(run)[..at - deeds.size]
-      actions_add_up(deeds, deeds_of(run)[..at - deeds.size])
-    }
+    if at >= deeds.size { prove all[..at] == deeds + deeds_of(run)[..at - deeds.size] }
   }
 }

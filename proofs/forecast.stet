@@ -258,17 +258,11 @@ proof fn Forecast.starts_true<T: Owned + Copy>(self, state: State<T>) {
   require @applied.size() == 0 and every id: EditId { not @applied.has(id) }
   claim @is_valid(state) and @is_settled_except(state, []) and @is_true_of(state, state)
 
-  state.basics()
-  state.history.counts_agree()
   state.history.deeds_agree()
-  state.actions_are_sorted()
   @arrived.count_tells()
-  prove @is_valid(state)
   prove every author: ReplicaId { @is_settled_for(state, author) } by {
     prove state.is_settled_for(author, [])
   }
-
-  prove @is_true_of(state, state)
 }
 
 proof fn Forecast.passing_is_valid<T: Owned + Copy>(
@@ -354,10 +348,6 @@ proof fn Forecast.catches_up<T: Owned + Copy>(self, state: State<T>, deeds: [Dee
 
   claim every replica: ReplicaId { actions_by(deeds, replica).size <= @count_by(replica) }
 
-  prove every replica: ReplicaId { only_stop(deeds, @deeds, replica) } by {
-    prove @is_settled_for(state, replica)
-  }
-
   deeds_are_caught_up(deeds, @deeds, deeds.size)
 }
 
@@ -372,8 +362,6 @@ proof fn Forecast.edits_decide<T: Owned + Copy>(self, state: State<T>, now: Stat
 
   claim @is_true_of(state, now)
 
-  now.basics()
-  now.history.counts_agree()
   now.history.deeds_agree()
   now.actions_are_sorted()
   @catches_up(state, now.history.deeds())
@@ -382,11 +370,6 @@ proof fn Forecast.edits_decide<T: Owned + Copy>(self, state: State<T>, now: Stat
   }
 
   deeds_are_caught_up(@deeds, now.history.deeds(), @deeds.size)
-  prove every replica: ReplicaId {
-    actions_by(@deeds, replica) == now.history.actions(replica)
-  } by {
-    prove only_stop(@deeds, now.history.deeds(), replica)
-  }
 }
 
 proof fn State.bears_out_again(self, was: State<T>, start: State<T>, runs: [Run], index: Int) {
@@ -414,7 +397,6 @@ proof fn Forecast.counts_what_waits<T: Owned + Copy>(self, state: State<T>, now:
   state.edits_are_sorted()
   now.basics()
   now.edits_are_sorted()
-  now.actions_are_sorted()
   prove not state.waiting.ids().has_any(@arrived.ids())
   prove not now.waiting.ids().has_any(@applied)
   prove every id: EditId {
@@ -521,7 +503,6 @@ proof fn State.update_catches_up(
         and (number < @history.count_by(replica) or batch.covers(replica, number))
     }
   } by {
-    prove other.history.edit_at(replica, number)?.action == action
     if other.history.edit_at(replica, number) is some(each) {
       prove number < @history.count_by(replica) or batch.carries(replica, number, each)
     }
@@ -536,9 +517,7 @@ proof fn Trail.catches_up<T: Owned + Copy>(self, state: State<T>, runs: [Run], o
 
   spec last = @stages[runs.size]
   state.edits_are_sorted()
-  other.counts_agree()
   other.deeds_agree()
-  prove last.is_valid(state) and last.is_settled_except(state, [])
   prove every replica: ReplicaId {
     every number, action in other.actions(replica) {
       last.action_at(state, replica, number) == action
@@ -552,31 +531,24 @@ proof fn Trail.catches_up<T: Owned + Copy>(self, state: State<T>, runs: [Run], o
     if last.arrived.ids().has(id) { last.applied.has(id) }
   } by {
     @has_the_edits(state, runs, runs.size, id.0, id.1)
-    prove if last.arrived.ids().has(id) {
-      state.action_at(id.0, id.1) is none and id.1 < other.actions(id.0).size
-    }
   }
 
   prove last.applied.has_all(last.arrived.ids())
 }
 
 // Says which of a run's edits take effect at once, given how many of them are ready.
-proof fn State.ready_edits_are_taken(self, run: Run, count: Int) {
-  spec known = @history.count_by(run.replica)
+proof fn ready_edits_are_taken(run: Run, count: Int, deeds: [Deed]) {
+  spec known = actions_by(deeds, run.replica).size
 
-  require @is_valid() and run.first <= known < run.end() and 0 <= count <= run.end() - known
+  require run.first <= known < run.end() and 0 <= count <= run.end() - known
   require every number in known..known + count {
-    @history.has_need_of(run.action_at(number - run.first))
+    has_need_in(deeds, run.action_at(number - run.first))
   }
 
   require known + count == run.end()
-    or not @history.has_need_of(run.action_at(known + count - run.first))
+    or not has_need_in(deeds, run.action_at(known + count - run.first))
 
   claim every number: Size {
-    is_taken_at_once(run, number, @history.deeds()) == (known <= number < known + count)
+    is_taken_at_once(run, number, deeds) == (known <= number < known + count)
   }
-
-  @basics()
-  @history.counts_agree()
-  @history.deeds_agree()
 }

@@ -101,6 +101,17 @@ test "edits with the highest numbers just wait" {
   expect decode_update<Int>(encode_update(sequence.full_update())).edit_count() == 4
 }
 
+test "a limit counts the longest runs without going through their edits" {
+  var sequence = Sequence<Int>.new(0)
+  action: Action = :delete_forward(ElementId { replica: 2, number: 0 })
+  update = update_of(Run { replica: 1, first: 0, size: 1 << 56, action })
+  expect sequence.apply_limited(update, (1 << 56) - 1) fails TooManyWaiting { count }
+    and count == 1 << 56
+  sequence.apply_limited(update, Int.max_value())
+  sequence.apply_limited(update_of(Run { replica: 2, first: 0, size: 3, action: :append }), 0)
+  expect sequence.waiting_count() == (1 << 56) - 3 and sequence.size() == 0
+}
+
 test "a deletion that finds its element deleted is noted as a repeat, in either direction" {
   id = ElementId { replica: 1, number: 0 }
   var sequence = Sequence<Int>.new(0)

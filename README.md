@@ -51,9 +51,10 @@ An edit inserts or deletes one element. Runs typed at one spot of the same versi
 lower identity first.
 
 **A run that's typed backwards can be split** if its neighbor changes partway through: the element
-just before it is deleted, or a merge puts another one there. Say that Ann types "b" after "-",
-deletes the "-" and types "a" before her "b", while Bo types "xy" after the "-". They may end up
-with "axyb". That's how Fugue places elements, and the replicas still agree.
+just before it is deleted, or a merge puts another one there, even one that's already deleted. Say
+that Ann types "b" after "-", deletes the "-" and types "a" before her "b", while Bo types "xy"
+after the "-". They may end up with "axyb". That's how Fugue places elements, and the replicas still
+agree.
 
 **Never let two replicas edit under one identity.** Restore with the old identity only if the save
 has every edit that was made under it and all that those depend on, as its latest `full_update`
@@ -153,7 +154,8 @@ fn main() {
   waiting now. An edit counts once, however often it has come. `TooManyWaiting` gives the number
   that would have been waiting, and `UnknownOwnEdits` wins if both apply.
 - A refused update changes nothing and isn't kept. Any other is taken in just as `apply` takes it.
-- No limit refuses what another replica's `update_since` returns for your present version.
+- No limit refuses what another replica's `update_since` returns for your present version, unless an
+  identity has been reused. That answer leaves out any edits that are waiting at the other replica.
 - The limit is for that call alone, and a negative one panics. Under a limit of 0 you're told at the
   first edit that would wait, even if the one before it is only late.
 
@@ -196,50 +198,52 @@ Proved, for any replica that these calls can make, of any size:
 - **Merging loses and invents nothing.** After `apply`, a replica holds just its earlier edits and
   the update's, and after `restore` just the saved ones. More edits never repeat or reorder an
   element or change its value, and it's shown until an edit deletes it.
-- **An early edit waits for just what it needs.** An edit that's here has taken effect exactly when
-  its author's earlier edits have, and the element that it names is here.
+- **An early edit waits for just what it needs.** It takes effect as soon as its author's earlier
+  edits have, and the element that it's attached to or deletes is here, and no sooner.
 - **Concurrent runs stay whole.** If two replicas each began a run without the other's first
-  element, all of one run comes before all of the other. That covers typing forwards, whatever is
-  deleted or merged meanwhile, and typing backwards with nothing else in between.
-- **A cursor stays with its element.** Its position is the number of shown elements before that one,
-  even once it's deleted, and is none only if the element hasn't arrived.
+  element, all of one run comes before all of the other. Forwards, that's proved while you type
+  just after one of the run's own elements, whatever is deleted or merged meanwhile. Backwards, it's
+  only proved if you make no other edit and merge nothing until the run is finished.
+- **A cursor stays with its element.** It's just before that element, or just after it for a
+  trailing cursor, and keeps the element's place once it's deleted. It has no position only if the
+  element hasn't arrived.
 - **A view is what a replica at that version showed,** and isn't refused if that replica's edits
   have all taken effect here. `version_after(n)` names the first n edits that took effect.
 - **The changes lead from one view to the other.** Carried out in order on the first version's view,
   the steps give exactly the second's. Each removal finds the values that it names, no step touches
-  an element that both versions show, and each is by whom the rules above say. That holds for the
-  fast way too. `changes` is refused just when a view of either version would be, and for that
-  reason.
-- **Replicas that can view both versions give the same steps,** whatever other edits each has, so
-  long as one replica could hold the edits of both.
-- **An update has just the edits that a version lacks,** each with its own value, and `full_update`
-  has all that the replica holds.
+  an element that both versions show, and each has the right `by`. `changes` is refused just when a
+  view of either version would be, and for that reason.
+- **Replicas that can view both versions give the same steps,** whatever other edits each has.
+- **An update has just the edits that a version lacks,** of those that have taken effect at the
+  sender. `full_update` has all that the replica holds, including the edits that wait.
 - **An update that `apply` refuses changes nothing.** It's only refused for an edit or an element
   under the replica's own identity that the replica doesn't have.
 - **A limit holds.** `apply_limited` never leaves more edits waiting than the limit, or than were
-  waiting before if that's more. The replica's own identity is judged first, as by `apply`. After
-  that, an update is refused exactly when `apply` would break that bound, with the number that
-  `apply` would leave, even if edits contradict each other. A refusal changes nothing, and
-  `waiting_count` counts each waiting edit once.
-- **No limit refuses catching up** from the replica's present version, so long as one replica could
-  hold the edits of both.
+  waiting before if that's more. What `apply` would refuse, it refuses for the same reason. Any
+  other update is refused just when `apply` would leave too many waiting, and you're told how many.
+  A refusal changes nothing, and `waiting_count` counts each waiting edit once.
+- **No limit refuses catching up** from the replica's present version. A replica that was restored
+  from an old save can still get `UnknownOwnEdits`.
 - **A replica keeps the identity that you gave it,** and `restore` never refuses one that the saves
   don't mention.
 - `Version.includes` is true exactly when a version has every edit of the other, and two versions
   that include each other are equal.
-- No bytes make `decode_version`, `decode_cursor` or the reading of an update's runs panic.
+- No bytes make `decode_version` or `decode_cursor` panic. For `decode_update`, that's proved of
+  reading the edits, but not of reading the elements' values.
 
 Where the proofs stop:
-- Apart from that last one, they're about calls that return. That no other call panics, hangs or is
-  slow is only tested. Positions, and the indexes inside the B-tree, are checked at run time.
-- "The same edits" means the same in content, which a reused identity or a forged edit can break.
-- They cover updates as values. **That an update, a version or a cursor reads back from its bytes is
-  only tested,** and so is the checksum.
+- Apart from the rule on bytes, they're about calls that return. That no other call panics, hangs or
+  is slow is only tested. Positions, and the indexes inside the B-tree, are checked at run time.
+- **Every rule about two replicas assumes that they agree on what each edit was.** A reused identity
+  or a forged edit can break that. Replicas may then differ for good, and a limit may refuse a
+  catch-up, though the limit itself still holds.
+- **That an update, a version or a cursor reads back from its bytes is only tested,** and so is the
+  checksum.
 - It's only tested that a backwards run stays whole when you delete some of its own elements, and
   which of two runs comes first.
 - How changes are grouped into steps (from left to right, removals first, and no step split
   needlessly) is only proved against a definition that mirrors the code, and is tested against a
-  plain model. That an update's changes are found the fast way is only tested.
+  plain model.
 - These are also only tested: `edit_count`, that an update has each edit only once, that `restore`
   accepts a good save under its old identity, and that new elements go before the deleted ones at
   their position.

@@ -3,6 +3,7 @@
 pub module
 
 part changes
+part contradictions
 part cursors
 part encoding
 part forecast
@@ -26,7 +27,9 @@ import ./core/deeds {
   has_need_in, is_deleted_in, is_inserted_in, is_lowest_in, is_shown_in, only_stop,
   run_stays_in_order,
 }
-import ./core/edits { Edit, EditId, anchor_of, edit_ids, insertions, need_of }
+import ./core/edits {
+  Edit, EditId, anchor_of, do_the_same, edit_ids, inserted_by, insertions, need_of,
+}
 import ./core/envelope
 import ./core/ids { Anchor, ElementId }
 import ./core/items { chain_is_shown, id_of, id_range, shown_ids_follow, spliced, visible_count }
@@ -66,6 +69,17 @@ pub data UnknownOwnEdits { replica: ReplicaId }
 UnknownOwnEdits is Shown {
   fn text(self) -> Text {
     "replica {@replica} lacks edits that were made under its own identity, or that those depend on"
+  }
+}
+
+// An update was refused, since one of its edits has the identity and number of one that's here, but
+// does something else. That identity has been reused, or an edit is forged. If there are several
+// such identities, this is the lowest.
+pub data Contradiction { replica: ReplicaId }
+
+Contradiction is Shown {
+  fn text(self) -> Text {
+    "the update contradicts an edit that replica {@replica} made"
   }
 }
 
@@ -349,13 +363,17 @@ pub fn Sequence.full_update(self) -> Update<T> {
 
 // Merges an update. Edits that are here already are skipped, and those that depend on one that's
 // missing wait for it.
-pub fn Sequence.apply(edit self, update: Update<T>) fails UnknownOwnEdits {
+pub fn Sequence.apply(edit self, update: Update<T>) fails UnknownOwnEdits | Contradiction {
   claim if succeeds {
     @state.has_merged(old @state, update.batch) and @has_edits_of(old self)
   }
 
   claim if fails { identical(self, old self) }
   claim fails == (old self).is_behind(update)
+
+  // No edit here is contradicted by one that's taken in, or ever comes to do something else.
+  claim if succeeds { not (old @state).is_contradicted_by(update.batch) }
+  claim @state.keeps_actions_of(old @state)
 
   // What a limit goes by is just what's left waiting.
   claim if succeeds and (old @state).waiting_after(update.batch) returns count {
@@ -391,7 +409,7 @@ pub fn Sequence.apply(edit self, update: Update<T>) fails UnknownOwnEdits {
 // Merges an update as `apply` does, unless that would leave more edits waiting than `limit`, and
 // also more than are waiting now. A refused update isn't kept, so ask its sender to catch you up.
 pub fn Sequence.apply_limited(edit self, update: Update<T>, limit: Int)
-    fails UnknownOwnEdits | TooManyWaiting {
+    fails UnknownOwnEdits | Contradiction | TooManyWaiting {
   spec before = old @state.waiting.edit_count
   spec is_behind = (old self).is_behind(update)
 
@@ -401,6 +419,8 @@ pub fn Sequence.apply_limited(edit self, update: Update<T>, limit: Int)
     @state.has_merged(old @state, update.batch) and @has_edits_of(old self)
   }
 
+  claim if succeeds { not (old @state).is_contradicted_by(update.batch) }
+  claim @state.keeps_actions_of(old @state)
   claim if fails { identical(self, old self) }
   claim if is_behind { fails UnknownOwnEdits { .. } }
   claim if not is_behind and (old @state).waiting_after(update.batch) returns count {

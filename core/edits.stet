@@ -57,6 +57,16 @@ pub spec fn anchor_of(action: Action, id: ElementId) -> Anchor {
   if id.number == 0 { :root } else { :right_of(id_of(id.replica, id.number - 1)) }
 }
 
+// Whether two actions delete the same element, or would both hang the element with this id on the
+// same side of the same one.
+pub spec fn do_the_same(first: Action, second: Action, id: ElementId) -> Bool {
+  if is_insertion(first) and is_insertion(second) {
+    anchor_of(first, id) == anchor_of(second, id)
+  } else {
+    first == second
+  }
+}
+
 pub proof fn later_edits_are_ignored(front: [Action], all: [Action]) {
   require front.is_prefix_of(all)
   claim insertions(front).is_prefix_of(insertions(all))

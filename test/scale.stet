@@ -11,7 +11,7 @@ data Failed { job: Text, why: Text }
 
 fn timed(
   job: Str,
-  is_right: fn() -> Bool fails fugue.UnknownOwnEdits | fugue.TooManyWaiting | fugue.ViewError | fugue.DecodeError,
+  is_right: fn() -> Bool fails fugue.UnknownOwnEdits | fugue.Contradiction | fugue.TooManyWaiting | fugue.ViewError | fugue.DecodeError,
   limit: Duration = time_limit,
 ) {
   started = Clock.monotonic()

@@ -1,4 +1,7 @@
-import fugue { Sequence, Update, Version }
+import fugue { Contradiction, Sequence, Update, Version }
+import random
+import ./model { Accounts, Model }
+import ./world { World }
 
 // Ann types "abc", saves, and types "de". Bo has all five, and `d` carries just the "d".
 data Crash { save: Update<Char>, d: Update<Char>, bo: Sequence<Char> }
@@ -47,4 +50,58 @@ test "edits that contradict one that's waiting are refused" {
   expect shows(cy, "", waiting: 1)
   cy.apply(bo.update_since(cy.version()))
   expect shows(cy, "abcde")
+}
+
+// Worlds with the same seed begin alike, and then go their own ways under the same identities.
+fn forked_world(seed: u32, branch: u32) -> World {
+  var world = World.new(seed)
+  for _ in 0..world.rng.below(30) { _ = world.step() }
+  world.rng = random.new(seed +% branch)
+  for _ in 0..20 { _ = world.step() }
+  world
+}
+
+fn accounts_of(world: World) -> Accounts {
+  var everyone = Model { replica: 50 }
+  for peer in world.peers { everyone.receive(peer.model.applied) }
+  everyone.accounts()
+}
+
+test "whatever reused identities send, just the contradictions are refused" (seed: u32) {
+  var own = forked_world(seed, 1)
+
+  // The reader gets some of one world's updates, so that edits may be waiting.
+  var model = Model { replica: 50 }, saved = List<Update<Int>>()
+  share = each(0.6, 1.0)
+  for message in own.messages.filter(_ => own.rng.chance(share)) {
+    model.receive(message.edits)
+    saved.push(fugue.decode_update<Int>(message.update))
+  }
+
+  // Then it's offered any update from that world, or from one that reuses its identities.
+  branch = each(u32(1), 2)
+  source = forked_world(seed, branch)
+  (held, given) = (accounts_of(own), accounts_of(source))
+  wholes = List.filled_by(source.peers.size, who => source.message(who, Version {}))
+  for message in source.messages + wholes {
+    lowest = model.lowest_contradicted(held, message.edits, given)
+    expect branch == 2 or lowest is none
+
+    update = fugue.decode_update<Int>(message.update)
+    expect refusal(saved, update, none) == lowest and refusal(saved, update, 0) == lowest
+  }
+}
+
+// Returns the identity under which a replica with the saved edits finds an update contradictory.
+fn refusal(saved: [Update<Int>], update: Update<Int>, limit: Int?) -> u64? {
+  var reader = Sequence.restore(50, saved)
+  before = fugue.encode_update(reader.full_update())
+  {
+    if limit is some(most) { reader.apply_limited(update, most) } else { reader.apply(update) }
+  } catch e {
+    expect fugue.encode_update(reader.full_update()) == before
+    if e is Contradiction(found) { return found.replica }
+  }
+
+  none
 }

@@ -156,3 +156,62 @@ pub fn Model.changes(self, first: Model, second: Model) -> List<Step> {
 
   steps
 }
+
+// What an edit does, whatever its value. An element is named by its author and by how many elements
+// that author had inserted before it, so that two histories can be compared. The root is none.
+pub data Effect { is_deletion: Bool, element: (u64, Int)?, is_left: Bool }
+
+// An edit is typed on if it's attached to the right of its author's latest element, or of the root
+// if there's none. An update then says just that, and doesn't name the element.
+pub data Account { effect: Effect, is_typed_on: Bool }
+
+// Each is under its edit's author and number.
+pub type Accounts = Map<(u64, Int), Account>
+
+// Describes each edit that has taken effect.
+pub fn Model.accounts(self) -> Accounts {
+  var accounts = Accounts()
+  var names = Map<Int, (u64, Int)>(), latest = Map<u64, (u64, Int)>()
+  for each in @applied {
+    effect = Effect {
+      is_deletion: each.change is :delete(_),
+      element: names.get(each.need()),
+      is_left: each.change is :insert(node) and node.is_left,
+    }
+
+    previous = copy latest.get(each.author)
+    is_typed_on = effect == Effect { is_deletion: false, element: previous, is_left: false }
+    accounts[(each.author, each.number)] = Account { effect, is_typed_on }
+    if each.change is :insert(node) {
+      name = (each.author, previous.map(name => name.1 + 1) else 0)
+      names[node.value] = name
+      latest[each.author] = name
+    }
+  }
+
+  accounts
+}
+
+// Whether a replica that holds one edit refuses another with the same author and number.
+fn Account.is_contradicted_by(self, given: Account, is_waiting: Bool) -> Bool {
+  // A replica only knows where an edit that's typed on goes once it has taken effect there.
+  if given.is_typed_on or (@is_typed_on and is_waiting) { return @is_typed_on != given.is_typed_on }
+  @effect != given.effect
+}
+
+// Returns the lowest identity under which one of some edits contradicts one that's here. `held`
+// describes the edits here, and `given` the others.
+pub fn Model.lowest_contradicted(self, held: Accounts, edits: [Edit], given: Accounts) -> u64? {
+  waiting = Set.of(@early.map(early => (early.author, early.number)))
+  edits
+    .filter(sent => {
+      key = (sent.author, sent.number)
+      if sent.number >= @count_by(sent.author) and not waiting.has(key) { return false }
+
+      mine = held.get(key) else panic("every edit here is described")
+      theirs = given.get(key) else panic("every edit that's sent is described")
+      mine.is_contradicted_by(theirs, waiting.has(key))
+    })
+    .map(sent => sent.author)
+    .min()
+}

@@ -1,9 +1,11 @@
 # Notes
 
 ## Open questions about the spec
-- **What if a reused identity sets rules 11 and 12 against each other?** If two replicas hold
-  different edits under one identity and number, even a catch-up can bring edits that have to wait.
-  Here rule 11 wins, and the limit refuses it. `apply` still takes it in.
+- **Should an update name the element that an edit was typed on from?** It only says "after my
+  latest element", and the bytes have to stay as they are. So rule 13 goes by what an update says.
+  Two edits that were both typed on always match, even if their authors' latest elements differed.
+  Where just one was, and the replica can't tell where that one went, the update is refused. Both
+  take a reused identity or a forgery.
 
 ## Rules that must always hold
 1. Replicas that hold the same edits show the same sequence, however those were ordered, split or
@@ -26,7 +28,11 @@
 11. Taking in an update under a limit never leaves more edits waiting than the limit, or than were
     waiting before if that's more.
 12. No limit refuses the update that another replica makes to catch this one up from its present
-    version.
+    version, unless a reused identity makes its edits wait. Then rule 11 wins.
+13. No update is taken in if one of its edits contradicts one that the replica holds, whether that
+    has taken effect or is waiting.
+14. So long as no identity is reused and no edit is forged, no update is refused as a contradiction,
+    however the edits were ordered, split or repeated.
 
 ## Other rules
 - An edit depends on the earlier edits of the same replica, and on the element that it's attached to
@@ -35,6 +41,7 @@
 - A version doesn't name waiting edits, so catching up sends those again.
 - An edit whose dependency never comes waits for ever, and so do its author's later edits.
 - A limit goes by what waits once the whole update is in, however many edits wait partway through.
+- An update's edits are compared with the replica's, and not with each other.
 - A negative limit panics even if the update is empty, or would be refused anyway.
 - An edit of no elements doesn't change the version.
 - What's inserted where elements were deleted goes before them, and so before their cursors.

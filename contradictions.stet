@@ -16,14 +16,29 @@ spec fn State.is_contradicted_at(self, author: ReplicaId, number: Int, action: A
   }
 }
 
-spec fn State.is_contradicted_in(self, run: Run) -> Bool {
-  any number in run.first..run.first + run.size {
-    @is_contradicted_at(run.replica, number, run.action_at(number - run.first))
+// Whether a run has no such edit before the one numbered `end`.
+spec fn State.agrees_before(self, run: Run, end: Int) -> Bool {
+  every number in run.first..min(end, run.first + run.size) {
+    not @is_contradicted_at(run.replica, number, run.action_at(number - run.first))
   }
 }
 
+spec fn State.agrees_with(self, run: Run) -> Bool {
+  opaque
+  @agrees_before(run, run.first + run.size)
+}
+
 spec fn State.is_contradicted_by(self, batch: Batch<T>) -> Bool {
-  any run in batch.runs { @is_contradicted_in(run) }
+  any run in batch.runs { not @agrees_with(run) }
+}
+
+// Whether `lowest` is the lowest identity under which some runs contradict an edit here, or none if
+// they contradict none.
+spec fn State.is_lowest_contradicted(self, lowest: ReplicaId?, runs: [Run]) -> Bool {
+  (lowest is none or any run in runs { run.replica == lowest and not @agrees_with(run) })
+    and every run in runs {
+      @agrees_with(run) or (lowest is some(author) and author <= run.replica)
+    }
 }
 
 // Whether every edit that was here still is, and does what it did, whether or not it was waiting.
@@ -32,5 +47,63 @@ spec fn State.keeps_actions_of(self, was: State<T>) -> Bool {
     every number: Size {
       if was.action_at(author, number) is some(action) { @action_at(author, number) == action }
     }
+  }
+}
+
+fn State.lowest_contradicted(self, runs: [Run]) -> ReplicaId? {
+  proved require @is_valid() and @is_settled()
+  claim @is_lowest_contradicted(result, runs)
+
+  var lowest: ReplicaId? = none
+  for done, run in runs {
+    invariant @is_lowest_contradicted(lowest, runs[..done])
+
+    if not @matches(run) { lowest = min(lowest else run.replica, run.replica) }
+  }
+
+  lowest
+}
+
+// Compares a run with each run here that it overlaps: first those that have taken effect, and then
+// those that are waiting.
+fn State.matches(self, run: Run) -> Bool {
+  proved require @is_valid() and @is_settled()
+  claim result == @agrees_with(run)
+
+  proof @basics()
+  proof @edits_are_sorted()
+  known = @history.count_by(run.replica)
+  var number = run.first
+  while number < min(run.end(), known) {
+    invariant number >= run.first and @agrees_before(run, number)
+
+    (applied, elements_before) = @history.run_with(run.replica, number)
+    proof elements_are_numbered(@history.actions(run.replica), applied)
+    if not applied.does_the_same_as(run, elements_before) { return false }
+    number = applied.end()
+  }
+
+  while number < run.end()
+      and @waiting.first_reaching(run.replica, number) is some(early)
+      and early.first < run.end() {
+    invariant number >= max(run.first, min(run.end(), known)) and @agrees_before(run, number)
+
+    if not early.has_same_actions_as(run) { return false }
+    number = early.end()
+  }
+
+  true
+}
+
+// A run's insertions take the next numbers, one after another.
+proof fn elements_are_numbered(actions: [Action], run: Run) {
+  require run.end() <= actions.size and actions[run.first..run.end()] == run.actions()
+  claim every number in run.first..run.end() {
+    actions[number] == run.action_at(number - run.first)
+      and if is_insertion(run.action) {
+        inserted_by(actions, number) == inserted_by(actions, run.first) + number - run.first
+      }
+  } by {
+    insertions_add_up(actions, run.first, number)
   }
 }

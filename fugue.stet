@@ -28,7 +28,8 @@ import ./core/deeds {
   run_stays_in_order,
 }
 import ./core/edits {
-  Edit, EditId, anchor_of, do_the_same, edit_ids, inserted_by, insertions, need_of,
+  Edit, EditId, anchor_of, do_the_same, edit_ids, inserted_by, insertions, insertions_add_up,
+  is_insertion, need_of,
 }
 import ./core/envelope
 import ./core/ids { Anchor, ElementId }
@@ -362,17 +363,23 @@ pub fn Sequence.full_update(self) -> Update<T> {
 }
 
 // Merges an update. Edits that are here already are skipped, and those that depend on one that's
-// missing wait for it.
+// missing wait for it. The whole update is refused if one of its edits contradicts one that's here.
 pub fn Sequence.apply(edit self, update: Update<T>) fails UnknownOwnEdits | Contradiction {
   claim if succeeds {
     @state.has_merged(old @state, update.batch) and @has_edits_of(old self)
   }
 
   claim if fails { identical(self, old self) }
-  claim fails == (old self).is_behind(update)
+  claim if (old self).is_behind(update) {
+    fails UnknownOwnEdits { .. }
+  } else if (old @state).is_contradicted_by(update.batch) {
+    fails Contradiction { replica }
+      and (old @state).is_lowest_contradicted(replica, update.batch.runs)
+  } else {
+    succeeds
+  }
 
-  // No edit here is contradicted by one that's taken in, or ever comes to do something else.
-  claim if succeeds { not (old @state).is_contradicted_by(update.batch) }
+  // No edit here ever comes to do something else, even one that's waiting.
   claim @state.keeps_actions_of(old @state)
 
   // What a limit goes by is just what's left waiting.
@@ -380,16 +387,16 @@ pub fn Sequence.apply(edit self, update: Update<T>) fails UnknownOwnEdits | Cont
     count == @waiting_count()
   }
 
-  // It's only refused for an edit or an element under this replica's identity that it doesn't have.
-  claim if fails {
+  // Its own identity is only the reason for an edit or an element under it that it doesn't have.
+  claim if fails UnknownOwnEdits { .. } {
     any run in update.batch.runs {
       (run.replica == @replica and run.end() > @state.history.count_by(@replica))
         or run.actions().any(action => @state.lacks_own(@replica, action))
     }
   }
 
-  // So an update that doesn't mention this replica is never refused.
-  claim if fails {
+  // So an update that doesn't mention this replica is never refused for that.
+  claim if fails UnknownOwnEdits { .. } {
     any run in update.batch.runs { run.mentions(old @replica) }
   }
 
@@ -399,7 +406,7 @@ pub fn Sequence.apply(edit self, update: Update<T>) fails UnknownOwnEdits | Cont
     }
   }
 
-  @check_identity(update)
+  @check_identities(update)
   @state.receive_all(update.batch)
   proof merging_leaves_room(old @state, @state, @replica, update.batch)
   proof @state.history.edits_are_kept(old @state.history)
@@ -412,6 +419,7 @@ pub fn Sequence.apply_limited(edit self, update: Update<T>, limit: Int)
     fails UnknownOwnEdits | Contradiction | TooManyWaiting {
   spec before = old @state.waiting.edit_count
   spec is_behind = (old self).is_behind(update)
+  spec is_contradicted = (old @state).is_contradicted_by(update.batch)
 
   require limit >= 0
   claim @waiting_count() <= max(limit, before)
@@ -419,11 +427,17 @@ pub fn Sequence.apply_limited(edit self, update: Update<T>, limit: Int)
     @state.has_merged(old @state, update.batch) and @has_edits_of(old self)
   }
 
-  claim if succeeds { not (old @state).is_contradicted_by(update.batch) }
   claim @state.keeps_actions_of(old @state)
   claim if fails { identical(self, old self) }
   claim if is_behind { fails UnknownOwnEdits { .. } }
-  claim if not is_behind and (old @state).waiting_after(update.batch) returns count {
+  claim if not is_behind and is_contradicted {
+    fails Contradiction { replica }
+      and (old @state).is_lowest_contradicted(replica, update.batch.runs)
+  }
+
+  claim if not is_behind
+      and not is_contradicted
+      and (old @state).waiting_after(update.batch) returns count {
     if count > max(limit, before) {
       fails TooManyWaiting { count: given } and given == count
     } else {
@@ -431,7 +445,7 @@ pub fn Sequence.apply_limited(edit self, update: Update<T>, limit: Int)
     }
   }
 
-  @check_identity(update)
+  @check_identities(update)
   count = @state.waiting_after(update.batch)
   if count > limit and count > @waiting_count() { fail TooManyWaiting { count } }
 
@@ -443,9 +457,14 @@ spec fn Sequence.is_behind(self, update: Update<T>) -> Bool {
   any run in update.batch.runs { @state.is_ahead_of(@replica, run) }
 }
 
-fn Sequence.check_identity(self, update: Update<T>) fails UnknownOwnEdits {
+// Refuses an update that shows an identity to have been reused, whether this one's or another.
+fn Sequence.check_identities(self, update: Update<T>) fails UnknownOwnEdits | Contradiction {
   if update.batch.runs.any(run => @state.is_ahead_of(@replica, run)) {
     fail UnknownOwnEdits { replica: @replica }
+  }
+
+  if @state.lowest_contradicted(update.batch.runs) is some(replica) {
+    fail Contradiction { replica }
   }
 }
 

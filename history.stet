@@ -169,6 +169,24 @@ internal fn History.values(self, first: ElementId, count: Size) -> [T] {
   author.values[first.number..first.number + count]
 }
 
+// Returns the run that has one of a replica's edits, and counts the elements that the replica had
+// inserted before that run.
+internal fn History.run_with(self, replica: ReplicaId, number: Size) -> (Run, Size) {
+  proved require @is_valid() and number < @count_by(replica)
+  claim result.0.covers(replica, number) and result.0.end() <= @actions(replica).size
+  claim @actions(replica)[result.0.first..result.0.end()] == result.0.actions()
+  claim result.1 == inserted_by(@actions(replica), result.0.first)
+
+  author = @authors.get(replica) else panic("only edits that were applied are looked up")
+  prove @has_author_right(replica)
+  at = author.entries.partition_point(index => @log[index].run.end() <= number)
+  proof run_is_found(@log, author.entries, replica, number, at)
+
+  entry = @log[author.entries[at]]
+  proof entry_is_placed(@log, author.entries[at])
+  (entry.run, entry.elements_before)
+}
+
 // Adds a replica's next edits, and the values that they insert.
 internal fn History.record(edit self, run: Run, values: [T]) {
   proved require @is_valid() and @is_ready(run)

@@ -61,8 +61,14 @@ test "edits that contradict each other leave a replica that still works" (seed: 
     replica = u64(rng.below(3))
     first = rng.below(sequence.version().count_by(replica) + 4)
     before = encode_update(sequence.full_update())
-    sequence.apply(update_of(forged_run(edit rng, replica, first))) catch _ {
+    update = update_of(forged_run(edit rng, replica, first))
+    sequence.apply(update) catch e {
       expect encode_update(sequence.full_update()) == before
+
+      // Restoring still takes in what's refused as a contradiction.
+      if e is Contradiction(_) {
+        sequence = Sequence.restore(0, [sequence.full_update(), update])
+      }
     }
 
     var expected = sequence.list()

@@ -1,7 +1,7 @@
 // An edit inserts or deletes one element. A run is several edits in a row by one replica, stored as
 // one record. How edits are grouped into runs never changes what they mean.
 
-import ./edits { Edit, insertions, is_insertion, need_of }
+import ./edits { Edit, do_the_same, insertions, is_insertion, need_of }
 import ./ids { Anchor, ElementId, ReplicaId }
 import ./items { id_of, is_among }
 
@@ -200,6 +200,52 @@ pub fn Run.portion<T: Any>(self, values: [T], first: Size, end: Size) -> (Run, [
 
   run = @slice(first - @first, end - @first)
   (run, if values.is_empty() { values } else { values[first - @first..end - @first] })
+}
+
+// Whether two of a replica's runs have the same action for each edit that's in both.
+pub fn Run.has_same_actions_as(self, other: Run) -> Bool {
+  require @first < other.end() and other.first < @end()
+  claim result == every number in max(@first, other.first)..min(@end(), other.end()) {
+    @action_at(number - @first) == other.action_at(number - other.first)
+  }
+
+  (mine, theirs) = @overlap(other)
+
+  // A single deletion has no direction.
+  mine.action == theirs.action
+    or (mine.size == 1 and mine.lowest_target() is some(id) and theirs.lowest_target() == id)
+}
+
+// The same, except that an edit that appends matches one that names the same anchor. That takes
+// knowing how many elements the replica had inserted before this run.
+pub fn Run.does_the_same_as(self, other: Run, elements_before: Size) -> Bool {
+  require @first < other.end() and other.first < @end()
+  claim result == every number in max(@first, other.first)..min(@end(), other.end()) {
+    do_the_same(
+      @action_at(number - @first),
+      other.action_at(number - other.first),
+      id_of(@replica, elements_before + number - @first),
+    )
+  }
+
+  if @inserted_count() == 0 or other.inserted_count() == 0 { return @has_same_actions_as(other) }
+
+  // After the first edit that they share, both append.
+  (mine, theirs) = @overlap(other)
+  id = ElementId { replica: @replica, number: elements_before + mine.first - @first }
+  mine.first_anchor(id) == theirs.first_anchor(id)
+}
+
+// Returns the edits that are in both of two runs, as each has them.
+fn Run.overlap(self, other: Run) -> (Run, Run) {
+  (first, end) = (max(@first, other.first), min(@end(), other.end()))
+  (@slice(first - @first, end - @first), other.slice(first - other.first, end - other.first))
+}
+
+// Says where a run of insertions hangs its first element, which has this id.
+fn Run.first_anchor(self, id: ElementId) -> Anchor {
+  if @action is :insert(anchor) { return anchor }
+  if id.number == 0 { :root } else { :right_of(id.plus(-1)) }
 }
 
 // Returns one run with the edits of both, if `next` carries on from this one.

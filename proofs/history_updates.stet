@@ -26,6 +26,24 @@ proof fn edit_is_logged(log: [Entry], end: Int, replica: ReplicaId, number: Int)
   }
 }
 
+// A replica's first run that ends after an edit has that edit.
+proof fn run_is_found(log: [Entry], entries: [Size], replica: ReplicaId, number: Int, at: Int) {
+  require is_in_order(log) and is_index_of(entries, log, replica)
+  require 0 <= number < actions_in(log, replica).size and 0 <= at <= entries.size
+  require at == 0 or log[entries[at - 1]].run.end() <= number
+  require at == entries.size or log[entries[at]].run.end() > number
+  claim at < entries.size and log[entries[at]].run.covers(replica, number)
+
+  edit_is_logged(log, log.size, replica, number)
+  prove any index in 0..entries.size { log[entries[index]].run.covers(replica, number) }
+  prove every index in 0..entries.size {
+    index == at or not log[entries[index]].run.covers(replica, number)
+  } by {
+    if index < at - 1 { runs_ascend(log, entries[index], entries[at - 1]) }
+    if index > at { runs_ascend(log, entries[at], entries[index]) }
+  }
+}
+
 // Whether the run at a place in the log has an edit that a version lacks.
 spec fn History.is_news(self, at: Int, version: Version) -> Bool {
   0 <= at < @log.size and @log[at].run.end() > version.count_by(@log[at].run.replica)

@@ -1,4 +1,4 @@
-import fugue { Contradiction, Sequence, Update, Version }
+import fugue { Contradiction, Sequence, UnknownOwnEdits, Update, Version }
 import random
 import ./model { Accounts, Model }
 import ./world { World }
@@ -32,10 +32,10 @@ test "edits that contradict those that have taken effect are refused, at both en
   x = typed(edit ann, 0, "X")
   ann.insert(1, 'Y')
 
-  expect bo.apply(ann.update_since(Version {})) fails _
-  expect bo.apply(x) fails _
+  expect bo.apply(ann.update_since(Version {})) fails Contradiction { replica: 1 }
+  expect bo.apply(x) fails Contradiction { replica: 1 }
   expect shows(bo, "abcde")
-  expect ann.apply(bo.update_since(Version {})) fails _
+  expect ann.apply(bo.update_since(Version {})) fails Contradiction { replica: 1 }
   expect shows(ann, "XYabc")
   expect shows(Sequence.restore(4, [bo.full_update(), ann.full_update()]), "abcde")
 }
@@ -46,10 +46,89 @@ test "edits that contradict one that's waiting are refused" {
   cy.apply(d)
   _ = typed(edit ann, 0, "XY")
 
-  expect cy.apply(ann.update_since(Version {})) fails _
+  expect cy.apply(ann.update_since(Version {})) fails Contradiction { replica: 1 }
   expect shows(cy, "", waiting: 1)
   cy.apply(bo.update_since(cy.version()))
   expect shows(cy, "abcde")
+}
+
+test "the replica's own identity wins over a contradiction, which wins over the limit" {
+  Crash { save, bo: first_bo, .. } = crash()
+  var ann = Sequence.restore(1, [save]), bo = first_bo, cy = Sequence<Char>.new(3)
+  ann.insert(0, 'X')
+  expect ann.apply(bo.update_since(Version {})) fails UnknownOwnEdits { replica: 1 }
+  expect ann.apply_limited(bo.update_since(Version {}), 0) fails UnknownOwnEdits { replica: 1 }
+
+  ann.insert(1, 'Y')
+  ann.apply(typed(edit cy, 0, "p"))
+  cy.insert(1, 'q')
+  ann.apply(typed(edit cy, 2, "r"))
+  expect bo.apply_limited(ann.full_update(), each(0, 1)) fails Contradiction { replica: 1 }
+  expect shows(bo, "abcde")
+  expect "{Contradiction { replica: 1 }}".contains("contradicts an edit that replica 1 made")
+}
+
+test "edits that differ only in value are taken for repeats" {
+  Crash { save, bo: first_bo, .. } = crash()
+  var ann = Sequence.restore(1, [save]), bo = first_bo
+  _ = typed(edit ann, 3, "XY")
+  bo.apply(ann.update_since(Version {}))
+  expect shows(bo, "abcde") and bo.version() == ann.version()
+}
+
+test "a deletion is contradicted by an insertion or another deletion, but not by the same one" {
+  var ann = Sequence<Char>.new(1)
+  saved: List<Update<Char>> = [typed(edit ann, 0, "abc")]
+  ann.delete(0)
+  var bo = Sequence.restore(2, [ann.full_update()])
+
+  var first = Sequence.restore(1, saved), second = Sequence.restore(1, saved)
+  var third = Sequence.restore(1, saved)
+  first.delete(1)
+  second.insert(3, 'd')
+  third.delete(0)
+  for twin in [first.update_since(Version {}), second.update_since(Version {})] {
+    expect bo.apply(twin) fails Contradiction { replica: 1 }
+    expect shows(bo, "bc")
+  }
+
+  bo.apply(third.update_since(Version {}))
+  expect shows(bo, "bc")
+}
+
+test "the lowest contradicted identity is given, wherever its edits are in the update" {
+  var reader = Sequence<Char>.new(9), saved = List<Update<Char>>()
+  for identity in each([u64(3), 2, 4, 1], [u64(1), 2, 3, 4], [u64(4), 3, 1, 2]) {
+    var author = Sequence<Char>.new(identity), twin = Sequence<Char>.new(identity)
+    reader.apply(typed(edit author, 0, "ab"))
+    twin.insert(0, 'a')
+    twin.insert(if identity == 1 { 1 } else { 0 }, 'b')
+    saved.push(twin.full_update())
+  }
+
+  expect reader.apply(Sequence.restore(8, saved).full_update()) fails Contradiction { replica: 2 }
+}
+
+// An update doesn't name the element that an edit is typed on from.
+test "an edit that was typed on is judged by where it goes at the replica that holds it" {
+  var ann = Sequence<Char>.new(1)
+  save = typed(edit ann, 0, "abc")
+  ann.delete(0)
+  ann.insert(2, 'd')
+  var bo = Sequence.restore(2, [ann.full_update()]), twin = Sequence.restore(1, [save])
+  twin.insert(0, 'X')
+
+  // Like Ann's "d", this is the fifth edit. After the "c", it goes where hers did. After the "X",
+  // it's typed on as hers was, and can't be told from it.
+  position = each(1, 2, 4)
+  fifth = typed(edit twin, position, "Y")
+  if position == 2 {
+    expect bo.apply(fifth) fails Contradiction { replica: 1 }
+  } else {
+    bo.apply(fifth)
+  }
+
+  expect shows(bo, "bcd")
 }
 
 // Worlds with the same seed begin alike, and then go their own ways under the same identities.

@@ -47,8 +47,8 @@ test "a replica is restored from a journal of updates in any order, unless one o
   expect restored.list() == ['b', 'a', 'c'] and restored.version().count_by(1) == 3
 }
 
-// This pins the limit that README.md warns of. Edits are told apart only by identity and number.
-test "an old save that has made as many edits as it lost, or more, goes unnoticed" {
+// This pins a limit that README.md warns of. Catching up never sends the edits that differ.
+test "an old save that has made as many edits as it lost, or more, catches up unnoticed" {
   var ann = Sequence<Char>.new(1), bo = Sequence<Char>.new(2)
   ann.insert_all(0, "abc".char_list())
   old_save = ann.full_update()

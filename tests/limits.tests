@@ -100,7 +100,6 @@ test "the replica's own identity is the reason that's given, where both apply" {
   expect shows(stale, "a", waiting: 0)
 }
 
-// This pins the open question in NOTES.md.
 test "the limit holds even for a catch-up, if a reused identity would make its edits wait" {
   var ann = Sequence<Char>.new(1), bo = Sequence<Char>.new(2), twin = Sequence<Char>.new(2)
   twin.insert(0, 't')

@@ -94,16 +94,3 @@ fn State.matches(self, run: Run) -> Bool {
 
   true
 }
-
-// A run's insertions take the next numbers, one after another.
-proof fn elements_are_numbered(actions: [Action], run: Run) {
-  require run.end() <= actions.size and actions[run.first..run.end()] == run.actions()
-  claim every number in run.first..run.end() {
-    actions[number] == run.action_at(number - run.first)
-      and if is_insertion(run.action) {
-        inserted_by(actions, number) == inserted_by(actions, run.first) + number - run.first
-      }
-  } by {
-    insertions_add_up(actions, run.first, number)
-  }
-}

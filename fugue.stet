@@ -12,6 +12,7 @@ part merging
 part recent
 part views
 part proofs/changes
+part proofs/contradictions
 part proofs/forecast
 part proofs/laws
 part proofs/merging

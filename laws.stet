@@ -113,6 +113,35 @@ pub proof fn no_limit_refuses_catching_up<T: Owned + Copy>(
   }
 }
 
+// Nothing that one replica sends is a contradiction to another that agrees with it on what each
+// edit does, whatever either holds. `merged` is any replica that holds the edits of both, with any
+// values.
+pub proof fn agreed_edits_are_no_contradiction<T: Owned + Copy>(
+  sender: Sequence<T>,
+  version: Version,
+  receiver: Sequence<T>,
+  merged: Sequence<T>,
+) {
+  require merged.state.keeps_actions_of(sender.state)
+    and merged.state.keeps_actions_of(receiver.state)
+
+  claim if sender.update_since(version) returns update {
+    not receiver.state.is_contradicted_by(update.batch)
+  } by {
+    if sender.update_since(version) returns update {
+      receiver.state.agrees_with_batch(update.batch, sender.state, merged.state)
+    }
+  }
+
+  claim if sender.full_update() returns update {
+    not receiver.state.is_contradicted_by(update.batch)
+  } by {
+    if sender.full_update() returns update {
+      receiver.state.agrees_with_batch(update.batch, sender.state, merged.state)
+    }
+  }
+}
+
 // No edit loses, repeats or reorders an element. A replica with more edits has each earlier
 // element, once and in the same order, and shows each that nobody has deleted.
 pub proof fn more_edits_keep_the_order<T: Owned + Copy>(earlier: Sequence<T>, later: Sequence<T>) {

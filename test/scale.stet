@@ -295,6 +295,36 @@ fn waiting_crowd() {
   }, limit: 5s)
 }
 
+fn repeated_edits() {
+  var rng = random.new(5), ann = Sequence<Int>.new(1), bo = Sequence<Int>.new(2)
+  sent = List.filled_by(million, value => {
+    before = ann.version()
+    if value % 3 == 2 {
+      ann.delete(rng.below(ann.size()))
+    } else {
+      ann.insert(rng.below(ann.size() + 1), value)
+    }
+
+    ann.update_since(before)
+  })
+
+  for update in sent { bo.apply(update) }
+  whole = ann.update_since(Version {})
+  timed("take 1,000,000 repeats as one update, and 100,000 one by one", () => {
+    bo.apply(whole)
+    for update in sent[..100_000] { bo.apply(update) }
+    bo.list() == ann.list()
+  }, limit: 5s)
+
+  var cy = Sequence<Int>.new(3)
+  for update in sent[1..] { cy.apply(update) }
+  timed("take the same under a limit while they wait, and free them", () => {
+    for update in sent[1..100_000] { cy.apply_limited(update, 0) }
+    cy.apply_limited(whole, 0)
+    cy.list() == ann.list()
+  })
+}
+
 fn main() {
   typing()
   random_edits()
@@ -306,4 +336,5 @@ fn main() {
   edits_around_a_cut()
   lost_keystroke()
   waiting_crowd()
+  repeated_edits()
 }

@@ -171,6 +171,23 @@ test "whatever reused identities send, just the contradictions are refused" (see
   }
 }
 
+// This goes by what the edits do, and not by how an update says it.
+test "a whole history is refused just when it differs from what has taken effect" (seed: u32) {
+  (own, other) = (forked_world(seed, 1), forked_world(seed, 2))
+  for who, peer in own.peers {
+    held = peer.model.accounts()
+    saved: List<Update<Int>> = [peer.sequence.update_since(Version {})]
+    twin = other.peers[who]
+    lowest = twin.model.accounts()
+      .entry_list()
+      .filter(given => held.get(given.key) is some(mine) and mine.effect != given.value.effect)
+      .map(given => given.key.0)
+      .min()
+
+    expect refusal(saved, twin.sequence.update_since(Version {}), none) == lowest
+  }
+}
+
 // Returns the identity under which a replica with the saved edits finds an update contradictory.
 fn refusal(saved: [Update<Int>], update: Update<Int>, limit: Int?) -> u64? {
   var reader = Sequence.restore(50, saved)

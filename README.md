@@ -62,11 +62,9 @@ does. Otherwise take a new one. The safe habit is to **save before sending anyth
 identity at each start.** Edits that were neither saved nor sent are then just lost.
 
 `apply`, `apply_limited` and `restore` fail with `UnknownOwnEdits` when they meet an edit under
-their own identity whose number they haven't reached. Don't rely on that, since edits are told apart
-only by identity and number. Once a replica that was restored from an old save has made as many
-edits as it lost, **or more,** nothing is refused. It catches up with the others, reports the same
-version as they do, and shows a different sequence for good. Two live replicas under one identity go
-the same way.
+their own identity whose number they haven't reached. `apply` and `apply_limited` also refuse an
+update that contradicts an edit that the replica holds. Don't rely on either, since a reused
+identity can still [go unnoticed](#when-replicas-differ).
 
 The bytes have a checksum against damage, but nothing shows who wrote them. A peer can forge edits
 or fill your memory, so only take updates from replicas that you trust. Nor does an update say which
@@ -152,21 +150,82 @@ fn main() {
 ```
 - An update is refused if it would leave more edits waiting than the limit, and also more than are
   waiting now. An edit counts once, however often it has come. `TooManyWaiting` gives the number
-  that would have been waiting, and `UnknownOwnEdits` wins if both apply.
+  that would have been waiting. `UnknownOwnEdits` and `Contradiction` both win over it.
 - A refused update changes nothing and isn't kept. Any other is taken in just as `apply` takes it.
 - No limit refuses what another replica's `update_since` returns for your present version, unless an
   identity has been reused. That answer leaves out any edits that are waiting at the other replica.
 - The limit is for that call alone, and a negative one panics. Under a limit of 0 you're told at the
   first edit that would wait, even if the one before it is only late.
 
+## When replicas differ
+A replica that's restored from an old save under its old identity gives new edits the numbers of
+those that it lost. Two live replicas under one identity do the same to each other.
+
+Two edits contradict each other if they have the same identity and number, but one inserts and the
+other deletes, or they delete different elements, or they attach their elements to different
+elements or sides. If an update has an edit that contradicts one that the replica holds, even one
+that's waiting, `apply` and `apply_limited` fail with `Contradiction` and change nothing. It gives
+that edit's identity, or the lowest if there are several. `UnknownOwnEdits` wins over it, and it
+wins over `TooManyWaiting`. `restore` doesn't look for contradictions.
+
+**These still go unnoticed,** and can leave replicas showing different sequences at equal versions:
+- **Edits that differ only in value.** Values aren't compared, so "XY" passes for a lost "de" that
+  was typed in the same place.
+- **Edits that catching up never sends again.** It leaves out those that your version already
+  counts. Once a restored replica has made as many edits as it lost, or more, it can catch up with
+  the others, and they with it, and nothing is refused.
+- **Edits that were typed on,** each just after its author's previous element. An update doesn't
+  name that element, so two such edits match unless the earlier edits that differ are sent too. For
+  the same reason, one may be refused against an edit that does name the same element.
+
+**To notice,** have replicas compare `list()`, or a hash of it, whenever their versions are equal.
+That finds whatever a user could see. Sending a `full_update()` now and then also finds
+contradictions that don't show yet.
+
+**To recover,** choose one replica whose edits to keep, since no merge will mend it. Start every
+replica again from those, under a new identity, and throw away all earlier saves and updates. Enter
+again whatever only the others had, as new edits.
+
+```stet
+import local/fugue { Contradiction, Sequence, Version }
+
+fn main() {
+  var ann = Sequence<Char>.new(1), bo = Sequence<Char>.new(2)
+  ann.insert_all(0, "abc".char_list())
+  save = ann.full_update()
+  ann.insert_all(3, "de".char_list())
+  bo.apply(ann.full_update())
+
+  // Ann crashes, and makes the mistake of keeping her identity. Catching up doesn't notice.
+  ann = Sequence.restore(1, [save])
+  ann.insert_all(0, "XY".char_list())
+  ann.apply(bo.update_since(ann.version()))
+  bo.apply(ann.update_since(bo.version()))
+
+  // Either of these does.
+  if ann.version() == bo.version() and ann.list() != bo.list() { Console.print("they differ") }
+  bo.apply(ann.full_update()) catch Contradiction(found) {
+    Console.print("identity {found.replica} was reused")
+  }
+
+  // Both start again from Bo's edits, without any that are waiting, and Ann types hers again.
+  kept = bo.update_since(Version {})
+  ann = Sequence.restore(3, [kept])
+  bo = Sequence.restore(4, [kept])
+  ann.insert_all(0, "XY".char_list())
+  bo.apply(ann.update_since(bo.version()))
+  Console.print(bo.list().map(letter => "{letter}").join(""))  // XYabcde
+}
+```
+
 ## Speed and memory
-An edit, a lookup by position and a cursor each take logarithmic time, and so does merging an edit.
-`version` and `update_since` also take a step for each identity that has ever edited. `view` goes
-through the whole history. From a version that a replica was at to its present one, `changes` takes
-logarithmic time for each edit in between, and a step for each identity. Any other pair costs about
-as much as viewing both, and that includes an earlier update's pair once the replica has moved on.
-`apply_limited` takes logarithmic time for each edit that's in the update or that it would free,
-however many go on waiting.
+An edit, a lookup by position and a cursor each take logarithmic time, and so does merging an edit,
+or checking one that has come before. `version` and `update_since` also take a step for each
+identity that has ever edited. `view` goes through the whole history. From a version that a replica
+was at to its present one, `changes` takes logarithmic time for each edit in between, and a step for
+each identity. Any other pair costs about as much as viewing both, and that includes an earlier
+update's pair once the replica has moved on. `apply_limited` takes logarithmic time for each edit
+that's in the update or that it would free, however many go on waiting.
 
 Deleted elements are kept, so memory grows with history: an element takes its own size and about 5
 bytes, and each separate run of edits about 150 more. Once two replicas have deleted the same
@@ -183,11 +242,12 @@ test/scale.stet measured these on one core:
 | Merge 100,000 replicas that all inserted at one spot | 0.1 s |
 | Merge 100,000 keystrokes into 1,000,000 elements, and get each one's changes | 0.3 s |
 | Merge 100,000 keystrokes under a limit, while 100,000 other edits wait | 0.15 s |
+| Take 1,000,000 repeats as one update, and 100,000 more one by one | 0.5 s |
 
 tree.stet explains how Fugue's tree is kept in a B-tree (order.stet) without storing its
 edges. core/runs.stet has the run storage, and encoding.stet the format. changes.stet compares any
 two versions, and recent.stet is its fast way. forecast.stet works out what an update would leave
-waiting.
+waiting, and contradictions.stet compares its edits with those that are here.
 
 ## What's proved, and what's tested
 Proved, for any replica that these calls can make, of any size:
@@ -217,7 +277,13 @@ Proved, for any replica that these calls can make, of any size:
 - **An update has just the edits that a version lacks,** of those that have taken effect at the
   sender. `full_update` has all that the replica holds, including the edits that wait.
 - **An update that `apply` refuses changes nothing.** It's only refused for an edit or an element
-  under the replica's own identity that the replica doesn't have.
+  under the replica's own identity that the replica doesn't have, or else for a contradiction.
+- **No contradiction is taken in.** An update is refused if it says that an edit does something
+  other than it does here, and you're given the lowest such identity. An edit that was typed on is
+  read by its author's earlier edits here, and until those have taken effect it only matches another
+  that was typed on. No update changes what an edit here does, even one that's waiting.
+- **Nothing that a replica sends is refused as a contradiction** by one that agrees with it on what
+  each edit does, whichever edits each of them holds.
 - **A limit holds.** `apply_limited` never leaves more edits waiting than the limit, or than were
   waiting before if that's more. What `apply` would refuse, it refuses for the same reason. Any
   other update is refused just when `apply` would leave too many waiting, and you're told how many.
@@ -235,8 +301,8 @@ Where the proofs stop:
 - Apart from the rule on bytes, they're about calls that return. That no other call panics, hangs or
   is slow is only tested. Positions, and the indexes inside the B-tree, are checked at run time.
 - **Every rule about two replicas assumes that they agree on what each edit was.** A reused identity
-  or a forged edit can break that. Replicas may then differ for good, and a limit may refuse a
-  catch-up, though the limit itself still holds.
+  or a forged edit can break that. Replicas may then differ for good, and a catch-up may be refused,
+  though a limit still holds. That they do agree, so long as nobody does either, is only tested.
 - **That an update, a version or a cursor reads back from its bytes is only tested,** and so is the
   checksum.
 - It's only tested that a backwards run stays whole when you delete some of its own elements, and
@@ -252,7 +318,8 @@ Where the proofs stop:
 
 tests/ runs random histories, with long pastes and cuts, with lost, late and repeated updates and
 with restarts, beside a plain Fugue that keeps one record for each edit. The index and the tree are
-compared with plain versions of their own, and merging is also tried with forged edits.
+compared with plain versions of their own, and merging is also tried with forged edits, and with
+histories that fork under the same identities.
 test/scale.stet checks edits of millions of elements, and test/importer.sh runs the examples above.
 
 The rules on order, on waiting and on steps are in laws.stet, and the others are claims on the calls

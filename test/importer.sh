@@ -31,3 +31,4 @@ try_example() {
 try_example 1 'Allemande, Courante, Sarabande, Gigue\nPrelude, Gigue\n3\n'
 try_example 2 '2: remove cat\n2: insert dog\nthe dog sat\n'
 try_example 3 '3 edits would wait, so catching up\nhello\n'
+try_example 4 'they differ\nidentity 1 was reused\nXYabcde\n'

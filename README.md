@@ -66,6 +66,17 @@ their own identity whose number they haven't reached. `apply` and `apply_limited
 update that contradicts an edit that the replica holds. Don't rely on either, since a reused
 identity can still [go unnoticed](#when-replicas-differ).
 
+**Every replica must pass elements on unchanged,** since it sends and saves its own copies of
+everyone's. If Bo's release has dropped a track's `note`, then Cy, whom he catches up, shows an
+empty note where Ann shows "live", though Cy has Ann's release and her version. Nothing is refused,
+and no later update mends it. So when you change the element type, each release that's still in use
+has to write back all that it reads, or else refuse it:
+- Don't drop a field, or convert values in a way that loses anything, while any replica still uses
+  them. Keep the field, even if you no longer show it.
+- An older release refuses an update with a field that it doesn't know, unless its record has a
+  `bytes.Unknown`, which passes the field on. A format of your own has to do one or the other too.
+- For any other change, upgrade all the replicas together, or copy the elements to a new sequence.
+
 The bytes have a checksum against damage, but nothing shows who wrote them. A peer can forge edits
 or fill your memory, so only take updates from replicas that you trust. Nor does an update say which
 sequence it's from, so keep different documents' updates apart: one from another document is merged
@@ -170,7 +181,7 @@ wins over `TooManyWaiting`. `restore` doesn't look for contradictions.
 
 **These still go unnoticed,** and can leave replicas showing different sequences at equal versions:
 - **Edits that differ only in value.** Values aren't compared, so "XY" passes for a lost "de" that
-  was typed in the same place.
+  was typed in the same place, and so does an element that a go-between has changed.
 - **Edits that catching up never sends again.** It leaves out those that your version already
   counts. Once a restored replica has made as many edits as it lost, or more, it can catch up with
   the others, and they with it, and nothing is refused.
@@ -300,9 +311,10 @@ Proved, for any replica that these calls can make, of any size:
 Where the proofs stop:
 - Apart from the rule on bytes, they're about calls that return. That no other call panics, hangs or
   is slow is only tested. Positions, and the indexes inside the B-tree, are checked at run time.
-- **Every rule about two replicas assumes that they agree on what each edit was.** A reused identity
-  or a forged edit can break that. Replicas may then differ for good, and a catch-up may be refused,
-  though a limit still holds. That they do agree, so long as nobody does either, is only tested.
+- **Every rule about two replicas assumes that they agree on what each edit was.** A reused
+  identity, a forged edit or a go-between that changes an element can break that. Replicas may then
+  differ for good, and after either of the first two a catch-up may be refused, though a limit still
+  holds. That replicas do agree where none of those happens is only tested.
 - **That an update, a version or a cursor reads back from its bytes is only tested,** and so is the
   checksum.
 - It's only tested that a backwards run stays whole when you delete some of its own elements, and

@@ -2,7 +2,8 @@
 // the package's calls can make.
 //
 // Two replicas that have one edit agree on what it was, so long as each identity has been used by
-// just one replica. `has_edits_of` and `holds_edits_of` both include that agreement.
+// just one replica, and elements are passed on unchanged. `has_edits_of` and `holds_edits_of` both
+// include that agreement.
 
 part of fugue
 

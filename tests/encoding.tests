@@ -36,6 +36,35 @@ test "records travel in Stet's format" {
   expect fugue.decode_version(sent) fails :wrong_kind
 }
 
+// One element type, in four releases of an app.
+data Noted is Bytes { title: Text, note: Text = "" }
+data Early is Bytes { title: Text }
+data Unnoted { title: Text }
+data Keeping is Bytes { title: Text, rest: bytes.Unknown }
+
+Unnoted is Bytes { removed = ["note"] }
+
+// Ann's track reaches Cy by way of Bo, whose release reads it as a T. Returns the note that Cy
+// shows.
+fn note_by_way_of<T: Owned + Copy + Bytes<bytes.Anywhere>>() -> Text {
+  var ann = Sequence<Noted>.new(1), bo = Sequence<T>.new(2), cy = Sequence<Noted>.new(3)
+  ann.insert(0, Noted { title: "Air", note: "live" })
+  bo.apply(fugue.decode_update<T>(fugue.encode_update(ann.full_update())))
+  cy.apply(fugue.decode_update<Noted>(fugue.encode_update(bo.update_since(cy.version()))))
+  expect cy.version() == ann.version()
+
+  // Nothing that Ann sends mends it.
+  cy.apply(ann.full_update())
+  cy.list()[0].note
+}
+
+// This pins a limit that README.md warns of.
+test "a go-between that drops a field changes the element, and one that keeps it doesn't" {
+  expect note_by_way_of<Unnoted>() == ""
+  expect note_by_way_of<Keeping>() == "live"
+  expect note_by_way_of<Early>() fails :wrong_elements
+}
+
 test "elements can have a format of their own" {
   var text = sample()
   text.insert(5, '𝄞')

@@ -128,8 +128,12 @@ fn main() {
   removals come before the insertions, and a new step begins only where the kind or `by` changes.
 
 ## Catching up when an update is lost
-If one update is lost, all of its author's later edits wait, and `apply` says nothing. To be told,
-use `apply_limited`, and ask the sender to catch you up when it refuses.
+If one update is lost, all of its author's later edits wait, and `apply` says nothing. To be told
+when too many are waiting, use `apply_limited`, and ask the sender to catch you up when it refuses.
+
+**A limit doesn't tell of every loss, so also catch up now and then,** even if nothing is refused.
+If Bo types "abc" and stops, and the "a" is lost, then under a limit of 2 Ann shows nothing and is
+never refused. If his last update is lost, nothing waits, so no limit can tell.
 
 ```stet
 import local/fugue { Sequence, TooManyWaiting, Update }
@@ -164,7 +168,9 @@ fn main() {
   that would have been waiting. `UnknownOwnEdits` and `Contradiction` both win over it.
 - A refused update changes nothing and isn't kept. Any other is taken in just as `apply` takes it.
 - No limit refuses what another replica's `update_since` returns for your present version, unless an
-  identity has been reused. That answer leaves out any edits that are waiting at the other replica.
+  identity has been reused.
+- That answer leaves out any edits that are waiting at the other replica. So a go-between's answer
+  may lack the very edit that you refused, and only a later catch-up will bring it.
 - The limit is for that call alone, and a negative one panics. Under a limit of 0 you're told at the
   first edit that would wait, even if the one before it is only late.
 

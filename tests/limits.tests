@@ -100,6 +100,30 @@ test "the replica's own identity is the reason that's given, where both apply" {
   expect shows(stale, "a", waiting: 0)
 }
 
+// These two pin the limits that README.md warns of.
+test "a loss that leaves no more waiting than the limit is only found by catching up" {
+  var ann = Sequence<Char>.new(1), bo = Sequence<Char>.new(2)
+  bo.insert_all(0, "abc".char_list())
+  ann.apply_limited(sent("b"), 2)
+  ann.apply_limited(sent("c"), 2)
+  expect shows(ann, "", waiting: 2)
+  ann.apply_limited(bo.update_since(ann.version()), 2)
+  expect shows(ann, "abc", waiting: 0)
+}
+
+test "a go-between's answer lacks a refused edit that's waiting there too" {
+  var ann = Sequence<Char>.new(1), cy = Sequence<Char>.new(3)
+  cy.apply(sent("b"))
+  expect ann.apply_limited(sent("b"), 0) fails TooManyWaiting { count: 1 }
+  expect cy.update_since(ann.version()).is_empty()
+
+  ann.apply_limited(sent("a"), 0)
+  expect shows(ann, "a", waiting: 0)
+  cy.apply(sent("a"))
+  ann.apply_limited(cy.update_since(ann.version()), 0)
+  expect shows(ann, "ab", waiting: 0)
+}
+
 test "the limit holds even for a catch-up, if a reused identity would make its edits wait" {
   var ann = Sequence<Char>.new(1), bo = Sequence<Char>.new(2), twin = Sequence<Char>.new(2)
   twin.insert(0, 't')

@@ -16,7 +16,8 @@
    it depends on has arrived.
 4. Runs typed at one spot at the same time, forwards or backwards, come out one whole run after
    another. A backwards run counts as typed at one spot only while the element just before it stays
-   the same.
+   the same. A deleted element counts as a neighbor, so merging one there can split the run, though
+   its typist sees no change.
 5. A cursor stays with its element, and keeps that element's place once it's deleted.
 6. A view of a past version is exactly what a replica at that version showed.
 7. Catching up sends only the edits that the other replica's version lacks, and an update that's

@@ -113,7 +113,7 @@ test "runs typed forwards stay whole, whatever is deleted or merged meanwhile" (
   expect typed.chunks_by(value => value / 1_000_000).size == world.peers.size
 }
 
-// These two pin the limit that README.md warns of. Fugue hangs a new element by the one shown
+// These three pin the limit that README.md warns of. Fugue hangs a new element by the one shown
 // before it, so a backwards run leaves its subtree when that neighbor changes.
 test "a backwards run is split if the element before it is deleted partway through" {
   var ann = Sequence<Char>.new(2), bo = Sequence<Char>.new(1)
@@ -139,4 +139,18 @@ test "a backwards run is split if another's element arrives just before it partw
 
   ann.apply(bo.full_update())
   expect ann.list() == "-axyb".char_list()
+}
+
+test "a backwards run is split if a deleted element arrives just before it, unseen" {
+  var ann = Sequence<Char>.new(1), bo = Sequence<Char>.new(2), cy = Sequence<Char>.new(3)
+  ann.insert(0, '-')
+  ann.delete(0)
+  type_word(edit bo, 0, "xy", :forwards)
+  cy.insert(0, 'b')
+  cy.apply(ann.full_update())
+  expect cy.list() == ['b']
+  cy.insert(0, 'a')
+
+  cy.apply(bo.full_update())
+  expect cy.list() == "axyb".char_list()
 }

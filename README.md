@@ -56,6 +56,13 @@ that Ann types "b" after "-", deletes the "-" and types "a" before her "b", whil
 after the "-". They may end up with "axyb". That's how Fugue places elements, and the replicas still
 agree.
 
+**There's no move.** Deleting an element and inserting its value elsewhere makes a new element. If
+two replicas both move the "a" of "abc" to the end that way, they get "bcaa".
+
+**A part of an update can take effect while the rest waits,** since each edit waits for just what it
+needs. So a moved track can vanish for a while, if its deletion takes effect and its insertion waits
+for an element that hasn't arrived.
+
 **Never let two replicas edit under one identity.** Restore with the old identity only if the save
 has every edit that was made under it and all that those depend on, as its latest `full_update`
 does. Otherwise take a new one. The safe habit is to **save before sending anything, or take a new

@@ -56,3 +56,36 @@ test "a deletion that overtakes its element waits, and is applied as far as it c
   cy.apply(ann.update_since(halfway))
   expect cy.list() == ['a', 'd'] and cy.waiting_count() == 0
 }
+
+// These two pin the limits that README.md warns of.
+test "an element that two replicas move, by deleting and inserting it, is doubled" {
+  var ann = Sequence<Char>.new(1)
+  ann.insert_all(0, "abc".char_list())
+  var bo = Sequence.restore(2, [ann.full_update()])
+  ann.delete(0)
+  ann.insert(2, 'a')
+  bo.delete(0)
+  bo.insert(2, 'a')
+
+  ann.apply(bo.update_since(ann.version()))
+  bo.apply(ann.update_since(bo.version()))
+  expect ann.list() == "bcaa".char_list() and bo.list() == ann.list()
+}
+
+test "a move's deletion takes effect while its insertion waits, unless a limit refuses both" {
+  var ann = Sequence<Char>.new(1)
+  ann.insert_all(0, "ab".char_list())
+  var bo = Sequence.restore(2, [ann.full_update()]), cy = Sequence.restore(3, [ann.full_update()])
+  cy.insert(2, 'c')
+  ann.apply(cy.full_update())
+  before = ann.version()
+  ann.delete(0)
+  ann.insert(2, 'a')
+
+  expect bo.apply_limited(ann.update_since(before), 0) fails fugue.TooManyWaiting { count: 1 }
+  expect bo.list() == ['a', 'b']
+  bo.apply(ann.update_since(before))
+  expect bo.list() == ['b'] and bo.waiting_count() == 1
+  bo.apply(cy.full_update())
+  expect bo.list() == "bca".char_list()
+}

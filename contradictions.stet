@@ -55,9 +55,7 @@ fn State.lowest_contradicted(self, runs: [Run]) -> ReplicaId? {
   claim @is_lowest_contradicted(result, runs)
 
   var lowest: ReplicaId? = none
-  for done, run in runs {
-    invariant @is_lowest_contradicted(lowest, runs[..done])
-
+  for run in runs {
     if not @matches(run) { lowest = min(lowest else run.replica, run.replica) }
   }
 

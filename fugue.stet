@@ -29,8 +29,7 @@ import ./core/deeds {
   run_stays_in_order,
 }
 import ./core/edits {
-  Edit, EditId, anchor_of, do_the_same, edit_ids, inserted_by, insertions, insertions_add_up,
-  is_insertion, need_of,
+  Edit, EditId, anchor_of, do_the_same, edit_ids, inserted_by, insertions, is_insertion, need_of,
 }
 import ./core/envelope
 import ./core/ids { Anchor, ElementId }

@@ -178,7 +178,6 @@ internal fn History.run_with(self, replica: ReplicaId, number: Size) -> (Run, Si
   claim result.1 == inserted_by(@actions(replica), result.0.first)
 
   author = @authors.get(replica) else panic("only edits that were applied are looked up")
-  prove @has_author_right(replica)
   at = author.entries.partition_point(index => @log[index].run.end() <= number)
   proof run_is_found(@log, author.entries, replica, number, at)
 

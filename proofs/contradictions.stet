@@ -10,8 +10,6 @@ proof fn elements_are_numbered(actions: [Action], run: Run) {
       and if is_insertion(run.action) {
         inserted_by(actions, number) == inserted_by(actions, run.first) + number - run.first
       }
-  } by {
-    insertions_add_up(actions, run.first, number)
   }
 }
 

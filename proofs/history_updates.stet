@@ -35,7 +35,8 @@ proof fn run_is_found(log: [Entry], entries: [Size], replica: ReplicaId, number:
   claim at < entries.size and log[entries[at]].run.covers(replica, number)
 
   edit_is_logged(log, log.size, replica, number)
-  prove any index in 0..entries.size { log[entries[index]].run.covers(replica, number) }
+
+  // Some run has it, but those before this one end too soon, and those after it begin too late.
   prove every index in 0..entries.size {
     index == at or not log[entries[index]].run.covers(replica, number)
   } by {

@@ -197,10 +197,11 @@ wins over `TooManyWaiting`. `restore` doesn't look for contradictions.
   was typed in the same place, and so does an element that a go-between has changed.
 - **Edits that catching up never sends again.** It leaves out those that your version already
   counts. Once a restored replica has made as many edits as it lost, or more, it can catch up with
-  the others, and they with it, and nothing is refused.
+  the others, and they with it, and nothing is refused. A replica that never gets both edits with
+  one number has nothing to compare, and may show a mix of the two histories.
 - **Edits that were typed on,** each just after its author's previous element. An update doesn't
-  name that element, so two such edits match unless the earlier edits that differ are sent too. For
-  the same reason, one may be refused against an edit that does name the same element.
+  name that element, so two such edits always match, even if the edits before them differed. For the
+  same reason, one may be refused against an edit that does name the same element.
 
 **To notice,** have replicas compare `list()`, or a hash of it, whenever their versions are equal.
 That finds whatever a user could see. Sending a `full_update()` now and then also finds
@@ -305,7 +306,8 @@ Proved, for any replica that these calls can make, of any size:
 - **No contradiction is taken in.** An update is refused if it says that an edit does something
   other than it does here, and you're given the lowest such identity. An edit that was typed on is
   read by its author's earlier edits here, and until those have taken effect it only matches another
-  that was typed on. No update changes what an edit here does, even one that's waiting.
+  that was typed on. No update replaces an edit here, even a waiting one, with one that differs in
+  more than its value.
 - **Nothing that a replica sends is refused as a contradiction** by one that agrees with it on what
   each edit does, whichever edits each of them holds.
 - **A limit holds.** `apply_limited` never leaves more edits waiting than the limit, or than were

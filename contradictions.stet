@@ -41,7 +41,7 @@ spec fn State.is_lowest_contradicted(self, lowest: ReplicaId?, runs: [Run]) -> B
     }
 }
 
-// Whether every edit that was here still is, and does what it did, whether or not it was waiting.
+// Whether every edit that was here still is, with the same action, whether or not it was waiting.
 spec fn State.keeps_actions_of(self, was: State<T>) -> Bool {
   every author: ReplicaId {
     every number: Size {

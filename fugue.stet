@@ -379,7 +379,7 @@ pub fn Sequence.apply(edit self, update: Update<T>) fails UnknownOwnEdits | Cont
     succeeds
   }
 
-  // No edit here ever comes to do something else, even one that's waiting.
+  // No edit here is replaced by one with another action, even if it's waiting.
   claim @state.keeps_actions_of(old @state)
 
   // What a limit goes by is just what's left waiting.

@@ -118,6 +118,25 @@ test "a limit counts the longest runs without going through their edits" {
   expect sequence.waiting_count() == (1 << 56) - 3 and sequence.size() == 0
 }
 
+test "the longest runs are compared without going through their edits" {
+  var sequence = Sequence<Int>.new(0)
+  id = ElementId { replica: 2, number: 0 }
+  run = Run { replica: 1, first: 0, size: 1 << 56, action: :delete_forward(id) }
+  sequence.apply(update_of(run))
+  sequence.apply(update_of(run))
+
+  // One deletion matches in either direction, but two don't.
+  last = run.slice(run.size - 1, run.size)
+  sequence.apply(update_of(Run { ..last, action: :delete_backward(id.plus(last.first)) }))
+  two = run.slice(run.size - 2, run.size)
+  expect sequence.apply(update_of(Run {
+    ..two,
+    action: :delete_backward(id.plus(two.first)),
+  })) fails Contradiction { replica: 1 }
+
+  expect sequence.waiting_count() == 1 << 56
+}
+
 test "a deletion that finds its element deleted is noted as a repeat, in either direction" {
   id = ElementId { replica: 1, number: 0 }
   var sequence = Sequence<Int>.new(0)

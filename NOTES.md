@@ -1,12 +1,5 @@
 # Notes
 
-## Open questions about the spec
-- **Should an update name the element that an edit was typed on from?** It only says "after my
-  latest element", and the bytes have to stay as they are. So rule 13 goes by what an update says.
-  Two edits that were both typed on always match, even if their authors' latest elements differed.
-  Where just one was, and the replica can't tell where that one went, the update is refused. Both
-  take a reused identity or a forgery.
-
 ## Rules that must always hold
 1. Replicas that hold the same edits show the same sequence, however those were ordered, split or
    repeated on the way.
@@ -20,25 +13,23 @@
    its typist sees no change.
 5. A cursor stays with its element, and keeps that element's place once it's deleted.
 6. A view of a past version is exactly what a replica at that version showed.
-7. Catching up sends only the edits that the other replica's version lacks, and an update that's
-   refused changes nothing.
-8. Carrying out the steps from one version to another, in order, on the first version's view gives
-   exactly the second's, and each removal finds the values that it names.
-9. No step touches an element that both versions show.
-10. Every replica that can view both versions gives the same steps.
-11. Taking in an update under a limit never leaves more edits waiting than the limit, or than were
-    waiting before if that's more.
-12. No limit refuses the update that another replica makes to catch this one up from its present
-    version, unless a reused identity makes its edits wait. Then rule 11 wins.
-13. No update is taken in if one of its edits contradicts one that the replica holds, whether that
-    has taken effect or is waiting.
-14. So long as no identity is reused and no edit is forged, no update is refused as a contradiction,
-    however the edits were ordered, split or repeated.
+7. The steps from one version to another, carried out in order on the first's view, give exactly the
+   second's. Each removal finds the values that it names, no step touches an element that both
+   versions show, and every replica that can view both gives the same steps.
+8. Catching up sends only the edits that the other replica's version lacks.
+9. An update that's refused changes nothing.
+10. Taking in an update under a limit never leaves more edits waiting than the limit, or than were
+    waiting before if that's more. No limit refuses the update that another replica makes to catch
+    this one up from its present version, unless a reused identity makes its edits wait. Then the
+    limit wins.
+11. No update is taken in if one of its edits contradicts one that the replica holds, whether that
+    has taken effect or is waiting. So long as no identity is reused and no edit is forged, none is
+    refused for that, however the edits were ordered, split or repeated. Contradictions go by what
+    an update says, and its bytes stay as they are: they don't name the element that an edit was
+    typed on from. So two edits that were both typed on always match. Where just one was, and the
+    replica can't tell where that one went, the update is refused.
 
 ## Other rules
-- An edit depends on the earlier edits of the same replica, and on the element that it's attached to
-  or deletes. It doesn't wait for everything else that its author had seen.
-- Catching up passes on only the edits that have taken effect. A save has the waiting ones too.
 - A version doesn't name waiting edits, so catching up sends those again.
 - An edit whose dependency never comes waits for ever, and so do its author's later edits.
 - A limit goes by what waits once the whole update is in, however many edits wait partway through.

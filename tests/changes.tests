@@ -144,8 +144,7 @@ fn check_steps(steps: [Step<Int>], before: [Int], after: [Int]) {
 }
 
 test "any two versions have the model's steps, on every replica that can view them" (seed: u32) {
-  var world = World.new(seed)
-  for _ in 0..60 { _ = world.step() }
+  var world = World.after(seed, steps: 60)
   for who in 0..world.peers.size { world.catch_up(0, who) }
 
   for _ in 0..8 {
@@ -168,8 +167,8 @@ test "any two versions have the model's steps, on every replica that can view th
 
 // In a long history each update is a small share, and `changes` then goes by just its edits.
 test "an update makes the same changes in a long history, whatever order it comes in" (seed: u32) {
-  var world = World.new(seed), short = Sequence<Int>.new(50), long = Sequence<Int>.new(51)
-  for _ in 0..80 { _ = world.step() }
+  var world = World.after(seed, steps: 80)
+  var short = Sequence<Int>.new(50), long = Sequence<Int>.new(51)
   long.insert_all(0, List.filled(20_000, 0))
   long.delete(0, 20_000)
 

@@ -134,9 +134,10 @@ test "an edit that was typed on is judged by where it goes at the replica that h
 // Worlds with the same seed begin alike, and then go their own ways under the same identities.
 fn forked_world(seed: u32, branch: u32) -> World {
   var world = World.new(seed)
-  for _ in 0..world.rng.below(30) { _ = world.step() }
+  shared_steps = world.rng.below(30)
+  world.run(shared_steps)
   world.rng = random.new(seed +% branch)
-  for _ in 0..20 { _ = world.step() }
+  world.run(20)
   world
 }
 

@@ -83,8 +83,7 @@ test "a journal with all of a replica's edits, but not one that they need, is re
 test "any part of a journal is restored as the model has it, or refused for a true reason" (
   seed: u32,
 ) {
-  var world = World.new(seed)
-  for _ in 0..40 { _ = world.step() }
+  var world = World.after(seed, steps: 40)
 
   own = world.peers[0].model.replica
   made = world.peers[0].model.applied.filter(each => each.author == own)

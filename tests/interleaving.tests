@@ -52,8 +52,7 @@ fn type_run(
 }
 
 test "runs typed at one spot stay whole, whatever the history around it" (seed: u32) {
-  var world = World.new(seed)
-  for _ in 0..40 { _ = world.step() }
+  var world = World.after(seed, steps: 40)
 
   // The replicas may know different things, so the spot is just after an element that all show, or
   // else the start.
@@ -77,8 +76,7 @@ test "runs typed at one spot stay whole, whatever the history around it" (seed: 
 }
 
 test "runs typed forwards stay whole, whatever is deleted or merged meanwhile" (seed: u32) {
-  var world = World.new(seed)
-  for _ in 0..20 { _ = world.step() }
+  var world = World.after(seed, steps: 20)
   for who in 0..world.peers.size { world.catch_up(0, who) }
   for who in 0..world.peers.size { world.catch_up(who, 0) }
 

@@ -150,8 +150,7 @@ test "a negative limit panics, as a position that's out of range does" {
 }
 
 test "under any limits, a replica refuses what the model does, and never a catch-up" (seed: u32) {
-  var world = World.new(seed)
-  for _ in 0..60 { _ = world.step() }
+  var world = World.after(seed, steps: 60)
 
   // The twin is given just the updates that are taken in, with no limit.
   var reader = Sequence<Int>.new(50), twin = Sequence<Int>.new(50)
@@ -183,8 +182,7 @@ test "under any limits, a replica refuses what the model does, and never a catch
 }
 
 test "a save, whose edits may need each other in any order, is judged as a whole" (seed: u32) {
-  var world = World.new(seed)
-  for _ in 0..60 { _ = world.step() }
+  var world = World.after(seed, steps: 60)
 
   for source in world.peers {
     var model = world.peers[0].model.at(_ => 0), reader = Sequence<Int>.new(50)

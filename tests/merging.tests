@@ -2,8 +2,7 @@ import fugue { Sequence, Version }
 import ./world { World }
 
 test "replicas agree with the model at every step, and with each other in the end" (seed: u32) {
-  var world = World.new(seed)
-  for _ in 0..80 { _ = world.step() }
+  var world = World.after(seed, steps: 80)
 
   for who in 0..world.peers.size { world.catch_up(0, who) }
   for who in 0..world.peers.size {
@@ -24,8 +23,7 @@ test "replicas agree with the model at every step, and with each other in the en
 }
 
 test "the same updates show the same sequence, however they're ordered or repeated" (seed: u32) {
-  var world = World.new(seed)
-  for _ in 0..60 { _ = world.step() }
+  var world = World.after(seed, steps: 60)
 
   // Some are lost, so that the two are also compared while edits are waiting.
   delivered = world.messages.filter(_ => world.rng.chance(0.85))

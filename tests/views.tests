@@ -5,8 +5,7 @@ import ./world { World }
 test "a view is what a replica at that version showed, or is refused if edits are missing" (
   seed: u32,
 ) {
-  var world = World.new(seed)
-  for _ in 0..80 { _ = world.step() }
+  var world = World.after(seed, steps: 80)
   for who in 0..world.peers.size { world.catch_up(0, who) }
 
   for snapshot in world.snapshots {
@@ -22,8 +21,7 @@ test "a view is what a replica at that version showed, or is refused if edits ar
 }
 
 test "any counts of edits are viewed as the model shows them, unless some would wait" (seed: u32) {
-  var world = World.new(seed)
-  for _ in 0..50 { _ = world.step() }
+  var world = World.after(seed, steps: 50)
 
   peer = world.peers[0]
   for _ in 0..10 {

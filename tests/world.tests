@@ -34,6 +34,17 @@ pub fn World.new(seed: u32) -> World {
   }
 }
 
+// Returns a world that already has a random history.
+pub fn World.after(seed: u32, steps: Int) -> World {
+  var world = World.new(seed)
+  world.run(steps)
+  world
+}
+
+pub fn World.run(edit self, steps: Int) {
+  for _ in 0..steps { _ = @step() }
+}
+
 // Takes one random step, and returns the index of the peer that took it.
 pub fn World.step(edit self) -> Int {
   who = @rng.below(@peers.size)

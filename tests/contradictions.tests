@@ -1,5 +1,6 @@
 import fugue { Contradiction, Sequence, UnknownOwnEdits, Update, Version }
 import random
+import ./letters { shows, type_and_send, type_word }
 import ./model { Accounts, Model }
 import ./world { World }
 
@@ -10,26 +11,15 @@ fn crash() -> Crash {
   var ann = Sequence<Char>.new(1)
   ann.insert_all(0, "abc".char_list())
   save = ann.full_update()
-  d = typed(edit ann, 3, "d")
+  d = type_and_send(edit ann, 3, "d")
   ann.insert(4, 'e')
   Crash { save, d, bo: Sequence.restore(2, [ann.full_update()]) }
-}
-
-// Types a word, and returns an update with just that.
-fn typed(edit sequence: Sequence<Char>, position: Int, word: Str) -> Update<Char> {
-  before = sequence.version()
-  for offset, letter in word.char_list() { sequence.insert(position + offset, letter) }
-  sequence.update_since(before)
-}
-
-fn shows(sequence: Sequence<Char>, letters: Str, waiting: Int = 0) -> Bool {
-  sequence.list() == letters.char_list() and sequence.waiting_count() == waiting
 }
 
 test "edits that contradict those that have taken effect are refused, at both ends" {
   Crash { save, bo: first_bo, .. } = crash()
   var ann = Sequence.restore(1, [save]), bo = first_bo
-  x = typed(edit ann, 0, "X")
+  x = type_and_send(edit ann, 0, "X")
   ann.insert(1, 'Y')
 
   expect bo.apply(ann.update_since(Version {})) fails Contradiction { replica: 1 }
@@ -44,7 +34,7 @@ test "edits that contradict one that's waiting are refused" {
   Crash { save, d, bo } = crash()
   var ann = Sequence.restore(1, [save]), cy = Sequence<Char>.new(3)
   cy.apply(d)
-  _ = typed(edit ann, 0, "XY")
+  type_word(edit ann, 0, "XY")
 
   expect cy.apply(ann.update_since(Version {})) fails Contradiction { replica: 1 }
   expect shows(cy, "", waiting: 1)
@@ -60,9 +50,9 @@ test "the replica's own identity wins over a contradiction, which wins over the 
   expect ann.apply_limited(bo.update_since(Version {}), 0) fails UnknownOwnEdits { replica: 1 }
 
   ann.insert(1, 'Y')
-  ann.apply(typed(edit cy, 0, "p"))
+  ann.apply(type_and_send(edit cy, 0, "p"))
   cy.insert(1, 'q')
-  ann.apply(typed(edit cy, 2, "r"))
+  ann.apply(type_and_send(edit cy, 2, "r"))
   expect bo.apply_limited(ann.full_update(), each(0, 1)) fails Contradiction { replica: 1 }
   expect shows(bo, "abcde")
   expect "{Contradiction { replica: 1 }}".contains("contradicts an edit that replica 1 made")
@@ -71,14 +61,14 @@ test "the replica's own identity wins over a contradiction, which wins over the 
 test "edits that differ only in value are taken for repeats" {
   Crash { save, bo: first_bo, .. } = crash()
   var ann = Sequence.restore(1, [save]), bo = first_bo
-  _ = typed(edit ann, 3, "XY")
+  type_word(edit ann, 3, "XY")
   bo.apply(ann.update_since(Version {}))
   expect shows(bo, "abcde") and bo.version() == ann.version()
 }
 
 test "a deletion is contradicted by an insertion or another deletion, but not by the same one" {
   var ann = Sequence<Char>.new(1)
-  saved: List<Update<Char>> = [typed(edit ann, 0, "abc")]
+  saved: List<Update<Char>> = [type_and_send(edit ann, 0, "abc")]
   ann.delete(0)
   var bo = Sequence.restore(2, [ann.full_update()])
 
@@ -100,7 +90,7 @@ test "the lowest contradicted identity is given, wherever its edits are in the u
   var reader = Sequence<Char>.new(9), saved = List<Update<Char>>()
   for identity in each([u64(3), 2, 4, 1], [u64(1), 2, 3, 4], [u64(4), 3, 1, 2]) {
     var author = Sequence<Char>.new(identity), twin = Sequence<Char>.new(identity)
-    reader.apply(typed(edit author, 0, "ab"))
+    reader.apply(type_and_send(edit author, 0, "ab"))
     twin.insert(0, 'a')
     twin.insert(if identity == 1 { 1 } else { 0 }, 'b')
     saved.push(twin.full_update())
@@ -112,7 +102,7 @@ test "the lowest contradicted identity is given, wherever its edits are in the u
 // An update doesn't name the element that an edit is typed on from.
 test "an edit that was typed on is judged by where it goes at the replica that holds it" {
   var ann = Sequence<Char>.new(1)
-  save = typed(edit ann, 0, "abc")
+  save = type_and_send(edit ann, 0, "abc")
   ann.delete(0)
   ann.insert(2, 'd')
   var bo = Sequence.restore(2, [ann.full_update()]), twin = Sequence.restore(1, [save])
@@ -121,7 +111,7 @@ test "an edit that was typed on is judged by where it goes at the replica that h
   // Like Ann's "d", this is the fifth edit. After the "c", it goes where hers did. After the "X",
   // it's typed on as hers was, and can't be told from it.
   position = each(1, 2, 4)
-  fifth = typed(edit twin, position, "Y")
+  fifth = type_and_send(edit twin, position, "Y")
   if position == 2 {
     expect bo.apply(fifth) fails Contradiction { replica: 1 }
   } else {

@@ -1,16 +1,7 @@
 import fugue { Sequence, Version }
 import random
+import ./letters { Direction, type_word }
 import ./world { World }
-
-type Direction = forwards | backwards
-
-fn type_word(edit text: Sequence<Char>, position: Int, word: Str, direction: Direction) {
-  letters = word.char_list()
-  match direction {
-    :forwards => for offset, letter in letters { text.insert(position + offset, letter) }
-    :backwards => for letter in reverse letters { text.insert(position, letter) }
-  }
-}
 
 test "three words typed at one spot come out whole, in the order of the identities" {
   position = each(0..=2)
@@ -118,7 +109,7 @@ test "a backwards run is split if the element before it is deleted partway throu
   ann.insert(0, '-')
   bo.apply(ann.full_update())
 
-  type_word(edit bo, 1, "xy", :forwards)
+  type_word(edit bo, 1, "xy")
   ann.insert(1, 'b')
   ann.delete(0)
   ann.insert(0, 'a')
@@ -129,7 +120,7 @@ test "a backwards run is split if the element before it is deleted partway throu
 
 test "a backwards run is split if another's element arrives just before it partway through" {
   var ann = Sequence<Char>.new(3), bo = Sequence<Char>.new(2), cy = Sequence<Char>.new(1)
-  type_word(edit bo, 0, "xy", :forwards)
+  type_word(edit bo, 0, "xy")
   cy.insert(0, '-')
   ann.insert(0, 'b')
   ann.apply(cy.full_update())
@@ -143,7 +134,7 @@ test "a backwards run is split if a deleted element arrives just before it, unse
   var ann = Sequence<Char>.new(1), bo = Sequence<Char>.new(2), cy = Sequence<Char>.new(3)
   ann.insert(0, '-')
   ann.delete(0)
-  type_word(edit bo, 0, "xy", :forwards)
+  type_word(edit bo, 0, "xy")
   cy.insert(0, 'b')
   cy.apply(ann.full_update())
   expect cy.list() == ['b']

@@ -1,75 +1,64 @@
 import fugue { ReplicaId, Sequence, TooManyWaiting, UnknownOwnEdits, Update, Version }
 import sim
 import tasks
+import ./letters { shows, type_and_send, type_word }
 import ./world { World }
 
-// Returns Bo, who has typed "abcde" one letter at a time.
-fn typist() -> Sequence<Char> {
+// Bo types the letters `after`, and then a word. Returns his update with just the word.
+fn from_bo(word: Str, after: Str = "") -> Update<Char> {
   var bo = Sequence<Char>.new(2)
-  for position, letter in "abcde".char_list() { bo.insert(position, letter) }
-  bo
-}
-
-// Returns Bo's update that carries just these letters.
-fn sent(letters: Str) -> Update<Char> {
-  var bo = Sequence<Char>.new(2)
-  for position, letter in "abcde".char_list() {
-    bo.insert(position, letter)
-    if letters.ends_with("{letter}") { break }
-  }
-
-  bo.update_since(bo.version_after(bo.edit_count() - letters.size))
-}
-
-fn shows(sequence: Sequence<Char>, letters: Str, waiting: Int) -> Bool {
-  sequence.list() == letters.char_list() and sequence.waiting_count() == waiting
+  type_word(edit bo, 0, after)
+  type_and_send(edit bo, bo.size(), word)
 }
 
 test "edits wait up to the limit, and a refused one is taken in once the gap is filled" {
   var ann = Sequence<Char>.new(1)
-  ann.apply_limited(sent("b"), 2)
-  ann.apply_limited(sent("c"), 2)
+  ann.apply_limited(from_bo("b", after: "a"), 2)
+  ann.apply_limited(from_bo("c", after: "ab"), 2)
   expect shows(ann, "", waiting: 2)
-  expect ann.apply_limited(sent("d"), 2) fails TooManyWaiting { count: 3 }
-  ann.apply_limited(sent("a"), 2)
+  expect ann.apply_limited(from_bo("d", after: "abc"), 2) fails TooManyWaiting { count: 3 }
+  ann.apply_limited(from_bo("a"), 2)
   expect shows(ann, "abc", waiting: 0)
-  ann.apply_limited(sent("d"), 2)
+  ann.apply_limited(from_bo("d", after: "abc"), 2)
   expect shows(ann, "abcd", waiting: 0)
 }
 
 test "a limit of 0 refuses whatever would wait" {
   var ann = Sequence<Char>.new(1)
-  ann.apply_limited(sent("a"), 0)
-  expect ann.apply_limited(sent("c"), 0) fails TooManyWaiting { count: 1 }
-  expect ann.apply_limited(sent("cde"), 0) fails TooManyWaiting { count: 3 }
-  ann.apply_limited(sent("b"), 0)
-  ann.apply_limited(sent("cde"), 0)
+  ann.apply_limited(from_bo("a"), 0)
+  expect ann.apply_limited(from_bo("c", after: "ab"), 0) fails TooManyWaiting { count: 1 }
+  expect ann.apply_limited(from_bo("cde", after: "ab"), 0) fails TooManyWaiting { count: 3 }
+  ann.apply_limited(from_bo("b", after: "a"), 0)
+  ann.apply_limited(from_bo("cde", after: "ab"), 0)
   expect shows(ann, "abcde", waiting: 0)
   expect "{TooManyWaiting { count: 3 }}".contains("3 edits waiting")
 }
 
 test "an edit counts once however often it comes, and the limit is for one call" {
   var ann = Sequence<Char>.new(1)
-  ann.apply_limited(sent("bc"), 3)
-  ann.apply_limited(sent("bc"), 3)
+  ann.apply_limited(from_bo("bc", after: "a"), 3)
+  ann.apply_limited(from_bo("bc", after: "a"), 3)
   expect shows(ann, "", waiting: 2)
-  ann.apply_limited(sent("cd"), 3)
+  ann.apply_limited(from_bo("cd", after: "ab"), 3)
   expect shows(ann, "", waiting: 3)
-  expect ann.apply_limited(sent("cde"), 3) fails TooManyWaiting { count: 4 }
-  ann.apply(sent("cde"))
+  expect ann.apply_limited(from_bo("cde", after: "ab"), 3) fails TooManyWaiting { count: 4 }
+  ann.apply(from_bo("cde", after: "ab"))
   expect shows(ann, "", waiting: 4)
 }
 
 test "a replica that's over the limit takes in what leaves no more waiting, and can catch up" {
   var ann = Sequence<Char>.new(1), cy = Sequence<Char>.new(3)
-  ann.apply(sent("bcd"))
+  ann.apply(from_bo("bcd", after: "a"))
   expect shows(ann, "", waiting: 3)
-  ann.apply_limited(sent("c"), 1)
+  ann.apply_limited(from_bo("c", after: "ab"), 1)
   cy.insert(0, 'x')
   ann.apply_limited(cy.update_since(Version {}), 1)
   expect shows(ann, "x", waiting: 3)
-  expect ann.apply_limited(sent("e"), 1) fails TooManyWaiting { count: 4 }
-  ann.apply_limited(typist().update_since(ann.version()), 1)
+  expect ann.apply_limited(from_bo("e", after: "abcd"), 1) fails TooManyWaiting { count: 4 }
+
+  var bo = Sequence<Char>.new(2)
+  type_word(edit bo, 0, "abcde")
+  ann.apply_limited(bo.update_since(ann.version()), 1)
   expect shows(ann, "abcdex", waiting: 0)
 }
 
@@ -104,8 +93,8 @@ test "the replica's own identity is the reason that's given, where both apply" {
 test "a loss that leaves no more waiting than the limit is only found by catching up" {
   var ann = Sequence<Char>.new(1), bo = Sequence<Char>.new(2)
   bo.insert_all(0, "abc".char_list())
-  ann.apply_limited(sent("b"), 2)
-  ann.apply_limited(sent("c"), 2)
+  ann.apply_limited(from_bo("b", after: "a"), 2)
+  ann.apply_limited(from_bo("c", after: "ab"), 2)
   expect shows(ann, "", waiting: 2)
   ann.apply_limited(bo.update_since(ann.version()), 2)
   expect shows(ann, "abc", waiting: 0)
@@ -113,13 +102,13 @@ test "a loss that leaves no more waiting than the limit is only found by catchin
 
 test "a go-between's answer lacks a refused edit that's waiting there too" {
   var ann = Sequence<Char>.new(1), cy = Sequence<Char>.new(3)
-  cy.apply(sent("b"))
-  expect ann.apply_limited(sent("b"), 0) fails TooManyWaiting { count: 1 }
+  cy.apply(from_bo("b", after: "a"))
+  expect ann.apply_limited(from_bo("b", after: "a"), 0) fails TooManyWaiting { count: 1 }
   expect cy.update_since(ann.version()).is_empty()
 
-  ann.apply_limited(sent("a"), 0)
+  ann.apply_limited(from_bo("a"), 0)
   expect shows(ann, "a", waiting: 0)
-  cy.apply(sent("a"))
+  cy.apply(from_bo("a"))
   ann.apply_limited(cy.update_since(ann.version()), 0)
   expect shows(ann, "ab", waiting: 0)
 }
@@ -139,7 +128,7 @@ test "the limit holds even for a catch-up, if a reused identity would make its e
 
 test "a negative limit panics, as a position that's out of range does" {
   sim.allow_panics(1)
-  update = each(sent("a"), sent("b"), Sequence<Char>.new(2).full_update())
+  update = each(from_bo("a"), from_bo("b", after: "a"), Sequence<Char>.new(2).full_update())
 
   // Under identity 2, Bo's letters would be refused anyway.
   identity = each(ReplicaId(1), 2)

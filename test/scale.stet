@@ -153,29 +153,38 @@ fn take_in(edit sequence: Sequence<Int>, update: Update<Int>) -> List<Step<Int>>
   sequence.changes(before, sequence.version())
 }
 
+// One edit, as the update that carries it and the step that its author saw.
+data Keystroke { update: Update<Int>, step: Step<Int> }
+
+// Makes single edits at scattered positions. Every third is a deletion, and the others each insert
+// a value that the sequence hasn't had.
+fn keystrokes(edit sequence: Sequence<Int>, edit rng: random.Rng, count: Size) -> List<Keystroke> {
+  List.filled_by(count, done => {
+    before = sequence.version()
+    step = if done % 3 == 2 {
+      position = rng.below(sequence.size())
+      removed = sequence.slice(position, position + 1)
+      sequence.delete(position)
+      Step { kind: :remove, position, values: removed, by: sequence.replica }
+    } else {
+      (position, value) = (rng.below(sequence.size() + 1), Int(sequence.edit_count()))
+      sequence.insert(position, value)
+      Step { kind: :insert, position, values: [value], by: sequence.replica }
+    }
+
+    Keystroke { update: sequence.update_since(before), step }
+  })
+}
+
 fn remote_keystrokes() {
   var rng = random.new(3), ann = Sequence<Int>.new(1)
   for value in 0..million { ann.insert(rng.below(value + 1), value) }
   shared = ann.version()
 
-  var bo = Sequence.restore(2, [ann.full_update()]), sent = List<(Update<Int>, Step<Int>)>()
-  for value in million..million + 100_000 {
-    before = bo.version()
-    position = rng.below(bo.size())
-    step = if value % 3 == 0 {
-      removed = bo.slice(position, position + 1)
-      bo.delete(position)
-      Step { kind: :remove, position, values: removed, by: 2 }
-    } else {
-      bo.insert(position, value)
-      Step { kind: :insert, position, values: [value], by: 2 }
-    }
-
-    sent.push((bo.update_since(before), step))
-  }
-
+  var bo = Sequence.restore(2, [ann.full_update()])
+  sent = keystrokes(edit bo, edit rng, 100_000)
   timed("merge 100,000 keystrokes into 1,000,000 elements, and get each one's changes", () => {
-    for (update, step) in sent {
+    for Keystroke { update, step } in sent {
       if take_in(edit ann, update) != [step] { return false }
     }
 
@@ -221,20 +230,6 @@ fn edits_around_a_cut() {
   })
 }
 
-// Makes single edits at scattered positions, and returns an update for each.
-fn keystrokes(
-  edit sequence: Sequence<Int>,
-  edit rng: random.Rng,
-  count: Size,
-) -> List<Update<Int>> {
-  List.filled_by(count, value => {
-    before = sequence.version()
-    position = rng.below(sequence.size())
-    if value % 3 == 0 { sequence.delete(position) } else { sequence.insert(position, value) }
-    sequence.update_since(before)
-  })
-}
-
 // Returns the number that a limit of 0 refuses an update with, or none if it's taken in.
 fn refusal(edit sequence: Sequence<Int>, update: Update<Int>) -> Int? {
   sequence.apply_limited(update, 0) catch fugue.TooManyWaiting(refused) { return refused.count }
@@ -246,26 +241,26 @@ fn lost_keystroke() {
   for value in 0..million { ann.insert(rng.below(value + 1), value) }
   var bo = Sequence.restore(2, [ann.full_update()]), cy = Sequence.restore(3, [ann.full_update()])
   from_cy = keystrokes(edit cy, edit rng, 100_001)
-  for update in from_cy[1..] { ann.apply(update) }
+  for each in from_cy[1..] { ann.apply(each.update) }
 
   from_bo = keystrokes(edit bo, edit rng, 100_000)
   timed("merge 100,000 keystrokes under a limit, while 100,000 other edits wait", () => {
-    for update in from_bo { ann.apply_limited(update, 0) }
+    for each in from_bo { ann.apply_limited(each.update, 0) }
     ann.waiting_count() == 100_000 and ann.version() == bo.version()
   }, limit: 5s)
 
   later = keystrokes(edit cy, edit rng, 100_000)
   timed("refuse 100,000 more that would wait, and take 100,000 repeats", () => {
-    for at, update in later {
-      if refusal(edit ann, update) != 100_001 { return false }
-      ann.apply_limited(from_cy[at + 1], 0)
+    for at, each in later {
+      if refusal(edit ann, each.update) != 100_001 { return false }
+      ann.apply_limited(from_cy[at + 1].update, 0)
     }
 
     ann.waiting_count() == 100_000
   }, limit: 5s)
 
   timed("free those that wait, and catch up, under a limit", () => {
-    ann.apply_limited(from_cy[0], 0)
+    ann.apply_limited(from_cy[0].update, 0)
     if ann.waiting_count() != 0 { return false }
     ann.apply_limited(cy.update_since(ann.version()), 0)
     ann.version().includes(cy.version())
@@ -297,29 +292,19 @@ fn waiting_crowd() {
 
 fn repeated_edits() {
   var rng = random.new(5), ann = Sequence<Int>.new(1), bo = Sequence<Int>.new(2)
-  sent = List.filled_by(million, value => {
-    before = ann.version()
-    if value % 3 == 2 {
-      ann.delete(rng.below(ann.size()))
-    } else {
-      ann.insert(rng.below(ann.size() + 1), value)
-    }
-
-    ann.update_since(before)
-  })
-
-  for update in sent { bo.apply(update) }
+  sent = keystrokes(edit ann, edit rng, million)
+  for each in sent { bo.apply(each.update) }
   whole = ann.update_since(Version {})
   timed("take 1,000,000 repeats as one update, and 100,000 one by one", () => {
     bo.apply(whole)
-    for update in sent[..100_000] { bo.apply(update) }
+    for each in sent[..100_000] { bo.apply(each.update) }
     bo.list() == ann.list()
   }, limit: 5s)
 
   var cy = Sequence<Int>.new(3)
-  for update in sent[1..] { cy.apply(update) }
+  for each in sent[1..] { cy.apply(each.update) }
   timed("take the same under a limit while they wait, and free them", () => {
-    for update in sent[1..100_000] { cy.apply_limited(update, 0) }
+    for each in sent[1..100_000] { cy.apply_limited(each.update, 0) }
     cy.apply_limited(whole, 0)
     cy.list() == ann.list()
   })

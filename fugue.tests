@@ -1,3 +1,6 @@
+import sim
+import tasks
+
 test "one replica is edited like a list" {
   var tracks = Sequence<Text>.new(1)
   expect tracks.list().is_empty() and tracks.get(0) is none
@@ -68,4 +71,39 @@ test "an edit of no elements isn't an edit" {
   text.insert_all(0, [])
   text.delete(0, 0)
   expect text.version() == Version {}
+}
+
+type Call =
+  | insert(Int)
+  | delete(Int, Int)
+  | slice(Int, Int)
+  | cursor_at(Int)
+  | trailing_cursor_at(Int)
+  | version_after(Int)
+
+test "a position or a count that's out of range panics" {
+  sim.allow_panics(1)
+  call: Call = each(
+    :insert(4),
+    :insert(-1),
+    :delete(2, 2),
+    :delete(0, -1),
+    :slice(2, 1),
+    :cursor_at(4),
+    :trailing_cursor_at(4),
+    :version_after(4),
+  )
+
+  expect tasks.isolated(() => {
+    var ann = Sequence<Char>.new(1)
+    ann.insert_all(0, "abc".char_list())
+    match call {
+      :insert(position) => ann.insert(position, 'x')
+      :delete(position, count) => ann.delete(position, count)
+      :slice(start, end) => _ = ann.slice(start, end)
+      :cursor_at(position) => _ = ann.cursor_at(position)
+      :trailing_cursor_at(position) => _ = ann.trailing_cursor_at(position)
+      :version_after(count) => _ = ann.version_after(count)
+    }
+  }) fails tasks.StopReport { reason: :panic, .. }
 }

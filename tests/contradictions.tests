@@ -42,6 +42,45 @@ test "edits that contradict one that's waiting are refused" {
   expect shows(cy, "abcde")
 }
 
+test "a wrong edit that's waiting refuses a catch-up, until the replica starts again without it" {
+  Crash { save, bo, .. } = crash()
+  var ann = Sequence.restore(1, [save]), cy = Sequence<Char>.new(3)
+  cy.apply(type_and_send(edit ann, 0, "X"))
+  ann.insert(1, 'Y')
+
+  update = bo.update_since(cy.version())
+  expect cy.apply(update) fails Contradiction { replica: 1 }
+  expect cy.apply_limited(update, 9) fails Contradiction { replica: 1 }
+  expect shows(cy, "", waiting: 1)
+
+  var renewed = Sequence.restore(4, [cy.update_since(Version {})])
+  renewed.apply(update)
+  expect shows(renewed, "abcde")
+}
+
+test "a contradiction refuses a save's other edits too, but a catch-up still brings those" {
+  Crash { save, bo: first_bo, .. } = crash()
+  var ann = Sequence.restore(1, [save]), bo = first_bo, cy = Sequence<Char>.new(3)
+  type_word(edit ann, 0, "XY")
+  cy.insert(0, 'p')
+  cy.apply(ann.full_update())
+
+  expect bo.apply(cy.full_update()) fails Contradiction { replica: 1 }
+  expect shows(bo, "abcde")
+
+  update = cy.update_since(bo.version())
+  expect update.edit_count() == 1
+  bo.apply(update)
+  expect shows(bo, "abcdep")
+}
+
+test "restoring doesn't look for contradictions, and keeps the edits that take effect first" {
+  Crash { save, bo, .. } = crash()
+  var ann = Sequence.restore(1, [save])
+  type_word(edit ann, 0, "XY")
+  expect shows(Sequence.restore(4, [ann.full_update(), bo.full_update()]), "XYabc")
+}
+
 test "the replica's own identity wins over a contradiction, which wins over the limit" {
   Crash { save, bo: first_bo, .. } = crash()
   var ann = Sequence.restore(1, [save]), bo = first_bo, cy = Sequence<Char>.new(3)

@@ -1,4 +1,5 @@
-import fugue { Cursor, Sequence }
+import fugue { Cursor, Sequence, Version }
+import ./letters { shows, type_and_send }
 import ./world { World }
 
 test "a cursor follows its element, and keeps its place once that's deleted" {
@@ -30,6 +31,21 @@ test "cursors at the ends stay at the ends" {
   text.insert_all(0, "ab".char_list())
   expect text.position_of(start) == 0 and text.position_of(end) == 2
   expect text.element_of(start) is none and text.element_of(end) is none
+}
+
+test "a cursor has no position while its element waits, and a save keeps the waiting edits" {
+  var ann = Sequence<Char>.new(1), bo = Sequence<Char>.new(2)
+  a = type_and_send(edit bo, 0, "a")
+  ann.apply(type_and_send(edit bo, 1, "bc"))
+  before_c = bo.cursor_at(2)
+  expect ann.position_of(before_c) is none and ann.element_of(before_c) is none
+  expect ann.full_update().edit_count() == 2 and ann.update_since(Version {}).is_empty()
+
+  var restored = Sequence.restore(4, [ann.full_update()])
+  expect shows(restored, "", waiting: 2)
+  restored.apply(a)
+  expect shows(restored, "abc")
+  expect restored.position_of(before_c) == 2 and restored.element_of(before_c) == 'c'
 }
 
 data Mark { cursor: Cursor, value: Int, is_trailing: Bool }

@@ -47,6 +47,13 @@ test "a replica is restored from a journal of updates in any order, unless one o
   expect restored.list() == ['b', 'a', 'c'] and restored.version().count_by(1) == 3
 }
 
+test "a replica that's restored from no saves is a new one" {
+  var ann = Sequence<Char>.restore(1, [])
+  expect ann.size() == 0 and ann.version() == Version {}
+  ann.insert(0, 'a')
+  expect ann.version().count_by(1) == 1 and ann.version().counts.size == 1
+}
+
 // This pins a limit that README.md warns of. Catching up never sends the edits that differ.
 test "an old save that has made as many edits as it lost, or more, catches up unnoticed" {
   var ann = Sequence<Char>.new(1), bo = Sequence<Char>.new(2)

@@ -1,4 +1,5 @@
 import fugue { Sequence, Version }
+import ./letters { shows, type_and_send, type_word }
 import ./world { World }
 
 test "replicas agree with the model at every step, and with each other in the end" (seed: u32) {
@@ -55,7 +56,7 @@ test "a deletion that overtakes its element waits, and is applied as far as it c
   expect cy.list() == ['a', 'd'] and cy.waiting_count() == 0
 }
 
-// These two pin the limits that README.md warns of.
+// These four pin the limits that README.md warns of.
 test "an element that two replicas move, by deleting and inserting it, is doubled" {
   var ann = Sequence<Char>.new(1)
   ann.insert_all(0, "abc".char_list())
@@ -86,4 +87,24 @@ test "a move's deletion takes effect while its insertion waits, unless a limit r
   expect bo.list() == ['b'] and bo.waiting_count() == 1
   bo.apply(cy.full_update())
   expect bo.list() == "bca".char_list()
+}
+
+test "a replacement goes before the word that it replaces, and what others type beside that" {
+  var ann = Sequence<Char>.new(1), bo = Sequence<Char>.new(2)
+  bo.apply(type_and_send(edit ann, 0, "the cat sat"))
+  ann.delete(4, 3)
+  type_word(edit ann, 4, "dog")
+  (position, word, merged) = each((4, "big ", "the dogbig  sat"), (7, "s", "the dogs sat"))
+  type_word(edit bo, position, word)
+
+  ann.apply(bo.update_since(ann.version()))
+  bo.apply(ann.update_since(bo.version()))
+  expect shows(ann, merged) and shows(bo, merged)
+}
+
+test "another document's update is merged like any other" {
+  var first = Sequence<Char>.new(1), second = Sequence<Char>.new(1), bo = Sequence<Char>.new(2)
+  bo.apply(type_and_send(edit first, 0, "cat"))
+  bo.apply(type_and_send(edit second, 0, "horse"))
+  expect shows(bo, "catse")
 }

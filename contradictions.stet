@@ -69,7 +69,7 @@ fn State.matches(self, run: Run) -> Bool {
   claim result == @agrees_with(run)
 
   proof @basics()
-  proof @edits_are_sorted()
+  proof @edits_are_applied_or_waiting()
   known = @history.count_by(run.replica)
   var number = run.first
   while number < min(run.end(), known) {
@@ -77,7 +77,7 @@ fn State.matches(self, run: Run) -> Bool {
 
     (applied, elements_before) = @history.run_with(run.replica, number)
     proof elements_are_numbered(@history.actions(run.replica), applied)
-    if not applied.does_the_same_as(run, elements_before) { return false }
+    if not applied.matches_in_effect(run, elements_before) { return false }
     number = applied.end()
   }
 
@@ -86,7 +86,7 @@ fn State.matches(self, run: Run) -> Bool {
       and early.first < run.end() {
     invariant number >= max(run.first, min(run.end(), known)) and @agrees_before(run, number)
 
-    if not early.has_same_actions_as(run) { return false }
+    if not early.matches_as_written(run) { return false }
     number = early.end()
   }
 

@@ -1,8 +1,11 @@
 // Works out what merging a batch would leave waiting, without changing anything.
 //
-// It takes the runs one at a time, as merging.stet does, since that order decides between edits
-// that contradict each other. It only notes what would differ from the replica's state, and so
-// never goes through the edits that would stay waiting.
+// It only notes what would differ from the replica's state, and so never goes through the edits
+// that would stay waiting.
+//
+// A batch that contradicts the replica's edits has been refused by now. But its own edits aren't
+// compared with each other, and if two of those differ, their order decides between them. So this
+// takes the runs one at a time, as merging.stet does.
 
 part of fugue
 

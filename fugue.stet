@@ -38,7 +38,7 @@ import ./core/marks {
   Mark, carried_out, draft_of, firsts, moves_lead_to_the_second, moves_of, seconds,
 }
 import ./core/pieces { Piece }
-import ./core/repeats { Repeats }
+import ./core/redeletions { Redeletions }
 import ./core/run_format { read_runs, write_runs }
 import ./core/runs { Action, Run }
 import ./core/steps { Fate, StepWriter, as_moves, moves_tell_steps }
@@ -103,7 +103,7 @@ type State<T: Owned + Copy> {
   tree: Tree,
   history: History<T>,
   waiting: Waiting<T>,
-  repeats: Repeats,
+  redeletions: Redeletions,
 }
 
 fn State.new() -> State<T> {
@@ -114,7 +114,7 @@ fn State.new() -> State<T> {
 
   waiting = Waiting<T>.new()
   proof waiting.count_tells()
-  State { tree: Tree.new(), history: History.new(), waiting, repeats: Repeats.new() }
+  State { tree: Tree.new(), history: History.new(), waiting, redeletions: Redeletions.new() }
 }
 
 // The plain list that a replica stands for, which `list` returns.
@@ -356,7 +356,7 @@ pub fn Sequence.full_update(self) -> Update<T> {
     }
   }
 
-  proof @state.edits_are_sorted()
+  proof @state.edits_are_applied_or_waiting()
   var batch = @state.history.since(Version {})
   @state.waiting.copy_to(edit batch)
   Update { batch }

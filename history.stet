@@ -269,7 +269,7 @@ internal fn History.count_at(self, version: Version) -> Size? {
 internal data Event { author: ReplicaId, is_insertion: Bool, id: ElementId }
 
 // Whether an event stands for the edit at an index.
-internal spec fn Event.is_at(self, deeds: [Deed], at: Int) -> Bool {
+internal spec fn Event.stands_for(self, deeds: [Deed], at: Int) -> Bool {
   opaque
   deeds.get(at) is some(deed)
     and deed.author == @author

@@ -56,7 +56,7 @@ pub proof fn held_edits_take_effect<T: Owned + Copy>(a: Sequence<T>, b: Sequence
   require b.holds_edits_of(a)
   claim b.has_edits_of(a)
 
-  b.state.edits_are_sorted()
+  b.state.edits_are_applied_or_waiting()
   prove every replica: ReplicaId { a.state.history.only_stops(b.state.history, replica) } by {
     prove b.state.is_settled_for(replica, [])
     prove every number in 0..a.state.history.count_by(replica) {

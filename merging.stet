@@ -60,7 +60,7 @@ fn State.receive(edit self, run: Run, values: [T]) {
 // Adds the replicas that were blocked by an element that an author now has.
 fn State.wake(edit self, author: ReplicaId, edit authors: List<ReplicaId>) {
   proved require @is_valid() and @is_settled_except(authors, authors + [author])
-  claim @is_settled_except(authors, authors) and @waiting.has_edits_of(old @waiting)
+  claim @is_settled_except(authors, authors) and @waiting.has_same_edits(old @waiting)
 
   loop {
     spec was = self
@@ -160,7 +160,7 @@ fn State.apply_ready(edit self, run: Run, values: [T]) {
   proof run_keeps_step(old self, self, run, values)
 }
 
-// Hides what the next run deletes, and notes which of its edits are repeats.
+// Hides what the next run deletes, and notes which of its edits are redeletions.
 fn State.hide_targets(edit self, run: Run, lowest: ElementId) {
   proved require @tree.is_valid() and run.lowest_target() == lowest
   claim @tree.is_valid() and @tree.has_hidden(old @tree, lowest, run.size)
@@ -169,12 +169,12 @@ fn State.hide_targets(edit self, run: Run, lowest: ElementId) {
   hidden = @tree.hide(lowest, run.size)
   for done, piece in hidden {
     invariant every index: Size {
-      @repeats.has(index)
-        == ((old @repeats).has(index)
+      @redeletions.has(index)
+        == ((old @redeletions).has(index)
           or (run.actions().get(index - @history.edit_count) is some(:delete_forward(id))
             and any at in 0..done { hidden[at].has(id) }))
     }
 
-    @repeats.note(run, @history.edit_count, piece)
+    @redeletions.note(run, @history.edit_count, piece)
   }
 }

@@ -137,16 +137,16 @@ test "the longest runs are compared without going through their edits" {
   expect sequence.waiting_count() == 1 << 56
 }
 
-test "a deletion that finds its element deleted is noted as a repeat, in either direction" {
+test "a deletion that finds its element deleted is noted as a redeletion, in either direction" {
   id = ElementId { replica: 1, number: 0 }
   var sequence = Sequence<Int>.new(0)
   sequence.apply(update_of(Run { replica: 1, first: 0, size: 5, action: :append }))
   sequence.delete(4)
   sequence.delete(1, 2)
 
-  (action, repeats): (Action, List<Int>) =
+  (action, redeletions): (Action, List<Int>) =
     each((:delete_forward(id), [9, 10, 12]), (:delete_backward(id.plus(4)), [8, 10, 11]))
   sequence.apply(update_of(Run { replica: 2, first: 0, size: 5, action }))
-  expect List.filled_by(20, index => index).filter(index => sequence.state.repeats.has(index))
-    == repeats
+  expect List.filled_by(20, index => index).filter(index => sequence.state.redeletions.has(index))
+    == redeletions
 }

@@ -82,11 +82,11 @@ fn State.fates_after(self, count: Size) -> Map<ElementId, Fate> {
         :insert => _ = fates.swap_remove(id)
         :remove => fates[id] = Fate { kind: :remove, by: min(fate.by else author, author) }
       }
-    } else if not @repeats.has(count + offset) {
+    } else if not @redeletions.has(count + offset) {
       fates[id] = Fate { kind: :remove, by: author }
     }
 
-    proof fates_follow(was, fates, deeds, @repeats, count, count + offset, event)
+    proof fates_follow(was, fates, deeds, @redeletions, count, count + offset, event)
   }
 
   prove deeds[..deeds.size] == deeds

@@ -203,7 +203,7 @@ internal fn Waiting.run_list(self) -> List<Run> {
 
 // Records that a replica's next edit can't be applied until an element arrives.
 internal fn Waiting.block(edit self, replica: ReplicaId, needed: ElementId) {
-  claim @is_blocked(replica, needed) and @has_edits_of(old self)
+  claim @is_blocked(replica, needed) and @has_same_edits(old self)
   claim every other: ReplicaId {
     every id: ElementId {
       if (old self).is_blocked(other, id) { @is_blocked(other, id) }
@@ -226,7 +226,7 @@ internal fn Waiting.blocked_by(self, first: ElementId, count: Size) -> List<Repl
   @needs.iter().at_least(lowest).less_than(end).map((key, _) => key.1)
 }
 
-internal spec fn Waiting.has_edits_of(self, other: Waiting<T>) -> Bool {
+internal spec fn Waiting.has_same_edits(self, other: Waiting<T>) -> Bool {
   identical(@runs, other.runs)
 }
 
@@ -239,7 +239,7 @@ internal spec fn Waiting.has_unblocked(
   element_count: Int,
   released: ReplicaId?,
 ) -> Bool {
-  @has_edits_of(was) and every other: ReplicaId {
+  @has_same_edits(was) and every other: ReplicaId {
     every id: ElementId {
       if was.is_blocked(other, id) {
         (released == other or @is_blocked(other, id))

@@ -203,7 +203,7 @@ pub fn Run.portion<T: Any>(self, values: [T], first: Size, end: Size) -> (Run, [
 }
 
 // Whether two of a replica's runs have the same action for each edit that's in both.
-pub fn Run.has_same_actions_as(self, other: Run) -> Bool {
+pub fn Run.matches_as_written(self, other: Run) -> Bool {
   require @first < other.end() and other.first < @end()
   claim result == every number in max(@first, other.first)..min(@end(), other.end()) {
     @action_at(number - @first) == other.action_at(number - other.first)
@@ -218,7 +218,7 @@ pub fn Run.has_same_actions_as(self, other: Run) -> Bool {
 
 // The same, except that an edit that appends matches one that names the same anchor. That takes
 // knowing how many elements the replica had inserted before this run.
-pub fn Run.does_the_same_as(self, other: Run, elements_before: Size) -> Bool {
+pub fn Run.matches_in_effect(self, other: Run, elements_before: Size) -> Bool {
   require @first < other.end() and other.first < @end()
   claim result == every number in max(@first, other.first)..min(@end(), other.end()) {
     do_the_same(
@@ -228,7 +228,7 @@ pub fn Run.does_the_same_as(self, other: Run, elements_before: Size) -> Bool {
     )
   }
 
-  if @inserted_count() == 0 or other.inserted_count() == 0 { return @has_same_actions_as(other) }
+  if @inserted_count() == 0 or other.inserted_count() == 0 { return @matches_as_written(other) }
 
   // After the first edit that they share, both append.
   (mine, theirs) = @overlap(other)

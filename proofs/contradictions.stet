@@ -29,7 +29,7 @@ proof fn State.agrees_with_batch(self, batch: Batch<T>, sender: State<T>, merged
 
   claim not @is_contradicted_by(batch)
 
-  @actions_are_sorted()
+  @actions_are_applied_or_waiting()
   prove every at, run in batch.runs {
     every number in run.first..run.end() {
       merged.action_at(run.replica, number) == run.action_at(number - run.first)

@@ -156,7 +156,7 @@ spec fn Forecast.has_advanced<T: Owned + Copy>(
   state: State<T>,
   run: Run,
 ) -> Bool {
-  @arrived.has_edits_of(was.arrived) and every replica: ReplicaId {
+  @arrived.has_same_edits(was.arrived) and every replica: ReplicaId {
     every number: Size {
       @action_at(state, replica, number)
         == if replica == run.replica and is_taken_at_once(run, number, was.deeds) {
@@ -242,7 +242,7 @@ spec fn State.bears_out(self, start: State<T>, runs: [Run], count: Int) -> Bool 
   }
 }
 
-proof fn State.actions_are_sorted(self) {
+proof fn State.actions_are_applied_or_waiting(self) {
   require @is_valid() and @is_settled()
   claim every replica: ReplicaId {
     every number: Size {
@@ -363,7 +363,7 @@ proof fn Forecast.edits_decide<T: Owned + Copy>(self, state: State<T>, now: Stat
   claim @is_true_of(state, now)
 
   now.history.deeds_agree()
-  now.actions_are_sorted()
+  now.actions_are_applied_or_waiting()
   @catches_up(state, now.history.deeds())
   prove every replica: ReplicaId { only_stop(@deeds, now.history.deeds(), replica) } by {
     prove now.is_settled_for(replica, [])
@@ -394,9 +394,9 @@ proof fn Forecast.counts_what_waits<T: Owned + Copy>(self, state: State<T>, now:
   require @is_valid(state) and @is_true_of(state, now)
   claim @waiting_count(state) == now.waiting.edit_count
 
-  state.edits_are_sorted()
+  state.edits_are_applied_or_waiting()
   now.basics()
-  now.edits_are_sorted()
+  now.edits_are_applied_or_waiting()
   prove not state.waiting.ids().has_any(@arrived.ids())
   prove not now.waiting.ids().has_any(@applied)
   prove every id: EditId {
@@ -516,7 +516,7 @@ proof fn Trail.catches_up<T: Owned + Copy>(self, state: State<T>, runs: [Run], o
   claim @stages[runs.size].waiting_count(state) <= state.waiting.edit_count
 
   spec last = @stages[runs.size]
-  state.edits_are_sorted()
+  state.edits_are_applied_or_waiting()
   other.deeds_agree()
   prove every replica: ReplicaId {
     every number, action in other.actions(replica) {

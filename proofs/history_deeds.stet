@@ -187,7 +187,7 @@ internal proof fn History.front_is_shown(self, version: Version, count: Int) {
 }
 
 spec fn History.are_events_from(self, start: Int, events: [Event]) -> Bool {
-  every offset, event in events { event.is_at(@deeds(), start + offset) }
+  every offset, event in events { event.stands_for(@deeds(), start + offset) }
 }
 
 spec fn Entry.has_event(self, offset: Int, event: Event) -> Bool {
@@ -203,7 +203,7 @@ spec fn Entry.has_event(self, offset: Int, event: Event) -> Bool {
 proof fn event_is_placed(log: [Entry], at: Int, offset: Int, event: Event) {
   require is_in_order(log) and 0 <= at < log.size and 0 <= offset < log[at].run.size
   require log[at].has_event(offset, event)
-  claim event.is_at(deeds_in(log), deeds_in(log[..at]).size + offset)
+  claim event.stands_for(deeds_in(log), deeds_in(log[..at]).size + offset)
 
   deed_is_placed(log, at, offset)
 }

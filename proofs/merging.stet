@@ -145,7 +145,7 @@ proof fn own_edits_settle<T: Owned + Copy>(was: State<T>, now: State<T>, run: Ru
 }
 
 // An edit is waiting exactly when it's here and hasn't been applied.
-proof fn State.edits_are_sorted(self) {
+proof fn State.edits_are_applied_or_waiting(self) {
   require @is_valid() and @is_settled()
   claim every author: ReplicaId {
     every number: Size {
@@ -182,7 +182,7 @@ proof fn State.runs_were_saved(self, saved: [Update<T>], own: ReplicaId, runs: [
       }
     }
   } by {
-    @edits_are_sorted()
+    @edits_are_applied_or_waiting()
   }
 }
 
@@ -197,7 +197,7 @@ proof fn merging_leaves_room<T: Owned + Copy>(
   require now.has_merged(was, batch) and every run in batch.runs { not was.is_ahead_of(own, run) }
   claim now.leaves_room_for(own)
 
-  now.edits_are_sorted()
+  now.edits_are_applied_or_waiting()
   was.runs_leave_room(own, batch.runs)
   prove every author: ReplicaId {
     every number: Size {

@@ -30,7 +30,7 @@ proof fn deeds_accumulate(deeds: [Deed], count: Int, end: Int, id: ElementId) {
 }
 
 proof fn one_more_deed(deeds: [Deed], at: Int, event: Event, id: ElementId) {
-  require are_in_order(deeds) and event.is_at(deeds, at)
+  require are_in_order(deeds) and event.stands_for(deeds, at)
   claim 0 <= at < deeds.size
     and deeds[..at + 1] == deeds[..at] + [deeds[at]]
     and deeds[at].author == event.author
@@ -40,9 +40,9 @@ proof fn one_more_deed(deeds: [Deed], at: Int, event: Event, id: ElementId) {
   claim if event.is_insertion { event.id.replica == event.author }
 }
 
-spec fn next_fate(fate: Fate?, event: Event, is_repeat: Bool) -> Fate? {
+spec fn next_fate(fate: Fate?, event: Event, is_redeletion: Bool) -> Fate? {
   if event.is_insertion { return Fate { kind: :insert, by: event.author } }
-  if fate?.kind == :insert or (fate is none and is_repeat) { return none }
+  if fate?.kind == :insert or (fate is none and is_redeletion) { return none }
   Fate { kind: :remove, by: min(fate?.by else event.author, event.author) }
 }
 
@@ -50,16 +50,20 @@ proof fn fates_follow(
   was: Map<ElementId, Fate>,
   now: Map<ElementId, Fate>,
   deeds: [Deed],
-  repeats: Repeats,
+  redeletions: Redeletions,
   count: Size,
   at: Size,
   event: Event,
 ) {
-  require are_in_order(deeds) and repeats.are_those_of(deeds) and count <= at < deeds.size
-  require event.is_at(deeds, at) and are_fates(was, deeds[..count], deeds[..at])
+  require are_in_order(deeds) and redeletions.are_those_of(deeds) and count <= at < deeds.size
+  require event.stands_for(deeds, at) and are_fates(was, deeds[..count], deeds[..at])
   require every id: ElementId {
     now.get(id)
-      == if id == event.id { next_fate(was.get(id), event, repeats.has(at)) } else { was.get(id) }
+      == if id == event.id {
+        next_fate(was.get(id), event, redeletions.has(at))
+      } else {
+        was.get(id)
+      }
   }
 
   claim are_fates(now, deeds[..count], deeds[..at + 1])

@@ -3,9 +3,9 @@
 part of fugue
 
 // Whether the tree has just the elements that the history inserted, where it inserted them, and
-// shows just those that it didn't delete, and whether the history's repeats have been noted.
+// shows just those that it didn't delete, and whether the history's redeletions have been noted.
 spec fn State.is_valid(self) -> Bool {
-  are_in_step(@tree, @history) and @repeats.are_those_of(@history.deeds())
+  are_in_step(@tree, @history) and @redeletions.are_those_of(@history.deeds())
 }
 
 spec fn are_in_step<T: Owned + Copy>(tree: Tree, history: History<T>) -> Bool {
@@ -53,22 +53,22 @@ spec fn has_run(now: Tree, was: Tree, run: Run) -> Bool {
   }
 }
 
-// Whether the only new repeats are the edits of the next run that delete a hidden element.
+// Whether the only new redeletions are the edits of the next run that delete a hidden element.
 spec fn State.has_noted(self, was: State<T>, run: Run) -> Bool {
   every index: Size {
-    @repeats.has(index)
-      == (was.repeats.has(index)
+    @redeletions.has(index)
+      == (was.redeletions.has(index)
         or (run.actions().get(index - was.history.edit_count) is some(:delete_forward(id))
           and not was.tree.shows(id)))
   }
 }
 
-proof fn repeats_follow<T: Owned + Copy>(was: State<T>, now: State<T>, run: Run) {
+proof fn redeletions_follow<T: Owned + Copy>(was: State<T>, now: State<T>, run: Run) {
   spec earlier = was.history.deeds()
 
   require was.is_valid() and was.history.is_ready(run) and now.has_noted(was, run)
 
-  claim now.repeats.are_those_of(earlier + deeds_of(run))
+  claim now.redeletions.are_those_of(earlier + deeds_of(run))
 
   spec deeds = earlier + deeds_of(run)
   was.history.deeds_agree()
@@ -88,7 +88,7 @@ proof fn run_keeps_step<T: Owned + Copy>(was: State<T>, now: State<T>, run: Run,
   require now.history.deeds() == was.history.deeds() + deeds_of(run) and now.has_noted(was, run)
   claim now.is_valid() and now.history.extends(was.history)
 
-  repeats_follow(was, now, run)
+  redeletions_follow(was, now, run)
   now.history.run_takes_effect(was.history, run, values)
   run.names_its_targets()
   prove every id: ElementId {

@@ -32,7 +32,7 @@ import ./core/edits {
   Edit, EditId, anchor_of, do_the_same, edit_ids, inserted_by, insertions, is_insertion, need_of,
 }
 import ./core/envelope
-import ./core/ids { Anchor, ElementId }
+import ./core/ids { Anchor, ElementId, number_limit }
 import ./core/items { chain_is_shown, id_of, id_range, shown_ids_follow, spliced, visible_count }
 import ./core/marks {
   Mark, carried_out, draft_of, firsts, moves_lead_to_the_second, moves_of, seconds,
@@ -125,6 +125,17 @@ spec fn State.edit_at(self, replica: ReplicaId, number: Int) -> Edit<T>? {
   @history.edit_at(replica, number) else @waiting.edit_at(replica, number)
 }
 
+// Whether this holds every edit that the other holds, with the same action and value.
+spec fn State.holds_edits_of(self, other: State<T>) -> Bool {
+  every replica: ReplicaId {
+    every number: Size {
+      if other.edit_at(replica, number) is some(each) {
+        identical(@edit_at(replica, number), some(each))
+      }
+    }
+  }
+}
+
 // Whether the edits here are just the earlier ones and a batch's.
 spec fn State.has_merged(self, was: State<T>, batch: Batch<T>) -> Bool {
   every replica: ReplicaId {
@@ -149,7 +160,7 @@ spec fn State.has_made(self, was: State<T>, own: ReplicaId, count: Int) -> Bool 
 // Makes an empty replica, under an identity that has never been used for this sequence.
 pub fn Sequence.new(replica: ReplicaId) -> Sequence<T> {
   claim result.replica == replica
-  claim result.state.contents().is_empty() and result.is_at(Version {})
+  claim result.state.contents().is_empty() and result.state.history.is_at(Version {})
 
   Sequence { replica, state: State.new() }
 }
@@ -325,15 +336,9 @@ fn State.next_run(self, replica: ReplicaId, action: Action, size: Size) -> Run {
   Run { replica, first: @history.count_by(replica), size, action }
 }
 
-spec fn Sequence.is_at(self, version: Version) -> Bool {
-  every replica: ReplicaId {
-    version.count_by(replica) == @state.history.count_by(replica)
-  }
-}
-
 // Names the edits that have taken effect here.
 pub fn Sequence.version(self) -> Version {
-  claim @is_at(result)
+  claim @state.history.is_at(result)
 
   @state.history.version()
 }

@@ -73,6 +73,27 @@ internal spec fn History.edit_at(self, replica: ReplicaId, number: Int) -> Edit<
   Edit { action, value: if is_insertion(action) { @inserted(replica).get(element) } else { none } }
 }
 
+// Whether this has every edit that the other has, with the same action and value.
+internal spec fn History.has_edits_of(self, other: History<T>) -> Bool {
+  every replica: ReplicaId {
+    every number: Size {
+      if other.edit_at(replica, number) is some(each) {
+        identical(@edit_at(replica, number), some(each))
+      }
+    }
+  }
+}
+
+// Whether a version names just the edits here.
+internal spec fn History.is_at(self, version: Version) -> Bool {
+  every replica: ReplicaId { version.count_by(replica) == @count_by(replica) }
+}
+
+// Whether all of a version's edits are here.
+internal spec fn History.has_version(self, version: Version) -> Bool {
+  every replica: ReplicaId { version.count_by(replica) <= @count_by(replica) }
+}
+
 internal spec fn History.has(self, id: ElementId) -> Bool { id.number < @inserted(id.replica).size }
 
 internal spec fn History.value(self, id: ElementId) -> T? { @inserted(id.replica).get(id.number) }
@@ -93,7 +114,7 @@ internal spec fn History.deletes(self, id: ElementId) -> Bool {
   any replica: ReplicaId { @actions(replica).has(:delete_forward(id)) }
 }
 
-// Whether this has every edit that the other has, with the same values.
+// Whether each replica's actions and values here begin with those that the other has.
 internal spec fn History.extends(self, other: History<T>) -> Bool {
   every replica: ReplicaId { @extends_for(other, replica) }
 }
@@ -212,7 +233,7 @@ internal fn History.record(edit self, run: Run, values: [T]) {
 }
 
 internal fn History.version(self) -> Version {
-  claim every replica: ReplicaId { result.count_by(replica) == @count_by(replica) }
+  claim @is_at(result)
 
   var version = Version {}
   for replica, author in @authors { version.counts[replica] = author.edit_count }
@@ -327,16 +348,19 @@ fn Entry.event(self, offset: Size) -> Event {
 // For each replica, which of the elements that it had inserted by some version were visible then.
 internal type Visibility = Map<ReplicaId, List<Bool>>
 
+// Whether just the elements that a version shows are flagged as visible.
+internal spec fn History.is_visibility_at(self, visibility: Visibility, version: Version) -> Bool {
+  every id: ElementId {
+    @shows_at(version, id) == (visibility.get(id.replica)?.get(id.number) else false)
+  }
+}
+
 // Returns none if the version has an edit without the element that it needs. Edits that aren't in
 // this history are ignored.
 internal fn History.visibility_at(self, version: Version) -> Visibility? {
   proved require @is_valid()
   claim (result is not none) == @is_possible(version)
-  claim if result is some(visibility) {
-    every id: ElementId {
-      @shows_at(version, id) == (visibility.get(id.replica)?.get(id.number) else false)
-    }
-  }
+  claim if result is some(visibility) { @is_visibility_at(visibility, version) }
 
   var visibility = Visibility()
   for at, entry in @log {
@@ -381,12 +405,14 @@ fn flag(edit visibility: Visibility, run: Run) -> Bool {
 // anyone deleted.
 internal type Deleters = Map<ReplicaId, List<ReplicaId?>>
 
+internal spec fn History.are_deleters_at(self, deleters: Deleters, version: Version) -> Bool {
+  every id: ElementId { @deleter_at(version, id) == deleter_in(deleters, id) }
+}
+
 // Finds who deleted each element, going by just the edits in a version.
 internal fn History.deleters_at(self, version: Version) -> Deleters {
   proved require @is_valid()
-  claim every id: ElementId {
-    @deleter_at(version, id) == (result.get(id.replica)?.get(id.number) else none)
-  }
+  claim @are_deleters_at(result, version)
 
   var deleters = Deleters()
   for at, entry in @log {

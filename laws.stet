@@ -9,24 +9,12 @@ part of fugue
 
 // Whether this replica has applied every edit that the other has applied.
 spec fn Sequence.has_edits_of(self, other: Sequence<T>) -> Bool {
-  every replica: ReplicaId {
-    every number: Size {
-      if other.state.history.edit_at(replica, number) is some(each) {
-        identical(@state.history.edit_at(replica, number), some(each))
-      }
-    }
-  }
+  @state.history.has_edits_of(other.state.history)
 }
 
 // Whether it holds every edit that the other holds, whether that's applied or waiting.
 spec fn Sequence.holds_edits_of(self, other: Sequence<T>) -> Bool {
-  every replica: ReplicaId {
-    every number: Size {
-      if other.state.edit_at(replica, number) is some(each) {
-        identical(@state.edit_at(replica, number), some(each))
-      }
-    }
-  }
+  @state.holds_edits_of(other.state)
 }
 
 // Replicas that have applied the same edits show the same sequence.

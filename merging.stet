@@ -102,13 +102,7 @@ fn State.apply_or_hold(edit self, run: Run, values: [T]) {
   claim @differs_only_for(old self, run.replica) and @has_received(old self, run)
 
   // What has been applied stays as it is, whatever the run says.
-  claim every replica: ReplicaId {
-    every number: Size {
-      if (old @history).edit_at(replica, number) is some(each) {
-        identical(@history.edit_at(replica, number), some(each))
-      }
-    }
-  }
+  claim @history.has_edits_of(old @history)
 
   proof @basics()
   proof @history.deeds_agree()

@@ -14,7 +14,7 @@ fn State.changes_after(
   first: ProofOnly<Version>,
   second: ProofOnly<Version>,
 ) -> List<Step<T>> {
-  proved require @is_valid() and @history.was_at(first, count) and @is_at(second)
+  proved require @is_valid() and @history.was_at(first, count) and @history.is_at(second)
   claim identical(as_moves(result), moves_of(@marks(first, second, @tree.ids())))
 
   fates = @fates_after(count)

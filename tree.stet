@@ -15,7 +15,7 @@
 part proofs/tree, proofs/tree_edits, proofs/tree_order, proofs/tree_runs
 
 import sorted { SortedMap }
-import ./core/ids { Anchor, ElementId, ReplicaId, Side }
+import ./core/ids { Anchor, ElementId, ReplicaId, Side, number_limit }
 import ./core/items {
   Item, are_deeper, chain, chain_is_shown, edge, id_of, id_range, is_among, shown_ids,
   shown_ids_add_up, shown_ids_follow, spliced, visible_count,

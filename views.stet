@@ -24,20 +24,15 @@ spec fn State.values_at(self, version: Version, ids: [ElementId]) -> List<T> {
   @history.values_of(ids.filter(id => @history.shows_at(version, id)))
 }
 
-// Whether all of a version's edits have taken effect here.
-spec fn State.has_version(self, version: Version) -> Bool {
-  every replica: ReplicaId { version.count_by(replica) <= @history.count_by(replica) }
-}
-
 // Says why a version can't be viewed, if it can't.
 spec fn State.refusal(self, version: Version) -> ViewError? {
-  if not @has_version(version) { return :missing_edits }
+  if not @history.has_version(version) { return :missing_edits }
   if @history.is_possible(version) { none } else { :impossible_version }
 }
 
 // Returns what any replica at `version` showed. The time that it takes grows with the history.
 pub fn Sequence.view(self, version: Version) -> List<T> fails ViewError {
-  spec is_here = @state.has_version(version)
+  spec is_here = @state.history.has_version(version)
 
   claim (fails :missing_edits) == not is_here
   claim succeeds == (is_here and @state.history.is_possible(version))
@@ -47,11 +42,11 @@ pub fn Sequence.view(self, version: Version) -> List<T> fails ViewError {
 
   // If any replica was ever at this version, and its edits are here, the view is what it showed.
   claim every past: Sequence<T> {
-    if @has_edits_of(past) and past.is_at(version) {
+    if @has_edits_of(past) and past.state.history.is_at(version) {
       succeeds and identical(result, past.state.contents())
     }
   } by {
-    if @has_edits_of(past) and past.is_at(version) {
+    if @has_edits_of(past) and past.state.history.is_at(version) {
       @state.edits_extend(past.state)
       @state.past_is_shown(past.state, version)
     }
@@ -92,10 +87,7 @@ fn State.show_piece(
 ) {
   spec ids = id_range(piece.first, piece.size)
 
-  proved require every id: ElementId {
-    @history.shows_at(version, id) == (visibility.get(id.replica)?.get(id.number) else false)
-  }
-
+  proved require @history.is_visibility_at(visibility, version)
   claim identical(shown, old shown + @values_at(version, ids))
 
   values = @history.values(piece.first, piece.size)

@@ -3,6 +3,9 @@
 // Says who made an edit. The package's user gives each replica one of its own.
 pub type ReplicaId = u64
 
+// The most that a Size holds, and so the end of the numbers for edits and elements.
+pub const number_limit = 1 << 56
+
 // An element's name never changes. Each replica numbers the elements that it inserts, from 0.
 pub data ElementId { replica: ReplicaId, number: Size }
 

@@ -1,6 +1,6 @@
 // The plain list that the index stands for. Only claims use it.
 
-import ./ids { ElementId, ReplicaId, Side }
+import ./ids { ElementId, ReplicaId, Side, number_limit }
 
 // One element, with its id and its depth in the Fugue tree.
 pub spec data Item { replica: ReplicaId, number: Int, left: Size, right: Int, is_visible: Bool }
@@ -48,7 +48,7 @@ pub spec fn are_deeper(items: [Item], start: Int, end: Int, side: Side, limit: I
 
 // Builds an id from a number that a claim has worked out. No element's number is out of range.
 pub spec fn id_of(replica: ReplicaId, number: Int) -> ElementId {
-  ElementId { replica, number: if 0 <= number <= 1 << 56 { number } else { 0 } }
+  ElementId { replica, number: if 0 <= number <= number_limit { number } else { 0 } }
 }
 
 // Lists the ids of the visible items.
@@ -80,7 +80,7 @@ pub proof fn shown_ids_add_up(front: [Item], middle: [Item], back: [Item]) {
 }
 
 pub proof fn chain_is_shown(head: Item, count: Int) {
-  require 0 <= head.number <= 1 << 56
+  require 0 <= head.number <= number_limit
   claim shown_ids(chain(head, count))
     == if head.is_visible { id_range(id_of(head.replica, head.number), count) } else { [] }
 

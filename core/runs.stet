@@ -2,11 +2,8 @@
 // one record. How edits are grouped into runs never changes what they mean.
 
 import ./edits { Edit, do_the_same, insertions, is_insertion, need_of }
-import ./ids { Anchor, ElementId, ReplicaId }
+import ./ids { Anchor, ElementId, ReplicaId, number_limit }
 import ./items { id_of, is_among }
-
-// The most that a Size holds, and so the end of the numbers for edits and elements.
-pub const number_limit = 1 << 56
 
 // What the first edit of a run does. After an insertion, all the others append.
 pub type Action =

@@ -3,14 +3,9 @@
 part of fugue
 
 spec fn State.is_described_by(self, comparison: Comparison) -> Bool {
-  every id: ElementId {
-    @history.shows_at(comparison.first, id)
-        == (comparison.before.get(id.replica)?.get(id.number) else false)
-      and @history.shows_at(comparison.second, id)
-        == (comparison.after.get(id.replica)?.get(id.number) else false)
-      and @history.deleter_at(comparison.second, id)
-        == (comparison.deleters.get(id.replica)?.get(id.number) else none)
-  }
+  @history.is_visibility_at(comparison.before, comparison.first)
+    and @history.is_visibility_at(comparison.after, comparison.second)
+    and @history.are_deleters_at(comparison.deleters, comparison.second)
 }
 
 // Whether a writer has been given just what it should for some elements, and the second version
@@ -68,7 +63,7 @@ proof fn State.marks_are_views(self, first: Version, second: Version, ids: [Elem
 // Edits that neither version has make no difference to the marks.
 proof fn State.marks_are_kept(self, past: State<T>, first: Version, second: Version) {
   require @is_valid() and past.is_valid() and @history.extends(past.history)
-  require past.has_version(first) and past.has_version(second)
+  require past.history.has_version(first) and past.history.has_version(second)
   claim identical(@marks(first, second, @tree.ids()), past.marks(first, second, past.tree.ids()))
 
   @order_is_kept(past)

@@ -339,7 +339,7 @@ proof fn next_step_settles<T: Owned + Copy>(
 // A settled forecast has applied every edit of another replica's that it holds.
 proof fn Forecast.catches_up<T: Owned + Copy>(self, state: State<T>, deeds: [Deed]) {
   require @is_valid(state) and @is_settled_except(state, []) and are_in_order(deeds)
-  require every replica: ReplicaId { actions_by(deeds, replica).size <= 1 << 56 }
+  require every replica: ReplicaId { actions_by(deeds, replica).size <= number_limit }
   require every replica: ReplicaId {
     every number, action in actions_by(deeds, replica) {
       @action_at(state, replica, number) == action
@@ -471,19 +471,8 @@ proof fn State.update_catches_up(
   other: State<T>,
   merged: State<T>,
 ) {
-  require other.is_valid() and other.history.is_update(batch, version)
-  require every replica: ReplicaId { version.count_by(replica) == @history.count_by(replica) }
-  require every replica: ReplicaId {
-    every number: Size {
-      (if @edit_at(replica, number) is some(each) {
-        identical(merged.edit_at(replica, number), some(each))
-      })
-        and if other.history.edit_at(replica, number) is some(each) {
-          identical(merged.edit_at(replica, number), some(each))
-        }
-    }
-  }
-
+  require other.is_valid() and other.history.is_update(batch, version) and @history.is_at(version)
+  require merged.holds_edits_of(self) and merged.history.has_edits_of(other.history)
   claim @is_caught_up_by(batch.runs, other.history)
 
   other.basics()

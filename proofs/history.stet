@@ -239,13 +239,7 @@ proof fn entry_is_placed(log: [Entry], at: Int) {
 // Having the same edits, one by one, is having the same actions and the same values.
 internal proof fn History.edits_decide(self, other: History<T>) {
   require @is_valid() and other.is_valid()
-  require every replica: ReplicaId {
-    every number: Size {
-      if other.edit_at(replica, number) is some(each) {
-        identical(@edit_at(replica, number), some(each))
-      }
-    }
-  }
+  require @has_edits_of(other)
 
   claim @extends(other)
 
@@ -258,11 +252,7 @@ proof fn History.author_is_decided(self, other: History<T>, replica: ReplicaId) 
   spec actions = other.actions(replica)
 
   require @has_author_right(replica) and other.has_author_right(replica)
-  require every number: Size {
-    if other.edit_at(replica, number) is some(each) {
-      identical(@edit_at(replica, number), some(each))
-    }
-  }
+  require @has_edits_of(other)
 
   claim @extends_for(other, replica)
 

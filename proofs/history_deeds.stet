@@ -170,7 +170,7 @@ internal proof fn History.front_is_shown(self, version: Version, count: Int) {
 
   spec front = @deeds()[..count]
   claim @is_possible(version)
-  claim every replica: ReplicaId { version.count_by(replica) <= @count_by(replica) }
+  claim @has_version(version)
   claim every id: ElementId { @shows_at(version, id) == is_shown_in(front, id) }
   claim every id: ElementId { is_lowest_in(@deleter_at(version, id), front, id) }
 

@@ -54,7 +54,7 @@ proof fn deleters_follow(was: Deleters, now: Deleters, log: [Entry], version: Ve
 // A version shows the same elements, and has the same deleters, in every history that has it.
 internal proof fn History.version_is_kept(self, past: History<T>, version: Version) {
   require past.is_valid() and @extends(past)
-  require every replica: ReplicaId { version.count_by(replica) <= past.count_by(replica) }
+  require past.has_version(version)
   claim every id: ElementId {
     @shows_at(version, id) == past.shows_at(version, id)
       and @deleter_at(version, id) == past.deleter_at(version, id)

@@ -158,7 +158,7 @@ proof fn gap_is_final(visibility: Visibility, log: [Entry], version: Version, at
 // At the version of a history that it extends, a history has just that one's edits.
 internal proof fn History.past_is_kept(self, past: History<T>, version: Version) {
   require @is_valid() and past.is_valid() and @extends(past)
-  require every replica: ReplicaId { version.count_by(replica) == past.count_by(replica) }
+  require past.is_at(version)
   claim @is_possible(version)
   claim every id: ElementId {
     @shows_at(version, id) == (past.has(id) and not past.deletes(id))
@@ -202,13 +202,7 @@ internal proof fn History.elements_are_kept(self, past: History<T>) {
 
 internal proof fn History.edits_are_kept(self, past: History<T>) {
   require past.is_valid() and @extends(past)
-  claim every replica: ReplicaId {
-    every number: Size {
-      if past.edit_at(replica, number) is some(each) {
-        identical(@edit_at(replica, number), some(each))
-      }
-    }
-  }
+  claim @has_edits_of(past)
 }
 
 // No edit has been applied without the element that it needs.

@@ -4,13 +4,7 @@ part of fugue
 
 proof fn State.edits_extend(self, other: State<T>) {
   require @is_valid() and other.is_valid()
-  require every replica: ReplicaId {
-    every number: Size {
-      if other.history.edit_at(replica, number) is some(each) {
-        identical(@history.edit_at(replica, number), some(each))
-      }
-    }
-  }
+  require @history.has_edits_of(other.history)
 
   claim @history.extends(other.history)
 
@@ -79,9 +73,9 @@ proof fn states_converge<T: Owned + Copy>(a: State<T>, b: State<T>) {
 
 proof fn State.past_is_shown(self, past: State<T>, version: Version) {
   require @is_valid() and past.is_valid() and @history.extends(past.history)
-  require every replica: ReplicaId { version.count_by(replica) == past.history.count_by(replica) }
+  require past.history.is_at(version)
   claim @history.is_possible(version)
-  claim every replica: ReplicaId { version.count_by(replica) <= @history.count_by(replica) }
+  claim @history.has_version(version)
   claim identical(@values_at(version, @tree.ids()), past.contents())
 
   @history.past_is_kept(past.history, version)

@@ -2,10 +2,6 @@
 
 part of fugue
 
-spec fn State.is_at(self, version: Version) -> Bool {
-  every replica: ReplicaId { version.count_by(replica) == @history.count_by(replica) }
-}
-
 // Whether this is what becomes of an element, between some edits and a longer list of them.
 spec fn is_fate(fate: Fate?, before: [Deed], after: [Deed], id: ElementId) -> Bool {
   match (is_shown_in(before, id), is_shown_in(after, id)) {
@@ -96,7 +92,7 @@ proof fn State.fates_are_found(
 ) {
   spec deeds = @history.deeds()
 
-  require @is_valid() and @history.was_at(first, count) and @is_at(second)
+  require @is_valid() and @history.was_at(first, count) and @history.is_at(second)
   require are_fates(fates, deeds[..count], deeds)
 
   claim @has_fates(fates, first, second)

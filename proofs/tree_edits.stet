@@ -34,7 +34,7 @@ proof fn chain_path(path: [Edge], offset: Int) {
   spec first = end_of(path)
   spec typed = typed_after(path, first, offset)
 
-  require path.size > 0 and offset >= 0 and first.number + offset <= 1 << 56
+  require path.size > 0 and offset >= 0 and first.number + offset <= number_limit
 
   claim end_of(typed) == id_of(first.replica, first.number + offset)
     and fork(path, typed) == path.size
@@ -68,7 +68,7 @@ proof fn chain_is_sorted(paths: [List<Edge>], order: Order, at: Int, path: [Edge
 
 proof fn chain_has_ancestors(paths: [List<Edge>], at: Int, top: Int, step: Edge, count: Int) {
   require have_ancestors(paths) and 0 <= at <= paths.size and 0 <= top < paths.size
-  require count > 0 and step.id.number + count <= 1 << 56
+  require count > 0 and step.id.number + count <= number_limit
 
   spec path = paths[top] + [step]
   spec all = spliced(paths, at, at, typed_paths(path, count))
@@ -156,7 +156,7 @@ proof fn chain_has_children(
   spec first = end_of(path)
   spec all = spliced(paths, at, at, typed_paths(path, count))
 
-  require 0 <= at <= paths.size and count > 0 and first.number + count <= 1 << 56
+  require 0 <= at <= paths.size and count > 0 and first.number + count <= number_limit
   require ends_at(path, first, anchor)
 
   claim every id: ElementId {
@@ -198,7 +198,7 @@ proof fn chain_is_listed(
   spec path = paths[top] + [step]
   spec all = spliced(paths, at, at, typed_paths(path, count))
 
-  require 0 <= at <= paths.size and count > 0 and step.id.number + count <= 1 << 56
+  require 0 <= at <= paths.size and count > 0 and step.id.number + count <= number_limit
   require not order.has(step.id) and are_all_listed(siblings, paths + [path])
 
   claim are_all_listed(siblings, all)

@@ -1,6 +1,7 @@
 // Every edit that a replica has applied, in the order that it applied them, and the inserted
-// values.
+// values. The parts in history/ only read the log.
 
+part history/events, history/updates, history/versions
 part proofs/history, proofs/history_deeds
 part proofs/history_deleters, proofs/history_updates, proofs/history_versions
 
@@ -284,256 +285,4 @@ internal fn History.count_at(self, version: Version) -> Size? {
   }
 
   if @version_after(count) == version { count } else { none }
-}
-
-// One edit, by the element that it inserts or deletes.
-internal data Event { author: ReplicaId, is_insertion: Bool, id: ElementId }
-
-// Whether an event stands for the edit at an index.
-internal spec fn Event.stands_for(self, deeds: [Deed], at: Int) -> Bool {
-  opaque
-  deeds.get(at) is some(deed)
-    and deed.author == @author
-    and if @is_insertion {
-      is_insertion(deed.action)
-        and @id.replica == @author
-        and @id.number == insertions(actions_by(deeds[..at], @author)).size
-    } else {
-      deed.action == :delete_forward(@id)
-    }
-}
-
-// Lists the log's edits, apart from the first `count`.
-internal fn History.events_after(self, count: Size) -> List<Event> {
-  proved require @is_valid() and count <= @deeds().size
-  claim count + result.size == @deeds().size and @are_events_from(count, result)
-
-  var events = List<Event>()
-  first = @log.partition_point(entry => entry.edits_before + entry.run.size <= count)
-  proof if first > 0 { deeds_step(@log, first - 1) }
-  for at in first..@log.size {
-    invariant if at == first {
-      events.size == 0
-    } else {
-      count + events.size == deeds_in(@log[..at]).size
-    }
-
-    entry = @log[at]
-    for offset in max(0, count - entry.edits_before)..entry.run.size {
-      invariant count + events.size == entry.edits_before + offset
-        and @are_events_from(count, events)
-
-      event = entry.event(offset)
-      proof event_is_placed(@log, at, offset, event)
-      events.push(event)
-    }
-  }
-
-  events
-}
-
-fn Entry.event(self, offset: Size) -> Event {
-  claim offset >= @run.size or @has_event(offset, result)
-
-  author = @run.replica
-  id = match @run.action {
-    :insert(_) | :append => ElementId { replica: author, number: @elements_before + offset }
-    :delete_forward(target) => target.plus(offset)
-    :delete_backward(target) => target.plus(-offset)
-  }
-
-  Event { author, is_insertion: @run.inserted_count() > 0, id }
-}
-
-// For each replica, which of the elements that it had inserted by some version were visible then.
-internal type Visibility = Map<ReplicaId, List<Bool>>
-
-// Whether just the elements that a version shows are flagged as visible.
-internal spec fn History.is_visibility_at(self, visibility: Visibility, version: Version) -> Bool {
-  every id: ElementId {
-    @shows_at(version, id) == (visibility.get(id.replica)?.get(id.number) else false)
-  }
-}
-
-// Returns none if the version has an edit without the element that it needs. Edits that aren't in
-// this history are ignored.
-internal fn History.visibility_at(self, version: Version) -> Visibility? {
-  proved require @is_valid()
-  claim (result is not none) == @is_possible(version)
-  claim if result is some(visibility) { @is_visibility_at(visibility, version) }
-
-  var visibility = Visibility()
-  for at, entry in @log {
-    invariant are_flags_of(visibility, @log[..at], version)
-
-    count = version.count_by(entry.run.replica)
-    if count <= entry.run.first {
-      proof flags_stay(visibility, @log, version, at)
-      continue
-    }
-
-    // The log has each element before any edit that needs it.
-    run = entry.run.slice(0, min(entry.run.size, count - entry.run.first))
-    spec was = visibility
-    proof gap_is_final(was, @log, version, at, run)
-    if not flag(edit visibility, run) { return none }
-    proof flags_follow(was, visibility, @log, version, at, run)
-  }
-
-  visibility
-}
-
-// Notes what a run inserts or deletes. Returns false if it needs an element that has no flag.
-fn flag(edit visibility: Visibility, run: Run) -> Bool {
-  claim if result {
-    is_flagged(visibility, old visibility, run)
-  } else {
-    run.newest_need() is some(id) and id.number >= flags_of(old visibility, id.replica).size
-  }
-
-  if run.newest_need() is some(needed) {
-    edit flags = visibility.get(needed.replica) else return false
-    if needed.number >= flags.size { return false }
-    if run.lowest_target() is some(lowest) { flags[lowest.number..=needed.number].fill(false) }
-  }
-
-  visibility.get_or_insert(run.replica, []).grow_by(run.inserted_count(), true)
-  true
-}
-
-// For each replica, the lowest identity that deleted each of its elements, up to the last that
-// anyone deleted.
-internal type Deleters = Map<ReplicaId, List<ReplicaId?>>
-
-internal spec fn History.are_deleters_at(self, deleters: Deleters, version: Version) -> Bool {
-  every id: ElementId { @deleter_at(version, id) == deleter_in(deleters, id) }
-}
-
-// Finds who deleted each element, going by just the edits in a version.
-internal fn History.deleters_at(self, version: Version) -> Deleters {
-  proved require @is_valid()
-  claim @are_deleters_at(result, version)
-
-  var deleters = Deleters()
-  for at, entry in @log {
-    invariant are_deleters_of(deleters, @log[..at], version)
-
-    spec was = deleters
-    count = version.count_by(entry.run.replica)
-    if count > entry.run.first {
-      run = entry.run.slice(0, min(entry.run.size, count - entry.run.first))
-      prove is_cut_of(run, entry, version)
-      note_deleter(edit deleters, run)
-    }
-
-    proof deleters_follow(was, deleters, @log, version, at)
-  }
-
-  deleters
-}
-
-fn note_deleter(edit deleters: Deleters, run: Run) {
-  claim has_deleter(deleters, old deleters, run.replica, run.actions())
-
-  proof run.names_its_targets()
-  lowest = run.lowest_target() else return
-  end = lowest.number + run.size
-  edit known = deleters.get_or_insert(lowest.replica, [])
-  known.grow_to(end, none)
-  spec was = known
-  for number in lowest.number..end {
-    invariant known.size == was.size and every at, by in was {
-      known[at]
-        == if lowest.number <= at < number {
-          some(min(by else run.replica, run.replica))
-        } else {
-          by
-        }
-    }
-
-    known[number] = min(known[number] else run.replica, run.replica)
-  }
-}
-
-// Whether a batch has just those of the edits here that aren't in a version.
-internal spec fn History.is_update(self, batch: Batch<T>, version: Version) -> Bool {
-  every replica: ReplicaId {
-    every number: Size {
-      every each: Edit<T> {
-        batch.carries(replica, number, each)
-          == (number >= version.count_by(replica)
-            and identical(@edit_at(replica, number), some(each)))
-      }
-    }
-  }
-}
-
-// Returns the edits that aren't in a version. They're in the log's order, so none of them has to
-// wait at a replica that has the version.
-internal fn History.since(self, version: Version) -> Batch<T> {
-  proved require @is_valid()
-  claim @is_update(result, version)
-
-  indexes = @runs_since(version)
-  var batch = Batch<T>.new()
-  for done, index in indexes {
-    invariant @is_batch_of(batch, version, indexes[..done])
-
-    Entry { run, elements_before, .. } = @log[index]
-    values =
-      @values(ElementId { replica: run.replica, number: elements_before }, run.inserted_count())
-    proof entry_is_placed(@log, index)
-    proof @run_is_held(run, values)
-    (unknown, unknown_values) =
-      run.portion(values, max(run.first, version.count_by(run.replica)), run.end())
-    batch.push(unknown, unknown_values)
-  }
-
-  proof @batch_is_whole(batch, version, indexes)
-  batch
-}
-
-// Finds the runs in the log that have edits that aren't in a version.
-fn History.runs_since(self, version: Version) -> List<Size> {
-  proved require @is_valid()
-  claim every at in 0..@log.size {
-    if @is_news(at, version) { result.has(at) }
-  }
-
-  prove every at in 0..@log.size { @log[at].run.end() <= @count_by(@log[at].run.replica) } by {
-    entry_is_placed(@log, at)
-    prove @has_author_right(@log[at].run.replica)
-  }
-
-  var indexes = List<Size>()
-  for replica, author in @authors {
-    invariant every at in 0..@log.size {
-      if @is_news(at, version) and not _rest.has(@log[at].run.replica) { indexes.has(at) }
-    }
-
-    known = version.count_by(replica)
-    prove @has_author_right(replica)
-    if known < author.edit_count {
-      indexes.extend(@runs_after(author.entries, proof_only(replica), known))
-    }
-  }
-
-  indexes.sort_by_int(index => index)
-  indexes
-}
-
-// Skips those of a replica's runs that have only its first `known` edits.
-fn History.runs_after(self, entries: [Size], replica: ProofOnly<ReplicaId>, known: Size) -> [Size] {
-  from entries
-  proved require is_in_order(@log) and is_index_of(entries, @log, replica)
-  claim every at, entry in @log {
-    if entry.run.replica == replica and entry.run.end() > known { result.has(at) }
-  }
-
-  first = entries.partition_point(index => @log[index].run.end() <= known)
-  prove every index in 0..first { @log[entries[index]].run.end() <= known } by {
-    if index < first - 1 { runs_ascend(@log, entries[index], entries[first - 1]) }
-  }
-
-  entries[first..]
 }

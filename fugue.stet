@@ -11,6 +11,7 @@ part laws
 part merging
 part recent
 part views
+part proofs/catching_up
 part proofs/changes
 part proofs/contradictions
 part proofs/forecast
@@ -123,6 +124,10 @@ spec fn State.contents(self) -> List<T> { @history.values_of(@tree.shown()) }
 // Returns one replica's edit with this number, if it's here, whether applied or waiting.
 spec fn State.edit_at(self, replica: ReplicaId, number: Int) -> Edit<T>? {
   @history.edit_at(replica, number) else @waiting.edit_at(replica, number)
+}
+
+spec fn State.action_at(self, replica: ReplicaId, number: Int) -> Action? {
+  @edit_at(replica, number)?.action
 }
 
 // Whether this holds every edit that the other holds, with the same action and value.

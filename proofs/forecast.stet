@@ -5,43 +5,6 @@
 
 part of fugue
 
-spec fn State.action_at(self, replica: ReplicaId, number: Int) -> Action? {
-  @edit_at(replica, number)?.action
-}
-
-// Whether a run's edit takes effect as the run arrives. It then wins over one that's waiting.
-spec fn is_taken_at_once(run: Run, number: Int, deeds: [Deed]) -> Bool {
-  known = actions_by(deeds, run.replica).size
-  run.first <= known <= number < run.first + run.size
-    and has_need_in(deeds, run.action_at(known - run.first))
-    and has_need_in(deeds, run.action_at(number - run.first))
-}
-
-// Says what an edit does once a run has arrived, given what it did and what had been applied.
-spec fn action_after(
-  run: Run,
-  replica: ReplicaId,
-  number: Int,
-  earlier: Action?,
-  deeds: [Deed],
-) -> Action? {
-  if run.covers(replica, number) and (earlier is none or is_taken_at_once(run, number, deeds)) {
-    run.action_at(number - run.first)
-  } else {
-    earlier
-  }
-}
-
-spec fn State.has_received(self, was: State<T>, run: Run) -> Bool {
-  opaque
-  every replica: ReplicaId {
-    every number: Size {
-      @action_at(replica, number)
-        == action_after(run, replica, number, was.action_at(replica, number), was.history.deeds())
-    }
-  }
-}
-
 spec fn Forecast.count_by(self, replica: ReplicaId) -> Int { actions_by(@deeds, replica).size }
 
 // Says what an edit does, if it's waiting now or has arrived.
@@ -242,16 +205,6 @@ spec fn State.bears_out(self, start: State<T>, runs: [Run], count: Int) -> Bool 
   }
 }
 
-proof fn State.actions_are_applied_or_waiting(self) {
-  require @is_valid() and @is_settled()
-  claim every replica: ReplicaId {
-    every number: Size {
-      @action_at(replica, number)
-        == (@history.actions(replica).get(number) else @waiting.edit_at(replica, number)?.action)
-    }
-  }
-}
-
 proof fn Forecast.starts_true<T: Owned + Copy>(self, state: State<T>) {
   require state.is_valid() and state.is_settled() and @deeds == state.history.deeds()
   require @reached.is_empty() and @arrived.edit_count == 0 and @applied_count == 0
@@ -418,126 +371,5 @@ proof fn forecast_is_exact<T: Owned + Copy>(was: State<T>, now: State<T>, runs: 
     }
   } by {
     if trail.follows(was, runs) { trail.stages[runs.size].counts_what_waits(was, now) }
-  }
-}
-
-// A forecast has just the edits of the state and of the runs so far.
-proof fn Trail.has_the_edits<T: Owned + Copy>(
-  self,
-  state: State<T>,
-  runs: [Run],
-  count: Int,
-  replica: ReplicaId,
-  number: Size,
-) {
-  require @follows(state, runs) and 0 <= count <= runs.size
-  decreases count
-  claim if @stages[count].action_at(state, replica, number) is some(action) {
-    state.action_at(replica, number) == action or any at in 0..count {
-      runs[at].covers(replica, number) and runs[at].action_at(number - runs[at].first) == action
-    }
-  } else {
-    state.action_at(replica, number) is none
-      and every at in 0..count { not runs[at].covers(replica, number) }
-  }
-
-  if count > 0 {
-    @has_the_edits(state, runs, count - 1, replica, number)
-    prove @stages[count].has_received(@stages[count - 1], state, runs[count - 1])
-  }
-}
-
-// Whether some runs have just those of a history's edits that haven't taken effect here, and no
-// edit here contradicts one of the history's.
-spec fn State.is_caught_up_by(self, runs: [Run], other: History<T>) -> Bool {
-  (every run in runs {
-    every number in run.first..run.first + run.size {
-      other.actions(run.replica).get(number) == run.action_at(number - run.first)
-    }
-  })
-    and every replica: ReplicaId {
-      every number, action in other.actions(replica) {
-        (@action_at(replica, number) else action) == action
-          and (number < @history.count_by(replica)
-            or any run in runs { run.covers(replica, number) })
-      }
-    }
-}
-
-proof fn State.update_catches_up(
-  self,
-  batch: Batch<T>,
-  version: Version,
-  other: State<T>,
-  merged: State<T>,
-) {
-  require other.is_valid() and other.history.is_update(batch, version) and @history.is_at(version)
-  require merged.holds_edits_of(self) and merged.history.has_edits_of(other.history)
-  claim @is_caught_up_by(batch.runs, other.history)
-
-  other.basics()
-  prove every at, run in batch.runs {
-    every number in run.first..run.end() {
-      other.history.actions(run.replica).get(number) == run.action_at(number - run.first)
-    }
-  } by {
-    if run.edit_at(batch.share(at), run.replica, number) is some(each) {
-      prove batch.carries(run.replica, number, each)
-    }
-  }
-
-  prove every replica: ReplicaId {
-    every number, action in other.history.actions(replica) {
-      (@action_at(replica, number) else action) == action
-        and (number < @history.count_by(replica) or batch.covers(replica, number))
-    }
-  } by {
-    if other.history.edit_at(replica, number) is some(each) {
-      prove number < @history.count_by(replica) or batch.carries(replica, number, each)
-    }
-  }
-}
-
-// Every edit that catching up brings takes effect.
-proof fn Trail.catches_up<T: Owned + Copy>(self, state: State<T>, runs: [Run], other: History<T>) {
-  require state.is_valid() and state.is_settled() and other.is_valid()
-  require @follows(state, runs) and state.is_caught_up_by(runs, other)
-  claim @stages[runs.size].waiting_count(state) <= state.waiting.edit_count
-
-  spec last = @stages[runs.size]
-  state.edits_are_applied_or_waiting()
-  other.deeds_agree()
-  prove every replica: ReplicaId {
-    every number, action in other.actions(replica) {
-      last.action_at(state, replica, number) == action
-    }
-  } by {
-    @has_the_edits(state, runs, runs.size, replica, number)
-  }
-
-  last.catches_up(state, other.deeds())
-  prove every id: EditId {
-    if last.arrived.ids().has(id) { last.applied.has(id) }
-  } by {
-    @has_the_edits(state, runs, runs.size, id.0, id.1)
-  }
-
-  prove last.applied.has_all(last.arrived.ids())
-}
-
-// Says which of a run's edits take effect at once, given how many of them are ready.
-proof fn ready_edits_are_taken(run: Run, count: Int, deeds: [Deed]) {
-  spec known = actions_by(deeds, run.replica).size
-
-  require run.first <= known < run.end() and 0 <= count <= run.end() - known
-  require every number in known..known + count {
-    has_need_in(deeds, run.action_at(number - run.first))
-  }
-
-  require known + count == run.end()
-    or not has_need_in(deeds, run.action_at(known + count - run.first))
-
-  claim every number: Size {
-    is_taken_at_once(run, number, deeds) == (known <= number < known + count)
   }
 }

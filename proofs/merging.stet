@@ -96,6 +96,57 @@ spec fn State.has_taken_first(self, was: State<T>, batch: Batch<T>, count: Int) 
   }
 }
 
+// Whether a run's edit takes effect as the run arrives. It then wins over one that's waiting.
+spec fn is_taken_at_once(run: Run, number: Int, deeds: [Deed]) -> Bool {
+  known = actions_by(deeds, run.replica).size
+  run.first <= known <= number < run.first + run.size
+    and has_need_in(deeds, run.action_at(known - run.first))
+    and has_need_in(deeds, run.action_at(number - run.first))
+}
+
+// Says what an edit does once a run has arrived, given what it did and what had been applied.
+spec fn action_after(
+  run: Run,
+  replica: ReplicaId,
+  number: Int,
+  earlier: Action?,
+  deeds: [Deed],
+) -> Action? {
+  if run.covers(replica, number) and (earlier is none or is_taken_at_once(run, number, deeds)) {
+    run.action_at(number - run.first)
+  } else {
+    earlier
+  }
+}
+
+// Whether each edit here does what it should once a run has arrived.
+spec fn State.has_received(self, was: State<T>, run: Run) -> Bool {
+  opaque
+  every replica: ReplicaId {
+    every number: Size {
+      @action_at(replica, number)
+        == action_after(run, replica, number, was.action_at(replica, number), was.history.deeds())
+    }
+  }
+}
+
+// Says which of a run's edits take effect at once, given how many of them are ready.
+proof fn ready_edits_are_taken(run: Run, count: Int, deeds: [Deed]) {
+  spec known = actions_by(deeds, run.replica).size
+
+  require run.first <= known < run.end() and 0 <= count <= run.end() - known
+  require every number in known..known + count {
+    has_need_in(deeds, run.action_at(number - run.first))
+  }
+
+  require known + count == run.end()
+    or not has_need_in(deeds, run.action_at(known + count - run.first))
+
+  claim every number: Size {
+    is_taken_at_once(run, number, deeds) == (known <= number < known + count)
+  }
+}
+
 proof fn others_stay_settled<T: Owned + Copy>(
   was: State<T>,
   now: State<T>,
@@ -154,6 +205,16 @@ proof fn State.edits_are_applied_or_waiting(self) {
       } else {
         @history.edit_at(author, number) is none
       }
+    }
+  }
+}
+
+proof fn State.actions_are_applied_or_waiting(self) {
+  require @is_valid() and @is_settled()
+  claim every replica: ReplicaId {
+    every number: Size {
+      @action_at(replica, number)
+        == (@history.actions(replica).get(number) else @waiting.edit_at(replica, number)?.action)
     }
   }
 }

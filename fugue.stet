@@ -373,13 +373,9 @@ pub fn Sequence.full_update(self) -> Update<T> {
 }
 
 // Merges an update. Edits that are here already are skipped, and those that depend on one that's
-// missing wait for it. The whole update is refused if one of its edits contradicts one that's here.
+// missing wait for it. The whole update is refused if it shows that this replica lacks edits of its
+// own, or else if it contradicts an edit that's here.
 pub fn Sequence.apply(edit self, update: Update<T>) fails UnknownOwnEdits | Contradiction {
-  claim if succeeds {
-    @state.has_merged(old @state, update.batch) and @has_edits_of(old self)
-  }
-
-  claim if fails { identical(self, old self) }
   claim if (old self).is_behind(update) {
     fails UnknownOwnEdits { .. }
   } else if (old @state).is_contradicted_by(update.batch) {
@@ -389,86 +385,67 @@ pub fn Sequence.apply(edit self, update: Update<T>) fails UnknownOwnEdits | Cont
     succeeds
   }
 
-  // No edit here is replaced by one with another action, even if it's waiting.
-  claim @state.keeps_actions_of(old @state)
+  claim if fails { identical(self, old self) } else { @has_taken_in(old self, update) }
 
   // What a limit goes by is just what's left waiting.
   claim if succeeds and (old @state).waiting_after(update.batch) returns count {
     count == @waiting_count()
   }
 
-  // Its own identity is only the reason for an edit or an element under it that it doesn't have.
-  claim if fails UnknownOwnEdits { .. } {
-    any run in update.batch.runs {
-      (run.replica == @replica and run.end() > @state.history.count_by(@replica))
-        or run.actions().any(action => @state.lacks_own(@replica, action))
-    }
-  }
-
-  // So an update that doesn't mention this replica is never refused for that.
-  claim if fails UnknownOwnEdits { .. } {
-    any run in update.batch.runs { run.mentions(old @replica) }
-  }
-
-  prove every run in update.batch.runs {
-    if run.newest_need() is some(id) {
-      need_of(run.actions()[if run.action is :delete_forward(_) { run.size - 1 } else { 0 }]) == id
-    }
-  }
-
   @check_identities(update)
-  @state.receive_all(update.batch)
-  proof merging_leaves_room(old @state, @state, @replica, update.batch)
-  proof @state.history.edits_are_kept(old @state.history)
-  proof forecast_is_exact(old @state, @state, update.batch.runs)
+  @take_in(update)
 }
 
 // Merges an update as `apply` does, unless that would leave more edits waiting than `limit`, and
 // also more than are waiting now. A refused update isn't kept, so ask its sender to catch you up.
 pub fn Sequence.apply_limited(edit self, update: Update<T>, limit: Int)
     fails UnknownOwnEdits | Contradiction | TooManyWaiting {
-  spec before = old @state.waiting.edit_count
-  spec is_behind = (old self).is_behind(update)
-  spec is_contradicted = (old @state).is_contradicted_by(update.batch)
+  spec allowed = max(limit, old @state.waiting.edit_count)
 
   require limit >= 0
-  claim @waiting_count() <= max(limit, before)
-  claim if succeeds {
-    @state.has_merged(old @state, update.batch) and @has_edits_of(old self)
-  }
-
-  claim @state.keeps_actions_of(old @state)
-  claim if fails { identical(self, old self) }
-  claim if is_behind { fails UnknownOwnEdits { .. } }
-  claim if not is_behind and is_contradicted {
+  claim if (old self).is_behind(update) {
+    fails UnknownOwnEdits { .. }
+  } else if (old @state).is_contradicted_by(update.batch) {
     fails Contradiction { replica }
       and (old @state).is_lowest_contradicted(replica, update.batch.runs)
-  }
-
-  claim if not is_behind
-      and not is_contradicted
-      and (old @state).waiting_after(update.batch) returns count {
-    if count > max(limit, before) {
+  } else if (old @state).waiting_after(update.batch) returns count {
+    if count > allowed {
       fails TooManyWaiting { count: given } and given == count
     } else {
       succeeds and @waiting_count() == count
     }
   }
 
+  claim if fails { identical(self, old self) } else { @has_taken_in(old self, update) }
+  claim @waiting_count() <= allowed
+
   @check_identities(update)
   count = @state.waiting_after(update.batch)
   if count > limit and count > @waiting_count() { fail TooManyWaiting { count } }
 
-  @apply(update)
+  @take_in(update)
 }
 
-// Whether an update has or needs an edit under this replica's identity that it doesn't have.
+// Whether an update has an edit, or needs an element, that's under this replica's own identity and
+// that it doesn't have.
 spec fn Sequence.is_behind(self, update: Update<T>) -> Bool {
-  any run in update.batch.runs { @state.is_ahead_of(@replica, run) }
+  any run in update.batch.runs {
+    (run.replica == @replica and run.end() > @state.history.count_by(@replica))
+      or run.actions().any(action => @state.lacks_own(@replica, action))
+  }
+}
+
+// Whether the edits here are just the earlier ones and an update's. Those that had taken effect are
+// as they were, and even one that was waiting has kept its action.
+spec fn Sequence.has_taken_in(self, was: Sequence<T>, update: Update<T>) -> Bool {
+  @state.has_merged(was.state, update.batch)
+    and @has_edits_of(was)
+    and @state.keeps_actions_of(was.state)
 }
 
 // Refuses an update that shows an identity to have been reused, whether this one's or another.
 fn Sequence.check_identities(self, update: Update<T>) fails UnknownOwnEdits | Contradiction {
+  proof @state.newest_needs_tell(@replica, update.batch.runs)
   if update.batch.runs.any(run => @state.is_ahead_of(@replica, run)) {
     fail UnknownOwnEdits { replica: @replica }
   }
@@ -476,6 +453,20 @@ fn Sequence.check_identities(self, update: Update<T>) fails UnknownOwnEdits | Co
   if @state.lowest_contradicted(update.batch.runs) is some(replica) {
     fail Contradiction { replica }
   }
+}
+
+// Merges an update that has passed every check. It can't fail, so a refusal never leaves part of an
+// update behind.
+fn Sequence.take_in(edit self, update: Update<T>) {
+  proved require not @is_behind(update) and not @state.is_contradicted_by(update.batch)
+  claim @has_taken_in(old self, update)
+  claim if (old @state).waiting_after(update.batch) returns count { count == @waiting_count() }
+
+  proof @state.newest_needs_tell(@replica, update.batch.runs)
+  @state.receive_all(update.batch)
+  proof merging_leaves_room(old @state, @state, @replica, update.batch)
+  proof @state.history.edits_are_kept(old @state.history)
+  proof forecast_is_exact(old @state, @state, update.batch.runs)
 }
 
 // Counts the edits that have arrived but can't take effect yet.

@@ -219,6 +219,22 @@ proof fn State.actions_are_applied_or_waiting(self) {
   }
 }
 
+// A run's newest need tells whether any of its edits needs an element that the replica lacks.
+proof fn State.newest_needs_tell(self, own: ReplicaId, runs: [Run]) {
+  require @is_valid()
+  claim every run in runs {
+    @is_ahead_of(own, run)
+      == ((run.replica == own and run.end() > @history.count_by(own))
+        or run.actions().any(action => @lacks_own(own, action)))
+  } by {
+    @basics()
+    run.names_its_needs()
+    prove if run.newest_need() is some(id) {
+      need_of(run.actions()[if run.action is :delete_forward(_) { run.size - 1 } else { 0 }]) == id
+    }
+  }
+}
+
 proof fn State.runs_leave_room(self, own: ReplicaId, runs: [Run]) {
   require @is_valid() and every run in runs { not @is_ahead_of(own, run) }
   claim every run in runs {

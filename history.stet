@@ -8,7 +8,7 @@ part proofs/history_deleters, proofs/history_updates, proofs/history_versions
 import ./core/batch { Batch }
 import ./core/deeds {
   Deed, actions_add_up, actions_are_listed, actions_by, are_in_order, deeds_of, front_is_closed,
-  is_deleted_in, is_inserted_in, is_lowest_in, is_shown_in, run_has_actions,
+  is_deleted_in, is_inserted_in, is_lowest_in, is_shown_in, run_has_actions, run_stays_in_order,
 }
 import ./core/edits {
   Edit, anchor_of, edit_of, inserted_by, insertions, insertions_add_up, is_insertion,
@@ -46,13 +46,13 @@ type Author<T: Owned + Copy> {
   entries: List<Size> = [],
 }
 
-// Lists what each of a replica's edits does.
-internal spec fn History.actions(self, replica: ReplicaId) -> List<Action> {
-  actions_in(@log, replica)
-}
-
 // Lists everyone's edits, in the order that they took effect.
 internal spec fn History.deeds(self) -> List<Deed> { deeds_in(@log) }
+
+// Lists what each of a replica's edits does.
+internal spec fn History.actions(self, replica: ReplicaId) -> List<Action> {
+  actions_by(@deeds(), replica)
+}
 
 // Whether a version has just the first `count` of those.
 internal spec fn History.was_at(self, version: Version, count: Int) -> Bool {
@@ -229,7 +229,6 @@ internal fn History.record(edit self, run: Run, values: [T]) {
   author.edit_count = run.end()
   author.values.extend(values)
   @edit_count += run.size
-  proof run_is_counted(@log, old @log, run, (old self).inserted(run.replica).size, old @edit_count)
   proof recording_keeps_validity(old self, self, run, values)
 }
 

@@ -44,8 +44,10 @@ pub proof fn held_edits_take_effect<T: Owned + Copy>(a: Sequence<T>, b: Sequence
   require b.holds_edits_of(a)
   claim b.has_edits_of(a)
 
+  spec (deeds, others) = (a.state.history.deeds(), b.state.history.deeds())
+  a.state.history.deeds_agree()
   b.state.edits_are_applied_or_waiting()
-  prove every replica: ReplicaId { a.state.history.only_stops(b.state.history, replica) } by {
+  prove every replica: ReplicaId { only_stop(deeds, others, replica) } by {
     prove b.state.is_settled_for(replica, [])
     prove every number in 0..a.state.history.count_by(replica) {
       identical(b.state.edit_at(replica, number), a.state.history.edit_at(replica, number))
@@ -54,7 +56,7 @@ pub proof fn held_edits_take_effect<T: Owned + Copy>(a: Sequence<T>, b: Sequence
     }
   }
 
-  a.state.history.is_caught_up_by(b.state.history)
+  deeds_are_caught_up(deeds, others, deeds.size)
 }
 
 // An edit that's here has been applied exactly when its author's earlier edits have been, and the

@@ -26,7 +26,7 @@ internal fn History.events_after(self, count: Size) -> List<Event> {
 
   var events = List<Event>()
   first = @log.partition_point(entry => entry.edits_before + entry.run.size <= count)
-  proof if first > 0 { deeds_step(@log, first - 1) }
+  proof if first > 0 { log_steps(@log, first - 1) }
   for at in first..@log.size {
     invariant if at == first {
       events.size == 0

@@ -72,7 +72,7 @@ fn History.runs_since(self, version: Version) -> List<Size> {
 // Skips those of a replica's runs that have only its first `known` edits.
 fn History.runs_after(self, entries: [Size], replica: ProofOnly<ReplicaId>, known: Size) -> [Size] {
   from entries
-  proved require is_in_order(@log) and is_index_of(entries, @log, replica)
+  proved require is_counted(@log) and is_index_of(entries, @log, replica)
   claim every at, entry in @log {
     if entry.run.replica == replica and entry.run.end() > known { result.has(at) }
   }

@@ -1,28 +1,27 @@
-// Why the log stands for each replica's list of edits.
+// Why the log stands for a list of deeds. Only how it stores and finds them is argued on the log.
+// What follows from their order is in core/deeds.stet.
 
 part of history
 
+spec fn deeds_in(log: [Entry]) -> List<Deed> {
+  opaque
+  log.flat_map(entry => deeds_of(entry.run))
+}
+
 // Lists what one replica's edits in a log do.
 spec fn actions_in(log: [Entry], replica: ReplicaId) -> List<Action> {
-  opaque
-  log.flat_map(entry => if entry.run.replica == replica { entry.run.actions() } else { [] })
+  actions_by(deeds_in(log), replica)
 }
 
-spec fn has_element(log: [Entry], id: ElementId) -> Bool {
-  id.number < insertions(actions_in(log, id.replica)).size
-}
-
-// Whether an entry carries on from the entries before it, which have all that it needs.
+// Whether an entry's counts are those of the entries before it.
 spec fn follows(entry: Entry, earlier: [Entry]) -> Bool {
   opaque
-  entry.run.first == actions_in(earlier, entry.run.replica).size
+  entry.edits_before == deeds_in(earlier).size
+    and entry.run.first == actions_in(earlier, entry.run.replica).size
     and entry.elements_before == insertions(actions_in(earlier, entry.run.replica)).size
-    and every action in entry.run.actions() {
-      if need_of(action) is some(id) { has_element(earlier, id) }
-    }
 }
 
-spec fn is_in_order(log: [Entry]) -> Bool {
+spec fn is_counted(log: [Entry]) -> Bool {
   every at, entry in log { follows(entry, log[..at]) }
 }
 
@@ -48,8 +47,9 @@ spec fn History.has_author_right(self, replica: ReplicaId) -> Bool {
 
 internal spec fn History.is_valid(self) -> Bool {
   opaque
-  is_in_order(@log)
-    and is_counted(@log, @edit_count)
+  is_counted(@log)
+    and @edit_count == @deeds().size
+    and are_in_order(@deeds())
     and every replica: ReplicaId { @has_author_right(replica) }
 }
 
@@ -61,50 +61,53 @@ internal proof fn History.counts_agree(self) {
   }
 }
 
+internal proof fn History.deeds_agree(self) {
+  require @is_valid()
+  claim @deeds().size == @edit_count and are_in_order(@deeds())
+  claim every id: ElementId { is_deleted_in(@deeds(), id) == @deletes(id) }
+
+  actions_are_listed(@deeds())
+}
+
+// Says what one more entry adds.
 proof fn log_steps(log: [Entry], at: Int) {
   require 0 <= at < log.size
+  claim deeds_in(log[..at + 1]) == deeds_in(log[..at]) + deeds_of(log[at].run)
+  claim deeds_in(log[..at + 1]).is_prefix_of(deeds_in(log))
   claim every replica: ReplicaId {
     actions_in(log[..at + 1], replica)
       == actions_in(log[..at], replica)
         + if log[at].run.replica == replica { log[at].run.actions() } else { [] }
   }
+
+  prove deeds_in(log[..at + 1]) == deeds_in(log[..at]) + deeds_of(log[at].run)
+
+  actions_add_up(deeds_in(log[..at]), deeds_of(log[at].run))
+  run_has_actions(log[at].run, log[at].run.size)
 }
 
 // Whether `now` is `was` with a run at its end, in an entry of its own or joined to the last one.
-spec fn is_logged(now: [Entry], was: [Entry], run: Run, elements_before: Int) -> Bool {
+spec fn is_logged(now: [Entry], was: [Entry], run: Run) -> Bool {
   if now.size == was.size + 1 {
-    now[..was.size] == was
-      and now[was.size].run == run
-      and now[was.size].elements_before == elements_before
+    now[..was.size] == was and now[was.size].run == run and follows(now[was.size], was)
   } else {
     now.size == was.size > 0
       and now[..was.size - 1] == was[..was.size - 1]
+      and now[was.size - 1].edits_before == was[was.size - 1].edits_before
       and now[was.size - 1].elements_before == was[was.size - 1].elements_before
       and now[was.size - 1].run.is_join_of(was[was.size - 1].run, run)
   }
 }
 
 proof fn run_is_logged(now: [Entry], was: [Entry], run: Run) {
-  require is_in_order(was) and run.first == actions_in(was, run.replica).size
-  require is_logged(now, was, run, insertions(actions_in(was, run.replica)).size)
-  require every action in run.actions() {
-    if need_of(action) is some(id) { has_element(was, id) }
-  }
-
-  claim is_in_order(now)
-  claim every replica: ReplicaId {
-    actions_in(now, replica)
-      == actions_in(was, replica) + if replica == run.replica { run.actions() } else { [] }
-  }
+  require is_counted(was) and is_logged(now, was, run)
+  claim is_counted(now) and deeds_in(now) == deeds_in(was) + deeds_of(run)
 
   spec last = now.size - 1
   log_steps(now, last)
   if now.size == was.size {
     log_steps(was, last)
-    was[last].run.counts_its_insertions()
-    if run.inserted_count() == 0 {
-      prove every id: ElementId { has_element(was, id) == has_element(was[..last], id) }
-    }
+    prove deeds_of(now[last].run) == deeds_of(was[last].run) + deeds_of(run)
   }
 }
 
@@ -115,8 +118,7 @@ proof fn recording_keeps_validity<T: Owned + Copy>(
   values: [T],
 ) {
   require was.is_valid() and was.is_ready(run) and values.size == run.inserted_count()
-  require is_logged(now.log, was.log, run, was.inserted(run.replica).size)
-  require is_counted(now.log, now.edit_count)
+  require is_logged(now.log, was.log, run) and now.edit_count == was.edit_count + run.size
   require every replica: ReplicaId {
     if replica == run.replica {
       now.count_by(replica) == run.end()
@@ -132,10 +134,11 @@ proof fn recording_keeps_validity<T: Owned + Copy>(
   }
 
   claim now.is_valid() and now.has_recorded(was, run, values)
+  claim now.deeds() == was.deeds() + deeds_of(run)
 
   was.counts_agree()
   run_is_logged(now.log, was.log, run)
-  run.counts_its_insertions()
+  run_stays_in_order(was.deeds(), run)
   prove every at in 0..was.log.size { now.log[at].run.replica == was.log[at].run.replica }
 
   prove every replica: ReplicaId { now.has_author_right(replica) } by {
@@ -225,7 +228,7 @@ proof fn earlier_log_is_prefix(log: [Entry], at: Int, replica: ReplicaId) {
 
 // Says which of its replica's edits an entry has.
 proof fn entry_is_placed(log: [Entry], at: Int) {
-  require is_in_order(log) and 0 <= at < log.size
+  require is_counted(log) and 0 <= at < log.size
 
   spec run = log[at].run
   spec all = actions_in(log, run.replica)

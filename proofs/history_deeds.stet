@@ -1,54 +1,6 @@
-// Why the log stands for one list of everyone's edits, whose front parts are its past versions.
+// Where each deed is in the log, and why the first so many are a version that the history was at.
 
 part of history
-
-spec fn deeds_in(log: [Entry]) -> List<Deed> {
-  opaque
-  log.flat_map(entry => deeds_of(entry.run))
-}
-
-spec fn is_counted(log: [Entry], edit_count: Int) -> Bool {
-  opaque
-  edit_count == deeds_in(log).size
-    and every at, entry in log { entry.edits_before == deeds_in(log[..at]).size }
-}
-
-proof fn deeds_step(log: [Entry], at: Int) {
-  require 0 <= at < log.size
-  claim deeds_in(log[..at + 1]) == deeds_in(log[..at]) + deeds_of(log[at].run)
-  claim deeds_in(log[..at + 1]).is_prefix_of(deeds_in(log))
-}
-
-proof fn run_is_counted(
-  now: [Entry],
-  was: [Entry],
-  run: Run,
-  elements_before: Int,
-  edit_count: Int,
-) {
-  require is_counted(was, edit_count) and is_logged(now, was, run, elements_before)
-  require now[now.size - 1].edits_before
-    == if now.size > was.size { edit_count } else { was[was.size - 1].edits_before }
-  claim is_counted(now, edit_count + run.size) and deeds_in(now) == deeds_in(was) + deeds_of(run)
-
-  spec last = now.size - 1
-  deeds_step(now, last)
-  if now.size == was.size { deeds_step(was, last) }
-}
-
-proof fn deeds_have_actions(log: [Entry], end: Int) {
-  require 0 <= end <= log.size
-  decreases end
-  claim every replica: ReplicaId {
-    actions_by(deeds_in(log[..end]), replica) == actions_in(log[..end], replica)
-  }
-
-  if end > 0 {
-    spec run = log[end - 1].run
-    deeds_have_actions(log, end - 1)
-    run_has_actions(run, run.size)
-  }
-}
 
 // Says what has taken effect, up to an offset in an entry.
 proof fn deed_is_placed(log: [Entry], at: Int, offset: Int) {
@@ -64,41 +16,10 @@ proof fn deed_is_placed(log: [Entry], at: Int, offset: Int) {
         + if replica == run.replica { run.actions()[..offset] } else { [] }
   }
 
-  deeds_step(log, at)
+  log_steps(log, at)
   prove deeds_in(log)[..start + offset] == deeds_in(log[..at]) + deeds_of(run)[..offset]
-  deeds_have_actions(log, at)
-}
-
-proof fn deeds_are_in_order(log: [Entry], end: Int) {
-  spec deeds = deeds_in(log)
-
-  require is_in_order(log) and 0 <= end <= log.size
-  decreases end
-
-  claim every at in 0..min(deeds_in(log[..end]).size, deeds.size) {
-    if need_of(deeds[at].action) is some(id) { is_inserted_in(deeds[..at], id) }
-  } by {
-    if end > 0 {
-      deeds_are_in_order(log, end - 1)
-      deeds_step(log, end - 1)
-      spec offset = at - deeds_in(log[..end - 1]).size
-      if offset >= 0 {
-        deed_is_placed(log, end - 1, offset)
-        prove follows(log[end - 1], log[..end - 1])
-      }
-    }
-  }
-}
-
-internal proof fn History.deeds_agree(self) {
-  require @is_valid()
-  claim @deeds().size == @edit_count and are_in_order(@deeds())
-  claim every replica: ReplicaId { actions_by(@deeds(), replica) == @actions(replica) }
-  claim every id: ElementId { is_deleted_in(@deeds(), id) == @deletes(id) }
-
-  deeds_have_actions(@log, @log.size)
-  deeds_are_in_order(@log, @log.size)
-  actions_are_listed(@deeds())
+  actions_add_up(deeds_in(log[..at]), deeds_of(run)[..offset])
+  run_has_actions(run, offset)
 }
 
 // A replica has no more of the first `count` edits than it had before an entry, if none of its runs
@@ -114,7 +35,6 @@ proof fn count_stays(log: [Entry], at: Int, replica: ReplicaId, count: Int) {
 
   if at == log.size {
     prove log[..at] == log and deeds_in(log)[..count] == deeds_in(log)
-    deeds_have_actions(log, at)
     return
   }
 
@@ -144,7 +64,7 @@ proof fn History.share_is_found(self, replica: ReplicaId, count: Int, begun: Int
     }
 
   spec next = if begun == 0 { 0 } else { entries[begun - 1] + 1 }
-  prove is_counted(@log, @edit_count)
+  prove every at, entry in @log { entry.edits_before == deeds_in(@log[..at]).size }
   prove every later in next..@log.size {
     if @log[later].run.replica == replica { deeds_in(@log[..later]).size >= count }
   }
@@ -159,7 +79,7 @@ proof fn History.share_is_found(self, replica: ReplicaId, count: Int, begun: Int
   if count - last.edits_before <= last.run.size {
     deed_is_placed(@log, next - 1, count - last.edits_before)
   } else {
-    deeds_step(@log, next - 1)
+    log_steps(@log, next - 1)
     count_stays(@log, next, replica, count)
   }
 }
@@ -201,7 +121,7 @@ spec fn Entry.has_event(self, offset: Int, event: Event) -> Bool {
 }
 
 proof fn event_is_placed(log: [Entry], at: Int, offset: Int, event: Event) {
-  require is_in_order(log) and 0 <= at < log.size and 0 <= offset < log[at].run.size
+  require is_counted(log) and 0 <= at < log.size and 0 <= offset < log[at].run.size
   require log[at].has_event(offset, event)
   claim event.stands_for(deeds_in(log), deeds_in(log[..at]).size + offset)
 

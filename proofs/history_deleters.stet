@@ -39,7 +39,7 @@ spec fn has_deleter(now: Deleters, was: Deleters, replica: ReplicaId, actions: [
 }
 
 proof fn deleters_follow(was: Deleters, now: Deleters, log: [Entry], version: Version, at: Int) {
-  require is_in_order(log) and 0 <= at < log.size and are_deleters_of(was, log[..at], version)
+  require is_counted(log) and 0 <= at < log.size and are_deleters_of(was, log[..at], version)
 
   spec run = log[at].run
   spec added = run.actions()[..(version.count_by(run.replica) - run.first).clamp(0, run.size)]

@@ -4,7 +4,7 @@ part of history
 
 // A replica's later runs have its later edits.
 proof fn runs_ascend(log: [Entry], at: Int, later: Int) {
-  require is_in_order(log)
+  require is_counted(log)
     and 0 <= at < later < log.size
     and log[at].run.replica == log[later].run.replica
   claim log[at].run.end() <= log[later].run.first
@@ -15,7 +15,7 @@ proof fn runs_ascend(log: [Entry], at: Int, later: Int) {
 
 // Every edit is in some run.
 proof fn edit_is_logged(log: [Entry], end: Int, replica: ReplicaId, number: Int) {
-  require is_in_order(log)
+  require is_counted(log)
     and 0 <= end <= log.size
     and 0 <= number < actions_in(log[..end], replica).size
   decreases end
@@ -28,7 +28,7 @@ proof fn edit_is_logged(log: [Entry], end: Int, replica: ReplicaId, number: Int)
 
 // A replica's first run that ends after an edit has that edit.
 proof fn run_is_found(log: [Entry], entries: [Size], replica: ReplicaId, number: Int, at: Int) {
-  require is_in_order(log) and is_index_of(entries, log, replica)
+  require is_counted(log) and is_index_of(entries, log, replica)
   require 0 <= number < actions_in(log, replica).size and 0 <= at <= entries.size
   require at == 0 or log[entries[at - 1]].run.end() <= number
   require at == entries.size or log[entries[at]].run.end() > number

@@ -53,7 +53,7 @@ spec fn are_flags_of(visibility: Visibility, log: [Entry], version: Version) -> 
 
 // Says what one more entry adds to the edits that are in a version.
 proof fn version_steps(log: [Entry], version: Version, at: Int) {
-  require is_in_order(log) and 0 <= at < log.size
+  require is_counted(log) and 0 <= at < log.size
 
   spec run = log[at].run
   spec added = run.actions()[..(version.count_by(run.replica) - run.first).clamp(0, run.size)]
@@ -62,10 +62,13 @@ proof fn version_steps(log: [Entry], version: Version, at: Int) {
       == actions_within(log[..at], version, replica)
         + if replica == run.replica { added } else { [] }
   }
+
+  log_steps(log, at)
+  prove run.first == actions_in(log[..at], run.replica).size
 }
 
 proof fn flags_stay(visibility: Visibility, log: [Entry], version: Version, at: Int) {
-  require is_in_order(log) and 0 <= at < log.size and are_flags_of(visibility, log[..at], version)
+  require is_counted(log) and 0 <= at < log.size and are_flags_of(visibility, log[..at], version)
   require version.count_by(log[at].run.replica) <= log[at].run.first
   claim are_flags_of(visibility, log[..at + 1], version)
 
@@ -91,7 +94,7 @@ proof fn flags_follow(
   at: Int,
   run: Run,
 ) {
-  require is_in_order(log) and 0 <= at < log.size and are_flags_of(was, log[..at], version)
+  require is_counted(log) and 0 <= at < log.size and are_flags_of(was, log[..at], version)
   require is_cut_of(run, log[at], version) and is_flagged(now, was, run)
   claim are_flags_of(now, log[..at + 1], version)
 
@@ -137,8 +140,8 @@ spec fn is_flagged(now: Visibility, was: Visibility, run: Run) -> Bool {
 // The log has each element before any edit that needs it, so one that's missing when its turn comes
 // isn't in the version at all.
 proof fn gap_is_final(visibility: Visibility, log: [Entry], version: Version, at: Int, run: Run) {
-  require is_in_order(log) and 0 <= at < log.size and are_flags_of(visibility, log[..at], version)
-  require is_cut_of(run, log[at], version)
+  require is_counted(log) and 0 <= at < log.size and are_flags_of(visibility, log[..at], version)
+  require are_in_order(deeds_in(log)) and is_cut_of(run, log[at], version)
   claim if run.newest_need() is some(id) and id.number >= flags_of(visibility, id.replica).size {
     not is_closed_within(log, version)
   }
@@ -149,7 +152,9 @@ proof fn gap_is_final(visibility: Visibility, log: [Entry], version: Version, at
     prove run.actions()[offset] == action and need_of(action) == id
     entry_is_placed(log, at)
     prove actions_within(log, version, run.replica)[log[at].run.first + offset] == action
-    prove follows(log[at], log[..at])
+    deed_is_placed(log, at, offset)
+    prove is_inserted_in(deeds_in(log)[..deeds_in(log[..at]).size + offset], id)
+    prove is_inserted_in(deeds_in(log[..at]), id)
     earlier_log_is_prefix(log, at, id.replica)
     prove actions_within(log, version, id.replica) == actions_within(log[..at], version, id.replica)
   }
@@ -168,22 +173,8 @@ internal proof fn History.past_is_kept(self, past: History<T>, version: Version)
     actions_within(@log, version, replica) == past.actions(replica)
   }
 
-  needs_are_met(past.log, past.log.size)
-}
-
-proof fn needs_are_met(log: [Entry], end: Int) {
-  require is_in_order(log) and 0 <= end <= log.size
-  decreases end
-  claim every replica: ReplicaId {
-    every action in actions_in(log[..end], replica) {
-      if need_of(action) is some(id) { has_element(log[..end], id) }
-    }
-  }
-
-  if end > 0 {
-    needs_are_met(log, end - 1)
-    log_steps(log, end - 1)
-  }
+  past.has_all_needs()
+  past.counts_agree()
 }
 
 // An element hangs in the same place, and has the same value, in every history that has it.
@@ -212,50 +203,7 @@ internal proof fn History.has_all_needs(self) {
     every action in @actions(replica) { @has_need_of(action) }
   }
 
-  needs_are_met(@log, @log.size)
-}
-
-// Whether another history agrees on a replica's edits as far as both go, and if it stops sooner,
-// that's because it lacks what the next one needs.
-internal spec fn History.only_stops(self, other: History<T>, replica: ReplicaId) -> Bool {
-  (mine, theirs) = (@actions(replica), other.actions(replica))
-  (every number in 0..min(mine.size, theirs.size) { mine[number] == theirs[number] })
-    and (mine.size <= theirs.size or not other.has_need_of(mine[theirs.size]))
-}
-
-// Then it doesn't stop sooner at all, since the first edit in the log that it lacked would be
-// ready.
-internal proof fn History.is_caught_up_by(self, other: History<T>) {
-  require @is_valid()
-    and other.is_valid()
-    and every replica: ReplicaId { @only_stops(other, replica) }
-  claim every replica: ReplicaId { @actions(replica).size <= other.actions(replica).size }
-
-  @front_is_caught_up_by(other, @log.size)
-}
-
-proof fn History.front_is_caught_up_by(self, other: History<T>, end: Int) {
-  require @is_valid()
-    and other.is_valid()
-    and every replica: ReplicaId { @only_stops(other, replica) }
-  require 0 <= end <= @log.size
-  decreases end
-  claim every replica: ReplicaId {
-    actions_in(@log[..end], replica).size <= other.actions(replica).size
-  }
-
-  if end == 0 { return }
-  spec earlier = @log[..end - 1]
-  spec run = @log[end - 1].run
-  spec stop = other.actions(run.replica).size
-  @front_is_caught_up_by(other, end - 1)
-  entry_is_placed(@log, end - 1)
-  prove @only_stops(other, run.replica) and follows(@log[end - 1], earlier)
-  if stop < run.end() {
-    spec action = run.actions()[stop - run.first]
-    if need_of(action) is some(id) {
-      earlier_log_is_prefix(@log, end - 1, id.replica)
-      later_edits_are_ignored(actions_in(earlier, id.replica), other.actions(id.replica))
-    }
-  }
+  @counts_agree()
+  front_is_closed(@deeds(), @deeds().size)
+  actions_are_listed(@deeds())
 }

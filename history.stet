@@ -7,8 +7,10 @@ part proofs/history_deleters, proofs/history_updates, proofs/history_versions
 
 import ./core/batch { Batch }
 import ./core/deeds {
-  Deed, actions_add_up, actions_are_listed, actions_by, are_in_order, deeds_of, front_is_closed,
-  is_deleted_in, is_inserted_in, is_lowest_in, is_shown_in, run_has_actions, run_stays_in_order,
+  Deed, actions_add_up, actions_are_listed, actions_by, are_closed, are_in_order, deeds_of,
+  deeds_within, front_is_closed, is_deleted_in, is_inserted_in, is_lowest_in, is_shown_in,
+  lowest_deleter_in, run_has_actions, run_is_cut, run_stays_in_order, turns_are_ignored,
+  version_has_actions,
 }
 import ./core/edits {
   Edit, anchor_of, edit_of, inserted_by, insertions, insertions_add_up, is_insertion,
@@ -126,26 +128,27 @@ spec fn History.extends_for(self, other: History<T>, replica: ReplicaId) -> Bool
     and identical(other.inserted(replica), @inserted(replica)[..other.inserted(replica).size])
 }
 
+// Lists the edits here that are in a version.
+spec fn History.deeds_at(self, version: Version) -> List<Deed> { deeds_within(@deeds(), version) }
+
 // Whether a version has the element that each of its edits needs.
 internal spec fn History.is_possible(self, version: Version) -> Bool {
-  is_closed_within(@log, version)
+  are_closed(@deeds_at(version))
 }
 
 // Whether an edit in a version inserts an element, and none deletes it.
 internal spec fn History.shows_at(self, version: Version, id: ElementId) -> Bool {
   opaque
-  is_inserted_within(@log, version, id) and not is_deleted_within(@log, version, id)
+  is_shown_in(@deeds_at(version), id)
 }
 
 // Returns the lowest identity that deletes an element in a version.
 internal spec fn History.deleter_at(self, version: Version, id: ElementId) -> ReplicaId? {
   opaque
 
-  claim is_lowest_deleter(result, @log, version, id)
+  claim is_lowest_in(result, @deeds_at(version), id)
 
-  authors = @log.map(entry => entry.run.replica)
-  prove every replica: ReplicaId { authors.has(replica) or actions_in(@log, replica).size == 0 }
-  authors.filter(replica => actions_within(@log, version, replica).has(:delete_forward(id))).min()
+  lowest_deleter_in(@deeds_at(version), id)
 }
 
 internal spec fn History.has_need_of(self, action: Action) -> Bool {

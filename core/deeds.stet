@@ -3,6 +3,7 @@
 import ./edits { insertions, later_edits_are_ignored, need_of }
 import ./ids { ElementId, ReplicaId }
 import ./runs { Action, Run }
+import ./version { Version }
 
 pub spec data Deed { author: ReplicaId, action: Action }
 
@@ -40,6 +41,21 @@ pub spec fn is_lowest_in(by: ReplicaId?, deeds: [Deed], id: ElementId) -> Bool {
     and every deed in deeds {
       if deed.action == :delete_forward(id) { by is some(author) and author <= deed.author }
     }
+}
+
+pub spec fn lowest_deleter_in(deeds: [Deed], id: ElementId) -> ReplicaId? {
+  opaque
+
+  decreases deeds.size
+  claim is_lowest_in(result, deeds, id)
+
+  last = try deeds.last()
+  lowest = lowest_deleter_in(deeds[..deeds.size - 1], id)
+  if last.action == :delete_forward(id) {
+    min(lowest else last.author, last.author)
+  } else {
+    lowest
+  }
 }
 
 // Whether each edit comes after the element that it needs.
@@ -144,4 +160,73 @@ pub proof fn run_stays_in_order(deeds: [Deed], run: Run) {
   } by {
     if at >= deeds.size { prove all[..at] == deeds + deeds_of(run)[..at - deeds.size] }
   }
+}
+
+// Whether some edits have every element that they need.
+pub spec fn are_closed(deeds: [Deed]) -> Bool {
+  opaque
+  every deed in deeds { has_need_in(deeds, deed.action) }
+}
+
+// What some edits come to doesn't depend on how the replicas took turns.
+pub proof fn turns_are_ignored(deeds: [Deed], other: [Deed]) {
+  require every replica: ReplicaId { actions_by(deeds, replica) == actions_by(other, replica) }
+  claim are_closed(deeds) == are_closed(other)
+  claim every id: ElementId { is_shown_in(deeds, id) == is_shown_in(other, id) }
+  claim every id: ElementId {
+    every by: ReplicaId? { is_lowest_in(by, deeds, id) == is_lowest_in(by, other, id) }
+  }
+
+  actions_are_listed(deeds)
+  actions_are_listed(other)
+  prove every deed in deeds { other.has(deed) }
+  prove every deed in other { deeds.has(deed) }
+}
+
+// Lists those of some edits that are in a version, which are each replica's first so many.
+pub spec fn deeds_within(deeds: [Deed], version: Version) -> List<Deed> {
+  opaque
+
+  decreases deeds.size
+
+  last = deeds.last() else return []
+  earlier = deeds[..deeds.size - 1]
+  is_within = actions_by(earlier, last.author).size < version.count_by(last.author)
+  deeds_within(earlier, version) + if is_within { [last] } else { [] }
+}
+
+pub proof fn version_has_actions(deeds: [Deed], version: Version) {
+  decreases deeds.size
+  claim every replica: ReplicaId {
+    actions_by(deeds_within(deeds, version), replica)
+      == actions_by(deeds, replica)[
+        ..min(version.count_by(replica), actions_by(deeds, replica).size)
+      ]
+  }
+
+  if deeds.last() is some(last) {
+    spec earlier = deeds[..deeds.size - 1]
+    prove deeds == earlier + [last]
+    version_has_actions(earlier, version)
+    actions_add_up(earlier, [last])
+    actions_add_up(deeds_within(earlier, version), [last])
+  }
+}
+
+// Says which of the first `count` edits of a replica's next run are in a version.
+pub proof fn run_is_cut(deeds: [Deed], run: Run, count: Int, version: Version) {
+  spec kept = (version.count_by(run.replica) - run.first).clamp(0, count)
+
+  require run.first == actions_by(deeds, run.replica).size and 0 <= count <= run.size
+  decreases count
+
+  claim deeds_within(deeds + deeds_of(run)[..count], version)
+    == deeds_within(deeds, version) + deeds_of(run)[..kept]
+
+  if count == 0 { return }
+  spec all = deeds + deeds_of(run)[..count]
+  prove all[..all.size - 1] == deeds + deeds_of(run)[..count - 1]
+  run_is_cut(deeds, run, count - 1, version)
+  actions_add_up(deeds, deeds_of(run)[..count - 1])
+  run_has_actions(run, count - 1)
 }

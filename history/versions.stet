@@ -33,18 +33,16 @@ internal fn History.visibility_at(self, version: Version) -> Visibility? {
 
   var visibility = Visibility()
   for at, entry in @log {
-    invariant are_flags_of(visibility, @log[..at], version)
+    invariant are_flags_of(visibility, @passed(version, at))
 
-    run = entry.run_within(version) else {
-      proof flags_stay(visibility, @log, version, at)
-      continue
-    }
+    proof @version_steps(version, at)
+    run = entry.run_within(version) else continue
 
     // The log has each element before any edit that needs it.
     spec was = visibility
-    proof gap_is_final(was, @log, version, at, run)
+    proof @gap_is_final(was, version, at, run)
     if not flag(edit visibility, run) { return none }
-    proof flags_follow(was, visibility, @log, version, at, run)
+    proof flags_follow(was, visibility, @passed(version, at), run)
   }
 
   visibility
@@ -83,11 +81,14 @@ internal fn History.deleters_at(self, version: Version) -> Deleters {
 
   var deleters = Deleters()
   for at, entry in @log {
-    invariant are_deleters_of(deleters, @log[..at], version)
+    invariant are_deleters_of(deleters, @passed(version, at))
+
+    proof @version_steps(version, at)
+    run = entry.run_within(version) else continue
 
     spec was = deleters
-    if entry.run_within(version) is some(run) { note_deleter(edit deleters, run) }
-    proof deleters_follow(was, deleters, @log, version, at)
+    note_deleter(edit deleters, run)
+    proof deleters_follow(was, deleters, @passed(version, at), run)
   }
 
   deleters

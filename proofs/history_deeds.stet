@@ -96,14 +96,8 @@ internal proof fn History.front_is_shown(self, version: Version, count: Int) {
 
   @deeds_agree()
   front_is_closed(@deeds(), count)
-  prove every replica: ReplicaId {
-    actions_within(@log, version, replica) == actions_by(front, replica)
-  }
-
-  actions_are_listed(front)
-  prove every id: ElementId {
-    is_deleted_within(@log, version, id) == is_deleted_in(front, id)
-  }
+  version_has_actions(@deeds(), version)
+  turns_are_ignored(@deeds_at(version), front)
 }
 
 spec fn History.are_events_from(self, start: Int, events: [Event]) -> Bool {

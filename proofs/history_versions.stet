@@ -2,122 +2,76 @@
 
 part of history
 
-// Lists what those of a replica's edits in a log do that are in a version.
-spec fn actions_within(log: [Entry], version: Version, replica: ReplicaId) -> List<Action> {
-  opaque
-
-  claim result
-    == actions_in(log, replica)[..min(version.count_by(replica), actions_in(log, replica).size)]
-
-  all = actions_in(log, replica)
-  all[..min(version.count_by(replica), all.size)]
-}
-
-spec fn is_inserted_within(log: [Entry], version: Version, id: ElementId) -> Bool {
-  id.number < insertions(actions_within(log, version, id.replica)).size
-}
-
-spec fn is_deleted_within(log: [Entry], version: Version, id: ElementId) -> Bool {
-  opaque
-  any replica: ReplicaId {
-    actions_within(log, version, replica).has(:delete_forward(id))
-  }
-}
-
-spec fn is_closed_within(log: [Entry], version: Version) -> Bool {
-  opaque
-  every replica: ReplicaId {
-    every action in actions_within(log, version, replica) {
-      if need_of(action) is some(id) { is_inserted_within(log, version, id) }
-    }
-  }
-}
-
 spec fn flags_of(visibility: Visibility, replica: ReplicaId) -> List<Bool> {
   visibility.get(replica) else []
 }
 
-// Whether the flags are right for the edits of a log that are in a version.
-spec fn are_flags_of(visibility: Visibility, log: [Entry], version: Version) -> Bool {
+// Whether the flags are right for some edits, which have all that they need.
+spec fn are_flags_of(visibility: Visibility, deeds: [Deed]) -> Bool {
   opaque
-  is_closed_within(log, version)
+  are_closed(deeds)
     and (every replica: ReplicaId {
-      flags_of(visibility, replica).size == insertions(actions_within(log, version, replica)).size
+      flags_of(visibility, replica).size == insertions(actions_by(deeds, replica)).size
     })
     and every id: ElementId {
-      if is_inserted_within(log, version, id) {
-        flags_of(visibility, id.replica)[id.number] != is_deleted_within(log, version, id)
+      if is_inserted_in(deeds, id) {
+        flags_of(visibility, id.replica)[id.number] != is_deleted_in(deeds, id)
       }
     }
 }
 
-// Says what one more entry adds to the edits that are in a version.
-proof fn version_steps(log: [Entry], version: Version, at: Int) {
-  require is_counted(log) and 0 <= at < log.size
+// Lists the edits that are in a version, out of the log's first `count` entries.
+spec fn History.passed(self, version: Version, count: Int) -> List<Deed> {
+  require 0 <= count <= @log.size
 
-  spec run = log[at].run
-  spec added = run.actions()[..(version.count_by(run.replica) - run.first).clamp(0, run.size)]
-  claim every replica: ReplicaId {
-    actions_within(log[..at + 1], version, replica)
-      == actions_within(log[..at], version, replica)
-        + if replica == run.replica { added } else { [] }
-  }
-
-  log_steps(log, at)
-  prove run.first == actions_in(log[..at], run.replica).size
+  deeds_within(deeds_in(@log[..count]), version)
 }
 
-proof fn flags_stay(visibility: Visibility, log: [Entry], version: Version, at: Int) {
-  require is_counted(log) and 0 <= at < log.size and are_flags_of(visibility, log[..at], version)
-  require version.count_by(log[at].run.replica) <= log[at].run.first
-  claim are_flags_of(visibility, log[..at + 1], version)
+// Says what one more entry adds to those.
+proof fn History.version_steps(self, version: Version, at: Int) {
+  require @is_valid() and 0 <= at < @log.size
 
-  prove every replica: ReplicaId {
-    actions_within(log[..at + 1], version, replica) == actions_within(log[..at], version, replica)
-  }
+  spec run = @log[at].run
+  spec added = deeds_of(run)[..(version.count_by(run.replica) - run.first).clamp(0, run.size)]
+  claim @passed(version, at + 1) == @passed(version, at) + added
 
-  prove is_closed_within(log[..at + 1], version)
+  log_steps(@log, at)
+  run_is_cut(deeds_in(@log[..at]), run, run.size, version)
 }
 
 // Whether a run has those of an entry's edits that are in a version.
 spec fn is_cut_of(run: Run, entry: Entry, version: Version) -> Bool {
   run.replica == entry.run.replica
     and run.size == min(entry.run.size, version.count_by(run.replica) - entry.run.first)
-    and run.actions() == entry.run.actions()[..run.size]
+    and deeds_of(run) == deeds_of(entry.run)[..run.size]
 }
 
-proof fn flags_follow(
-  was: Visibility,
-  now: Visibility,
-  log: [Entry],
-  version: Version,
-  at: Int,
-  run: Run,
-) {
-  require is_counted(log) and 0 <= at < log.size and are_flags_of(was, log[..at], version)
-  require is_cut_of(run, log[at], version) and is_flagged(now, was, run)
-  claim are_flags_of(now, log[..at + 1], version)
+proof fn flags_follow(was: Visibility, now: Visibility, before: [Deed], run: Run) {
+  spec after = before + deeds_of(run)
 
-  spec before = log[..at]
-  spec after = log[..at + 1]
-  version_steps(log, version, at)
+  require are_flags_of(was, before) and is_flagged(now, was, run)
+
+  claim are_flags_of(now, after)
+
+  actions_add_up(before, deeds_of(run))
+  run_has_actions(run, run.size)
   run.counts_its_insertions()
   run.names_its_targets()
   run.names_its_needs()
-  prove actions_within(after, version, run.replica)
-    == actions_within(before, version, run.replica) + run.actions()
-
-  prove every id: ElementId {
-    is_deleted_within(after, version, id)
-      == (is_deleted_within(before, version, id) or run.actions().has(:delete_forward(id)))
+  prove every replica: ReplicaId {
+    flags_of(now, replica).size == insertions(actions_by(after, replica)).size
   }
 
-  prove is_closed_within(before, version)
   prove every id: ElementId {
-    if is_deleted_within(before, version, id) { is_inserted_within(before, version, id) }
+    is_deleted_in(after, id)
+      == (is_deleted_in(before, id) or run.actions().has(:delete_forward(id)))
   }
 
-  prove is_closed_within(after, version)
+  prove every id: ElementId {
+    if is_deleted_in(before, id) { is_inserted_in(before, id) }
+  }
+
+  prove are_closed(after)
 }
 
 // Whether the only change is that a run's targets are cleared, and its insertions are added.
@@ -139,24 +93,33 @@ spec fn is_flagged(now: Visibility, was: Visibility, run: Run) -> Bool {
 
 // The log has each element before any edit that needs it, so one that's missing when its turn comes
 // isn't in the version at all.
-proof fn gap_is_final(visibility: Visibility, log: [Entry], version: Version, at: Int, run: Run) {
-  require is_counted(log) and 0 <= at < log.size and are_flags_of(visibility, log[..at], version)
-  require are_in_order(deeds_in(log)) and is_cut_of(run, log[at], version)
+proof fn History.gap_is_final(self, visibility: Visibility, version: Version, at: Int, run: Run) {
+  require @is_valid() and 0 <= at < @log.size and are_flags_of(visibility, @passed(version, at))
+  require is_cut_of(run, @log[at], version)
   claim if run.newest_need() is some(id) and id.number >= flags_of(visibility, id.replica).size {
-    not is_closed_within(log, version)
+    not @is_possible(version)
   }
 
   if run.newest_need() is some(id) and id.number >= flags_of(visibility, id.replica).size {
+    spec earlier = deeds_in(@log[..at])
     spec offset = if run.action is :delete_forward(_) { run.size - 1 } else { 0 }
-    spec action = log[at].run.actions()[offset]
-    prove run.actions()[offset] == action and need_of(action) == id
-    entry_is_placed(log, at)
-    prove actions_within(log, version, run.replica)[log[at].run.first + offset] == action
-    deed_is_placed(log, at, offset)
-    prove is_inserted_in(deeds_in(log)[..deeds_in(log[..at]).size + offset], id)
-    prove is_inserted_in(deeds_in(log[..at]), id)
-    earlier_log_is_prefix(log, at, id.replica)
-    prove actions_within(log, version, id.replica) == actions_within(log[..at], version, id.replica)
+    spec action = deeds_of(run)[offset].action
+    prove @log[at].run.actions()[offset] == action and need_of(action) == id
+    entry_is_placed(@log, at)
+    version_has_actions(@deeds(), version)
+    version_has_actions(earlier, version)
+    prove actions_by(@deeds_at(version), run.replica)[@log[at].run.first + offset] == action
+    prove @deeds_at(version).has(Deed { author: run.replica, action }) by {
+      actions_are_listed(@deeds_at(version))
+    }
+
+    prove is_inserted_in(earlier, id) by {
+      deed_is_placed(@log, at, offset)
+      prove is_inserted_in(@deeds()[..earlier.size + offset], id)
+    }
+
+    earlier_log_is_prefix(@log, at, id.replica)
+    prove actions_by(@deeds_at(version), id.replica) == actions_by(@passed(version, at), id.replica)
   }
 }
 
@@ -169,12 +132,11 @@ internal proof fn History.past_is_kept(self, past: History<T>, version: Version)
     @shows_at(version, id) == (past.has(id) and not past.deletes(id))
   }
 
-  prove every replica: ReplicaId {
-    actions_within(@log, version, replica) == past.actions(replica)
-  }
-
-  past.has_all_needs()
   past.counts_agree()
+  past.deeds_agree()
+  version_has_actions(@deeds(), version)
+  turns_are_ignored(@deeds_at(version), past.deeds())
+  front_is_closed(past.deeds(), past.deeds().size)
 }
 
 // An element hangs in the same place, and has the same value, in every history that has it.

@@ -55,7 +55,6 @@ pub fn Sequence.changes(self, first: Version, second: Version) -> List<Step<T>> 
   if history.count_at(first) is some(count)
       and history.edit_count - count <= history.edit_count / recent_share
       and second == @version() {
-    proof history.deeds_agree()
     proof history.front_is_shown(first, count)
     proof history.front_is_shown(second, history.edit_count)
     return @state.changes_after(count, proof_only(first), proof_only(second))

@@ -105,7 +105,6 @@ fn State.apply_or_hold(edit self, run: Run, values: [T]) {
   claim @history.has_edits_of(old @history)
 
   proof @basics()
-  proof @history.deeds_agree()
   known = @history.count_by(run.replica)
   prove actions_by(@history.deeds(), run.replica).size == known
   prove every number: Size {

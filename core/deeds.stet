@@ -206,10 +206,7 @@ pub proof fn version_has_actions(deeds: [Deed], version: Version) {
 
   if deeds.last() is some(last) {
     spec earlier = deeds[..deeds.size - 1]
-    prove deeds == earlier + [last]
     version_has_actions(earlier, version)
-    actions_add_up(earlier, [last])
-    actions_add_up(deeds_within(earlier, version), [last])
   }
 }
 
@@ -224,9 +221,6 @@ pub proof fn run_is_cut(deeds: [Deed], run: Run, count: Int, version: Version) {
     == deeds_within(deeds, version) + deeds_of(run)[..kept]
 
   if count == 0 { return }
-  spec all = deeds + deeds_of(run)[..count]
-  prove all[..all.size - 1] == deeds + deeds_of(run)[..count - 1]
   run_is_cut(deeds, run, count - 1, version)
-  actions_add_up(deeds, deeds_of(run)[..count - 1])
   run_has_actions(run, count - 1)
 }

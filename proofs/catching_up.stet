@@ -30,7 +30,6 @@ proof fn State.update_catches_up(
   require merged.holds_edits_of(self) and merged.history.has_edits_of(other.history)
   claim @is_caught_up_by(batch.runs, other.history)
 
-  other.basics()
   prove every at, run in batch.runs {
     every number in run.first..run.end() {
       other.history.actions(run.replica).get(number) == run.action_at(number - run.first)
@@ -87,7 +86,6 @@ proof fn Trail.catches_up<T: Owned + Copy>(self, state: State<T>, runs: [Run], o
 
   spec last = @stages[runs.size]
   state.edits_are_applied_or_waiting()
-  other.deeds_agree()
   prove every replica: ReplicaId {
     every number, action in other.actions(replica) {
       last.action_at(state, replica, number) == action

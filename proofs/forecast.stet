@@ -213,9 +213,6 @@ proof fn Forecast.starts_true<T: Owned + Copy>(self, state: State<T>) {
 
   state.history.deeds_agree()
   @arrived.count_tells()
-  prove every author: ReplicaId { @is_settled_for(state, author) } by {
-    prove state.is_settled_for(author, [])
-  }
 }
 
 proof fn Forecast.passing_is_valid<T: Owned + Copy>(
@@ -330,8 +327,6 @@ proof fn State.bears_out_again(self, was: State<T>, start: State<T>, runs: [Run]
   require @is_valid() and @is_settled() and @has_received(was, runs[index])
   claim @bears_out(start, runs, index + 1)
 
-  was.basics()
-  was.history.deeds_agree()
   prove every trail: Trail {
     if trail.follows(start, runs) { trail.stages[index + 1].is_true_of(start, self) }
   } by {

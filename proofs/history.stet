@@ -81,9 +81,6 @@ proof fn log_steps(log: [Entry], at: Int) {
   }
 
   prove deeds_in(log[..at + 1]) == deeds_in(log[..at]) + deeds_of(log[at].run)
-
-  actions_add_up(deeds_in(log[..at]), deeds_of(log[at].run))
-  run_has_actions(log[at].run, log[at].run.size)
 }
 
 // Whether `now` is `was` with a run at its end, in an entry of its own or joined to the last one.
@@ -105,10 +102,7 @@ proof fn run_is_logged(now: [Entry], was: [Entry], run: Run) {
 
   spec last = now.size - 1
   log_steps(now, last)
-  if now.size == was.size {
-    log_steps(was, last)
-    prove deeds_of(now[last].run) == deeds_of(was[last].run) + deeds_of(run)
-  }
+  if now.size == was.size { log_steps(was, last) }
 }
 
 proof fn recording_keeps_validity<T: Owned + Copy>(
@@ -205,10 +199,6 @@ internal proof fn History.run_is_added(self, was: History<T>, run: Run, values: 
   } by {
     was.counts_agree()
     later_edits_are_ignored(was.actions(replica), @actions(replica))
-    if run.covers(replica, number) { @run_is_held(run, values) }
-    if number < was.count_by(replica) {
-      insertions_add_up(was.actions(replica), number, number + 1)
-    }
   }
 }
 

@@ -17,9 +17,7 @@ proof fn deed_is_placed(log: [Entry], at: Int, offset: Int) {
   }
 
   log_steps(log, at)
-  prove deeds_in(log)[..start + offset] == deeds_in(log[..at]) + deeds_of(run)[..offset]
   actions_add_up(deeds_in(log[..at]), deeds_of(run)[..offset])
-  run_has_actions(run, offset)
 }
 
 // A replica has no more of the first `count` edits than it had before an entry, if none of its runs
@@ -65,9 +63,6 @@ proof fn History.share_is_found(self, replica: ReplicaId, count: Int, begun: Int
 
   spec next = if begun == 0 { 0 } else { entries[begun - 1] + 1 }
   prove every at, entry in @log { entry.edits_before == deeds_in(@log[..at]).size }
-  prove every later in next..@log.size {
-    if @log[later].run.replica == replica { deeds_in(@log[..later]).size >= count }
-  }
 
   if begun == 0 {
     count_stays(@log, 0, replica, count)
@@ -75,7 +70,6 @@ proof fn History.share_is_found(self, replica: ReplicaId, count: Int, begun: Int
   }
 
   spec last = @log[next - 1]
-  entry_is_placed(@log, next - 1)
   if count - last.edits_before <= last.run.size {
     deed_is_placed(@log, next - 1, count - last.edits_before)
   } else {
@@ -94,7 +88,6 @@ internal proof fn History.front_is_shown(self, version: Version, count: Int) {
   claim every id: ElementId { @shows_at(version, id) == is_shown_in(front, id) }
   claim every id: ElementId { is_lowest_in(@deleter_at(version, id), front, id) }
 
-  @deeds_agree()
   front_is_closed(@deeds(), count)
   version_has_actions(@deeds(), version)
   turns_are_ignored(@deeds_at(version), front)

@@ -35,7 +35,6 @@ proof fn History.version_steps(self, version: Version, at: Int) {
   spec added = deeds_of(run)[..(version.count_by(run.replica) - run.first).clamp(0, run.size)]
   claim @passed(version, at + 1) == @passed(version, at) + added
 
-  log_steps(@log, at)
   run_is_cut(deeds_in(@log[..at]), run, run.size, version)
 }
 
@@ -67,6 +66,7 @@ proof fn flags_follow(was: Visibility, now: Visibility, before: [Deed], run: Run
       == (is_deleted_in(before, id) or run.actions().has(:delete_forward(id)))
   }
 
+  // So nothing has deleted the run's own elements yet, and their flags are rightly set.
   prove every id: ElementId {
     if is_deleted_in(before, id) { is_inserted_in(before, id) }
   }
@@ -132,7 +132,6 @@ internal proof fn History.past_is_kept(self, past: History<T>, version: Version)
     @shows_at(version, id) == (past.has(id) and not past.deletes(id))
   }
 
-  past.counts_agree()
   past.deeds_agree()
   version_has_actions(@deeds(), version)
   turns_are_ignored(@deeds_at(version), past.deeds())
@@ -165,7 +164,5 @@ internal proof fn History.has_all_needs(self) {
     every action in @actions(replica) { @has_need_of(action) }
   }
 
-  @counts_agree()
   front_is_closed(@deeds(), @deeds().size)
-  actions_are_listed(@deeds())
 }

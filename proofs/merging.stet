@@ -227,8 +227,6 @@ proof fn State.newest_needs_tell(self, own: ReplicaId, runs: [Run]) {
       == ((run.replica == own and run.end() > @history.count_by(own))
         or run.actions().any(action => @lacks_own(own, action)))
   } by {
-    @basics()
-    run.names_its_needs()
     prove if run.newest_need() is some(id) {
       need_of(run.actions()[if run.action is :delete_forward(_) { run.size - 1 } else { 0 }]) == id
     }
@@ -274,7 +272,6 @@ proof fn merging_leaves_room<T: Owned + Copy>(
   require now.has_merged(was, batch) and every run in batch.runs { not was.is_ahead_of(own, run) }
   claim now.leaves_room_for(own)
 
-  now.edits_are_applied_or_waiting()
   was.runs_leave_room(own, batch.runs)
   prove every author: ReplicaId {
     every number: Size {

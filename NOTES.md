@@ -36,4 +36,3 @@
 - An update's edits are compared with the replica's, and not with each other.
 - A negative limit panics even if the update is empty, or would be refused anyway.
 - An edit of no elements doesn't change the version.
-- What's inserted where elements were deleted goes before them, and so before their cursors.

@@ -1,10 +1,12 @@
 # fugue
-A sequence of any element type that several replicas edit while apart, and merge by the Fugue
-algorithm. Replicas that hold the same edits show the same sequence, and runs typed at one spot come
-out one whole run after another. You bring the element type, give each replica its own identity, and
-carry updates between them, in any order and as often as you like.
+This package is for a list that several people or devices edit while apart, such as the text in a
+shared editor or the tracks in a playlist. Each of them keeps a copy, called a replica, and the
+replicas merge their edits by the Fugue algorithm. You bring the element type, give each replica its
+own identity, and carry updates between them, in any order and as often as you like.
 
-Add it to a program with `stet add PATH/TO/THIS/FOLDER local/fugue`.
+## Getting started
+Make a program with `stet new NAME tool empty`, and in its folder run
+`stet add PATH/TO/THIS/FOLDER local/fugue`. Put this in src/main.stet, and run it with `stet run`.
 
 ```stet
 import local/fugue { Sequence }
@@ -46,48 +48,24 @@ demo/main.stet does the same with text, and sends everything as bytes.
 | Say what changed, and who changed it | `changes(first, second)`, for any two versions that `view` accepts |
 | Make bytes | `encode_update`, `encode_version`, `encode_cursor`, and a `decode_` for each. If the elements aren't `Bytes`, or you want a format such as UTF-8, use `encode_update_with` and `decode_update_with` |
 
-As with a List, `get` returns none for a position that's out of range, and the other calls panic.
-An edit inserts or deletes one element. Runs typed at one spot of the same version come out with the
-lower identity first.
+An edit inserts or deletes one element, an update carries edits, and a version names those that have
+taken effect at a replica. As with a List, `get` returns none for a position that's out of range,
+and the other calls panic. `view` refuses a version that has edits which haven't taken effect here,
+or that has an edit without one that it depends on.
 
-**A run that's typed backwards can be split** if its neighbor changes partway through: the element
-just before it is deleted, or a merge puts another one there, even one that's already deleted. Say
-that Ann types "b" after "-", deletes the "-" and types "a" before her "b", while Bo types "xy"
-after the "-". They may end up with "axyb". That's how Fugue places elements, and the replicas still
-agree.
+## How edits merge
+Runs that are typed at one spot of the same version come out one whole run after another, with the
+lower identity first. Three results may surprise you, though all the replicas agree on them.
 
-**There's no move.** Deleting an element and inserting its value elsewhere makes a new element. If
-two replicas both move the "a" of "abc" to the end that way, they get "bcaa".
-
-**A part of an update can take effect while the rest waits,** since each edit waits for just what it
-needs. So a moved track can vanish for a while, if its deletion takes effect and its insertion waits
-for an element that hasn't arrived.
-
-**Never let two replicas edit under one identity.** Restore with the old identity only if the save
-has every edit that was made under it and all that those depend on, as its latest `full_update`
-does. Otherwise take a new one. The safe habit is to **save before sending anything, or take a new
-identity at each start.** Edits that were neither saved nor sent are then just lost.
-
-`apply`, `apply_limited` and `restore` fail with `UnknownOwnEdits` when they meet an edit under
-their own identity whose number they haven't reached. `apply` and `apply_limited` also refuse an
-update that contradicts an edit that the replica holds. Don't rely on either, since a reused
-identity can still [go unnoticed](#when-replicas-differ).
-
-**Every replica must pass elements on unchanged,** since it sends and saves its own copies of
-everyone's. If Bo's release has dropped a track's `note`, then Cy, whom he catches up, shows an
-empty note where Ann shows "live", though Cy has Ann's release and her version. Nothing is refused,
-and no later update mends it. So when you change the element type, each release that's still in use
-has to write back all that it reads, or else refuse it:
-- Don't drop a field, or convert values in a way that loses anything, while any replica still uses
-  them. Keep the field, even if you no longer show it.
-- An older release refuses an update with a field that it doesn't know, unless its record has a
-  `bytes.Unknown`, which passes the field on. A format of your own has to do one or the other too.
-- For any other change, upgrade all the replicas together, or copy the elements to a new sequence.
-
-The bytes have a checksum against damage, but nothing shows who wrote them. A peer can forge edits
-or fill your memory, so only take updates from replicas that you trust. Nor does an update say which
-sequence it's from, so keep different documents' updates apart: one from another document is merged
-like any other. A wrong element type may go unnoticed too, as when Chars are read as Ints.
+- **A run that's typed backwards can be split** if its neighbor changes partway through: the element
+  just before it is deleted, or a merge puts another one there, even one that's already deleted. Say
+  that Ann types "b" after "-", deletes the "-" and types "a" before her "b", while Bo types "xy"
+  after the "-". They may end up with "axyb".
+- **What's inserted where elements were deleted goes before them,** and so before their cursors. If
+  Ann replaces the "cat" of "the cat sat" with "dog", while Bo types "big " before "cat", they may
+  end up with "the dogbig  sat".
+- **There's no move.** Deleting an element and inserting its value elsewhere makes a new element. If
+  two replicas both move the "a" of "abc" to the end that way, they get "bcaa".
 
 ## Keeping an editor's buffer in step
 `changes` lists the steps from one version to another. Ask for those that an update made right after
@@ -134,6 +112,18 @@ fn main() {
 - Steps go from left to right. Between two elements that both versions show, and at either end, the
   removals come before the insertions, and a new step begins only where the kind or `by` changes.
 
+## Sending updates
+An edit that arrives early waits for its author's earlier edits, and for the element that it's
+attached to or deletes. So **a part of an update can take effect while the rest waits.** A moved
+track can vanish for a while, if its deletion takes effect and its insertion waits.
+
+**Only take updates from replicas that you trust.** The bytes have a checksum against damage, but
+nothing shows who wrote them, so a peer can forge edits or fill your memory.
+
+**Keep different documents' updates apart.** An update doesn't say which sequence it's from, so one
+from another document is merged like any other. A wrong element type may go unnoticed too, as when
+Chars are read as Ints.
+
 ## Catching up when an update is lost
 If one update is lost, all of its author's later edits wait, and `apply` says nothing. To be told
 when too many are waiting, use `apply_limited`, and ask the sender to catch you up when it refuses.
@@ -172,36 +162,51 @@ fn main() {
 ```
 - An update is refused if it would leave more edits waiting than the limit, and also more than are
   waiting now. An edit counts once, however often it has come. `TooManyWaiting` gives the number
-  that would have been waiting. `UnknownOwnEdits` and `Contradiction` both win over it.
+  that would have been waiting. Any reason that `apply` has to refuse it comes first.
 - A refused update changes nothing and isn't kept. Any other is taken in just as `apply` takes it.
-- No limit refuses what another replica's `update_since` returns for your present version, unless an
-  identity has been reused.
+- No limit refuses what another replica's `update_since` returns for your present version, unless
+  [an identity has been reused](#when-an-identity-is-reused).
 - That answer leaves out any edits that are waiting at the other replica. So a go-between's answer
   may lack the very edit that you refused, and only a later catch-up will bring it.
 - The limit is for that call alone, and a negative one panics. Under a limit of 0 you're told at the
   first edit that would wait, even if the one before it is only late.
 
-## When replicas differ
+## Saving, and choosing an identity
+Save a replica's `full_update()`, which includes the edits that are waiting, and load it with
+`Sequence.restore`.
+
+**Never let two replicas edit under one identity.** Restore with the old identity only if the save
+has every edit that was made under it and all that those depend on, as its latest `full_update`
+does. Otherwise take a new one.
+
+The safe habit is to **save before sending anything, or take a new identity at each start.** Edits
+that were neither saved nor sent are then just lost. But a new identity has a lasting cost, since a
+version lists each one that has ever edited. With 20,000 identities, a version takes 210 KB.
+
+## When an identity is reused
 A replica that's restored from an old save under its old identity gives new edits the numbers of
-those that it lost. Two live replicas under one identity do the same to each other.
+those that it lost. Two live replicas under one identity do the same to each other. `apply` and
+`apply_limited` look for two signs of that, in this order, and refuse the whole update at either.
 
-Two edits contradict each other if they have the same identity and number, but one inserts and the
-other deletes, or they delete different elements, or they attach their elements to different
-elements or sides. If an update has an edit that contradicts one that the replica holds, even one
-that's waiting, `apply` and `apply_limited` fail with `Contradiction` and change nothing. It gives
-that edit's identity, or the lowest if there are several. `UnknownOwnEdits` wins over it, and it
-wins over `TooManyWaiting`. `restore` doesn't look for contradictions.
+1. **`UnknownOwnEdits`** means that the update has or needs an edit under the replica's own identity
+   that the replica lacks. `restore` fails with it too, if the saves show such a gap.
+2. **`Contradiction`** means that one of its edits has the identity and number of one that the
+   replica holds, even a waiting one, but does something else: one inserts and the other deletes, or
+   they delete different elements, or they attach their elements to different elements or sides. It
+   gives that identity, or the lowest if there are several. `restore` doesn't look for this.
 
-**These still go unnoticed,** and can leave replicas showing different sequences at equal versions:
+**Don't rely on those checks.** These go unnoticed, and can leave replicas showing different
+sequences at equal versions:
 - **Edits that differ only in value.** Values aren't compared, so "XY" passes for a lost "de" that
-  was typed in the same place, and so does an element that a go-between has changed.
+  was typed in the same place.
 - **Edits that catching up never sends again.** It leaves out those that your version already
   counts. Once a restored replica has made as many edits as it lost, or more, it can catch up with
   the others, and they with it, and nothing is refused. A replica that never gets both edits with
   one number has nothing to compare, and may show a mix of the two histories.
 - **Edits that were typed on,** each just after its author's previous element. An update doesn't
-  name that element, so two such edits always match, even if the edits before them differed. For the
-  same reason, one may be refused against an edit that does name the same element.
+  name that element, so two such edits always match, even if the edits before them differed. And
+  until its author's earlier edits have taken effect here, one is refused even against an edit that
+  does name the same element.
 
 **To notice,** have replicas compare `list()`, or a hash of it, whenever their versions are equal.
 That finds whatever a user could see. Sending a `full_update()` now and then also finds
@@ -243,6 +248,18 @@ fn main() {
 }
 ```
 
+## Changing the element type
+**Every replica must pass elements on unchanged,** since it sends and saves its own copies of
+everyone's. If Bo's release has dropped a track's `note`, then Cy, whom he catches up, shows an
+empty note where Ann shows "live", though Cy has Ann's release and her version. Nothing is refused,
+and no later update mends it. So when you change the element type, each release that's still in use
+has to write back all that it reads, or else refuse it:
+- Don't drop a field, or convert values in a way that loses anything, while any replica still uses
+  them. Keep the field, even if you no longer show it.
+- An older release refuses an update with a field that it doesn't know, unless its record has a
+  `bytes.Unknown`, which passes the field on. A format of your own has to do one or the other too.
+- For any other change, upgrade all the replicas together, or copy the elements to a new sequence.
+
 ## Speed and memory
 An edit, a lookup by position and a cursor each take logarithmic time, and so does merging an edit,
 or checking one that has come before. `version` and `update_since` also take a step for each
@@ -252,9 +269,10 @@ each identity. Any other pair costs about as much as viewing both, and that incl
 update's pair once the replica has moved on. `apply_limited` takes logarithmic time for each edit
 that's in the update or that it would free, however many go on waiting.
 
-Deleted elements are kept, so memory grows with history: an element takes its own size and about 5
-bytes, and each separate run of edits about 150 more. Once two replicas have deleted the same
-element, each edit takes up to 1 byte more.
+Deleted elements are kept, so memory grows with history. An element takes its own size and about 5
+bytes. What each separate run of edits adds depends on the history. At the peak, it was about 150
+bytes for scattered edits, 275 when two replicas always typed at one spot, and 350 for an identity
+with one edit. Once two replicas have deleted the same element, each edit takes up to 1 byte more.
 
 test/scale.stet measured these on one core:
 
@@ -269,87 +287,64 @@ test/scale.stet measured these on one core:
 | Merge 100,000 keystrokes under a limit, while 100,000 other edits wait | 0.15 s |
 | Take 1,000,000 repeats as one update, and 100,000 more one by one | 0.5 s |
 
-tree.stet explains how Fugue's tree is kept in a B-tree (order.stet) without storing its
-edges. core/runs.stet has the run storage, and encoding.stet the format. changes.stet compares any
-two versions, and recent.stet is its fast way. forecast.stet works out what an update would leave
-waiting, and contradictions.stet compares its edits with those that are here.
+## What's proved
+These hold for replicas of any size, whenever a call returns. The code is generic, and is proved
+with Int elements, and with Char for the calls that the demo makes. **Every rule about two replicas
+assumes that they agree on what each edit was,** which a reused identity, a forged edit or a changed
+element can break.
 
-## What's proved, and what's tested
-Proved, for any replica that these calls can make, of any size:
-- **Your edits act as on a list.** `insert`, `insert_all` and `delete` do just what they'd do to a
-  plain list, and `size`, `get`, `slice` and `list` read that list.
-- **Replicas that hold the same edits show the same sequence,** even while some of those are
-  waiting.
-- **Merging loses and invents nothing.** After `apply`, a replica holds just its earlier edits and
-  the update's, and after `restore` just the saved ones. More edits never repeat or reorder an
-  element or change its value, and it's shown until an edit deletes it.
-- **An early edit waits for just what it needs.** It takes effect as soon as its author's earlier
-  edits have, and the element that it's attached to or deletes is here, and no sooner.
-- **Concurrent runs stay whole.** If two replicas each began a run without the other's first
-  element, all of one run comes before all of the other. Forwards, that's proved while you type
-  just after one of the run's own elements, whatever is deleted or merged meanwhile. Backwards, it's
-  only proved if you make no other edit and merge nothing until the run is finished.
-- **A cursor stays with its element.** It's just before that element, or just after it for a
-  trailing cursor, and keeps the element's place once it's deleted. It has no position only if the
-  element hasn't arrived.
+- **Your edits act as on a plain list,** and `size`, `get`, `slice` and `list` read that list.
+- **Replicas that hold the same edits show the same sequence,** even while some of those wait.
+- **Merging and restoring lose and invent no edit.** More edits never repeat or reorder an element
+  or change its value, and it's shown until an edit deletes it.
+- **An early edit waits for just what it needs,** and takes effect as soon as that's here.
+- **Two runs stay whole** if each was begun without the other's first element. Forwards, that's
+  proved while you type just after one of the run's own elements. Backwards, it's only proved if you
+  make no other edit and merge nothing until the run is finished.
+- **A cursor stays beside its element,** and keeps that place once the element is deleted. It has no
+  position only if the element hasn't arrived.
 - **A view is what a replica at that version showed,** and isn't refused if that replica's edits
   have all taken effect here. `version_after(n)` names the first n edits that took effect.
-- **The changes lead from one view to the other.** Carried out in order on the first version's view,
-  the steps give exactly the second's. Each removal finds the values that it names, no step touches
-  an element that both versions show, and each has the right `by`. `changes` is refused just when a
-  view of either version would be, and for that reason.
-- **Replicas that can view both versions give the same steps,** whatever other edits each has.
+- **The changes lead exactly from one view to the other,** and are the same on every replica that
+  can view both. Each step has the right values and `by`, and touches nothing that both show.
 - **An update has just the edits that a version lacks,** of those that have taken effect at the
-  sender. `full_update` has all that the replica holds, including the edits that wait.
-- **An update that `apply` refuses changes nothing.** It's only refused for an edit or an element
-  under the replica's own identity that the replica doesn't have, or else for a contradiction.
-- **No contradiction is taken in.** An update is refused if it says that an edit does something
-  other than it does here, and you're given the lowest such identity. An edit that was typed on is
-  read by its author's earlier edits here, and until those have taken effect it only matches another
-  that was typed on. No update replaces an edit here, even a waiting one, with one that differs in
-  more than its value.
-- **Nothing that a replica sends is refused as a contradiction** by one that agrees with it on what
-  each edit does, whichever edits each of them holds.
-- **A limit holds.** `apply_limited` never leaves more edits waiting than the limit, or than were
-  waiting before if that's more. What `apply` would refuse, it refuses for the same reason. Any
-  other update is refused just when `apply` would leave too many waiting, and you're told how many.
-  A refusal changes nothing, and `waiting_count` counts each waiting edit once.
-- **No limit refuses catching up** from the replica's present version. A replica that was restored
-  from an old save can still get `UnknownOwnEdits`.
-- **A replica keeps the identity that you gave it,** and `restore` never refuses one that the saves
-  don't mention.
-- `Version.includes` is true exactly when a version has every edit of the other, and two versions
-  that include each other are equal.
-- No bytes make `decode_version` or `decode_cursor` panic. For `decode_update`, that's proved of
-  reading the edits, but not of reading the elements' values.
+  sender, and a save has every edit that the replica holds.
+- **`apply`, `apply_limited` and `changes` refuse just what this page says,** and a refusal changes
+  nothing. A limit always holds, and no update replaces an edit here, even a waiting one, with one
+  that differs in more than its value.
+- **Replicas never refuse each other's updates as contradictions,** or a catch-up as over a limit.
+- **A replica keeps its identity,** and `restore` never refuses one that the saves don't mention.
+- **`waiting_count` and `Version.includes` are exact,** and versions with the same edits are equal.
+- **No bytes make decoding panic,** though that isn't proved of reading the elements' values.
 
-Where the proofs stop:
-- Apart from the rule on bytes, they're about calls that return. That no other call panics, hangs or
-  is slow is only tested. Positions, and the indexes inside the B-tree, are checked at run time.
-- **Every rule about two replicas assumes that they agree on what each edit was.** A reused
-  identity, a forged edit or a go-between that changes an element can break that. Replicas may then
-  differ for good, and after either of the first two a catch-up may be refused, though a limit still
-  holds. That replicas do agree where none of those happens is only tested.
-- **That an update, a version or a cursor reads back from its bytes is only tested,** and so is the
-  checksum.
-- It's only tested that a backwards run stays whole when you delete some of its own elements, and
-  which of two runs comes first.
-- How changes are grouped into steps (from left to right, removals first, and no step split
-  needlessly) is only proved against a definition that mirrors the code, and is tested against a
-  plain model.
-- These are also only tested: `edit_count`, that an update has each edit only once, that `restore`
-  accepts a good save under its old identity, and that new elements go before the deleted ones at
-  their position.
-- The code is generic, and is proved here with Int as the element type. The claims on single calls
-  are also proved with Char, where the demo makes those calls.
+## What's only tested
+- No other call panics on good arguments, hangs or is slow. Positions, and the indexes inside the
+  B-tree, are checked at run time.
+- Replicas do agree on each edit, so long as nothing is reused, forged or changed.
+- An update, a version or a cursor reads back from its bytes, and the checksum catches damage.
+- A backwards run stays whole when you delete some of its own elements, the lower identity's run
+  comes first, and new elements go before the deleted ones at their position.
+- Changes are grouped into steps as this page says. The proof of that only compares the code with a
+  definition that mirrors it.
+- `edit_count` is right, an update has each edit only once, and `restore` accepts a good save under
+  its old identity.
 
-tests/ runs random histories, with long pastes and cuts, with lost, late and repeated updates and
-with restarts, beside a plain Fugue that keeps one record for each edit. The index and the tree are
-compared with plain versions of their own, and merging is also tried with forged edits, and with
-histories that fork under the same identities.
-test/scale.stet checks edits of millions of elements, and test/importer.sh runs the examples above.
+tests/ runs random histories, with lost, late and repeated updates, restarts and reused identities,
+beside a plain Fugue that keeps one record for each edit. The index and the tree are compared with
+plain versions of their own, and merging is also tried with forged edits. test/scale.stet checks
+edits of millions of elements, and test/importer.sh runs every example on this page.
 
-The rules on order, on waiting and on steps are in laws.stet, and the others are claims on the calls
-themselves. They rest on three layers: the B-tree acts as a plain list (order.stet), that list
-is in Fugue's order (tree.stet, with the order defined in core/paths.stet), and the tree has
-just what the history's edits say (proofs/state.stet). The lemmas are in proofs/.
+## Working on the package
+Run `stet prove --thorough` for the proofs, and `stet test --thorough --scripts` for the tests.
+
+| For | Read |
+|-|-|
+| The calls, each with its claims | fugue.stet, cursors.stet, views.stet, changes.stet (whose fast way is recent.stet) and encoding.stet |
+| The rules that compare two replicas | laws.stet |
+| Taking in an update | contradictions.stet and forecast.stet, which check it, and then merging.stet and waiting.stet |
+| The log of edits | history.stet, history/ for what reads it, and core/runs.stet for how runs are stored |
+| The order of the elements | tree.stet, which keeps Fugue's tree in the B-tree of order.stet |
+
+The lemmas are in proofs/, and rest on four layers. The B-tree acts as a plain list, that list is in
+Fugue's order (core/paths.stet), the log stands for a plain list of edits (core/deeds.stet), and the
+tree has just what those edits say (proofs/state.stet).

@@ -32,3 +32,8 @@ try_example 1 'Allemande, Courante, Sarabande, Gigue\nPrelude, Gigue\n3\n'
 try_example 2 '2: remove cat\n2: insert dog\nthe dog sat\n'
 try_example 3 '3 edits would wait, so catching up\nhello\n'
 try_example 4 'they differ\nidentity 1 was reused\nXYabcde\n'
+
+if [ "$(grep -c '^```stet' "$package/README.md")" -ne 4 ]; then
+  echo "the README has an example that isn't tried here"
+  exit 1
+fi
